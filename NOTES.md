@@ -1,0 +1,16 @@
+# Notes
+
+## Open questions about the spec
+- **Is the boundary inside?** Taken as yes, for a hole's boundary too. So a path that only touches a corner enters and leaves there.
+- **Does the margin delay entering too?** Taken as no. It only delays leaving, so no arrival is missed, however small the area.
+- **How is the margin measured?** Along each axis, as a king moves in chess, which keeps every answer exact. In a straight line, a van is between 1 and 1.42 margins from the area when it leaves.
+- **What of a position with the same time as the latest?** Taken as a resend, which changes nothing, even if it names another place.
+- **Should anything outlast a connection or a restart, and who may connect?** The spec asks for neither storage nor sign-in, so there is none. Areas end with their connection, and any client may speak for any vehicle.
+
+## Rules that must always hold
+1. For one van and one area, I hear enter, leave, enter, leave, and never the same one twice running.
+2. If a van's path goes through my area, I hear of it, even when both ends lie outside.
+3. A position older than the van's latest changes nothing.
+4. A van that stays within my margin of the area never leaves it.
+5. I get my notices in the order that they happened, with none missing. If I can't keep up, I'm cut off, and nobody waits for me.
+6. I hear only of my own areas, and nobody else can change them.
