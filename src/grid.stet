@@ -4,3 +4,20 @@
 pub type Coordinate = Int where -1_000_000_000 <= it <= 1_000_000_000
 
 pub data Point { x: Coordinate, y: Coordinate }
+
+// How far from an area a vehicle may stray along each axis, and still count as being in it.
+pub type Margin = Int where 0 <= it <= 100_000_000
+
+// A straight line with both of its ends, which may be the same point.
+pub data Segment { from: Point, to: Point }
+
+pub fn Segment.dx(self) -> Int { @to.x - @from.x }
+pub fn Segment.dy(self) -> Int { @to.y - @from.y }
+
+// This is positive to the left of the segment's line, negative to its right and zero on it. It
+// grows in proportion to the distance from the line.
+pub fn Segment.side(self, point: Point) -> Int {
+  claim result.abs() <= 8_000_000_000_000_000_000
+
+  @dx() * (point.y - @from.y) - @dy() * (point.x - @from.x)
+}
