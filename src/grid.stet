@@ -21,3 +21,22 @@ pub fn Segment.side(self, point: Point) -> Int {
 
   @dx() * (point.y - @from.y) - @dy() * (point.x - @from.x)
 }
+
+// The smallest upright rectangle around some points.
+pub data Bounds { low: Point, high: Point }
+
+pub fn Segment.bounds(self) -> Bounds { Bounds { low: @from, high: @from }.including(@to) }
+
+pub fn Bounds.including(self, point: Point) -> Bounds {
+  Bounds {
+    low: Point { x: min(@low.x, point.x), y: min(@low.y, point.y) },
+    high: Point { x: max(@high.x, point.x), y: max(@high.y, point.y) },
+  }
+}
+
+pub fn Bounds.is_near(self, other: Bounds, margin: Margin) -> Bool {
+  @low.x - margin <= other.high.x
+    and other.low.x <= @high.x + margin
+    and @low.y - margin <= other.high.y
+    and other.low.y <= @high.y + margin
+}
