@@ -1,6 +1,6 @@
 // A polygon that may have holes. Its edges, and those of its holes, are part of it.
 import ./grid { Bounds, Point, Segment }
-import ./span
+import ./span { Fraction, Span, path_end, path_start }
 
 // The corners of an outline or a hole, in either direction.
 pub type Ring = List<Point>
@@ -75,4 +75,37 @@ fn encloses(edges: [Segment], point: Point) -> Bool {
   })
 
   crossed % 2 == 1
+}
+
+// Returns stretches of the path that are in the polygon. They leave out nothing but places where
+// the path touches or follows an edge.
+pub fn Polygon.interior(self, path: Segment) -> List<Span> {
+  if path.from == path.to {
+    return if encloses(@edges, path.from) {
+      [Span { start: path_start, end: path_end }]
+    } else {
+      []
+    }
+  }
+
+  // Follow the path's whole line, moved a hair to the left so that it goes through no corner. It
+  // comes from outside, and changes sides at each edge that it crosses.
+  var starts_inside = false, cuts = List<Fraction>()
+  for edge in @edges {
+    if (path.side(edge.from) > 0) == (path.side(edge.to) > 0) { continue }
+    first = edge.side(path.from)
+    change = first - edge.side(path.to)
+    part = first * change.sign()
+    whole = change.abs()
+    if part <= 0 {
+      starts_inside = not starts_inside
+    } else if part < whole {
+      cuts.push(Fraction { part, whole })
+    }
+  }
+
+  if starts_inside { cuts.push(path_start) }
+  if cuts.size % 2 == 1 { cuts.push(path_end) }
+  cuts.sort_with((a, b) => a.is_before(b))
+  cuts.chunks(2).map(pair => Span { start: pair[0], end: pair[1] })
 }

@@ -13,6 +13,12 @@ pub fn Fraction.is_before(self, other: Fraction) -> Bool {
   i128(@part) * other.whole < i128(other.part) * @whole
 }
 
+pub proof fn fractions_are_ordered() {
+  claim every a: Fraction, b: Fraction, c: Fraction {
+    if a.is_before(c) { a.is_before(b) or b.is_before(c) }
+  }
+}
+
 // A stretch of a path, with both of its ends.
 pub data Span { start: Fraction, end: Fraction } where not end.is_before(start)
 

@@ -1,0 +1,152 @@
+// When a vehicle enters and leaves an area. It enters on touching the polygon, and leaves on going
+// further than the margin from it.
+import ./grid { Margin, Segment }
+import ./polygon { Polygon }
+import ./span { Fraction, Span, near_edge, path_end, path_start }
+
+pub data Area { polygon: Polygon, margin: Margin }
+
+pub type Direction = enter | leave
+
+// The vehicle counts as inside at the very place of a crossing, so it leaves just after `at`.
+pub data Crossing { direction: Direction, at: Fraction }
+
+// At one place, entering comes first. So a vehicle that goes over a border enters the new area
+// before it leaves the old one, just as it does if it reports a position on that border.
+pub fn Crossing.is_before(self, other: Crossing) -> Bool {
+  @at.is_before(other.at)
+    or (not other.at.is_before(@at) and @direction is :enter and other.direction is :leave)
+}
+
+// Returns the crossings along a path, for a vehicle that counted as inside at its start, or didn't.
+pub fn Area.crossings(self, path: Segment, was_inside: Bool) -> List<Crossing> {
+  claim alternates(result, was_inside)
+  claim is_in_order(result)
+
+  // **No pass is missed.** If the path meets an edge, a vehicle that was outside enters.
+  claim every edge in @polygon.edges {
+    if not was_inside and near_edge(path, edge, 0) is not none { result.size > 0 }
+  }
+
+  // **No flicker.** It never leaves at a place where it goes on within the margin of an edge.
+  claim every edge in @polygon.edges {
+    if near_edge(path, edge, @margin) is some(near) { never_leaves_in(result, near) }
+  }
+
+  sweep(@stretches(path), was_inside)
+}
+
+pub spec fn alternates(crossings: [Crossing], was_inside: Bool) -> Bool {
+  every i in 0..crossings.size {
+    (crossings[i].direction is :leave) == (was_inside == (i % 2 == 0))
+  }
+}
+
+spec fn is_in_order(crossings: [Crossing]) -> Bool {
+  every i in 1..crossings.size { crossings[i - 1].is_before(crossings[i]) }
+}
+
+spec fn never_leaves_in(crossings: [Crossing], stretch: Span) -> Bool {
+  every crossing in crossings {
+    if crossing.direction is :leave {
+      crossing.at.is_before(stretch.start) or not crossing.at.is_before(stretch.end)
+    }
+  }
+}
+
+// A stretch of the path that's in the polygon, or else only known to be within the margin of it.
+data Stretch { span: Span, is_in_polygon: Bool }
+
+// Returns stretches, which may overlap, in the order of their starts.
+fn Area.stretches(self, path: Segment) -> List<Stretch> {
+  claim is_sorted(result)
+  claim every edge in @polygon.edges { has_edge(result, path, edge, @margin) }
+
+  var found = @polygon.interior(path).map(span => Stretch { span, is_in_polygon: true })
+  for index, edge in @polygon.edges {
+    invariant every done in @polygon.edges[..index] { has_edge(found, path, done, @margin) }
+
+    if near_edge(path, edge, @margin) is some(near) {
+      found.push(Stretch { span: near, is_in_polygon: false })
+    }
+
+    if near_edge(path, edge, 0) is some(met) {
+      found.push(Stretch { span: met, is_in_polygon: true })
+    }
+  }
+
+  proof span.fractions_are_ordered()
+  found.sort_with((a, b) => a.span.start.is_before(b.span.start))
+  found
+}
+
+spec fn is_sorted(stretches: [Stretch]) -> Bool {
+  every j in 0..stretches.size {
+    every i in 0..j {
+      not stretches[j].span.start.is_before(stretches[i].span.start)
+    }
+  }
+}
+
+spec fn has_edge(stretches: [Stretch], path: Segment, edge: Segment, margin: Margin) -> Bool {
+  (if near_edge(path, edge, margin) is some(near) {
+    any each in stretches { each.span == near }
+  })
+    and (if near_edge(path, edge, 0) is not none {
+      any each in stretches { each.is_in_polygon }
+    })
+}
+
+// A vehicle enters at a stretch that's in the polygon, and leaves at the next gap between
+// stretches.
+fn sweep(stretches: [Stretch], was_inside: Bool) -> List<Crossing> {
+  proved require is_sorted(stretches)
+  claim alternates(result, was_inside)
+  claim is_in_order(result)
+  claim every stretch in stretches {
+    if stretch.is_in_polygon { was_inside or result.size > 0 }
+  }
+
+  claim every stretch in stretches { never_leaves_in(result, stretch.span) }
+
+  proof span.fractions_are_ordered()
+  var crossings = List<Crossing>(), is_inside = was_inside
+  var reach = path_start  // the furthest end of the stretches so far
+  for index, stretch in stretches {
+    invariant is_inside == (was_inside == (crossings.size % 2 == 0))
+    invariant alternates(crossings, was_inside)
+    invariant is_in_order(crossings)
+    invariant every done in stretches[..index] { not reach.is_before(done.span.end) }
+    invariant every done in stretches[..index] {
+      if done.is_in_polygon { was_inside or crossings.size > 0 }
+    }
+
+    invariant every each in stretches { never_leaves_in(crossings, each.span) }
+    invariant if crossings.last() is some(last) {
+      if is_inside {
+        not reach.is_before(last.at)
+      } else {
+        every i in index..stretches.size { last.at.is_before(stretches[i].span.start) }
+      }
+    }
+
+    Span { start, end } = stretch.span
+    if is_inside and reach.is_before(start) {
+      crossings.push(Crossing { direction: :leave, at: reach })
+      is_inside = false
+    }
+
+    if stretch.is_in_polygon and not is_inside {
+      crossings.push(Crossing { direction: :enter, at: start })
+      is_inside = true
+    }
+
+    if reach.is_before(end) { reach = end }
+  }
+
+  if is_inside and reach.is_before(path_end) {
+    crossings.push(Crossing { direction: :leave, at: reach })
+  }
+
+  crossings
+}
