@@ -1,7 +1,7 @@
 // These tests run the real main on a simulated network and clock, so a wait takes no time and a
 // race can be repeated.
 import tasks
-import server/scenarios { checkpoint, send_sigterm, wait, write_bytes }
+import server/scenarios { checkpoint, close, send_sigterm, wait, write_bytes }
 
 fn with_server(scenario: fn()) {
   scenarios.run(main, settings: ["--listen", "127.0.0.1:8090"], scenario)
@@ -58,5 +58,102 @@ test "a shutdown doesn't wait for an idle client" with scenarios {
     expect since.exit_codes() == [0]
     expect checkpoint().at - since.at < 1000
     expect receive("a") == "BYE shutdown\n"
+  })
+}
+
+// ## Notices
+
+const depot = "AREA depot 0,0 10,0 10,10 0,10\n"
+
+fn lines(each: [Str]) -> Text { each.map(line => "{line}\n").join("") }
+
+test "a subscriber hears of a pass through a corner, with its time and place" with scenarios {
+  with_server(() => {
+    expect send("office", depot) == "OK\n"
+    expect send("van", "POS van 100 -4,4\nPOS van 200 6,14\n") == "OK\nOK\n"
+    expect receive("office")
+      == lines(["ENTER depot van 140 0,8 crossed", "LEAVE depot van 160 2,10 crossed"])
+  })
+}
+
+test "a stale position causes no notice, and the next path doesn't start from it" with scenarios {
+  with_server(() => {
+    expect send("office", depot) == "OK\n"
+    expect send("van", "POS van 5 -5,5\nPOS van 4 5,5\nPOS van 5 15,5\nPOS van 6 -5,6\n")
+      == "OK\nERR stale\nERR stale\nOK\n"
+    expect receive("office") == ""
+  })
+}
+
+test "a vehicle that's inside from the start enters first" with scenarios {
+  with_server(() => {
+    _ = send("vans", "POS b 1 5,5\nPOS a 2 0,0\nPOS c 3 50,50\n")
+    expect send("office", depot)
+      == lines(["ENTER depot a 2 0,0 added", "ENTER depot b 1 5,5 added", "OK"])
+    _ = send("vans", "POS d 4 1,1\nPOS b 11 15,5\n")
+    expect receive("office")
+      == lines(["ENTER depot d 4 1,1 appeared", "LEAVE depot b 6 10,5 crossed"])
+  })
+}
+
+test "notices for several areas come in the order of the path" with scenarios {
+  with_server(() => {
+    _ = send("office", "AREA b 10,0 20,0 20,10 10,10\n{depot}AREA a 10,0 30,0 30,10 10,10\n")
+    _ = send("van", "POS van 0 -10,5\nPOS van 50 40,5\n")
+    expect receive("office") == lines([
+      "ENTER depot van 10 0,5 crossed",
+      "ENTER a van 20 10,5 crossed",
+      "ENTER b van 20 10,5 crossed",
+      "LEAVE depot van 20 10,5 crossed",
+      "LEAVE b van 30 20,5 crossed",
+      "LEAVE a van 40 30,5 crossed",
+    ])
+  })
+}
+
+test "each subscriber has its own areas and margins, even under one name" with scenarios {
+  with_server(() => {
+    expect send("ann", depot + depot) == "OK\nERR exists\n"
+    expect send("bob", "AREA depot MARGIN 3 0,0 10,0 10,10 0,10\n") == "OK\n"
+    expect send("cy", "AREA depot 0,0 1,1 2,2\nAREA depot 50,50 60,50 60,60\n") == "ERR shape\nOK\n"
+    _ = send("van", "POS van 0 0,5\nPOS van 2 -2,5\nPOS van 10 -10,5\n")
+    expect receive("ann")
+      == lines(["ENTER depot van 0 0,5 appeared", "LEAVE depot van 0 0,5 crossed"])
+    expect receive("bob")
+      == lines(["ENTER depot van 0 0,5 appeared", "LEAVE depot van 3 -3,5 crossed"])
+    expect receive("cy") == ""
+  })
+}
+
+test "a subscriber may stay silent, and its areas end with its connection" with scenarios {
+  with_server(() => {
+    _ = send("office", depot)
+    wait(1h)
+    _ = send("van", "POS van 1 5,5\n")
+    expect receive("office") == "ENTER depot van 1 5,5 appeared\n"
+
+    close("office")
+    expect send("office", depot) == "ENTER depot van 1 5,5 added\nOK\n"
+  })
+}
+
+test "notices alternate while an area is added and one van reports on three connections"
+    with scenarios {
+  with_server(() => {
+    heard = simulate(only: [], () => tasks.map_index(4, i => {
+      if i == 0 { return send("office", depot) }
+      send("van-{i}", "POS van {i * 100} -5,5\nPOS van {i * 100 + 50} 5,5\n")
+    }))
+
+    notices = (heard[0] + receive("office")).lines().filter(line => line != "OK")
+    expect notices.size % 2 == 1
+    var latest = 0
+    for index, notice in notices {
+      [verb, _, _, word, ..] = notice.words().list() else panic("not a notice")
+      expect verb == if index % 2 == 0 { "ENTER" } else { "LEAVE" }
+      time = word.to_int() else panic("not a time")
+      expect time >= latest
+      latest = time
+    }
   })
 }

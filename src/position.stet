@@ -1,7 +1,28 @@
 // Where a vehicle was, and when.
-import ./grid { Point }
+import ./grid { Point, Segment }
+import ./span { Fraction }
 
 // A reading of the vehicle's own clock, in any unit. It's only compared with the same vehicle's.
 pub type Time = Int where it >= 0
 
 pub data Position { time: Time, point: Point }
+
+// The straight journey between two successive positions, at a steady speed.
+pub data Trip { from: Position, to: Position } where from.time <= to.time
+
+pub fn Trip.standing(position: Position) -> Trip { Trip { from: position, to: position } }
+
+pub fn Trip.path(self) -> Segment { Segment { from: @from.point, to: @to.point } }
+
+// Returns the nearest whole numbers to a place on the way.
+pub fn Trip.position_at(self, at: Fraction) -> Position {
+  x = between(@from.point.x, @to.point.x, at)
+  y = between(@from.point.y, @to.point.y, at)
+  Position { time: between(@from.time, @to.time, at), point: Point { x, y } }
+}
+
+// A half is rounded up, so that a place has the same coordinates from either direction.
+fn between(first: Int, last: Int, at: Fraction) -> Int {
+  offset = i128(last - first) * at.part
+  first + Int((offset + at.whole / 2).floor_div(at.whole))
+}

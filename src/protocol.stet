@@ -1,6 +1,11 @@
-// The lines that clients send. README.md describes them.
-import ./grid { Coordinate, Point }
+// The lines that clients send, and the notices that they get. README.md describes them.
+import ./area { Direction }
+import ./grid { Coordinate, Margin, Point }
+import ./polygon { Ring }
 import ./position { Position, Time }
+
+// This bounds the time that it takes to check a shape, and to compare a path with it.
+const max_corners = 2000
 
 const name_bytes = ascii_set_where(c => c is 'a'..='z' | 'A'..='Z' | '0'..='9' | '_' | '-' | '.')
 
@@ -8,14 +13,39 @@ const name_bytes = ascii_set_where(c => c is 'a'..='z' | 'A'..='Z' | '0'..='9' |
 // newline.
 pub type Name = Text where 1 <= it.size <= 64 and it.bytes.all(byte => name_bytes.has(byte))
 
-pub type Command = position(vehicle: Name, position: Position) | ping
+pub type Command =
+  | position(vehicle: Name, position: Position)
+  | add_area(name: Name, drawing: Drawing)
+  | ping
+
+// An area as a client gave it, before its shape is checked.
+pub data Drawing { outline: Ring, holes: List<Ring>, margin: Margin }
 
 // Why a command changed nothing. The reply is ERR and the case's name.
 pub type Refusal =
   | syntax  // A word is missing, left over or of the wrong form.
-  | range   // A number is outside its limits.
+  | range   // A number is outside its limits, or an area has too many corners.
   | stale   // The position is no later than the vehicle's latest.
+  | shape   // A ring encloses nothing or meets a ring, or a hole is out of place.
+  | exists  // This connection already has an area of that name.
   | full    // The broker has no room for it.
+
+// Why a notice was sent.
+pub type Cause =
+  | crossed   // The vehicle's path went in or out.
+  | appeared  // Its first position is in the area.
+  | added     // It was already there when the area was added.
+
+pub data Notice { direction: Direction, area: Name, vehicle: Name, at: Position, cause: Cause }
+
+pub fn Notice.line(self) -> Text {
+  verb = match @direction {
+    :enter => "ENTER"
+    :leave => "LEAVE"
+  }
+
+  "{verb} {@area} {@vehicle} {@at.time} {@at.point.x},{@at.point.y} {@cause.name}\n"
+}
 
 // Returns none if the line doesn't even begin with a command's word.
 pub fn parse(line: [u8]) -> Command? {
@@ -27,9 +57,27 @@ pub fn parse(line: [u8]) -> Command? {
       [vehicle, time, point] = arguments else fail Refusal.syntax
       :position(parse_name(vehicle), Position { time: parse_time(time), point: parse_point(point) })
     }
+    "AREA" => {
+      name = arguments.first() else fail Refusal.syntax
+      :add_area(parse_name(name), parse_drawing(arguments[1..]))
+    }
     "PING" => if arguments.is_empty() { :ping } else { fail Refusal.syntax }
     else => none
   }
+}
+
+fn parse_drawing(words: [Str]) -> Drawing {
+  if words is ["MARGIN", number, ..] {
+    parse_rings(words[2..], Margin.of(parse_int(number)) else fail Refusal.range)
+  } else {
+    parse_rings(words, margin: 0)
+  }
+}
+
+fn parse_rings(words: [Str], margin: Margin) -> Drawing {
+  rings = words.split_where(word => word == "HOLE").map(ring => ring.map(word => parse_point(word)))
+  if rings.sum(ring => ring.size) > max_corners { fail Refusal.range }
+  Drawing { outline: rings[0], holes: rings[1..], margin }
 }
 
 fn parse_name(word: Str) -> Name { Name.of(word) else fail Refusal.syntax }

@@ -1,3 +1,5 @@
+import ./shapes { ring }
+
 test "a position reads back as it was written" (position: Position) {
   line = "POS van-1 {position.time} {position.point.x},{position.point.y}"
   expect parse(line) == :position("van-1", position)
@@ -35,4 +37,22 @@ expect parse([0xff]) is none
 
 test "no line causes a panic" (line: List<u8>) {
   _ = parse(line) catch _ { none }
+}
+
+test "an area has an outline, and may have a margin and holes" {
+  outline = ring("0,0 9,0 0,9")
+  expect parse("AREA a 0,0 9,0 0,9") == :add_area("a", Drawing { outline, holes: [], margin: 0 })
+  expect parse("AREA a MARGIN 3 0,0 9,0 0,9 HOLE 1,1 2,2 HOLE 3,3")
+    == :add_area("a", Drawing { outline, holes: [ring("1,1 2,2"), ring("3,3")], margin: 3 })
+  expect parse("AREA a") == :add_area("a", Drawing { outline: [], holes: [], margin: 0 })
+}
+
+test "a malformed or oversized area is refused" {
+  expect parse(
+    each("AREA", "AREA 0,0 9,0 0,9", "AREA a MARGIN", "AREA a 0,0 MARGIN 1")
+  ) fails :syntax
+  expect parse("AREA a MARGIN -1 0,0") fails :range
+  expect parse("AREA a MARGIN 100000001 0,0") fails :range
+  expect parse("AREA a MARGIN 100000000{" 0,0".repeat(2000)}") is not none
+  expect parse("AREA a{" 0,0".repeat(2000)} HOLE 1,1") fails :range
 }

@@ -1,26 +1,86 @@
 // The state that all connections share, and its rules. A change runs on a draft, so if it fails or
 // panics, the state stays as it was and the other connections carry on.
-import shared_state { SharedState, Table, Visitor }
-import ./position { Position }
-import ./protocol { Name, Refusal }
+import shared_state { SharedState, Table, Tx, Visitor }
+import tasks
+import ./area { Area }
+import ./position { Position, Trip }
+import ./protocol { Cause, Name, Notice, Refusal }
+import ./subscriber { Subscriber }
 
 const max_vehicles = 100_000
+const notices_added = tasks.Notify.new()
+
+// Each connection has an id, which is never used again.
+pub type ClientId = Int
 
 pub shared port Shared = SharedState<State>
 
 pub type State {
-  vehicles: Table<Name, Position> = Table(),  // each vehicle's latest position
+  vehicles: Table<Name, Position> = Table(),           // each vehicle's latest position
+  subscribers: Table<ClientId, Subscriber> = Table(),  // the clients that have added an area
+  last_client: ClientId = 0,
 }
 
-fn State.visit_tables(edit self, edit visitor: Visitor) { @vehicles.visit(edit visitor) }
+fn State.visit_tables(edit self, edit visitor: Visitor) {
+  @vehicles.visit(edit visitor)
+  @subscribers.visit_with_rows(edit visitor, Subscriber.visit_tables)
+}
 
 pub fn new() -> SharedState<State> { shared_state.new(State {}, State.visit_tables) }
 
-pub fn State.move_vehicle(edit self, vehicle: Name, position: Position) {
-  match @vehicles.get(vehicle) {
-    some(latest) => if position.time <= latest.time { fail Refusal.stale }
-    none => if @vehicles.size() >= max_vehicles { fail Refusal.full }
+// ## Vehicles
+
+pub fn State.move_vehicle(edit self, edit tx: Tx, vehicle: Name, position: Position) {
+  // **Old news.** A position that's no later than the latest is refused, and changes nothing.
+  claim if (old @vehicles).get(vehicle) is some(latest) and position.time <= latest.time {
+    fails :stale and identical(self, old self)
+  }
+
+  // A known vehicle's later position is never refused.
+  claim if (old @vehicles).get(vehicle) is some(latest) and position.time > latest.time { succeeds }
+
+  (trip, cause) = match @vehicles.get(vehicle) {
+    some(latest) if position.time <= latest.time => fail Refusal.stale
+    some(latest) => (Trip { from: latest, to: position }, Cause.crossed)
+    none if @vehicles.size() >= max_vehicles => fail Refusal.full
+    none => (Trip.standing(position), Cause.appeared)
   }
 
   @vehicles.put(vehicle, position)
+  @tell_subscribers(edit tx, subscriber => subscriber.notices_for(vehicle, trip, cause))
+}
+
+fn State.tell_subscribers(edit self, edit tx: Tx, notices_for: fn(Subscriber) -> List<Notice>) {
+  for client in @subscribers.keys() {
+    notices = notices_for(@subscribers.at(client))
+    if notices.is_empty() { continue }
+    @subscribers.at_to_edit(client).announce(notices)
+    tx.wake_all(output_signal(client))
+  }
+}
+
+// ## Clients
+
+pub fn State.connect(edit self) -> ClientId {
+  @last_client += 1
+  @last_client
+}
+
+pub fn State.disconnect(edit self, client: ClientId) { @subscribers.remove(client) }
+
+pub fn State.is_subscriber(self, client: ClientId) -> Bool { @subscribers.has(client) }
+
+pub fn State.add_area(edit self, client: ClientId, name: Name, take area: Area) {
+  @subscribers.get_or_insert(client, Subscriber()).add_area(name, area, @vehicles)
+}
+
+// This is woken when another client's command gives this one notices.
+pub fn output_signal(client: ClientId) -> tasks.Notify { notices_added.derive(client) }
+
+pub fn State.has_output(self, client: ClientId) -> Bool {
+  @subscribers.get(client) is some(subscriber) and subscriber.has_output()
+}
+
+pub fn State.take_output(edit self, client: ClientId) -> Text {
+  @subscribers.at_to_edit(client).take_output()
 }

@@ -1,0 +1,84 @@
+// One subscriber's areas, the vehicles that are in each, and the notices that it has yet to be
+// sent.
+import shared_state { KeyQueue, Queue, Table, Visitor }
+import ./area { Area, Crossing }
+import ./position { Position, Trip }
+import ./protocol { Cause, Name, Notice, Refusal }
+
+// A vehicle is in `inside` exactly when its last notice for this area was an ENTER.
+type Watch { area: Frozen<Area>, inside: KeyQueue<Name> = KeyQueue() }
+
+pub type Subscriber { watches: Table<Name, Watch> = Table(), outbox: Queue<Text> = Queue() }
+
+pub fn Subscriber.new() -> Subscriber { Subscriber {} }
+
+pub fn Subscriber.visit_tables(edit self, edit visitor: Visitor) {
+  @watches.visit_with_rows(edit visitor, (watch, inner) => watch.inside.visit(edit inner))
+  @outbox.visit(edit visitor)
+}
+
+// Adds an area, with a notice for each vehicle that's already in it.
+pub fn Subscriber.add_area(
+  edit self,
+  name: Name,
+  take area: Area,
+  vehicles: Table<Name, Position>,
+) {
+  if @watches.has(name) { fail Refusal.exists }
+  inside = vehicles.keys_where((_, latest) => area.contains(latest.point)).sorted()
+  @watches.put(name, Watch { area: Frozen.of(area) })
+  @announce(inside.map(vehicle => {
+    Notice { direction: :enter, area: name, vehicle, at: vehicles.at(vehicle), cause: :added }
+  }))
+}
+
+// Returns the notices that a trip calls for, in the order that the vehicle came to them.
+pub fn Subscriber.notices_for(self, vehicle: Name, trip: Trip, cause: Cause) -> List<Notice> {
+  path = trip.path()
+  bounds = path.bounds()
+  var found = List<(Name, Crossing)>()
+  @watches.each((name, watch) => {
+    // A vehicle that counts as inside starts within the margin, so its leaving isn't skipped here.
+    if watch.area.is_in_reach(bounds) {
+      for crossing in watch.area.crossings(path, watch.inside.has(vehicle)) {
+        found.push((name, crossing))
+      }
+    }
+  })
+
+  found.sort_with((a, b) => a.1.is_before(b.1) or (not b.1.is_before(a.1) and a.0 < b.0))
+  found.map(((area, crossing)) => {
+    Notice {
+      direction: crossing.direction,
+      area,
+      vehicle,
+      at: trip.position_at(crossing.at),
+      cause,
+    }
+  })
+}
+
+// Nothing else changes who is inside an area, so that always agrees with what the subscriber hears.
+pub fn Subscriber.announce(edit self, notices: [Notice]) {
+  for notice in notices {
+    edit inside = @watches.at_to_edit(notice.area).inside
+    if inside.has(notice.vehicle) != (notice.direction is :leave) {
+      panic("entering and leaving have to alternate")
+    }
+
+    match notice.direction {
+      :enter => inside.push_back(notice.vehicle)
+      :leave => inside.remove(notice.vehicle)
+    }
+
+    @outbox.push_back(notice.line())
+  }
+}
+
+pub fn Subscriber.has_output(self) -> Bool { not @outbox.is_empty() }
+
+pub fn Subscriber.take_output(edit self) -> Text {
+  var text = ""
+  while @outbox.pop_front() is some(lines) { text.add(lines) }
+  text
+}
