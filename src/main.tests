@@ -157,3 +157,34 @@ test "notices alternate while an area is added and one van reports on three conn
     }
   })
 }
+
+// ## Removing
+
+test "removing an area ends its visits, and only its owner can" with scenarios {
+  with_server(() => {
+    _ = send("office", depot)
+    expect send("van", "POS van 1 5,5\nREMOVE depot\n") == "OK\nERR unknown\n"
+    expect send("office", "REMOVE depot\nREMOVE depot\n") == lines([
+      "ENTER depot van 1 5,5 appeared",
+      "LEAVE depot van 1 5,5 removed",
+      "OK",
+      "ERR unknown",
+    ])
+
+    _ = send("van", "POS van 2 50,5\nPOS van 3 6,6\n")
+    expect send("office", depot) == "ENTER depot van 3 6,6 added\nOK\n"
+  })
+}
+
+test "a van whose clock ran ahead can be forgotten, and start again" with scenarios {
+  with_server(() => {
+    _ = send("office", depot)
+    expect send("van", "POS van 9223372036854775807 5,5\nPOS van 2 6,6\n") == "OK\nERR stale\n"
+    expect send("van", "FORGET van\nFORGET van\nPOS van 2 6,6\n") == "OK\nERR unknown\nOK\n"
+    expect receive("office") == lines([
+      "ENTER depot van 9223372036854775807 5,5 appeared",
+      "LEAVE depot van 9223372036854775807 5,5 forgotten",
+      "ENTER depot van 2 6,6 appeared",
+    ])
+  })
+}

@@ -15,7 +15,9 @@ pub type Name = Text where 1 <= it.size <= 64 and it.bytes.all(byte => name_byte
 
 pub type Command =
   | position(vehicle: Name, position: Position)
+  | forget(vehicle: Name)
   | add_area(name: Name, drawing: Drawing)
+  | remove_area(name: Name)
   | ping
 
 // An area as a client gave it, before its shape is checked.
@@ -23,18 +25,21 @@ pub data Drawing { outline: Ring, holes: List<Ring>, margin: Margin }
 
 // Why a command changed nothing. The reply is ERR and the case's name.
 pub type Refusal =
-  | syntax  // A word is missing, left over or of the wrong form.
-  | range   // A number is outside its limits, or an area has too many corners.
-  | stale   // The position is no later than the vehicle's latest.
-  | shape   // A ring encloses nothing or meets a ring, or a hole is out of place.
-  | exists  // This connection already has an area of that name.
-  | full    // The broker has no room for it.
+  | syntax   // A word is missing, left over or of the wrong form.
+  | range    // A number is outside its limits, or an area has too many corners.
+  | stale    // The position is no later than the vehicle's latest.
+  | shape    // A ring encloses nothing or meets a ring, or a hole is out of place.
+  | exists   // This connection already has an area of that name.
+  | unknown  // There is no such vehicle, or this connection has no such area.
+  | full     // The broker has no room for it.
 
 // Why a notice was sent.
 pub type Cause =
-  | crossed   // The vehicle's path went in or out.
-  | appeared  // Its first position is in the area.
-  | added     // It was already there when the area was added.
+  | crossed    // The vehicle's path went in or out.
+  | appeared   // Its first position is in the area.
+  | added      // It was already there when the area was added.
+  | removed    // It was still there when the area was removed.
+  | forgotten  // It was there when a client had the broker forget it.
 
 pub data Notice { direction: Direction, area: Name, vehicle: Name, at: Position, cause: Cause }
 
@@ -61,6 +66,8 @@ pub fn parse(line: [u8]) -> Command? {
       name = arguments.first() else fail Refusal.syntax
       :add_area(parse_name(name), parse_drawing(arguments[1..]))
     }
+    "FORGET" => :forget(parse_only_name(arguments))
+    "REMOVE" => :remove_area(parse_only_name(arguments))
     "PING" => if arguments.is_empty() { :ping } else { fail Refusal.syntax }
     else => none
   }
@@ -78,6 +85,11 @@ fn parse_rings(words: [Str], margin: Margin) -> Drawing {
   rings = words.split_where(word => word == "HOLE").map(ring => ring.map(word => parse_point(word)))
   if rings.sum(ring => ring.size) > max_corners { fail Refusal.range }
   Drawing { outline: rings[0], holes: rings[1..], margin }
+}
+
+fn parse_only_name(words: [Str]) -> Name {
+  [word] = words else fail Refusal.syntax
+  parse_name(word)
 }
 
 fn parse_name(word: Str) -> Name { Name.of(word) else fail Refusal.syntax }

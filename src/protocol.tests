@@ -56,3 +56,8 @@ test "a malformed or oversized area is refused" {
   expect parse("AREA a MARGIN 100000000{" 0,0".repeat(2000)}") is not none
   expect parse("AREA a{" 0,0".repeat(2000)} HOLE 1,1") fails :range
 }
+
+expect parse("FORGET van") == :forget("van")
+expect parse("REMOVE depot") == :remove_area("depot")
+expect parse("FORGET") fails :syntax
+expect parse("REMOVE a b") fails :syntax

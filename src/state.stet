@@ -50,6 +50,13 @@ pub fn State.move_vehicle(edit self, edit tx: Tx, vehicle: Name, position: Posit
   @tell_subscribers(edit tx, subscriber => subscriber.notices_for(vehicle, trip, cause))
 }
 
+// This makes room for another vehicle, and is the way out for one whose clock ran far ahead.
+pub fn State.forget_vehicle(edit self, edit tx: Tx, vehicle: Name) {
+  latest = @vehicles.get(vehicle) else fail Refusal.unknown
+  @tell_subscribers(edit tx, subscriber => subscriber.farewells_for(vehicle, latest))
+  @vehicles.remove(vehicle)
+}
+
 fn State.tell_subscribers(edit self, edit tx: Tx, notices_for: fn(Subscriber) -> List<Notice>) {
   for client in @subscribers.keys() {
     notices = notices_for(@subscribers.at(client))
@@ -72,6 +79,11 @@ pub fn State.is_subscriber(self, client: ClientId) -> Bool { @subscribers.has(cl
 
 pub fn State.add_area(edit self, client: ClientId, name: Name, take area: Area) {
   @subscribers.get_or_insert(client, Subscriber()).add_area(name, area, @vehicles)
+}
+
+pub fn State.remove_area(edit self, client: ClientId, name: Name) {
+  edit subscriber = @subscribers.get_to_edit(client) else fail Refusal.unknown
+  subscriber.remove_area(name, @vehicles)
 }
 
 // This is woken when another client's command gives this one notices.

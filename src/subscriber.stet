@@ -32,6 +32,23 @@ pub fn Subscriber.add_area(
   }))
 }
 
+// Removes an area, with a notice for each vehicle that's still in it. So notices alternate even if
+// the name is used again.
+pub fn Subscriber.remove_area(edit self, name: Name, vehicles: Table<Name, Position>) {
+  inside = (@watches.get(name) else fail Refusal.unknown).inside.keys().sorted()
+  @announce(inside.map(vehicle => {
+    Notice { direction: :leave, area: name, vehicle, at: vehicles.at(vehicle), cause: :removed }
+  }))
+
+  @watches.remove(name)
+}
+
+// Returns the notices that take a forgotten vehicle out of its areas.
+pub fn Subscriber.farewells_for(self, vehicle: Name, latest: Position) -> List<Notice> {
+  areas = @watches.keys_where((_, watch) => watch.inside.has(vehicle)).sorted()
+  areas.map(area => Notice { direction: :leave, area, vehicle, at: latest, cause: :forgotten })
+}
+
 // Returns the notices that a trip calls for, in the order that the vehicle came to them.
 pub fn Subscriber.notices_for(self, vehicle: Name, trip: Trip, cause: Cause) -> List<Notice> {
   path = trip.path()

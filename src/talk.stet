@@ -72,6 +72,8 @@ fn run(client: ClientId, command: Command) {
   match command {
     :position(vehicle, position) =>
       shared_state.change(Shared, (state, tx) => state.move_vehicle(edit tx, vehicle, position))
+    :forget(vehicle) =>
+      shared_state.change(Shared, (state, tx) => state.forget_vehicle(edit tx, vehicle))
     :add_area(name, Drawing { outline, holes, margin }) => {
       polygon = Polygon(outline, holes) catch _ { fail Refusal.shape }
       shared_state.change(Shared, (state, _) => state.add_area(client, name, Area {
@@ -79,6 +81,7 @@ fn run(client: ClientId, command: Command) {
         margin,
       }))
     }
+    :remove_area(name) => shared_state.change(Shared, (state, _) => state.remove_area(client, name))
     :ping => {}
   }
 }

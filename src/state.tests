@@ -1,0 +1,93 @@
+import ./grid { Margin, Point }
+import ./shapes { shape }
+
+// With so few of each, random steps often use the same one.
+type Pick = Int where 0 <= it <= 1
+type Near = Int where -4 <= it <= 14
+type Tick = Int where -1 <= it <= 3
+
+type Step =
+  | report(van: Pick, tick: Tick, x: Near, y: Near)
+  | forget(van: Pick)
+  | add(client: Pick, area: Pick)
+  | remove(client: Pick, area: Pick)
+
+// Each area is a square of side 6. The two overlap, and the second client's have a margin.
+fn square(client: Pick, area: Pick) -> Area {
+  (low, high) = (4 * area, 4 * area + 6)
+  Area { polygon: shape("{low},{low} {high},{low} {high},{high} {low},{high}"), margin: 2 * client }
+}
+
+fn distance(point: Point, area: Pick) -> Int {
+  max(max((point.x - 4 * area - 3).abs(), (point.y - 4 * area - 3).abs()) - 3, 0)
+}
+
+// What the clients know from their replies and notices alone.
+type View {
+  vans: Map<Pick, Position> = Map(),
+  areas: Set<(Pick, Pick)> = Set(),
+  inside: Set<(Pick, Text, Text)> = Set(),
+}
+
+fn View.hear(edit self, client: Pick, line: Str) {
+  [verb, area, van, ..] = line.words().list() else panic("not a notice")
+  visit = (client, "{area}", "{van}")
+  expect @inside.has(visit) == (verb == "LEAVE")
+  if verb == "ENTER" { @inside.add(visit) } else { @inside.swap_remove(visit) }
+}
+
+fn View.take_step(edit self, edit state: State, step: Step) {
+  var tx = Tx.for_test()
+  match step {
+    :report(van, tick, x, y) => {
+      position = Position { time: (@vans.get(van)?.time else 10) + tick, point: Point { x, y } }
+      if @vans.has(van) and tick <= 0 {
+        expect state.move_vehicle(edit tx, "v{van}", position) fails :stale
+      } else {
+        state.move_vehicle(edit tx, "v{van}", position)
+        @vans[van] = position
+      }
+    }
+    :forget(van) => if @vans.swap_remove(van) is not none {
+      state.forget_vehicle(edit tx, "v{van}")
+    } else {
+      expect state.forget_vehicle(edit tx, "v{van}") fails :unknown
+    }
+    :add(client, area) => if @areas.add((client, area)) {
+      state.add_area(client, "a{area}", square(client, area))
+    } else {
+      expect state.add_area(client, "a{area}", square(client, area)) fails :exists
+    }
+    :remove(client, area) => if @areas.swap_remove((client, area)) {
+      state.remove_area(client, "a{area}")
+    } else {
+      expect state.remove_area(client, "a{area}") fails :unknown
+    }
+  }
+}
+
+fn View.check(self, client: Pick, area: Pick, van: Pick) {
+  is_inside = @inside.has((client, "a{area}", "v{van}"))
+  if @areas.has((client, area)) and @vans.get(van) is some(latest) {
+    if distance(latest.point, area) == 0 { expect is_inside }
+    if distance(latest.point, area) > 2 * client { expect not is_inside }
+  } else {
+    expect not is_inside
+  }
+}
+
+test "notices alternate, and leave each subscriber knowing where the vans are" (steps: List<Step>) {
+  var state = State {}, view = View {}
+  for step in steps {
+    view.take_step(edit state, step)
+    for client in 0..=1 {
+      if state.has_output(client) {
+        for line in state.take_output(client).lines() { view.hear(client, line) }
+      }
+
+      for area in 0..=1 {
+        for van in 0..=1 { view.check(client, area, van) }
+      }
+    }
+  }
+}
