@@ -6,6 +6,8 @@ import ./span { Fraction, Span, near_edge, path_end, path_start }
 
 pub data Area { polygon: Polygon, margin: Margin }
 
+pub fn Area.corners(self) -> Size { @polygon.edges.size }
+
 // If this is false, nothing inside the bounds is within the margin of the polygon.
 pub fn Area.is_in_reach(self, bounds: Bounds) -> Bool { @polygon.bounds.is_near(bounds, @margin) }
 

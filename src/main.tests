@@ -188,3 +188,50 @@ test "a van whose clock ran ahead can be forgotten, and start again" with scenar
     ])
   })
 }
+
+// ## Slow subscribers
+
+// A saw with 500 teeth, so a van that drives along it causes 1,000 notices.
+fn saw(name: Str) -> Text {
+  teeth = List.filled_by(1001, i => "{i * 10},{i % 2 * 10}")
+  "AREA {name} {teeth.join(" ")} 5000,-10\n"
+}
+
+fn drive_along_saw(vehicle: Str, time: Int) {
+  expect send("van", "POS {vehicle} {time} {time % 2 * 10_000},5\n") == "OK\n"
+}
+
+test "a subscriber that stops reading is cut off with no gap, and holds nobody up" with scenarios {
+  long_name = "n".repeat(64)
+  with_server(() => {
+    expect send("slow", saw(long_name)) == "OK\n"
+    expect send("prompt", saw(long_name)) == "OK\n"
+    var heard = ""
+    for time in 0..=60 {
+      drive_along_saw(long_name, time)
+      heard.add(receive("prompt"))
+    }
+
+    expect heard.count("\n") == 60_000
+    reply = write_bytes("slow", "", 10s)
+    expect reply.is_closed()
+    expect reply.bytes().ends_with("crossed\nBYE slow\n")
+    expect reply.bytes().size > 8 << 20
+    expect heard.bytes.starts_with(reply.bytes()[..reply.bytes().size - "BYE slow\n".size])
+  })
+}
+
+test "a shutdown delivers the notices that were waiting" with scenarios {
+  with_server(() => {
+    expect send("office", saw("saw")) == "OK\n"
+    for time in 0..=10 { drive_along_saw("van", time) }
+
+    (_, heard) = tasks.all(send_sigterm, () => {
+      _ = tasks.sleep(500ms)
+      receive("office")
+    })
+
+    expect heard.count("crossed\n") == 10_000
+    expect heard.ends_with("BYE shutdown\n")
+  })
+}

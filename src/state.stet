@@ -5,17 +5,24 @@ import tasks
 import ./area { Area }
 import ./position { Position, Trip }
 import ./protocol { Cause, Name, Notice, Refusal }
-import ./subscriber { Subscriber }
+import ./subscriber { Output, Quota, Subscriber }
 
-const max_vehicles = 100_000
 const notices_added = tasks.Notify.new()
 
 // Each connection has an id, which is never used again.
 pub type ClientId = Int
 
+// Tests make these smaller.
+data Limits {
+  vehicles: Size = 100_000,
+  corners: Size = 500_000,  // in everyone's areas, which bounds the work for one position
+  quota: Quota = Quota {},
+}
+
 pub shared port Shared = SharedState<State>
 
 pub type State {
+  limits: Limits = Limits {},
   vehicles: Table<Name, Position> = Table(),           // each vehicle's latest position
   subscribers: Table<ClientId, Subscriber> = Table(),  // the clients that have added an area
   last_client: ClientId = 0,
@@ -42,7 +49,7 @@ pub fn State.move_vehicle(edit self, edit tx: Tx, vehicle: Name, position: Posit
   (trip, cause) = match @vehicles.get(vehicle) {
     some(latest) if position.time <= latest.time => fail Refusal.stale
     some(latest) => (Trip { from: latest, to: position }, Cause.crossed)
-    none if @vehicles.size() >= max_vehicles => fail Refusal.full
+    none if @vehicles.size() >= @limits.vehicles => fail Refusal.full
     none => (Trip.standing(position), Cause.appeared)
   }
 
@@ -78,7 +85,11 @@ pub fn State.disconnect(edit self, client: ClientId) { @subscribers.remove(clien
 pub fn State.is_subscriber(self, client: ClientId) -> Bool { @subscribers.has(client) }
 
 pub fn State.add_area(edit self, client: ClientId, name: Name, take area: Area) {
-  @subscribers.get_or_insert(client, Subscriber()).add_area(name, area, @vehicles)
+  var corners = area.corners()
+  @subscribers.each((_, subscriber) => corners += subscriber.corners)
+  if corners > @limits.corners { fail Refusal.full }
+
+  @subscribers.get_or_insert(client, Subscriber(@limits.quota)).add_area(name, area, @vehicles)
 }
 
 pub fn State.remove_area(edit self, client: ClientId, name: Name) {
@@ -93,6 +104,6 @@ pub fn State.has_output(self, client: ClientId) -> Bool {
   @subscribers.get(client) is some(subscriber) and subscriber.has_output()
 }
 
-pub fn State.take_output(edit self, client: ClientId) -> Text {
+pub fn State.take_output(edit self, client: ClientId) -> Output {
   @subscribers.at_to_edit(client).take_output()
 }

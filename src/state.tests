@@ -82,7 +82,7 @@ test "notices alternate, and leave each subscriber knowing where the vans are" (
     view.take_step(edit state, step)
     for client in 0..=1 {
       if state.has_output(client) {
-        for line in state.take_output(client).lines() { view.hear(client, line) }
+        for line in state.take_output(client).text.lines() { view.hear(client, line) }
       }
 
       for area in 0..=1 {
@@ -90,4 +90,57 @@ test "notices alternate, and leave each subscriber knowing where the vans are" (
       }
     }
   }
+}
+
+// ## Limits
+
+fn State.report(edit self, vehicle: Name, time: Tick, x: Near) {
+  var tx = Tx.for_test()
+  @move_vehicle(edit tx, vehicle, Position { time, point: Point { x, y: 5 } })
+}
+
+test "a full broker takes no new vehicle until one is forgotten" {
+  var state = State { limits: Limits { vehicles: 1 } }, tx = Tx.for_test()
+  state.report("van", 1, 0)
+  expect state.report("bus", 1, 0) fails :full
+  state.report("van", 2, 0)
+  state.forget_vehicle(edit tx, "van")
+  state.report("bus", 1, 0)
+}
+
+test "corners are limited for each subscriber and in all, and come free again" {
+  var state = State { limits: Limits { corners: 12, quota: Quota { corners: 8 } } }
+  for name in ["a", "b"] { state.add_area(0, name, square(0, 0)) }
+  expect state.add_area(0, "c", square(0, 0)) fails :full
+  state.add_area(1, "a", square(0, 0))
+  expect state.add_area(1, "b", square(0, 0)) fails :full
+
+  state.remove_area(0, "a")
+  state.add_area(0, "c", square(0, 0))
+  state.disconnect(0)
+  state.add_area(1, "b", square(0, 0))
+}
+
+test "a subscriber with too many vehicles inside is cut off" {
+  var state = State { limits: Limits { quota: Quota { visits: 1 } } }
+  state.add_area(0, "a", square(0, 0))
+  state.report("van", 1, 6)
+  state.report("van", 2, 7)
+  state.report("bus", 1, 6)
+  expect not state.take_output(0).is_last
+  state.report("cab", 1, 6)
+  state.report("cab", 2, 7)
+  expect state.take_output(0)
+    == Output { text: "ENTER a cab 1 6,5 appeared\nBYE full\n", is_last: true }
+}
+
+test "a subscriber that's behind is cut off with no gap, and can't start again" {
+  var state = State { limits: Limits { quota: Quota { backlog: 1 } } }
+  state.add_area(0, "a", square(0, 0))
+  state.report("van", 1, 6)
+  state.remove_area(0, "a")
+  state.add_area(0, "b", square(0, 0))
+  state.report("van", 2, 7)
+  expect state.take_output(0)
+    == Output { text: "ENTER a van 1 6,5 appeared\nBYE slow\n", is_last: true }
 }

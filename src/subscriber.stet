@@ -8,9 +8,27 @@ import ./protocol { Cause, Name, Notice, Refusal }
 // A vehicle is in `inside` exactly when its last notice for this area was an ENTER.
 type Watch { area: Frozen<Area>, inside: KeyQueue<Name> = KeyQueue() }
 
-pub type Subscriber { watches: Table<Name, Watch> = Table(), outbox: Queue<Text> = Queue() }
+// One subscriber's share of the broker. Tests make it smaller.
+pub data Quota {
+  corners: Size = 50_000,    // in all of its areas
+  visits: Size = 1_000_000,  // vehicles inside, added up over its areas
+  backlog: Size = 8 << 20,   // bytes of notices that it has yet to be sent
+}
 
-pub fn Subscriber.new() -> Subscriber { Subscriber {} }
+pub type Subscriber {
+  quota: Quota,
+  watches: Table<Name, Watch> = Table(),
+  pub readonly corners: Size = 0,
+  visits: Size = 0,
+  outbox: Queue<Text> = Queue(),
+  backlog: Size = 0,
+  is_cut_off: Bool = false,
+}
+
+// Lines to send. If `is_last` is set, the connection ends after them.
+pub data Output { text: Text, is_last: Bool = false }
+
+pub fn Subscriber.new(quota: Quota) -> Subscriber { Subscriber { quota } }
 
 pub fn Subscriber.visit_tables(edit self, edit visitor: Visitor) {
   @watches.visit_with_rows(edit visitor, (watch, inner) => watch.inside.visit(edit inner))
@@ -25,6 +43,8 @@ pub fn Subscriber.add_area(
   vehicles: Table<Name, Position>,
 ) {
   if @watches.has(name) { fail Refusal.exists }
+  if @corners + area.corners() > @quota.corners { fail Refusal.full }
+  @corners += area.corners()
   inside = vehicles.keys_where((_, latest) => area.contains(latest.point)).sorted()
   @watches.put(name, Watch { area: Frozen.of(area) })
   @announce(inside.map(vehicle => {
@@ -35,7 +55,9 @@ pub fn Subscriber.add_area(
 // Removes an area, with a notice for each vehicle that's still in it. So notices alternate even if
 // the name is used again.
 pub fn Subscriber.remove_area(edit self, name: Name, vehicles: Table<Name, Position>) {
-  inside = (@watches.get(name) else fail Refusal.unknown).inside.keys().sorted()
+  watch = @watches.get(name) else fail Refusal.unknown
+  inside = watch.inside.keys().sorted()
+  @corners -= watch.area.corners()
   @announce(inside.map(vehicle => {
     Notice { direction: :leave, area: name, vehicle, at: vehicles.at(vehicle), cause: :removed }
   }))
@@ -77,6 +99,12 @@ pub fn Subscriber.notices_for(self, vehicle: Name, trip: Trip, cause: Cause) -> 
 
 // Nothing else changes who is inside an area, so that always agrees with what the subscriber hears.
 pub fn Subscriber.announce(edit self, notices: [Notice]) {
+  if @is_cut_off { return }
+
+  // Only earlier notices count, so that no single command is too much for a prompt reader.
+  if @backlog > @quota.backlog { return @cut_off("slow") }
+
+  var lines = ""
   for notice in notices {
     edit inside = @watches.at_to_edit(notice.area).inside
     if inside.has(notice.vehicle) != (notice.direction is :leave) {
@@ -88,14 +116,33 @@ pub fn Subscriber.announce(edit self, notices: [Notice]) {
       :leave => inside.remove(notice.vehicle)
     }
 
-    @outbox.push_back(notice.line())
+    @visits += if notice.direction is :enter { 1 } else { -1 }
+    lines.add(notice.line())
   }
+
+  if not lines.is_empty() { @add_output(lines) }
+  if @visits > @quota.visits { @cut_off("full") }
+}
+
+// Drops the areas at once. The subscriber still gets its earlier notices, and then the reason.
+fn Subscriber.cut_off(edit self, reason: Str) {
+  @watches = Table()
+  @corners = 0
+  @visits = 0
+  @is_cut_off = true
+  @add_output("BYE {reason}\n")
+}
+
+fn Subscriber.add_output(edit self, take lines: Text) {
+  @backlog += lines.size
+  @outbox.push_back(lines)
 }
 
 pub fn Subscriber.has_output(self) -> Bool { not @outbox.is_empty() }
 
-pub fn Subscriber.take_output(edit self) -> Text {
+pub fn Subscriber.take_output(edit self) -> Output {
   var text = ""
   while @outbox.pop_front() is some(lines) { text.add(lines) }
-  text
+  @backlog = 0
+  Output { text, is_last: @is_cut_off }
 }

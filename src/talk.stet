@@ -1,11 +1,13 @@
 // Handles one connection: it reads each line, carries it out, and sends replies and notices.
 import net
 import shared_state
+import server/config
 import server/listener
 import ./area { Area }
 import ./polygon { Polygon }
 import ./protocol { Command, Drawing, Refusal }
 import ./state { ClientId, Shared }
+import ./subscriber { Output }
 
 const max_line_size = 64 << 10
 
@@ -26,49 +28,58 @@ fn disconnect(client: ClientId) {
 
 pub fn handle_connection(edit connection: listener.Connection) {
   session = Session { client: shared_state.change(Shared, (state, _) => state.connect()) }
+  client = session.client
   loop {
-    line = next_line(edit connection, session.client)
-    reply = answer(session.client, line)
+    // Without a line, there are notices to send.
+    line = read_line_or_notices(edit connection, client)
+    reply = if line is some(whole) { answer(client, whole) } else { Output { text: "" } }
 
     // Notices go ahead of the reply, so a client that has its reply has heard all that came before.
-    send_notices(edit connection, session.client)
-
-    // The client may be speaking some other protocol, so nothing more that it sends is run.
-    connection.send(reply else return connection.send("BYE bad\n"))
+    for output in [take_notices(client), reply] {
+      connection.send(output.text)
+      if output.is_last { return }
+    }
   }
 }
 
-// Waits for the client's next line, and meanwhile sends its notices.
-fn next_line(edit connection: listener.Connection, client: ClientId) -> List<u8> {
+fn read_line_or_notices(edit connection: listener.Connection, client: ClientId) -> List<u8>? {
   if shared_state.read(Shared, state => state.is_subscriber(client)) {
     connection.idle_timeout = forever  // It may only listen. TCP keepalive drops a dead one.
   }
 
-  loop {
-    connection.mark_idle()  // A shutdown doesn't wait for a connection that is between requests.
-    line =
-      connection.read_line_or(max_line_size, state.output_signal(client), () => has_output(client))
-    if line is some(whole) { return whole }
-    send_notices(edit connection, client)
+  connection.mark_idle()  // A shutdown doesn't wait for a connection that is between requests.
+  signal = state.output_signal(client)
+  connection.read_line_or(max_line_size, signal, () => has_notices(client)) catch :draining {
+    // A shutdown stops the reading, but the notices that are waiting still go out.
+    if has_notices(client) { none } else { fail listener.EndReason.draining }
   }
 }
 
-fn has_output(client: ClientId) -> Bool {
+fn has_notices(client: ClientId) -> Bool {
   shared_state.read(Shared, state => state.has_output(client))
 }
 
-fn send_notices(edit connection: listener.Connection, client: ClientId) {
-  if not has_output(client) { return }
-  connection.send(shared_state.change(Shared, (state, _) => state.take_output(client)))
+fn take_notices(client: ClientId) -> Output {
+  if not has_notices(client) { return Output { text: "" } }
+  shared_state.change(Shared, (state, _) => state.take_output(client))
 }
 
-// Returns none if the line isn't a command.
-fn answer(client: ClientId, line: [u8]) -> Text? {
-  run(client, try protocol.parse(line)) catch refusal { return "ERR {refusal.name}\n" }
-  "OK\n"
+fn answer(client: ClientId, line: [u8]) -> Output {
+  {
+    // After a line that isn't a command, nothing more is run, as it may be some other protocol.
+    command = protocol.parse(line) else return Output { text: "BYE bad\n", is_last: true }
+    run(client, command)
+  } catch refusal {
+    return Output { text: "ERR {refusal.name}\n" }
+  }
+
+  Output { text: "OK\n" }
 }
 
 fn run(client: ClientId, command: Command) {
+  adds_data = command is :position(_, _) | :add_area(_, _)
+  if adds_data and not config.has_memory_for_growth() { fail Refusal.full }
+
   match command {
     :position(vehicle, position) =>
       shared_state.change(Shared, (state, tx) => state.move_vehicle(edit tx, vehicle, position))
@@ -76,10 +87,8 @@ fn run(client: ClientId, command: Command) {
       shared_state.change(Shared, (state, tx) => state.forget_vehicle(edit tx, vehicle))
     :add_area(name, Drawing { outline, holes, margin }) => {
       polygon = Polygon(outline, holes) catch _ { fail Refusal.shape }
-      shared_state.change(Shared, (state, _) => state.add_area(client, name, Area {
-        polygon,
-        margin,
-      }))
+      area = Area { polygon, margin }
+      shared_state.change(Shared, (state, _) => state.add_area(client, name, area))
     }
     :remove_area(name) => shared_state.change(Shared, (state, _) => state.remove_area(client, name))
     :ping => {}
