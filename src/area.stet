@@ -1,6 +1,6 @@
 // When a vehicle enters and leaves an area. It enters on touching the polygon, and leaves on going
 // further than the margin from it.
-import ./grid { Bounds, Margin, Point, Segment }
+import ./grid { Bounds, Margin, Segment }
 import ./polygon { Polygon }
 import ./span { Fraction, Span, near_edge, path_end, path_start }
 
@@ -10,11 +10,6 @@ pub fn Area.corners(self) -> Size { @polygon.edges.size }
 
 // If this is false, nothing inside the bounds is within the margin of the polygon.
 pub fn Area.is_in_reach(self, bounds: Bounds) -> Bool { @polygon.bounds.is_near(bounds, @margin) }
-
-pub fn Area.contains(self, point: Point) -> Bool {
-  standing = Segment { from: point, to: point }
-  @is_in_reach(standing.bounds()) and not @crossings(standing, was_inside: false).is_empty()
-}
 
 pub type Direction = enter | leave
 

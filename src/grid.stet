@@ -34,6 +34,10 @@ pub fn Bounds.including(self, point: Point) -> Bounds {
   }
 }
 
+pub fn Bounds.has(self, point: Point) -> Bool {
+  @low.x <= point.x <= @high.x and @low.y <= point.y <= @high.y
+}
+
 pub fn Bounds.is_near(self, other: Bounds, margin: Margin) -> Bool {
   @low.x - margin <= other.high.x
     and other.low.x <= @high.x + margin

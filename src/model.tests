@@ -84,10 +84,14 @@ fn steps(rings: [Ring], path: Segment) -> List<Share> {
   all
 }
 
+fn scaled_up(rings: [Ring], factor: Int) -> List<List<Spot>> {
+  rings.map(corners => corners.map(corner => (corner.x * factor, corner.y * factor)))
+}
+
 fn model(rings: [Ring], margin: Int, path: Segment, was_inside: Bool) -> List<(Direction, Share)> {
   var found = List<(Direction, Share)>(), is_inside = was_inside, previous = (0, 1)
   for (part, whole) in steps(rings, path) {
-    scaled = rings.map(corners => corners.map(corner => (corner.x * whole, corner.y * whole)))
+    scaled = scaled_up(rings, whole)
     x = path.from.x * (whole - part) + path.to.x * part
     y = path.from.y * (whole - part) + path.to.y * part
     if is_inside != is_within(scaled, (x, y), if is_inside { margin * whole } else { 0 }) {
@@ -123,6 +127,7 @@ fn compare(rings: [Ring], margin: SmallMargin, route: [Point]) {
     expected = model(rings, margin, path, is_inside)
     expect actual(area, path, is_inside) == expected
     expect actual(large, Segment { from: zoomed(path.from), to: zoomed(to) }, is_inside) == expected
+    expect area.polygon.contains(to) == is_within(scaled_up(rings, 1), (to.x, to.y), 0)
     if expected.size % 2 == 1 { is_inside = not is_inside }
   }
 }

@@ -66,26 +66,31 @@ fn meets_any(edge: Segment, others: [Segment]) -> Bool {
   )
 }
 
-// Whether a ray from the point to the right crosses an odd number of the edges. For a point on an
-// edge, the answer may be either.
+// Whether the point is on an edge, or a ray from it to the right crosses an odd number of them.
 fn encloses(edges: [Segment], point: Point) -> Bool {
-  crossed = edges.count(edge => {
-    is_level = (edge.from.y > point.y) != (edge.to.y > point.y)
-    is_level and (edge.side(point) > 0) == (edge.dy() > 0)
-  })
+  var is_odd = false
+  for edge in edges {
+    if point.y < min(edge.from.y, edge.to.y) or max(edge.from.y, edge.to.y) < point.y { continue }
+    side = edge.side(point)
+    if side == 0 and edge.bounds().has(point) { return true }
 
-  crossed % 2 == 1
+    // An edge has its lower end and not its upper one, so a ray through a corner is counted right.
+    is_level = (edge.from.y > point.y) != (edge.to.y > point.y)
+    is_odd = is_odd != (is_level and (side > 0) == (edge.dy() > 0))
+  }
+
+  is_odd
+}
+
+pub fn Polygon.contains(self, point: Point) -> Bool {
+  @bounds.has(point) and encloses(@edges, point)
 }
 
 // Returns stretches of the path that are in the polygon. They leave out nothing but places where
 // the path touches or follows an edge.
 pub fn Polygon.interior(self, path: Segment) -> List<Span> {
   if path.from == path.to {
-    return if encloses(@edges, path.from) {
-      [Span { start: path_start, end: path_end }]
-    } else {
-      []
-    }
+    return if @contains(path.from) { [Span { start: path_start, end: path_end }] } else { [] }
   }
 
   // Follow the path's whole line, moved a hair to the left so that it goes through no corner. It

@@ -45,7 +45,7 @@ pub fn Subscriber.add_area(
   if @watches.has(name) { fail Refusal.exists }
   if @corners + area.corners() > @quota.corners { fail Refusal.full }
   @corners += area.corners()
-  inside = vehicles.keys_where((_, latest) => area.contains(latest.point)).sorted()
+  inside = vehicles.keys_where((_, latest) => area.polygon.contains(latest.point)).sorted()
   @watches.put(name, Watch { area: Frozen.of(area) })
   @announce(inside.map(vehicle => {
     Notice { direction: :enter, area: name, vehicle, at: vehicles.at(vehicle), cause: :added }
