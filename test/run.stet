@@ -1,7 +1,95 @@
-// Tries the built server on real sockets. Its path is in PROGRAM, and a free port is in PORT.
+// Tries the built server on real sockets, at its largest sizes. Its path is in PROGRAM, and a free
+// port is in PORT.
 import exec
 import net
 import settings
+import tasks
+
+type Client { socket: net.Conn, unread: Text = "" }
+
+fn Client.new(port: net.Port) -> Client { Client { socket: net.connect("127.0.0.1", port) } }
+
+// Sends the commands, and returns the replies and notices up to the last one's reply.
+fn Client.ask(edit self, commands: [Text]) -> List<Text> {
+  var heard = List<Text>()
+  for batch in commands.chunks(500) {
+    @socket.add("{batch.join("\n")}\n".bytes)
+    var replies = 0
+    while replies < batch.size {
+      @unread.add((@socket.next() else panic("the server hung up")).utf8_lossy())
+      (whole, rest) = @unread.cut_last('\n')
+      partial: Text = rest else continue
+      for line in whole.lines() {
+        if line == "OK" or line.starts_with("ERR") { replies += 1 }
+        heard.push(line)
+      }
+
+      @unread = partial
+    }
+  }
+
+  heard
+}
+
+fn check(heard: [Text], prefix: Str, expected: Int) {
+  count = heard.count(line => line.starts_with(prefix))
+  if count != expected {
+    panic("{count} lines began with {prefix}, and not {expected}")
+  }
+}
+
+// An area with 2,000 corners. The line y = 500 goes in or out of it 1,998 times.
+fn saw(name: Str) -> Text {
+  teeth = List.filled_by(1999, i => "{i * 100},{i % 2 * 1000}")
+  "AREA {name} MARGIN 1 {teeth.join(" ")} 100000,-1000"
+}
+
+fn many_connections(port: net.Port) {
+  var office = Client(port), vans = List.filled_by(200, _ => Client(port))
+  check(office.ask(["AREA depot 0,0 10,0 10,10 0,10"]), "OK", 1)
+  tasks.each(edit vans, (i, van) => {
+    passes = List.filled_by(101, time => "POS v{i} {time} {time % 2 * 30 - 10},5")
+    check(van.ask(passes + ["FORGET v{i}"]), "OK", 102)
+  })
+
+  heard = office.ask(["PING"])
+  for i in 0..vans.size {
+    notices = heard.filter(line => line.contains(" v{i} "))
+    if notices.size != 200 { panic("v{i} had {notices.size} notices") }
+    for index, notice in notices {
+      if notice.starts_with("ENTER") != (index % 2 == 0) { panic("v{i} didn't alternate") }
+    }
+  }
+
+  check(office.ask(["REMOVE depot"]), "OK", 1)
+}
+
+fn most_corners(port: net.Port) {
+  var offices = List.filled_by(10, _ => Client(port)), van = Client(port)
+  for edit office in offices {
+    heard = office.ask(List.filled_by(26, i => saw("saw-{i}")))
+    check(heard, "OK", 25)
+    check(heard, "ERR full", 1)
+  }
+
+  check(van.ask([saw("another")]), "ERR full", 1)
+  check(van.ask(["POS v 1 -1000000000,500", "POS v 2 1000000000,500", "FORGET v"]), "OK", 3)
+  for edit office in offices {
+    heard = office.ask(["PING"])
+    check(heard, "ENTER", 25 * 999)
+    check(heard, "LEAVE", 25 * 999)
+  }
+}
+
+// This also shows that the corners of closed connections come free.
+fn most_vehicles(port: net.Port) {
+  var office = Client(port)
+  heard = office.ask(List.filled_by(100_001, i => "POS v{i} 1 {i * 2},0"))
+  check(heard, "OK", 100_000)
+  check(heard, "ERR full", 1)
+  check(office.ask([saw("saw")]), "ENTER", 99_901)
+  check(office.ask(["REMOVE saw"]), "LEAVE", 99_901)
+}
 
 fn main() {
   program = Env.get("PROGRAM") else panic("PROGRAM isn't set")
@@ -11,12 +99,9 @@ fn main() {
     else panic("the server didn't start")
   if Exec.stream(server, :output)?.next() is none { panic("the server didn't start") }
 
-  var clients = List<net.Conn>()
-  for _ in 0..100 { clients.push(net.connect("127.0.0.1", port)) }
-  for i, client in clients { client.add("POS van-{i} 1 0,0\n".bytes) }
-  for client in clients {
-    if (client.next() else []) != "OK\n" { panic("a position was refused") }
-  }
+  many_connections(port)
+  most_corners(port)
+  most_vehicles(port)
 
   if exec.stop(server, :term, 10s) is not :exited(0) { panic("the server didn't stop cleanly") }
 }
