@@ -51,10 +51,12 @@ spec fn is_in_order(crossings: [Crossing]) -> Bool {
   every i in 1..crossings.size { crossings[i - 1].is_before(crossings[i]) }
 }
 
+// Leaving at the stretch's very end is allowed, unless the path ends there too.
 spec fn never_leaves_in(crossings: [Crossing], stretch: Span) -> Bool {
   every crossing in crossings {
     if crossing.direction is :leave {
-      crossing.at.is_before(stretch.start) or not crossing.at.is_before(stretch.end)
+      crossing.at.is_before(path_end)
+        and (crossing.at.is_before(stretch.start) or not crossing.at.is_before(stretch.end))
     }
   }
 }

@@ -46,6 +46,8 @@ pub fn State.move_vehicle(edit self, edit tx: Tx, vehicle: Name, position: Posit
   // A known vehicle's later position is never refused.
   claim if (old @vehicles).get(vehicle) is some(latest) and position.time > latest.time { succeeds }
 
+  claim if succeeds { @vehicles.get(vehicle) == position }
+
   (trip, cause) = match @vehicles.get(vehicle) {
     some(latest) if position.time <= latest.time => fail Refusal.stale
     some(latest) => (Trip { from: latest, to: position }, Cause.crossed)
