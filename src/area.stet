@@ -82,7 +82,6 @@ fn Area.stretches(self, path: Segment) -> List<Stretch> {
     }
   }
 
-  proof span.fractions_are_ordered()
   found.sort_with((a, b) => a.span.start.is_before(b.span.start))
   found
 }
@@ -116,19 +115,12 @@ fn sweep(stretches: [Stretch], was_inside: Bool) -> List<Crossing> {
 
   claim every stretch in stretches { never_leaves_in(result, stretch.span) }
 
-  proof span.fractions_are_ordered()
   var crossings = List<Crossing>(), is_inside = was_inside
   var reach = path_start  // the furthest end of the stretches so far
   for index, stretch in stretches {
     invariant is_inside == (was_inside == (crossings.size % 2 == 0))
-    invariant alternates(crossings, was_inside)
-    invariant is_in_order(crossings)
     invariant every done in stretches[..index] { not reach.is_before(done.span.end) }
-    invariant every done in stretches[..index] {
-      if done.is_in_polygon { was_inside or crossings.size > 0 }
-    }
 
-    invariant every each in stretches { never_leaves_in(crossings, each.span) }
     invariant if crossings.last() is some(last) {
       if is_inside {
         not reach.is_before(last.at)

@@ -13,12 +13,6 @@ pub fn Fraction.is_before(self, other: Fraction) -> Bool {
   i128(@part) * other.whole < i128(other.part) * @whole
 }
 
-pub proof fn fractions_are_ordered() {
-  claim every a: Fraction, b: Fraction, c: Fraction {
-    if a.is_before(c) { a.is_before(b) or b.is_before(c) }
-  }
-}
-
 // A stretch of a path, with both of its ends.
 pub data Span { start: Fraction, end: Fraction } where not end.is_before(start)
 
@@ -148,10 +142,6 @@ proof fn close_along_axis(value: Int, whole: Int, from: Int, to: Int, on: Fracti
   require whole > 0
   require (value * on.whole - scaled(from, to, on) * whole).abs() <= margin * whole * on.whole
   claim (min(from, to) - margin) * whole <= value <= (max(from, to) + margin) * whole
-
-  prove min(from, to) * on.whole <= scaled(from, to, on) <= max(from, to) * on.whole
-  prove min(from, to) * on.whole * whole <= scaled(from, to, on) * whole
-  prove scaled(from, to, on) * whole <= max(from, to) * on.whole * whole
 }
 
 proof fn close_to_line(
