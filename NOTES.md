@@ -14,3 +14,15 @@
 4. A van that stays within my margin of the area never leaves it.
 5. I get my notices in the order that they happened, with none missing. If I can't keep up, I'm cut off, and nobody waits for me.
 6. I hear only of my own areas, and nobody else can change them.
+
+## Other rules
+- At one place on a path, entering comes before leaving, and then areas go by name. So over a shared border, a van enters the new zone before it leaves the old one.
+- A LEAVE names the last place at which the van still counted as inside. A half is rounded up.
+- The notices from one AREA or REMOVE go by vehicle name, and those from one FORGET by area name.
+- A van that's only within the margin of a new area, or that first appears there, is outside.
+- However long the silence between two positions, the path is straight. An area that was added during it is compared with the whole path.
+- A ring may run either way, and may repeat a corner twice running or end with its first.
+- A subscriber that reconnects adds its areas again, and hears which vans are inside now, but not what it missed.
+- Closing the sending side of a connection ends it.
+- Command words are in capitals, and a blank line gets `ERR syntax`.
+- When memory is nearly full, POS and AREA get `ERR full`. A command that runs out of memory ends its own connection.
