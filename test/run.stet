@@ -1,42 +1,7 @@
-// Tries the built server on real sockets, at its largest sizes. Its path is in PROGRAM, and a free
-// port is in PORT.
-import exec
+// Tries the built server on real sockets, at its largest sizes.
 import net
-import settings
 import tasks
-
-type Client { socket: net.Conn, unread: Text = "" }
-
-fn Client.new(port: net.Port) -> Client { Client { socket: net.connect("127.0.0.1", port) } }
-
-// Sends the commands, and returns the replies and notices up to the last one's reply.
-fn Client.ask(edit self, commands: [Text]) -> List<Text> {
-  var heard = List<Text>()
-  for batch in commands.chunks(500) {
-    @socket.add("{batch.join("\n")}\n".bytes)
-    var replies = 0
-    while replies < batch.size {
-      @unread.add((@socket.next() else panic("the server hung up")).utf8_lossy())
-      (whole, rest) = @unread.cut_last('\n')
-      partial: Text = rest else continue
-      for line in whole.lines() {
-        if line == "OK" or line.starts_with("ERR") { replies += 1 }
-        heard.push(line)
-      }
-
-      @unread = partial
-    }
-  }
-
-  heard
-}
-
-fn check(heard: [Text], prefix: Str, expected: Int) {
-  count = heard.count(line => line.starts_with(prefix))
-  if count != expected {
-    panic("{count} lines began with {prefix}, and not {expected}")
-  }
-}
+import ./harness { Client, check, with_server }
 
 // An area with 2,000 corners. The line y = 500 goes in or out of it 1,998 times.
 fn saw(name: Str) -> Text {
@@ -92,16 +57,9 @@ fn most_vehicles(port: net.Port) {
 }
 
 fn main() {
-  program = Env.get("PROGRAM") else panic("PROGRAM isn't set")
-  port = settings.port("PORT") else panic("PORT isn't set")
-  command = exec.any_program(program, ["--listen", "127.0.0.1:{port}"])
-  :started(server) = exec.start(command, exec.Start { output: :pipe, error: :inherit })
-    else panic("the server didn't start")
-  if Exec.stream(server, :output)?.next() is none { panic("the server didn't start") }
-
-  many_connections(port)
-  most_corners(port)
-  most_vehicles(port)
-
-  if exec.stop(server, :term, 10s) is not :exited(0) { panic("the server didn't stop cleanly") }
+  with_server([], port => {
+    many_connections(port)
+    most_corners(port)
+    most_vehicles(port)
+  })
 }

@@ -1,0 +1,56 @@
+// What the scripts share: starting the built server, and talking to it.
+import exec
+import net
+import settings
+
+// The server's path is in PROGRAM, and a free port is in PORT. It has to stop cleanly afterward.
+pub fn with_server<E>(variables: List<exec.EnvVar>, scenario: fn(net.Port) fails E) {
+  program = Env.get("PROGRAM") else panic("PROGRAM isn't set")
+  port = settings.port("PORT") else panic("PORT isn't set")
+  command = exec.any_program(program, ["--listen", "127.0.0.1:{port}"])
+  start = exec.Start { output: :pipe, error: :inherit, settings: variables }
+  :started(server) = exec.start(command, start) else panic("the server didn't start")
+  if Exec.stream(server, :output)?.next() is none { panic("the server didn't start") }
+
+  scenario(port)
+
+  if exec.stop(server, :term, 10s) is not :exited(0) { panic("the server didn't stop cleanly") }
+}
+
+pub type Client { socket: net.Conn, unread: Text = "" }
+
+pub fn Client.new(port: net.Port) -> Client { Client { socket: net.connect("127.0.0.1", port) } }
+
+// Sends the commands, and returns the replies and notices up to the last one's reply.
+pub fn Client.ask(edit self, commands: [Text]) -> List<Text> {
+  var heard = List<Text>()
+  for batch in commands.chunks(500) {
+    @socket.add("{batch.join("\n")}\n".bytes)
+    var replies = 0
+    while replies < batch.size {
+      @unread.add((@socket.next() else panic("the server hung up")).utf8_lossy())
+      (whole, rest) = @unread.cut_last('\n')
+      partial: Text = rest else continue
+      for line in whole.lines() {
+        if line == "OK" or line.starts_with("ERR") { replies += 1 }
+        heard.push(line)
+      }
+
+      @unread = partial
+    }
+  }
+
+  heard
+}
+
+pub fn Client.expect_lines(edit self, command: Text, expected: [Text]) {
+  heard = @ask([command])
+  if heard != expected { panic("{command} got {heard}, and not {expected}") }
+}
+
+pub fn check(heard: [Text], prefix: Str, expected: Int) {
+  count = heard.count(line => line.starts_with(prefix))
+  if count != expected {
+    panic("{count} lines began with {prefix}, and not {expected}")
+  }
+}

@@ -1,0 +1,83 @@
+// Runs the built server short of memory, which a simulated one never is.
+import exec
+import net
+import ./harness { Client, check, with_server }
+
+// These all cover one place, so a vehicle that's there takes some memory in each.
+fn stacked_areas(count: Size) -> List<Text> {
+  List.filled_by(count, i => "AREA a{i} 0,0 10,0 10,10 0,10")
+}
+
+fn long_name(number: Int) -> Text { number.zero_pad(64) }
+
+// Parks vehicles in the office's areas until one is refused, and returns how many were accepted.
+fn fill_memory(edit office: Client, areas: Size) -> Int {
+  check(office.ask(stacked_areas(areas)), "OK", areas)
+
+  // This stays below the limits on vehicles and visits, so only memory can be what's full.
+  for count in 0..500_000 / areas {
+    heard = office.ask(["POS {long_name(count)} 1 5,5"])
+    if heard == ["ERR full"] { return count }
+    check(heard, "ENTER", areas)
+    check(heard, "OK", 1)
+  }
+
+  panic("memory never filled up")
+}
+
+fn nearly_full(port: net.Port) {
+  var office = Client(port), bystander = Client(port), van = Client(port)
+  bystander.expect_lines("AREA yard 100,0 110,0 110,10 100,10", ["OK"])
+  van.expect_lines("POS van 0 90,5", ["OK"])
+  parked = fill_memory(edit office, areas: 100)
+
+  // Whatever could add data is refused, and changes nothing.
+  van.expect_lines("POS van 15 105,5", ["ERR full"])
+  van.expect_lines("FORGET {long_name(parked)}", ["ERR unknown"])
+  bystander.expect_lines("AREA gate 80,0 95,0 95,10 80,10", ["ERR full"])
+
+  // Clients can still connect, and make room.
+  var newcomer = Client(port)
+  newcomer.expect_lines("FORGET {long_name(0)}", ["OK"])
+  check(office.ask(["PING"]), "LEAVE", 100)
+  heard = office.ask(List.filled_by(50, i => "REMOVE a{i}"))
+  check(heard, "LEAVE", 50 * (parked - 1))
+  check(heard, "OK", 50)
+
+  // The same commands now work, as if they had never been sent.
+  bystander.expect_lines("AREA gate 80,0 95,0 95,10 80,10", ["ENTER gate van 0 90,5 added", "OK"])
+  van.expect_lines("POS van 15 105,5", ["OK"])
+  bystander.expect_lines("PING", [
+    "LEAVE gate van 5 95,5 crossed",
+    "ENTER yard van 10 100,5 crossed",
+    "OK",
+  ])
+}
+
+// With this many areas, one position needs more than is left before memory counts as nearly full.
+fn out_of_memory(port: net.Port) {
+  areas = 10_000
+  var bystander = Client(port), office = Client(port), van = Client(port)
+  check(bystander.ask(stacked_areas(1)), "OK", 1)
+  check(office.ask(stacked_areas(areas)), "OK", areas)
+  for count in 0..50 {
+    name = long_name(count)
+    van.expect_lines("POS {name} 1 5,5", ["OK"]) catch _ {
+      // Only the van's connection was reset, and no part of its command took effect.
+      office.expect_lines("PING", ["OK"])
+      bystander.expect_lines("FORGET {name}", ["ERR unknown"])
+      return
+    }
+
+    check(office.ask(["PING"]), "ENTER", areas)
+    bystander.expect_lines("PING", ["ENTER a0 {name} 1 5,5 appeared", "OK"])
+  }
+
+  panic("memory never ran out")
+}
+
+fn main() {
+  limit = exec.EnvVar { name: "STET_MEMORY", value: "64M" }
+  with_server([limit], nearly_full)
+  with_server([limit], out_of_memory)
+}
