@@ -27,6 +27,10 @@ pub type State {
   subscribers: Table<ClientId, Subscriber> = Table(),  // the clients that have added an area
   last_client: ClientId = 0,
 }
+  // **A refused command changes nothing,** even before its draft is dropped.
+  claim every pub method {
+    if fails { identical(self, old self) }
+  }
 
 fn State.visit_tables(edit self, edit visitor: Visitor) {
   @vehicles.visit(edit visitor)
@@ -46,6 +50,11 @@ pub fn State.move_vehicle(edit self, edit tx: Tx, vehicle: Name, position: Posit
   // A known vehicle's later position is never refused.
   claim if (old @vehicles).get(vehicle) is some(latest) and position.time > latest.time { succeeds }
 
+  // Nor is a new vehicle's first, if there's room.
+  claim if not (old @vehicles).has(vehicle) {
+    succeeds == ((old @vehicles).size() < @limits.vehicles)
+  }
+
   claim if succeeds { @vehicles.get(vehicle) == position }
 
   (trip, cause) = match @vehicles.get(vehicle) {
@@ -61,6 +70,9 @@ pub fn State.move_vehicle(edit self, edit tx: Tx, vehicle: Name, position: Posit
 
 // This makes room for another vehicle, and is the way out for one whose clock ran far ahead.
 pub fn State.forget_vehicle(edit self, edit tx: Tx, vehicle: Name) {
+  claim succeeds == (old @vehicles).has(vehicle)
+  claim not @vehicles.has(vehicle)
+
   latest = @vehicles.get(vehicle) else fail Refusal.unknown
   @tell_subscribers(edit tx, subscriber => subscriber.farewells_for(vehicle, latest))
   @vehicles.remove(vehicle)
@@ -91,12 +103,17 @@ pub fn State.add_area(edit self, client: ClientId, name: Name, take area: Area) 
   @subscribers.each((_, subscriber) => corners += subscriber.corners)
   if corners > @limits.corners { fail Refusal.full }
 
-  @subscribers.get_or_insert(client, Subscriber(@limits.quota)).add_area(name, area, @vehicles)
+  var subscriber = @subscribers.get(client) else Subscriber(@limits.quota)
+  subscriber.add_area(name, area, @vehicles)
+  @subscribers.put(client, subscriber)
 }
 
 pub fn State.remove_area(edit self, client: ClientId, name: Name) {
-  edit subscriber = @subscribers.get_to_edit(client) else fail Refusal.unknown
+  claim succeeds == ((old @subscribers).get(client) is some(owner) and owner.has_area(name))
+
+  var subscriber = copy @subscribers.get(client) else fail Refusal.unknown
   subscriber.remove_area(name, @vehicles)
+  @subscribers.put(client, subscriber)
 }
 
 // This is woken when another client's command gives this one notices.

@@ -121,6 +121,12 @@ test "corners are limited for each subscriber and in all, and come free again" {
   state.add_area(1, "b", square(0, 0))
 }
 
+test "a client whose first area is refused doesn't become a subscriber" {
+  var state = State { limits: Limits { quota: Quota { corners: 3 } } }
+  expect state.add_area(0, "a", square(0, 0)) fails :full
+  expect not state.is_subscriber(0)
+}
+
 test "a subscriber with too many vehicles inside is cut off" {
   var state = State { limits: Limits { quota: Quota { visits: 1 } } }
   state.add_area(0, "a", square(0, 0))

@@ -35,6 +35,10 @@ pub fn Subscriber.visit_tables(edit self, edit visitor: Visitor) {
   @outbox.visit(edit visitor)
 }
 
+pub spec fn Subscriber.area(self, name: Name) -> Area? { (try @watches.get(name)).area }
+
+pub spec fn Subscriber.has_area(self, name: Name) -> Bool { @watches.has(name) }
+
 // Adds an area, with a notice for each vehicle that's already in it.
 pub fn Subscriber.add_area(
   edit self,
@@ -42,6 +46,9 @@ pub fn Subscriber.add_area(
   take area: Area,
   vehicles: Table<Name, Position>,
 ) {
+  claim fails == ((old self).has_area(name) or old @corners + area.corners() > @quota.corners)
+  claim if succeeds { @is_cut_off or identical(@area(name), area) }
+
   if @watches.has(name) { fail Refusal.exists }
   if @corners + area.corners() > @quota.corners { fail Refusal.full }
   @corners += area.corners()
@@ -55,6 +62,9 @@ pub fn Subscriber.add_area(
 // Removes an area, with a notice for each vehicle that's still in it. So notices alternate even if
 // the name is used again.
 pub fn Subscriber.remove_area(edit self, name: Name, vehicles: Table<Name, Position>) {
+  claim succeeds == (old self).has_area(name)
+  claim not @has_area(name)
+
   watch = @watches.get(name) else fail Refusal.unknown
   inside = watch.inside.keys().sorted()
   @corners -= watch.area.corners()

@@ -65,6 +65,9 @@ fn take_notices(client: ClientId) -> Output {
 }
 
 fn answer(client: ClientId, line: [u8]) -> Output {
+  // Unless the reply is OK, no change was committed, whatever the reason for the refusal.
+  claim result.text == "OK\n" or not shared_state.change returned _
+
   {
     // After a line that isn't a command, nothing more is run, as it may be some other protocol.
     command = protocol.parse(line) else return Output { text: "BYE bad\n", is_last: true }
