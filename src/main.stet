@@ -6,12 +6,20 @@ import cli
 import net
 import tasks
 import server/listener
-import ./state { Shared }
+import ./state { ClientId, Shared, State }
 import ./talk
 
 data Options is cli.Cli {
   listen: net.Address,  // where vehicles and subscribers connect
 }
+
+// **A connection acts only for itself.** It changes the areas and takes the notices of no client
+// but the one that it was given when it began.
+claim before State.add_area(_, client) inside talk.handle_connection { is_own_id(client) }
+claim before State.remove_area(_, client) inside talk.handle_connection { is_own_id(client) }
+claim before State.take_output(_, client) inside talk.handle_connection { is_own_id(client) }
+
+spec fn is_own_id(client: ClientId) -> Bool { talk.connect returned client }
 
 // The exit code is 2 for a bad option, and 1 for any other failure.
 fn main() {

@@ -125,6 +125,15 @@ test "each subscriber has its own areas and margins, even under one name" with s
   })
 }
 
+test "closing a connection leaves the others' areas, even of the same name" with scenarios {
+  with_server(() => {
+    for office in ["ann", "bob", "cy"] { expect send(office, depot) == "OK\n" }
+    close("bob")
+    expect send("dee", "REMOVE depot\nPOS van 1 5,5\n") == "ERR unknown\nOK\n"
+    for office in ["ann", "cy"] { expect receive(office) == "ENTER depot van 1 5,5 appeared\n" }
+  })
+}
+
 test "a subscriber may stay silent, and its areas end with its connection" with scenarios {
   with_server(() => {
     _ = send("office", depot)

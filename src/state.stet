@@ -31,6 +31,23 @@ pub type State {
   claim every pub method {
     if fails { identical(self, old self) }
   }
+  // **Nobody else can change my areas.** These three claim to touch only the client that asks.
+  claim every pub method except [add_area, remove_area, disconnect] {
+    every client: ClientId { @keeps_areas(old self, client) }
+  }
+  // With the claim on `connect`, this says that no id is given out twice.
+  claim every method { @last_client >= old @last_client }
+
+spec fn State.keeps_areas(self, earlier: State, client: ClientId) -> Bool {
+  was = earlier.subscribers.get(client) else return not @subscribers.has(client)
+  @subscribers.get(client) is some(now) and now.keeps_areas(was)
+}
+
+spec fn State.differs_only_in(self, earlier: State, client: ClientId) -> Bool {
+  identical(@vehicles, earlier.vehicles) and every other: ClientId {
+    other == client or identical(@subscribers.get(other), earlier.subscribers.get(other))
+  }
+}
 
 fn State.visit_tables(edit self, edit visitor: Visitor) {
   @vehicles.visit(edit visitor)
@@ -79,7 +96,11 @@ pub fn State.forget_vehicle(edit self, edit tx: Tx, vehicle: Name) {
 }
 
 fn State.tell_subscribers(edit self, edit tx: Tx, notices_for: fn(Subscriber) -> List<Notice>) {
+  claim every client: ClientId { @keeps_areas(old self, client) }
+
   for client in @subscribers.keys() {
+    invariant every each: ClientId { @keeps_areas(old self, each) }
+
     notices = notices_for(@subscribers.at(client))
     if notices.is_empty() { continue }
     @subscribers.at_to_edit(client).announce(notices)
@@ -90,15 +111,23 @@ fn State.tell_subscribers(edit self, edit tx: Tx, notices_for: fn(Subscriber) ->
 // ## Clients
 
 pub fn State.connect(edit self) -> ClientId {
+  claim old @last_client < result <= @last_client
+
   @last_client += 1
   @last_client
 }
 
-pub fn State.disconnect(edit self, client: ClientId) { @subscribers.remove(client) }
+pub fn State.disconnect(edit self, client: ClientId) {
+  claim @differs_only_in(old self, client) and not @is_subscriber(client)
+
+  @subscribers.remove(client)
+}
 
 pub fn State.is_subscriber(self, client: ClientId) -> Bool { @subscribers.has(client) }
 
 pub fn State.add_area(edit self, client: ClientId, name: Name, take area: Area) {
+  claim @differs_only_in(old self, client)
+
   var corners = area.corners()
   @subscribers.each((_, subscriber) => corners += subscriber.corners)
   if corners > @limits.corners { fail Refusal.full }
@@ -109,6 +138,7 @@ pub fn State.add_area(edit self, client: ClientId, name: Name, take area: Area) 
 }
 
 pub fn State.remove_area(edit self, client: ClientId, name: Name) {
+  claim @differs_only_in(old self, client)
   claim succeeds == ((old @subscribers).get(client) is some(owner) and owner.has_area(name))
 
   var subscriber = copy @subscribers.get(client) else fail Refusal.unknown
@@ -124,5 +154,7 @@ pub fn State.has_output(self, client: ClientId) -> Bool {
 }
 
 pub fn State.take_output(edit self, client: ClientId) -> Output {
+  claim @differs_only_in(old self, client)
+
   @subscribers.at_to_edit(client).take_output()
 }

@@ -39,6 +39,10 @@ pub spec fn Subscriber.area(self, name: Name) -> Area? { (try @watches.get(name)
 
 pub spec fn Subscriber.has_area(self, name: Name) -> Bool { @watches.has(name) }
 
+pub spec fn Subscriber.keeps_areas(self, earlier: Subscriber) -> Bool {
+  @is_cut_off or every name: Name { identical(@area(name), earlier.area(name)) }
+}
+
 // Adds an area, with a notice for each vehicle that's already in it.
 pub fn Subscriber.add_area(
   edit self,
@@ -109,6 +113,8 @@ pub fn Subscriber.notices_for(self, vehicle: Name, trip: Trip, cause: Cause) -> 
 
 // Nothing else changes who is inside an area, so that always agrees with what the subscriber hears.
 pub fn Subscriber.announce(edit self, notices: [Notice]) {
+  claim @keeps_areas(old self)
+
   if @is_cut_off { return }
 
   // Only earlier notices count, so that no single command is too much for a prompt reader.

@@ -6,7 +6,7 @@ import server/listener
 import ./area { Area }
 import ./polygon { Polygon }
 import ./protocol { Command, Drawing, Refusal }
-import ./state { ClientId, Shared }
+import ./state { ClientId, Shared, State }
 import ./subscriber { Output }
 
 const max_line_size = 64 << 10
@@ -22,12 +22,18 @@ pub const options: listener.Options = listener.Options {
 // However the connection ends, even in a panic, its Session is dropped, and its areas go too.
 unique type Session { client: ClientId } cleanup disconnect(client)
 
+fn connect() -> ClientId {
+  claim State.connect returned result
+
+  shared_state.change(Shared, (state, _) => state.connect())
+}
+
 fn disconnect(client: ClientId) {
   shared_state.change(Shared, (state, _) => state.disconnect(client))
 }
 
 pub fn handle_connection(edit connection: listener.Connection) {
-  session = Session { client: shared_state.change(Shared, (state, _) => state.connect()) }
+  session = Session { client: connect() }
   client = session.client
   loop {
     // Without a line, there are notices to send.
