@@ -1,11 +1,21 @@
 // A polygon that may have holes. Its edges, and those of its holes, are part of it.
 import ./grid { Bounds, Point, Segment }
+import ./place { Place, place_of }
 import ./span { Fraction, Span, path_end, path_start }
+
+part proofs/polygon
 
 // The corners of an outline or a hole, in either direction.
 pub type Ring = List<Point>
 
 pub type Polygon { pub readonly edges: List<Segment>, pub readonly bounds: Bounds }
+  claim is_closed(@edges)
+  claim every edge in @edges { @bounds.has(edge.from) and @bounds.has(edge.to) }
+
+// As many edges start at each corner as end there, so they form rings with no gap.
+spec fn is_closed(edges: [Segment]) -> Bool {
+  is_permutation(edges.map(edge => edge.from), edges.map(edge => edge.to))
+}
 
 // The rings don't plainly have an inside and an outside.
 pub data BadShape {}
@@ -14,12 +24,11 @@ pub data BadShape {}
 // This compares every pair of edges.
 pub fn Polygon.new(outline: Ring, holes: [Ring] = []) -> Polygon fails BadShape {
   outer = ring_edges(outline)
-  var bounds = outer[0].bounds()
-  for corner in outline { bounds = bounds.including(corner) }
-
   var edges = outer
   inner = holes.map(hole => ring_edges(hole))
   for index, hole in inner {
+    invariant is_closed(edges)
+
     if hole.any(edge => meets_any(edge, edges)) { fail BadShape {} }
 
     // Rings that don't meet are wholly inside or outside each other, so one corner decides.
@@ -32,18 +41,36 @@ pub fn Polygon.new(outline: Ring, holes: [Ring] = []) -> Polygon fails BadShape 
     edges.extend(hole)
   }
 
-  Polygon { edges, bounds }
+  Polygon { edges, bounds: bounds_of(edges) }
+}
+
+fn bounds_of(edges: [Segment]) -> Bounds {
+  claim every edge in edges { result.has(edge.from) and result.has(edge.to) }
+
+  var bounds = edges[0].bounds()
+  for edge in edges { bounds = bounds.including(edge.from).including(edge.to) }
+  bounds
 }
 
 // A corner may be repeated, as when a ring ends with its first.
 fn ring_edges(ring: Ring) -> List<Segment> fails BadShape {
+  claim if succeeds { is_closed(result) }
+
   var edges = List<Segment>()
   for index, from in ring {
+    invariant if ring.size > 0 {
+      edges.map(edge => edge.from) + [ring[index % ring.size]]
+        == [ring[0]] + edges.map(edge => edge.to)
+    } else {
+      edges.is_empty()
+    }
+
     to = ring[(index + 1) % ring.size]
     if from != to { edges.push(Segment { from, to }) }
   }
 
   if edges.size < 3 { fail BadShape {} }
+  proof rotated(edges.map(edge => edge.from), edges.map(edge => edge.to), ring[0])
   for index, edge in edges {
     if doubles_back(edge, edges[(index + 1) % edges.size]) { fail BadShape {} }
 
@@ -68,8 +95,13 @@ fn meets_any(edge: Segment, others: [Segment]) -> Bool {
 
 // Whether the point is on an edge, or a ray from it to the right crosses an odd number of them.
 fn encloses(edges: [Segment], point: Point) -> Bool {
+  claim result == place_of(point).is_inside(edges)
+
   var is_odd = false
-  for edge in edges {
+  for index, edge in edges {
+    invariant every done in edges[..index] { not place_of(point).is_near(done, 0) }
+    invariant is_odd == (edges[..index].count(done => place_of(point).ray_crosses(done)) % 2 == 1)
+
     if point.y < min(edge.from.y, edge.to.y) or max(edge.from.y, edge.to.y) < point.y { continue }
     side = edge.side(point)
     if side == 0 and edge.bounds().has(point) { return true }
@@ -83,6 +115,9 @@ fn encloses(edges: [Segment], point: Point) -> Bool {
 }
 
 pub fn Polygon.contains(self, point: Point) -> Bool {
+  claim result == place_of(point).is_inside(@edges)
+
+  proof inside_is_in_bounds(self, place_of(point))
   @bounds.has(point) and encloses(@edges, point)
 }
 

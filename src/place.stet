@@ -1,0 +1,39 @@
+// What the claims mean by "near an edge" and "inside". None of this runs.
+import ./grid { Bounds, Point, Segment }
+
+// The exact spot (x / scale, y / scale), which may lie between the grid's points.
+pub spec data Place { x: Int, y: Int, scale: Int } where scale > 0
+
+pub spec fn place_of(point: Point) -> Place { Place { x: point.x, y: point.y, scale: 1 } }
+
+pub spec fn Place.is_within(self, bounds: Bounds, margin: Int) -> Bool {
+  (bounds.low.x - margin) * @scale <= @x <= (bounds.high.x + margin) * @scale
+    and (bounds.low.y - margin) * @scale <= @y <= (bounds.high.y + margin) * @scale
+}
+
+// This is positive to the left of the edge's line, negative to its right and zero on it.
+pub spec fn Place.side_of(self, edge: Segment) -> Int {
+  Segment { from, to } = edge
+  (to.x - from.x) * (@y - from.y * @scale) - (to.y - from.y) * (@x - from.x * @scale)
+}
+
+// With no margin, this says that the place is on the edge.
+pub spec fn Place.is_near(self, edge: Segment, margin: Int) -> Bool {
+  Segment { from, to } = edge
+  width = margin * ((to.x - from.x).abs() + (to.y - from.y).abs())
+  (min(from.x, to.x) - margin) * @scale <= @x <= (max(from.x, to.x) + margin) * @scale
+    and (min(from.y, to.y) - margin) * @scale <= @y <= (max(from.y, to.y) + margin) * @scale
+    and -width * @scale <= @side_of(edge) <= width * @scale
+}
+
+pub spec fn Place.is_below(self, corner: Point) -> Bool { @y < corner.y * @scale }
+
+// Whether a ray from the place to the right crosses the edge.
+pub spec fn Place.ray_crosses(self, edge: Segment) -> Bool {
+  @is_below(edge.from) != @is_below(edge.to) and (@side_of(edge) > 0) == @is_below(edge.to)
+}
+
+// The even-odd rule, with the boundary counted as inside.
+pub spec fn Place.is_inside(self, edges: [Segment]) -> Bool {
+  (any edge in edges { @is_near(edge, 0) }) or edges.count(edge => @ray_crosses(edge)) % 2 == 1
+}
