@@ -26,6 +26,10 @@ pub spec fn Place.is_near(self, edge: Segment, margin: Int) -> Bool {
     and -width * @scale <= @side_of(edge) <= width * @scale
 }
 
+pub spec fn Place.is_near_any(self, edges: [Segment], margin: Int) -> Bool {
+  any edge in edges { @is_near(edge, margin) }
+}
+
 pub spec fn Place.is_below(self, corner: Point) -> Bool { @y < corner.y * @scale }
 
 // Whether a ray from the place to the right crosses the edge.
@@ -35,5 +39,5 @@ pub spec fn Place.ray_crosses(self, edge: Segment) -> Bool {
 
 // The even-odd rule, with the boundary counted as inside.
 pub spec fn Place.is_inside(self, edges: [Segment]) -> Bool {
-  (any edge in edges { @is_near(edge, 0) }) or edges.count(edge => @ray_crosses(edge)) % 2 == 1
+  @is_near_any(edges, 0) or edges.count(edge => @ray_crosses(edge)) % 2 == 1
 }

@@ -1,9 +1,9 @@
 // A polygon that may have holes. Its edges, and those of its holes, are part of it.
 import ./grid { Bounds, Point, Segment }
 import ./place { Place, place_of }
-import ./span { Fraction, Span, path_end, path_start }
+import ./span { Fraction, Span, covers, path_end, path_start, place_at }
 
-part proofs/polygon
+part proofs/interior, proofs/polygon
 
 // The corners of an outline or a hole, in either direction.
 pub type Ring = List<Point>
@@ -124,28 +124,119 @@ pub fn Polygon.contains(self, point: Point) -> Bool {
 // Returns stretches of the path that are in the polygon. They leave out nothing but places where
 // the path touches or follows an edge.
 pub fn Polygon.interior(self, path: Segment) -> List<Span> {
+  claim every at: Fraction {
+    if any_covers(result, at) { place_at(path, at).is_inside(@edges) }
+  }
+
+  claim every at: Fraction {
+    if place_at(path, at).is_inside(@edges) {
+      any_covers(result, at) or place_at(path, at).is_near_any(@edges, 0)
+    }
+  }
+
   if path.from == path.to {
+    prove every at: Fraction {
+      place_at(path, at).is_inside(@edges) == place_of(path.from).is_inside(@edges)
+    } by {
+      scale_is_ignored(place_at(path, at), path.from, @edges)
+    }
+
     return if @contains(path.from) { [Span { start: path_start, end: path_end }] } else { [] }
   }
 
-  // Follow the path's whole line, moved a hair to the left so that it goes through no corner. It
-  // comes from outside, and changes sides at each edge that it crosses.
+  prove every at: Fraction {
+    place_at(path, at).is_near_any(@edges, 0)
+      or place_at(path, at).is_inside(@edges) == has_passed_odd(path, at, @edges)
+  } by {
+    rays_agree(path, at, @edges)
+  }
+
+  pair_up(cuts_along(path, @edges))
+}
+
+pub spec fn any_covers(spans: [Span], at: Fraction) -> Bool {
+  any span in spans { covers(span, at) }
+}
+
+// Returns the places where a path changes sides, in no order. Its start is one if it starts inside.
+//
+// This follows the path's whole line, moved a hair to the left so that it goes through no corner.
+// It comes from outside, and changes sides at each edge that it crosses.
+fn cuts_along(path: Segment, edges: [Segment]) -> List<Fraction> {
+  claim every at: Fraction { follows_line(result, path, edges, at) }
+
   var starts_inside = false, cuts = List<Fraction>()
-  for edge in @edges {
-    if (path.side(edge.from) > 0) == (path.side(edge.to) > 0) { continue }
-    first = edge.side(path.from)
-    change = first - edge.side(path.to)
-    part = first * change.sign()
-    whole = change.abs()
-    if part <= 0 {
-      starts_inside = not starts_inside
-    } else if part < whole {
-      cuts.push(Fraction { part, whole })
+  for index, edge in edges {
+    invariant every cut in cuts { cut.part > 0 }
+    invariant every at: Fraction {
+      if has_cut(cuts, at) { place_at(path, at).is_near_any(edges, 0) }
+    }
+
+    invariant every at: Fraction {
+      place_at(path, at).is_near_any(edges, 0)
+        or (starts_inside != is_odd_at(cuts, at)) == has_passed_odd(path, at, edges[..index])
+    }
+
+    match meeting(path, edge) {
+      :behind => starts_inside = not starts_inside
+      :at(cut) => cuts.push(cut)
+      :not_reached => {}
     }
   }
 
   if starts_inside { cuts.push(path_start) }
+  cuts
+}
+
+// Where a path's line crosses an edge.
+type Meeting = behind | at(Fraction) | not_reached
+
+fn meeting(path: Segment, edge: Segment) -> Meeting {
+  claim if result is :at(cut) { cut.part > 0 }
+  claim every at: Fraction {
+    if result is :at(cut) and cut.ties_with(at) { place_at(path, at).is_near(edge, 0) }
+  } by {
+    meets_on_edge(path, at, edge)
+  }
+
+  claim every at: Fraction {
+    place_at(path, at).is_near(edge, 0)
+      or has_passed(path, at, edge)
+        == (result is :behind or (result is :at(cut) and not at.is_before(cut)))
+  } by {
+    meets_on_edge(path, at, edge)
+  }
+
+  if (path.side(edge.from) > 0) == (path.side(edge.to) > 0) { return :not_reached }
+  first = edge.side(path.from)
+  change = first - edge.side(path.to)
+  part = first * change.sign()
+  whole = change.abs()
+  if part <= 0 {
+    :behind
+  } else if part < whole {
+    :at(Fraction { part, whole })
+  } else {
+    :not_reached
+  }
+}
+
+// Returns the stretches from the first cut to the second, from the third to the fourth, and so on.
+fn pair_up(take cuts: List<Fraction>) -> List<Span> {
+  claim every at: Fraction {
+    any_covers(result, at) == (is_odd_at(cuts, at) or has_cut(cuts, at))
+  }
+
+  spec given = cuts
   if cuts.size % 2 == 1 { cuts.push(path_end) }
   cuts.sort_with((a, b) => a.is_before(b))
-  cuts.chunks(2).map(pair => Span { start: pair[0], end: pair[1] })
+  spans = List.filled_by(cuts.size / 2, i => Span { start: cuts[2 * i], end: cuts[2 * i + 1] })
+  prove every at: Fraction {
+    any_covers(spans, at) == (is_odd_at(given, at) or has_cut(given, at))
+  } by {
+    pairs_cover(cuts, spans, at)
+    closing_cut_is_harmless(given, cuts, at)
+  }
+
+  spans
 }

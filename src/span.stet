@@ -1,6 +1,7 @@
 // Works out which stretch of a straight path lies near an edge. Places along the path are exact
 // fractions, so no corner is too thin to notice.
 import ./grid { Margin, Segment }
+import ./place { Place }
 
 // A place along a path, from 0 at its start to 1 at its end. It isn't in lowest terms, so don't
 // compare two with `==`.
@@ -11,6 +12,15 @@ pub const path_end = Fraction { part: 1, whole: 1 }
 
 pub fn Fraction.is_before(self, other: Fraction) -> Bool {
   i128(@part) * other.whole < i128(other.part) * @whole
+}
+
+pub spec fn Fraction.ties_with(self, other: Fraction) -> Bool {
+  not @is_before(other) and not other.is_before(self)
+}
+
+pub spec fn place_at(path: Segment, at: Fraction) -> Place {
+  Segment { from, to } = path
+  Place { x: scaled(from.x, to.x, at), y: scaled(from.y, to.y, at), scale: at.whole }
 }
 
 // A stretch of a path, with both of its ends.
@@ -26,7 +36,11 @@ pub spec fn covers(span: Span?, at: Fraction) -> Bool {
 // The points near an edge form the hexagon that a square covers as it slides along the edge. That's
 // where three bands overlap: one in x, one in y and one along the edge's line.
 pub fn near_edge(path: Segment, edge: Segment, margin: Margin) -> Span? {
-  claim every at: Fraction { covers(result, at) == is_near(path, at, edge, margin) }
+  claim every at: Fraction {
+    covers(result, at) == place_at(path, at).is_near(edge, margin)
+  } by {
+    side_is_steady(path, at, edge)
+  }
 
   Segment { from, to } = edge
   width = margin * (edge.dx().abs() + edge.dy().abs())
@@ -36,18 +50,8 @@ pub fn near_edge(path: Segment, edge: Segment, margin: Margin) -> Span? {
   overlap(overlap(in_x, in_y), along)
 }
 
-pub spec fn is_near(path: Segment, at: Fraction, edge: Segment, margin: Margin) -> Bool {
-  Segment { from, to } = edge
-  width = margin * (edge.dx().abs() + edge.dy().abs())
-  is_in_band(at, path.from.x, path.to.x, min(from.x, to.x) - margin, max(from.x, to.x) + margin)
-    and is_in_band(
-      at,
-      path.from.y,
-      path.to.y,
-      min(from.y, to.y) - margin,
-      max(from.y, to.y) + margin,
-    )
-    and is_in_band(at, edge.side(path.from), edge.side(path.to), -width, width)
+pub proof fn side_is_steady(path: Segment, at: Fraction, edge: Segment) {
+  claim place_at(path, at).side_of(edge) == scaled(edge.side(path.from), edge.side(path.to), at)
 }
 
 // For a quantity that goes steadily from `first` to `last` along a path, returns the stretch on
@@ -126,8 +130,9 @@ pub proof fn close_is_near(
   margin: Margin,
 ) {
   require is_close(path, at, edge, on, margin)
-  claim is_near(path, at, edge, margin)
+  claim place_at(path, at).is_near(edge, margin)
 
+  side_is_steady(path, at, edge)
   close_along_axis(scaled(path.from.x, path.to.x, at), at.whole, edge.from.x, edge.to.x, on, margin)
   close_along_axis(scaled(path.from.y, path.to.y, at), at.whole, edge.from.y, edge.to.y, on, margin)
 
