@@ -1,12 +1,19 @@
 // When a vehicle enters and leaves an area. It enters on touching the polygon, and leaves on going
 // further than the margin from it.
 import ./grid { Bounds, Margin, Segment }
+import ./place { Place }
 import ./polygon { Polygon }
-import ./span { Fraction, Span, near_edge, path_end, path_start }
+import ./span { Fraction, Span, covers, near_edge, path_end, path_start, place_at }
 
 pub data Area { polygon: Polygon, margin: Margin }
 
 pub fn Area.corners(self) -> Size { @polygon.edges.size }
+
+pub spec fn Area.has(self, place: Place) -> Bool { place.is_inside(@polygon.edges) }
+
+pub spec fn Area.has_within_margin(self, place: Place) -> Bool {
+  @has(place) or place.is_near_any(@polygon.edges, @margin)
+}
 
 // If this is false, nothing inside the bounds is within the margin of the polygon.
 pub fn Area.is_in_reach(self, bounds: Bounds) -> Bool { @polygon.bounds.is_near(bounds, @margin) }
@@ -33,12 +40,41 @@ pub fn Area.crossings(self, path: Segment, was_inside: Bool) -> List<Crossing> {
     if not was_inside and near_edge(path, edge, 0) is not none { result.size > 0 }
   }
 
+  // Wherever the vehicle is in the polygon, it has entered and not yet left.
+  claim every at: Fraction {
+    if @has(place_at(path, at)) { is_inside_at(result, was_inside, at) }
+  }
+
+  // **No false arrival.** It only enters at a place that's in the polygon.
+  claim every crossing in result {
+    if crossing.direction is :enter { @has(place_at(path, crossing.at)) }
+  }
+
+  // **No missed departure.** Once it has set off, it's outside wherever it's beyond the margin.
+  claim every at: Fraction {
+    if is_inside_at(result, was_inside, at) and path_start.is_before(at) {
+      @has_within_margin(place_at(path, at))
+    }
+  }
+
+  // No crossing is left over for the next path.
+  claim every crossing in result { crossing.has_happened_by(path_end) }
+
   // **No flicker.** It never leaves at a place where it goes on within the margin of an edge.
   claim every edge in @polygon.edges {
     if near_edge(path, edge, @margin) is some(near) { never_leaves_in(result, near) }
   }
 
   sweep(@stretches(path), was_inside)
+}
+
+pub spec fn Crossing.has_happened_by(self, at: Fraction) -> Bool {
+  if @direction is :enter { not at.is_before(@at) } else { @at.is_before(at) }
+}
+
+// Whether the crossings put the vehicle inside, at a place along their path.
+pub spec fn is_inside_at(crossings: [Crossing], was_inside: Bool, at: Fraction) -> Bool {
+  was_inside == (crossings.count(crossing => crossing.has_happened_by(at)) % 2 == 0)
 }
 
 pub spec fn alternates(crossings: [Crossing], was_inside: Bool) -> Bool {
@@ -68,10 +104,20 @@ data Stretch { span: Span, is_in_polygon: Bool }
 fn Area.stretches(self, path: Segment) -> List<Stretch> {
   claim is_sorted(result)
   claim every edge in @polygon.edges { has_edge(result, path, edge, @margin) }
+  claim every stretch in result { @is_true_of(stretch, path) }
+  claim every at: Fraction {
+    if @has(place_at(path, at)) { is_in_polygon_at(result, at) }
+  }
 
   var found = @polygon.interior(path).map(span => Stretch { span, is_in_polygon: true })
   for index, edge in @polygon.edges {
     invariant every done in @polygon.edges[..index] { has_edge(found, path, done, @margin) }
+    invariant every stretch in found { @is_true_of(stretch, path) }
+    invariant every at: Fraction {
+      if @has(place_at(path, at)) {
+        is_in_polygon_at(found, at) or place_at(path, at).is_near_any(@polygon.edges[index..], 0)
+      }
+    }
 
     if near_edge(path, edge, @margin) is some(near) {
       found.push(Stretch { span: near, is_in_polygon: false })
@@ -84,6 +130,26 @@ fn Area.stretches(self, path: Segment) -> List<Stretch> {
 
   found.sort_with((a, b) => a.span.start.is_before(b.span.start))
   found
+}
+
+spec fn Area.is_true_of(self, stretch: Stretch, path: Segment) -> Bool {
+  every at: Fraction {
+    if covers(stretch.span, at) {
+      if stretch.is_in_polygon {
+        @has(place_at(path, at))
+      } else {
+        @has_within_margin(place_at(path, at))
+      }
+    }
+  }
+}
+
+spec fn is_in_polygon_at(stretches: [Stretch], at: Fraction) -> Bool {
+  any stretch in stretches { stretch.is_in_polygon and covers(stretch.span, at) }
+}
+
+spec fn is_covered_at(stretches: [Stretch], at: Fraction) -> Bool {
+  any stretch in stretches { covers(stretch.span, at) }
 }
 
 spec fn is_sorted(stretches: [Stretch]) -> Bool {
@@ -114,6 +180,20 @@ fn sweep(stretches: [Stretch], was_inside: Bool) -> List<Crossing> {
   }
 
   claim every stretch in stretches { never_leaves_in(result, stretch.span) }
+  claim every crossing in result { crossing.has_happened_by(path_end) }
+  claim every crossing in result {
+    if crossing.direction is :enter { is_in_polygon_at(stretches, crossing.at) }
+  }
+
+  claim every at: Fraction {
+    if is_in_polygon_at(stretches, at) { is_inside_at(result, was_inside, at) }
+  }
+
+  claim every at: Fraction {
+    if is_inside_at(result, was_inside, at) and path_start.is_before(at) {
+      is_covered_at(stretches, at)
+    }
+  }
 
   var crossings = List<Crossing>(), is_inside = was_inside
   var reach = path_start  // the furthest end of the stretches so far
@@ -126,6 +206,30 @@ fn sweep(stretches: [Stretch], was_inside: Bool) -> List<Crossing> {
         not reach.is_before(last.at)
       } else {
         every i in index..stretches.size { last.at.is_before(stretches[i].span.start) }
+      }
+    }
+
+    invariant every at: Fraction {
+      if reach.is_before(at) or has_started(stretches.get(index), at) {
+        is_inside_at(crossings, was_inside, at) == is_inside
+      }
+    }
+
+    invariant every at: Fraction {
+      if has_started(stretches.get(index), at) and not reach.is_before(at) {
+        is_covered_at(stretches, at)
+      }
+    }
+
+    invariant every at: Fraction {
+      if is_in_polygon_at(stretches[..index], at) {
+        is_inside_at(crossings, was_inside, at) and not reach.is_before(at)
+      }
+    }
+
+    invariant every at: Fraction {
+      if is_inside_at(crossings, was_inside, at) and path_start.is_before(at) {
+        is_covered_at(stretches, at) or reach.is_before(at)
       }
     }
 
@@ -148,4 +252,8 @@ fn sweep(stretches: [Stretch], was_inside: Bool) -> List<Crossing> {
   }
 
   crossings
+}
+
+spec fn has_started(stretch: Stretch?, at: Fraction) -> Bool {
+  stretch is some(it) and not at.is_before(it.span.start)
 }
