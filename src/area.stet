@@ -1,7 +1,7 @@
 // When a vehicle enters and leaves an area. It enters on touching the polygon, and leaves on going
 // further than the margin from it.
-import ./grid { Bounds, Margin, Segment }
-import ./place { Place }
+import ./grid { Bounds, Margin, Point, Segment }
+import ./place { Place, place_of }
 import ./polygon { Polygon }
 import ./span { Fraction, Span, covers, near_edge, path_end, path_start, place_at }
 
@@ -15,8 +15,43 @@ pub spec fn Area.has_within_margin(self, place: Place) -> Bool {
   @has(place) or place.is_near_any(@polygon.edges, @margin)
 }
 
+// Whether a vehicle at the point may count as inside, or as outside. In the margin, it may be
+// either.
+pub spec fn Area.allows(self, point: Point, is_inside: Bool) -> Bool {
+  if is_inside { @has_within_margin(place_of(point)) } else { not @has(place_of(point)) }
+}
+
 // If this is false, nothing inside the bounds is within the margin of the polygon.
 pub fn Area.is_in_reach(self, bounds: Bounds) -> Bool { @polygon.bounds.is_near(bounds, @margin) }
+
+// **An area that's out of reach has no crossing,** so it can be skipped.
+pub proof fn out_of_reach(area: Area, path: Segment, was_inside: Bool) {
+  require area.allows(path.from, was_inside), not area.is_in_reach(path.bounds())
+  claim not was_inside and area.allows(path.to, false)
+  claim if area.crossings(path, was_inside) returns found { found.is_empty() }
+
+  prove every at: Fraction { not area.has_within_margin(place_at(path, at)) } by {
+    beyond_margin(area, path, at)
+  }
+
+  prove place_at(path, path_start) == place_of(path.from)
+  prove place_at(path, path_end) == place_of(path.to)
+}
+
+proof fn beyond_margin(area: Area, path: Segment, at: Fraction) {
+  spec place = place_at(path, at)
+
+  require not area.is_in_reach(path.bounds())
+
+  claim not area.has_within_margin(place)
+
+  prove place.is_within(path.bounds(), 0)
+  prove not place.is_within(area.polygon.bounds, area.margin)
+  polygon.inside_is_in_bounds(area.polygon, place)
+  prove every edge in area.polygon.edges { not place.is_near(edge, area.margin) } by {
+    polygon.near_is_in_bounds(place, edge, area.polygon.bounds, area.margin)
+  }
+}
 
 pub type Direction = enter | leave
 
@@ -57,8 +92,12 @@ pub fn Area.crossings(self, path: Segment, was_inside: Bool) -> List<Crossing> {
     }
   }
 
-  // No crossing is left over for the next path.
+  // No crossing is left over for the next path, so that one starts from the truth.
   claim every crossing in result { crossing.has_happened_by(path_end) }
+  claim @allows(path.to, was_inside == (result.size % 2 == 0)) by {
+    prove place_at(path, path_end) == place_of(path.to)
+    prove is_inside_at(result, was_inside, path_end) == (was_inside == (result.size % 2 == 0))
+  }
 
   // **No flicker.** It never leaves at a place where it goes on within the margin of an edge.
   claim every edge in @polygon.edges {
@@ -83,7 +122,7 @@ pub spec fn alternates(crossings: [Crossing], was_inside: Bool) -> Bool {
   }
 }
 
-spec fn is_in_order(crossings: [Crossing]) -> Bool {
+pub spec fn is_in_order(crossings: [Crossing]) -> Bool {
   every i in 1..crossings.size { crossings[i - 1].is_before(crossings[i]) }
 }
 

@@ -16,6 +16,8 @@ pub fn Trip.path(self) -> Segment { Segment { from: @from.point, to: @to.point }
 
 // Returns the nearest whole numbers to a place on the way.
 pub fn Trip.position_at(self, at: Fraction) -> Position {
+  claim never panics
+
   x = between(@from.point.x, @to.point.x, at)
   y = between(@from.point.y, @to.point.y, at)
   Position { time: between(@from.time, @to.time, at), point: Point { x, y } }
@@ -23,6 +25,10 @@ pub fn Trip.position_at(self, at: Fraction) -> Position {
 
 // A half is rounded up, so that a place has the same coordinates from either direction.
 fn between(first: Int, last: Int, at: Fraction) -> Int {
+  spec exact = first * at.whole + (last - first) * at.part
+  claim -at.whole < 2 * (result * at.whole - exact) <= at.whole
+  claim min(first, last) <= result <= max(first, last)
+
   offset = i128(last - first) * at.part
   first + Int((offset + at.whole / 2).floor_div(at.whole))
 }

@@ -1,9 +1,12 @@
 // One subscriber's areas, the vehicles that are in each, and the notices that it has yet to be
 // sent.
 import shared_state { KeyQueue, Queue, Table, Visitor }
-import ./area { Area, Crossing }
+import ./area { Area, Crossing, is_in_order, out_of_reach }
+import ./grid { Bounds, Point, Segment }
 import ./position { Position, Trip }
 import ./protocol { Cause, Name, Notice, Refusal }
+
+part proofs/subscriber
 
 // A vehicle is in `inside` exactly when its last notice for this area was an ENTER.
 type Watch { area: Frozen<Area>, inside: KeyQueue<Name> = KeyQueue() }
@@ -38,6 +41,17 @@ pub fn Subscriber.visit_tables(edit self, edit visitor: Visitor) {
 pub spec fn Subscriber.area(self, name: Name) -> Area? { (try @watches.get(name)).area }
 
 pub spec fn Subscriber.has_area(self, name: Name) -> Bool { @watches.has(name) }
+
+pub spec fn Subscriber.has_inside(self, name: Name, vehicle: Name) -> Bool {
+  @watches.get(name) is some(watch) and watch.inside.has(vehicle)
+}
+
+// Whether each area has the vehicle inside or outside as it should, if the vehicle is at the point.
+pub spec fn Subscriber.places(self, vehicle: Name, point: Point) -> Bool {
+  every name: Name {
+    if @area(name) is some(area) { area.allows(point, @has_inside(name, vehicle)) }
+  }
+}
 
 pub spec fn Subscriber.keeps_areas(self, earlier: Subscriber) -> Bool {
   @is_cut_off or every name: Name { identical(@area(name), earlier.area(name)) }
@@ -87,28 +101,142 @@ pub fn Subscriber.farewells_for(self, vehicle: Name, latest: Position) -> List<N
 
 // Returns the notices that a trip calls for, in the order that the vehicle came to them.
 pub fn Subscriber.notices_for(self, vehicle: Name, trip: Trip, cause: Cause) -> List<Notice> {
-  path = trip.path()
-  bounds = path.bounds()
-  var found = List<(Name, Crossing)>()
-  @watches.each((name, watch) => {
-    // A vehicle that counts as inside starts within the margin, so its leaving isn't skipped here.
-    if watch.area.is_in_reach(bounds) {
-      for crossing in watch.area.crossings(path, watch.inside.has(vehicle)) {
-        found.push((name, crossing))
+  // **Every crossing becomes a notice,** once and in order, whether or not its area was skipped.
+  claim every name: Name {
+    if @places(vehicle, trip.from.point)
+        and @area(name) is some(area)
+        and area.crossings(trip.path(), @has_inside(name, vehicle)) returns crossings {
+      result.filter(notice => notice.area == name)
+        == crossings.map(crossing => notice_of(name, crossing, vehicle, trip, cause))
+    }
+  }
+
+  claim every notice in result { @has_area(notice.area) and notice.vehicle == vehicle }
+
+  found = @crossings(vehicle, trip.path())
+  notices = found.map(each => notice_of(each.area, each.crossing, vehicle, trip, cause))
+  prove every name: Name {
+    notices.filter(notice => notice.area == name)
+      == crossings_of(found, name).map(crossing => notice_of(name, crossing, vehicle, trip, cause))
+  } by {
+    notices_by_area(found, name, vehicle, trip, cause)
+  }
+
+  notices
+}
+
+fn notice_of(area: Name, crossing: Crossing, vehicle: Name, trip: Trip, cause: Cause) -> Notice {
+  Notice { direction: crossing.direction, area, vehicle, at: trip.position_at(crossing.at), cause }
+}
+
+data AreaCrossing { area: Name, crossing: Crossing }
+
+fn AreaCrossing.is_before(self, other: AreaCrossing) -> Bool {
+  @crossing.is_before(other.crossing)
+    or (not other.crossing.is_before(@crossing) and @area < other.area)
+}
+
+spec fn crossings_of(found: [AreaCrossing], name: Name) -> [Crossing] {
+  found.filter(each => each.area == name).map(each => each.crossing)
+}
+
+// Returns the crossings of all the areas, merged in the order of the path.
+fn Subscriber.crossings(self, vehicle: Name, path: Segment) -> List<AreaCrossing> {
+  claim every name: Name {
+    if @places(vehicle, path.from)
+        and @area(name) is some(area)
+        and area.crossings(path, @has_inside(name, vehicle)) returns crossings {
+      crossings_of(result, name) == crossings
+    }
+  }
+
+  claim every each in result { @has_area(each.area) }
+  claim every i in 1..result.size {
+    not result[i].crossing.at.is_before(result[i - 1].crossing.at)
+  }
+
+  nearby = @areas_in_reach(path.bounds())
+  var found = List<AreaCrossing>()
+  for index, name in nearby {
+    invariant every other: Name {
+      if nearby[..index].has(other) {
+        @has_crossings(other, vehicle, path, crossings_of(found, other))
+      } else {
+        crossings_of(found, other).is_empty()
       }
     }
-  })
 
-  found.sort_with((a, b) => a.1.is_before(b.1) or (not b.1.is_before(a.1) and a.0 < b.0))
-  found.map(((area, crossing)) => {
-    Notice {
-      direction: crossing.direction,
-      area,
-      vehicle,
-      at: trip.position_at(crossing.at),
-      cause,
+    watch = @watches.at(name)
+    crossings = watch.area.crossings(path, watch.inside.has(vehicle))
+    prove not nearby[..index].has(name)
+    prove @has_crossings(name, vehicle, path, crossings)
+    add_crossings(edit found, name, crossings)
+    prove identical(crossings_of(found, name), crossings)
+  }
+
+  spec unsorted = found
+  merge(edit found)
+  prove every name: Name {
+    if @places(vehicle, path.from)
+        and @area(name) is some(area)
+        and area.crossings(path, @has_inside(name, vehicle)) returns crossings {
+      crossings_of(found, name) == crossings
     }
-  })
+  } by {
+    if not nearby.has(name) {
+      out_of_reach(@watches.at(name).area, path, @has_inside(name, vehicle))
+    }
+
+    prove crossings_of(unsorted, name)
+      == @watches.at(name).area.crossings(path, @has_inside(name, vehicle))
+    prove is_in_order(crossings_of(unsorted, name))
+  }
+
+  found
+}
+
+fn Subscriber.areas_in_reach(self, bounds: Bounds) -> List<Name> {
+  claim every name in result { @has_area(name) }
+  claim every name: Name {
+    if @area(name) is some(area) and area.is_in_reach(bounds) { result.has(name) }
+  }
+
+  claim is_distinct(result)
+
+  @watches.keys_where((_, watch) => watch.area.is_in_reach(bounds))
+}
+
+fn add_crossings(edit found: List<AreaCrossing>, area: Name, crossings: [Crossing]) {
+  claim every each in found { each.area == area or (old found).has(each) }
+  claim every name: Name {
+    crossings_of(found, name)
+      == crossings_of(old found, name) + if name == area { crossings } else { [] }
+  }
+
+  for index, crossing in crossings {
+    invariant every name: Name {
+      crossings_of(found, name)
+        == crossings_of(old found, name) + if name == area { crossings[..index] } else { [] }
+    }
+
+    found.push(AreaCrossing { area, crossing })
+  }
+}
+
+// Each area's crossings are already in order, so sorting only interleaves them.
+fn merge(edit found: List<AreaCrossing>) {
+  claim is_permutation(found, old found)
+  claim found.sorted((a, b) => a.is_before(b))
+  claim every name: Name {
+    if is_in_order(crossings_of(old found, name)) {
+      crossings_of(found, name) == crossings_of(old found, name)
+    }
+  } by {
+    sorting_keeps_area(found, old found, name)
+  }
+
+  proof order_is_valid(found)
+  found.sort_with((a, b) => a.is_before(b))
 }
 
 // Nothing else changes who is inside an area, so that always agrees with what the subscriber hears.

@@ -1,0 +1,53 @@
+part of subscriber
+
+pub spec fn is_distinct<T: Exact>(items: [T]) -> Bool {
+  every j in 0..items.size {
+    every i in 0..j { not identical(items[i], items[j]) }
+  }
+}
+
+spec fn Subscriber.has_crossings(
+  self,
+  name: Name,
+  vehicle: Name,
+  path: Segment,
+  crossings: [Crossing],
+) -> Bool {
+  area = @area(name) else return false
+  was_inside = @has_inside(name, vehicle)
+  area.crossings(path, was_inside) returns _ and crossings == area.crossings(path, was_inside)
+}
+
+proof fn order_is_valid(found: [AreaCrossing]) {
+  claim is_strict_weak_order(found, (a, b) => a.is_before(b))
+}
+
+proof fn sorting_keeps_area(sorted: [AreaCrossing], found: [AreaCrossing], name: Name) {
+  require is_permutation(sorted, found), sorted.sorted((a, b) => a.is_before(b))
+  require is_in_order(crossings_of(found, name))
+  claim crossings_of(sorted, name) == crossings_of(found, name)
+
+  permutation_filter(sorted, found, each => each.area == name)
+  permutation_sorted(
+    sorted.filter(each => each.area == name),
+    found.filter(each => each.area == name),
+    (a, b) => a.is_before(b),
+  )
+}
+
+proof fn notices_by_area(
+  found: [AreaCrossing],
+  name: Name,
+  vehicle: Name,
+  trip: Trip,
+  cause: Cause,
+) {
+  claim found
+      .map(each => notice_of(each.area, each.crossing, vehicle, trip, cause))
+      .filter(notice => notice.area == name)
+    == crossings_of(found, name).map(crossing => notice_of(name, crossing, vehicle, trip, cause))
+
+  if found.size > 0 {
+    notices_by_area(found[..found.size - 1], name, vehicle, trip, cause)
+  }
+}
