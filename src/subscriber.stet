@@ -1,8 +1,9 @@
 // One subscriber's areas, the vehicles that are in each, and the notices that it has yet to be
 // sent.
-import shared_state { KeyQueue, Queue, Table, Visitor }
+import shared_state { KeyQueue, Table, Visitor }
 import ./area { Area, Crossing, is_in_order, out_of_reach }
 import ./grid { Bounds, Point, Segment }
+import ./outbox { Outbox, lines_of }
 import ./position { Position, Trip }
 import ./protocol { Cause, Name, Notice, Refusal }
 
@@ -23,10 +24,12 @@ pub type Subscriber {
   watches: Table<Name, Watch> = Table(),
   pub readonly corners: Size = 0,
   visits: Size = 0,
-  outbox: Queue<Text> = Queue(),
-  backlog: Size = 0,
-  is_cut_off: Bool = false,
+  pub readonly outbox: Outbox = Outbox(),
+  cut_off_for: Excess? = none,
 }
+
+// Why a subscriber was cut off. It's told BYE and the case's name.
+type Excess = slow | full
 
 // Lines to send. If `is_last` is set, the connection ends after them.
 pub data Output { text: Text, is_last: Bool = false }
@@ -35,7 +38,7 @@ pub fn Subscriber.new(quota: Quota) -> Subscriber { Subscriber { quota } }
 
 pub fn Subscriber.visit_tables(edit self, edit visitor: Visitor) {
   @watches.visit_with_rows(edit visitor, (watch, inner) => watch.inside.visit(edit inner))
-  @outbox.visit(edit visitor)
+  @outbox.visit_tables(edit visitor)
 }
 
 pub spec fn Subscriber.area(self, name: Name) -> Area? { (try @watches.get(name)).area }
@@ -54,7 +57,7 @@ pub spec fn Subscriber.places(self, vehicle: Name, point: Point) -> Bool {
 }
 
 pub spec fn Subscriber.keeps_areas(self, earlier: Subscriber) -> Bool {
-  @is_cut_off or every name: Name { identical(@area(name), earlier.area(name)) }
+  @is_cut_off() or every name: Name { identical(@area(name), earlier.area(name)) }
 }
 
 // Adds an area, with a notice for each vehicle that's already in it.
@@ -65,7 +68,7 @@ pub fn Subscriber.add_area(
   vehicles: Table<Name, Position>,
 ) {
   claim fails == ((old self).has_area(name) or old @corners + area.corners() > @quota.corners)
-  claim if succeeds { @is_cut_off or identical(@area(name), area) }
+  claim if succeeds { @is_cut_off() or identical(@area(name), area) }
 
   if @watches.has(name) { fail Refusal.exists }
   if @corners + area.corners() > @quota.corners { fail Refusal.full }
@@ -243,12 +246,11 @@ fn merge(edit found: List<AreaCrossing>) {
 pub fn Subscriber.announce(edit self, notices: [Notice]) {
   claim @keeps_areas(old self)
 
-  if @is_cut_off { return }
+  if @is_cut_off() { return }
 
   // Only earlier notices count, so that no single command is too much for a prompt reader.
-  if @backlog > @quota.backlog { return @cut_off("slow") }
+  if @outbox.backlog > @quota.backlog { return @cut_off(:slow) }
 
-  var lines = ""
   for notice in notices {
     edit inside = @watches.at_to_edit(notice.area).inside
     if inside.has(notice.vehicle) != (notice.direction is :leave) {
@@ -261,32 +263,34 @@ pub fn Subscriber.announce(edit self, notices: [Notice]) {
     }
 
     @visits += if notice.direction is :enter { 1 } else { -1 }
-    lines.add(notice.line())
   }
 
-  if not lines.is_empty() { @add_output(lines) }
-  if @visits > @quota.visits { @cut_off("full") }
+  @outbox.add(notices)
+  if @visits > @quota.visits { @cut_off(:full) }
 }
 
 // Drops the areas at once. The subscriber still gets its earlier notices, and then the reason.
-fn Subscriber.cut_off(edit self, reason: Str) {
+fn Subscriber.cut_off(edit self, reason: Excess) {
   @watches = Table()
   @corners = 0
   @visits = 0
-  @is_cut_off = true
-  @add_output("BYE {reason}\n")
+  @cut_off_for = reason
 }
 
-fn Subscriber.add_output(edit self, take lines: Text) {
-  @backlog += lines.size
-  @outbox.push_back(lines)
-}
+pub fn Subscriber.is_cut_off(self) -> Bool { @cut_off_for is not none }
 
-pub fn Subscriber.has_output(self) -> Bool { not @outbox.is_empty() }
+pub fn Subscriber.has_output(self) -> Bool {
+  claim result or @outbox.taken == lines_of(@outbox.history)
+
+  @outbox.backlog > 0 or @is_cut_off()
+}
 
 pub fn Subscriber.take_output(edit self) -> Output {
-  var text = ""
-  while @outbox.pop_front() is some(lines) { text.add(lines) }
-  @backlog = 0
-  Output { text, is_last: @is_cut_off }
+  claim result.is_last == @is_cut_off()
+  claim lines_of(@outbox.history).is_prefix_of(old @outbox.taken + result.text)
+  claim result.is_last or old @outbox.taken + result.text == lines_of(@outbox.history)
+
+  var text = @outbox.take_all()
+  if @cut_off_for is some(reason) { text.add("BYE {reason.name}\n") }
+  Output { text, is_last: @is_cut_off() }
 }
