@@ -95,9 +95,11 @@ pub fn State.forget_vehicle(edit self, edit tx: Tx, vehicle: Name) {
   @vehicles.remove(vehicle)
 }
 
-fn State.tell_subscribers(edit self, edit tx: Tx, notices_for: fn(Subscriber) -> List<Notice>) {
-  claim every client: ClientId { @keeps_areas(old self, client) }
-
+inline fn State.tell_subscribers(
+  edit self,
+  edit tx: Tx,
+  notices_for: fn(Subscriber) -> List<Notice>,
+) {
   for client in @subscribers.keys() {
     invariant every each: ClientId { @keeps_areas(old self, each) }
 

@@ -1,16 +1,17 @@
 // One subscriber's areas, the vehicles that are in each, and the notices that it has yet to be
 // sent.
-import shared_state { KeyQueue, Table, Visitor }
-import ./area { Area, Crossing, is_in_order, out_of_reach }
+import shared_state { Table, Visitor }
+import ./area { Area, Crossing, Direction, alternates, is_in_order, out_of_reach }
 import ./grid { Bounds, Point, Segment }
+import ./history { changes_side, follows_odd, is_alternating }
 import ./outbox { Outbox, lines_of }
 import ./position { Position, Trip }
 import ./protocol { Cause, Name, Notice, Refusal }
+import ./tables { is_distinct, keys_where }
 
 part proofs/subscriber
 
-// A vehicle is in `inside` exactly when its last notice for this area was an ENTER.
-type Watch { area: Frozen<Area>, inside: KeyQueue<Name> = KeyQueue() }
+type Watch { area: Frozen<Area>, inside: Table<Name, ()> = Table() }
 
 // One subscriber's share of the broker. Tests make it smaller.
 pub data Quota {
@@ -26,6 +27,18 @@ pub type Subscriber {
   visits: Size = 0,
   pub readonly outbox: Outbox = Outbox(),
   cut_off_for: Excess? = none,
+}
+  // **Entering and leaving alternate,** in all that the subscriber is ever told.
+  claim is_alternating(@outbox.history)
+  // A vehicle is in an area's `inside` exactly when its last notice for that area was an ENTER.
+  claim @cut_off_for is not none or every name: Name {
+    every vehicle: Name {
+      is_inside(@watches, name, vehicle) == changes_side(@outbox.history, name, vehicle)
+    }
+  }
+
+spec fn is_inside(watches: Table<Name, Watch>, name: Name, vehicle: Name) -> Bool {
+  watches.get(name) is some(watch) and watch.inside.has(vehicle)
 }
 
 // Why a subscriber was cut off. It's told BYE and the case's name.
@@ -46,13 +59,23 @@ pub spec fn Subscriber.area(self, name: Name) -> Area? { (try @watches.get(name)
 pub spec fn Subscriber.has_area(self, name: Name) -> Bool { @watches.has(name) }
 
 pub spec fn Subscriber.has_inside(self, name: Name, vehicle: Name) -> Bool {
-  @watches.get(name) is some(watch) and watch.inside.has(vehicle)
+  is_inside(@watches, name, vehicle)
 }
 
 // Whether each area has the vehicle inside or outside as it should, if the vehicle is at the point.
 pub spec fn Subscriber.places(self, vehicle: Name, point: Point) -> Bool {
   every name: Name {
     if @area(name) is some(area) { area.allows(point, @has_inside(name, vehicle)) }
+  }
+}
+
+// Whether the notices are all about the subscriber's own areas, and alternate with what it has
+// heard.
+pub spec fn Subscriber.may_hear(self, notices: [Notice]) -> Bool {
+  every index, notice in notices {
+    @has_area(notice.area)
+      and (notice.direction is :leave)
+        == (@has_inside(notice.area, notice.vehicle) != follows_odd(notices, index))
   }
 }
 
@@ -73,11 +96,44 @@ pub fn Subscriber.add_area(
   if @watches.has(name) { fail Refusal.exists }
   if @corners + area.corners() > @quota.corners { fail Refusal.full }
   @corners += area.corners()
-  inside = vehicles.keys_where((_, latest) => area.polygon.contains(latest.point)).sorted()
+  inside = vehicles_in(area, vehicles)
   @watches.put(name, Watch { area: Frozen.of(area) })
-  @announce(inside.map(vehicle => {
-    Notice { direction: :enter, area: name, vehicle, at: vehicles.at(vehicle), cause: :added }
-  }))
+  @announce(notice_for_each(inside, :enter, name, :added, vehicles))
+}
+
+fn vehicles_in(area: Area, vehicles: Table<Name, Position>) -> List<Name> {
+  claim is_distinct(result)
+
+  keys_where(vehicles, latest => area.polygon.contains(latest.point))
+}
+
+// Returns a notice for each of the named vehicles, at its latest position and in order of name.
+fn notice_for_each(
+  take names: List<Name>,
+  direction: Direction,
+  area: Name,
+  cause: Cause,
+  vehicles: Table<Name, Position>,
+) -> List<Notice> {
+  proved require is_distinct(names)
+  claim every index, notice in result {
+    notice.direction == direction
+      and notice.area == area
+      and names.has(notice.vehicle)
+      and not follows_odd(result, index)
+  }
+
+  claim every name: Name {
+    every vehicle: Name {
+      changes_side(result, name, vehicle) == (name == area and names.has(vehicle))
+    }
+  }
+
+  names.sort()
+  notices =
+    names.map(vehicle => Notice { direction, area, vehicle, at: vehicles.at(vehicle), cause })
+  proof history.one_notice_each(notices)
+  notices
 }
 
 // Removes an area, with a notice for each vehicle that's still in it. So notices alternate even if
@@ -87,19 +143,35 @@ pub fn Subscriber.remove_area(edit self, name: Name, vehicles: Table<Name, Posit
   claim not @has_area(name)
 
   watch = @watches.get(name) else fail Refusal.unknown
-  inside = watch.inside.keys().sorted()
+  farewells = notice_for_each(watch.vehicles(), :leave, name, :removed, vehicles)
   @corners -= watch.area.corners()
-  @announce(inside.map(vehicle => {
-    Notice { direction: :leave, area: name, vehicle, at: vehicles.at(vehicle), cause: :removed }
-  }))
-
+  @announce(farewells)
   @watches.remove(name)
+}
+
+fn Watch.vehicles(self) -> List<Name> {
+  claim is_distinct(result)
+  claim every vehicle: Name { result.has(vehicle) == @inside.has(vehicle) }
+
+  keys_where(@inside, _ => true)
 }
 
 // Returns the notices that take a forgotten vehicle out of its areas.
 pub fn Subscriber.farewells_for(self, vehicle: Name, latest: Position) -> List<Notice> {
-  areas = @watches.keys_where((_, watch) => watch.inside.has(vehicle)).sorted()
-  areas.map(area => Notice { direction: :leave, area, vehicle, at: latest, cause: :forgotten })
+  claim @may_hear(result)
+
+  areas = @areas_holding(vehicle).sorted()
+  notices =
+    areas.map(area => Notice { direction: :leave, area, vehicle, at: latest, cause: :forgotten })
+  proof history.one_notice_each(notices)
+  notices
+}
+
+fn Subscriber.areas_holding(self, vehicle: Name) -> List<Name> {
+  claim is_distinct(result)
+  claim every name: Name { result.has(name) == @has_inside(name, vehicle) }
+
+  keys_where(@watches, watch => watch.inside.has(vehicle))
 }
 
 // Returns the notices that a trip calls for, in the order that the vehicle came to them.
@@ -114,7 +186,7 @@ pub fn Subscriber.notices_for(self, vehicle: Name, trip: Trip, cause: Cause) -> 
     }
   }
 
-  claim every notice in result { @has_area(notice.area) and notice.vehicle == vehicle }
+  claim @may_hear(result)
 
   found = @crossings(vehicle, trip.path())
   notices = found.map(each => notice_of(each.area, each.crossing, vehicle, trip, cause))
@@ -123,6 +195,15 @@ pub fn Subscriber.notices_for(self, vehicle: Name, trip: Trip, cause: Cause) -> 
       == crossings_of(found, name).map(crossing => notice_of(name, crossing, vehicle, trip, cause))
   } by {
     notices_by_area(found, name, vehicle, trip, cause)
+  }
+
+  prove every index, notice in notices {
+    (notice.direction is :leave)
+      == (@has_inside(notice.area, vehicle) != follows_odd(notices, index))
+  } by {
+    history.place_in_area(notices, index)
+    notices_by_area(found, notice.area, vehicle, trip, cause)
+    prove alternates(crossings_of(found, notice.area), @has_inside(notice.area, vehicle))
   }
 
   notices
@@ -154,6 +235,10 @@ fn Subscriber.crossings(self, vehicle: Name, path: Segment) -> List<AreaCrossing
   }
 
   claim every each in result { @has_area(each.area) }
+  claim every name: Name {
+    alternates(crossings_of(result, name), @has_inside(name, vehicle))
+  }
+
   claim every i in 1..result.size {
     not result[i].crossing.at.is_before(result[i - 1].crossing.at)
   }
@@ -167,6 +252,11 @@ fn Subscriber.crossings(self, vehicle: Name, path: Segment) -> List<AreaCrossing
       } else {
         crossings_of(found, other).is_empty()
       }
+    }
+
+    invariant every other: Name {
+      is_in_order(crossings_of(found, other))
+        and alternates(crossings_of(found, other), @has_inside(other, vehicle))
     }
 
     watch = @watches.at(name)
@@ -206,7 +296,7 @@ fn Subscriber.areas_in_reach(self, bounds: Bounds) -> List<Name> {
 
   claim is_distinct(result)
 
-  @watches.keys_where((_, watch) => watch.area.is_in_reach(bounds))
+  keys_where(@watches, watch => watch.area.is_in_reach(bounds))
 }
 
 fn add_crossings(edit found: List<AreaCrossing>, area: Name, crossings: [Crossing]) {
@@ -244,29 +334,59 @@ fn merge(edit found: List<AreaCrossing>) {
 
 // Nothing else changes who is inside an area, so that always agrees with what the subscriber hears.
 pub fn Subscriber.announce(edit self, notices: [Notice]) {
+  proved require @may_hear(notices)
   claim @keeps_areas(old self)
+  claim @is_cut_off() or @outbox.history == old @outbox.history + notices
+  claim if (old self).is_cut_off() { @is_cut_off() }
 
   if @is_cut_off() { return }
 
   // Only earlier notices count, so that no single command is too much for a prompt reader.
   if @outbox.backlog > @quota.backlog { return @cut_off(:slow) }
 
-  for notice in notices {
-    edit inside = @watches.at_to_edit(notice.area).inside
-    if inside.has(notice.vehicle) != (notice.direction is :leave) {
-      panic("entering and leaving have to alternate")
-    }
+  proof history.history_goes_on(@outbox.history, notices)
+  record_visits(edit @watches, notices)
+  @outbox.add(notices)
+  @visits += notices.sum(notice => if notice.direction is :enter { 1 } else { -1 })
+  if @visits > @quota.visits { @cut_off(:full) }
+}
 
-    match notice.direction {
-      :enter => inside.push_back(notice.vehicle)
-      :leave => inside.remove(notice.vehicle)
-    }
-
-    @visits += if notice.direction is :enter { 1 } else { -1 }
+fn record_visits(edit watches: Table<Name, Watch>, notices: [Notice]) {
+  proved require every index, notice in notices {
+    (notice.direction is :leave)
+      == (is_inside(watches, notice.area, notice.vehicle) != follows_odd(notices, index))
   }
 
-  @outbox.add(notices)
-  if @visits > @quota.visits { @cut_off(:full) }
+  claim has_recorded(watches, old watches, notices)
+
+  for index, notice in notices {
+    invariant has_recorded(watches, old watches, notices[..index])
+
+    record_visit(edit watches, notice)
+  }
+}
+
+fn record_visit(edit watches: Table<Name, Watch>, notice: Notice) {
+  claim every name: Name {
+    identical(watches.get(name)?.area, (old watches).get(name)?.area)
+  }
+
+  claim every name: Name {
+    every vehicle: Name {
+      is_inside(watches, name, vehicle)
+        == if name == notice.area and vehicle == notice.vehicle {
+          notice.direction is :enter
+        } else {
+          is_inside(old watches, name, vehicle)
+        }
+    }
+  }
+
+  edit inside = watches.at_to_edit(notice.area).inside
+  match notice.direction {
+    :enter => inside.put(notice.vehicle, ())
+    :leave => inside.remove(notice.vehicle)
+  }
 }
 
 // Drops the areas at once. The subscriber still gets its earlier notices, and then the reason.

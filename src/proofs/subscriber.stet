@@ -1,11 +1,5 @@
 part of subscriber
 
-pub spec fn is_distinct<T: Exact>(items: [T]) -> Bool {
-  every j in 0..items.size {
-    every i in 0..j { not identical(items[i], items[j]) }
-  }
-}
-
 spec fn Subscriber.has_crossings(
   self,
   name: Name,
@@ -49,5 +43,14 @@ proof fn notices_by_area(
 
   if found.size > 0 {
     notices_by_area(found[..found.size - 1], name, vehicle, trip, cause)
+  }
+}
+
+spec fn has_recorded(now: Table<Name, Watch>, was: Table<Name, Watch>, notices: [Notice]) -> Bool {
+  (every name: Name { identical(now.get(name)?.area, was.get(name)?.area) }) and every name: Name {
+    every vehicle: Name {
+      is_inside(now, name, vehicle)
+        == (is_inside(was, name, vehicle) != changes_side(notices, name, vehicle))
+    }
   }
 }

@@ -1,0 +1,24 @@
+// Table's own ways to list keys have no claims, so this one says what the other proofs need.
+import shared_state { Table }
+
+pub spec fn is_distinct<T: Exact>(items: [T]) -> Bool {
+  every j in 0..items.size {
+    every i in 0..j { not identical(items[i], items[j]) }
+  }
+}
+
+// Returns the keys of the rows that match, in no particular order.
+pub fn keys_where<K: Key + Copy + Owned, V: Copy + Owned>(
+  rows: Table<K, V>,
+  matches: fn(V) -> Bool,
+) -> List<K> {
+  claim is_distinct(result)
+  claim every key in result { rows.get(key) is some(row) and matches(row) }
+  claim every key: K {
+    if rows.get(key) is some(row) and matches(row) { result.has(key) }
+  }
+
+  var keys = List<K>()
+  rows.each((key, row) => if matches(row) { keys.push(key) })
+  keys
+}
