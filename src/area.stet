@@ -26,7 +26,8 @@ pub fn Area.is_in_reach(self, bounds: Bounds) -> Bool { @polygon.bounds.is_near(
 
 // **An area that's out of reach has no crossing,** so it can be skipped.
 pub proof fn out_of_reach(area: Area, path: Segment, was_inside: Bool) {
-  require area.allows(path.from, was_inside), not area.is_in_reach(path.bounds())
+  require not area.is_in_reach(path.bounds())
+  require not was_inside or area.has_within_margin(place_of(path.from))
   claim not was_inside and area.allows(path.to, false)
   claim if area.crossings(path, was_inside) returns found { found.is_empty() }
 

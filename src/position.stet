@@ -32,3 +32,23 @@ fn between(first: Int, last: Int, at: Fraction) -> Int {
   offset = i128(last - first) * at.part
   first + Int((offset + at.whole / 2).floor_div(at.whole))
 }
+
+// What a command does to a vehicle.
+pub type Event = appeared(Position) | moved(Trip) | forgotten(Position)
+
+// The vehicle's latest position before the event, and after it.
+pub spec fn Event.earlier(self) -> Position? {
+  match self {
+    :appeared(_) => none
+    :moved(trip) => trip.from
+    :forgotten(latest) => latest
+  }
+}
+
+pub spec fn Event.later(self) -> Position? {
+  match self {
+    :appeared(first) => first
+    :moved(trip) => trip.to
+    :forgotten(_) => none
+  }
+}

@@ -3,9 +3,10 @@
 import shared_state { SharedState, Table, Tx, Visitor }
 import tasks
 import ./area { Area }
-import ./position { Position, Trip }
-import ./protocol { Cause, Name, Notice, Refusal }
-import ./subscriber { Output, Quota, Subscriber }
+import ./position { Event, Position, Trip }
+import ./protocol { Name, Refusal }
+import ./subscriber { Output, Quota, Subscriber, keeps_up }
+import ./tables { keys_where }
 
 const notices_added = tasks.Notify.new()
 
@@ -27,6 +28,11 @@ pub type State {
   subscribers: Table<ClientId, Subscriber> = Table(),  // the clients that have added an area
   last_client: ClientId = 0,
 }
+  // **What I've heard is true.** I have each vehicle inside the areas that it's in, and outside
+  // those whose margin it's beyond.
+  claim every client: ClientId {
+    if @subscribers.get(client) is some(it) { it.knows_all(@vehicles) }
+  }
   // **A refused command changes nothing,** even before its draft is dropped.
   claim every pub method {
     if fails { identical(self, old self) }
@@ -51,7 +57,18 @@ spec fn State.differs_only_in(self, earlier: State, client: ClientId) -> Bool {
 
 fn State.visit_tables(edit self, edit visitor: Visitor) {
   @vehicles.visit(edit visitor)
-  @subscribers.visit_with_rows(edit visitor, Subscriber.visit_tables)
+  prove every vehicle: Name { @vehicles.get(vehicle) == (old @vehicles).get(vehicle) }
+  visit_subscribers(edit @subscribers, edit visitor)
+}
+
+fn visit_subscribers(edit subscribers: Table<ClientId, Subscriber>, edit visitor: Visitor) {
+  claim every client: ClientId {
+    if subscribers.get(client) is some(now) {
+      (old subscribers).get(client) is some(was) and now.knows_the_same(was)
+    }
+  }
+
+  subscribers.visit_with_rows(edit visitor, Subscriber.visit_tables)
 }
 
 pub fn new() -> SharedState<State> { shared_state.new(State {}, State.visit_tables) }
@@ -73,16 +90,27 @@ pub fn State.move_vehicle(edit self, edit tx: Tx, vehicle: Name, position: Posit
   }
 
   claim if succeeds { @vehicles.get(vehicle) == position }
-
-  (trip, cause) = match @vehicles.get(vehicle) {
-    some(latest) if position.time <= latest.time => fail Refusal.stale
-    some(latest) => (Trip { from: latest, to: position }, Cause.crossed)
-    none if @vehicles.size() >= @limits.vehicles => fail Refusal.full
-    none => (Trip.standing(position), Cause.appeared)
+  claim every other: Name {
+    other == vehicle or @vehicles.get(other) == (old @vehicles).get(other)
   }
 
-  @vehicles.put(vehicle, position)
-  @tell_subscribers(edit tx, subscriber => subscriber.notices_for(vehicle, trip, cause))
+  // Every subscriber is told of the trip from the latest position to this one.
+  claim if (old @vehicles).get(vehicle) is some(latest) and position.time > latest.time {
+    @has_told_all(old self, vehicle, :moved(Trip { from: latest, to: position }))
+  }
+
+  claim if succeeds and not (old @vehicles).has(vehicle) {
+    @has_told_all(old self, vehicle, :appeared(position))
+  }
+
+  event: Event = match @vehicles.get(vehicle) {
+    some(latest) if position.time <= latest.time => fail Refusal.stale
+    some(latest) => :moved(Trip { from: latest, to: position })
+    none if @vehicles.size() >= @limits.vehicles => fail Refusal.full
+    none => :appeared(position)
+  }
+
+  @publish(edit tx, vehicle, event)
 }
 
 // This makes room for another vehicle, and is the way out for one whose clock ran far ahead.
@@ -91,23 +119,82 @@ pub fn State.forget_vehicle(edit self, edit tx: Tx, vehicle: Name) {
   claim not @vehicles.has(vehicle)
 
   latest = @vehicles.get(vehicle) else fail Refusal.unknown
-  @tell_subscribers(edit tx, subscriber => subscriber.farewells_for(vehicle, latest))
-  @vehicles.remove(vehicle)
+  @publish(edit tx, vehicle, :forgotten(latest))
 }
 
-inline fn State.tell_subscribers(
-  edit self,
-  edit tx: Tx,
-  notices_for: fn(Subscriber) -> List<Notice>,
-) {
-  for client in @subscribers.keys() {
-    invariant every each: ClientId { @keeps_areas(old self, each) }
-
-    notices = notices_for(@subscribers.at(client))
-    if notices.is_empty() { continue }
-    @subscribers.at_to_edit(client).announce(notices)
-    tx.wake_all(output_signal(client))
+// Tells every subscriber of the event, and then records it.
+fn State.publish(edit self, edit tx: Tx, vehicle: Name, event: Event) {
+  proved require @vehicles.get(vehicle) == event.earlier()
+  claim @vehicles.get(vehicle) == event.later()
+  claim every other: Name {
+    other == vehicle or @vehicles.get(other) == (old @vehicles).get(other)
   }
+
+  claim @has_told_all(old self, vehicle, event)
+
+  clients = keys_where(@subscribers, _ => true)
+  for index, client in clients {
+    invariant every each: ClientId {
+      if clients[..index].has(each) {
+        was_told(@subscribers.get(each), (old @subscribers).get(each), vehicle, event)
+      } else {
+        identical(@subscribers.get(each), (old @subscribers).get(each))
+      }
+    }
+
+    prove not clients[..index].has(client)
+    tell(edit @subscribers, edit tx, client, vehicle, event)
+  }
+
+  match event {
+    :appeared(position) | :moved(Trip { to: position, .. }) => @vehicles.put(vehicle, position)
+    :forgotten(_) => @vehicles.remove(vehicle)
+  }
+
+  prove every other: Name {
+    @vehicles.get(other)
+      == if other == vehicle { event.later() } else { (old @vehicles).get(other) }
+  }
+
+  prove every client: ClientId {
+    if @subscribers.get(client) is some(it) { it.knows_all(@vehicles) }
+  } by {
+    was = (old @subscribers).at(client)
+    keeps_up(@subscribers.at(client), was, was.news_of(vehicle, event), vehicle, event.later())
+  }
+}
+
+fn tell(
+  edit subscribers: Table<ClientId, Subscriber>,
+  edit tx: Tx,
+  client: ClientId,
+  vehicle: Name,
+  event: Event,
+) {
+  proved require subscribers.get(client) is some(it) and it.knows(vehicle, event.earlier())
+  claim was_told(subscribers.get(client), (old subscribers).get(client), vehicle, event)
+  claim every other: ClientId {
+    other == client or identical(subscribers.get(other), (old subscribers).get(other))
+  }
+
+  notices = subscribers.at(client).news_of(vehicle, event)
+  if notices.is_empty() { return }
+  subscribers.at_to_edit(client).announce(notices)
+  tx.wake_all(output_signal(client))
+}
+
+spec fn State.has_told_all(self, earlier: State, vehicle: Name, event: Event) -> Bool {
+  every client: ClientId {
+    was_told(@subscribers.get(client), earlier.subscribers.get(client), vehicle, event)
+  }
+}
+
+spec fn was_told(later: Subscriber?, earlier: Subscriber?, vehicle: Name, event: Event) -> Bool {
+  was = earlier else return later is none
+  was.knows(vehicle, event.earlier())
+    and was.news_of(vehicle, event) returns _
+    and later is some(now)
+    and now.has_heard(was, was.news_of(vehicle, event))
 }
 
 // ## Clients

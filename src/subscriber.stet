@@ -2,10 +2,11 @@
 // sent.
 import shared_state { Table, Visitor }
 import ./area { Area, Crossing, Direction, alternates, is_in_order, out_of_reach }
-import ./grid { Bounds, Point, Segment }
+import ./grid { Bounds, Segment }
 import ./history { changes_side, follows_odd, is_alternating }
 import ./outbox { Outbox, lines_of }
-import ./position { Position, Trip }
+import ./place { place_of }
+import ./position { Event, Position, Trip }
 import ./protocol { Cause, Name, Notice, Refusal }
 import ./tables { is_distinct, keys_where }
 
@@ -36,6 +37,8 @@ pub type Subscriber {
       is_inside(@watches, name, vehicle) == changes_side(@outbox.history, name, vehicle)
     }
   }
+  // One that has been cut off has no areas.
+  claim @cut_off_for is none or every name: Name { not @watches.has(name) }
 
 spec fn is_inside(watches: Table<Name, Watch>, name: Name, vehicle: Name) -> Bool {
   watches.get(name) is some(watch) and watch.inside.has(vehicle)
@@ -50,6 +53,8 @@ pub data Output { text: Text, is_last: Bool = false }
 pub fn Subscriber.new(quota: Quota) -> Subscriber { Subscriber { quota } }
 
 pub fn Subscriber.visit_tables(edit self, edit visitor: Visitor) {
+  claim @knows_the_same(old self)
+
   @watches.visit_with_rows(edit visitor, (watch, inner) => watch.inside.visit(edit inner))
   @outbox.visit_tables(edit visitor)
 }
@@ -62,10 +67,39 @@ pub spec fn Subscriber.has_inside(self, name: Name, vehicle: Name) -> Bool {
   is_inside(@watches, name, vehicle)
 }
 
-// Whether each area has the vehicle inside or outside as it should, if the vehicle is at the point.
-pub spec fn Subscriber.places(self, vehicle: Name, point: Point) -> Bool {
+// Whether the subscriber has a vehicle on the right side of each area, given its latest position.
+pub spec fn Subscriber.knows(self, vehicle: Name, latest: Position?) -> Bool {
+  opaque
   every name: Name {
-    if @area(name) is some(area) { area.allows(point, @has_inside(name, vehicle)) }
+    is_right_side(@area(name), latest, @has_inside(name, vehicle))
+  }
+}
+
+spec fn is_right_side(area: Area?, latest: Position?, counts_inside: Bool) -> Bool {
+  if area is some(it) and latest is some(position) {
+    it.allows(position.point, counts_inside)
+  } else {
+    not counts_inside
+  }
+}
+
+pub spec fn Subscriber.knows_all(self, vehicles: Table<Name, Position>) -> Bool {
+  every vehicle: Name { @knows(vehicle, vehicles.get(vehicle)) }
+}
+
+// Whether the notices are about just this vehicle, and put it on the right side of each area.
+pub spec fn Subscriber.would_know(
+  self,
+  notices: [Notice],
+  vehicle: Name,
+  latest: Position?,
+) -> Bool {
+  (every notice in notices { notice.vehicle == vehicle }) and every name: Name {
+    is_right_side(
+      @area(name),
+      latest,
+      @has_inside(name, vehicle) != changes_side(notices, name, vehicle),
+    )
   }
 }
 
@@ -83,6 +117,24 @@ pub spec fn Subscriber.keeps_areas(self, earlier: Subscriber) -> Bool {
   @is_cut_off() or every name: Name { identical(@area(name), earlier.area(name)) }
 }
 
+// Whether it was told just these notices, or else was cut off for going over its quota.
+pub spec fn Subscriber.has_heard(self, earlier: Subscriber, notices: [Notice]) -> Bool {
+  if @is_cut_off() {
+    earlier.is_cut_off()
+      or earlier.outbox.backlog > earlier.quota.backlog
+      or earlier.visits + visits_added(notices) > earlier.quota.visits
+  } else {
+    not earlier.is_cut_off()
+      and @keeps_areas(earlier)
+      and @outbox.history == earlier.outbox.history + notices
+  }
+}
+
+spec fn visits_added(notices: [Notice]) -> Int {
+  notices.count(notice => notice.direction is :enter)
+    - notices.count(notice => notice.direction is :leave)
+}
+
 // Adds an area, with a notice for each vehicle that's already in it.
 pub fn Subscriber.add_area(
   edit self,
@@ -92,9 +144,11 @@ pub fn Subscriber.add_area(
 ) {
   claim fails == ((old self).has_area(name) or old @corners + area.corners() > @quota.corners)
   claim if succeeds { @is_cut_off() or identical(@area(name), area) }
+  claim if (old self).knows_all(vehicles) { @knows_all(vehicles) }
 
   if @watches.has(name) { fail Refusal.exists }
   if @corners + area.corners() > @quota.corners { fail Refusal.full }
+  if @is_cut_off() { return }
   @corners += area.corners()
   inside = vehicles_in(area, vehicles)
   @watches.put(name, Watch { area: Frozen.of(area) })
@@ -103,6 +157,10 @@ pub fn Subscriber.add_area(
 
 fn vehicles_in(area: Area, vehicles: Table<Name, Position>) -> List<Name> {
   claim is_distinct(result)
+  claim every vehicle: Name {
+    result.has(vehicle)
+      == (vehicles.get(vehicle) is some(latest) and area.has(place_of(latest.point)))
+  }
 
   keys_where(vehicles, latest => area.polygon.contains(latest.point))
 }
@@ -141,6 +199,7 @@ fn notice_for_each(
 pub fn Subscriber.remove_area(edit self, name: Name, vehicles: Table<Name, Position>) {
   claim succeeds == (old self).has_area(name)
   claim not @has_area(name)
+  claim if (old self).knows_all(vehicles) { @knows_all(vehicles) }
 
   watch = @watches.get(name) else fail Refusal.unknown
   farewells = notice_for_each(watch.vehicles(), :leave, name, :removed, vehicles)
@@ -156,9 +215,22 @@ fn Watch.vehicles(self) -> List<Name> {
   keys_where(@inside, _ => true)
 }
 
+// Returns the notices that an event calls for.
+pub fn Subscriber.news_of(self, vehicle: Name, event: Event) -> List<Notice> {
+  proved require @knows(vehicle, event.earlier())
+  claim @may_hear(result) and @would_know(result, vehicle, event.later())
+  claim if event is :moved(trip) { result == @notices_for(vehicle, trip, :crossed) }
+
+  match event {
+    :appeared(first) => @notices_for(vehicle, Trip.standing(first), :appeared)
+    :moved(trip) => @notices_for(vehicle, trip, :crossed)
+    :forgotten(latest) => @farewells_for(vehicle, latest)
+  }
+}
+
 // Returns the notices that take a forgotten vehicle out of its areas.
-pub fn Subscriber.farewells_for(self, vehicle: Name, latest: Position) -> List<Notice> {
-  claim @may_hear(result)
+fn Subscriber.farewells_for(self, vehicle: Name, latest: Position) -> List<Notice> {
+  claim @may_hear(result) and @would_know(result, vehicle, none)
 
   areas = @areas_holding(vehicle).sorted()
   notices =
@@ -175,11 +247,12 @@ fn Subscriber.areas_holding(self, vehicle: Name) -> List<Name> {
 }
 
 // Returns the notices that a trip calls for, in the order that the vehicle came to them.
-pub fn Subscriber.notices_for(self, vehicle: Name, trip: Trip, cause: Cause) -> List<Notice> {
+fn Subscriber.notices_for(self, vehicle: Name, trip: Trip, cause: Cause) -> List<Notice> {
+  proved require @knows(vehicle, trip.from) or @knows(vehicle, none)
+
   // **Every crossing becomes a notice,** once and in order, whether or not its area was skipped.
   claim every name: Name {
-    if @places(vehicle, trip.from.point)
-        and @area(name) is some(area)
+    if @area(name) is some(area)
         and area.crossings(trip.path(), @has_inside(name, vehicle)) returns crossings {
       result.filter(notice => notice.area == name)
         == crossings.map(crossing => notice_of(name, crossing, vehicle, trip, cause))
@@ -187,6 +260,7 @@ pub fn Subscriber.notices_for(self, vehicle: Name, trip: Trip, cause: Cause) -> 
   }
 
   claim @may_hear(result)
+  claim @would_know(result, vehicle, trip.to)
 
   found = @crossings(vehicle, trip.path())
   notices = found.map(each => notice_of(each.area, each.crossing, vehicle, trip, cause))
@@ -204,6 +278,12 @@ pub fn Subscriber.notices_for(self, vehicle: Name, trip: Trip, cause: Cause) -> 
     history.place_in_area(notices, index)
     notices_by_area(found, notice.area, vehicle, trip, cause)
     prove alternates(crossings_of(found, notice.area), @has_inside(notice.area, vehicle))
+  }
+
+  prove every name: Name {
+    changes_side(notices, name, vehicle) == (crossings_of(found, name).size % 2 == 1)
+  } by {
+    notices_by_area(found, name, vehicle, trip, cause)
   }
 
   notices
@@ -226,11 +306,22 @@ spec fn crossings_of(found: [AreaCrossing], name: Name) -> [Crossing] {
 
 // Returns the crossings of all the areas, merged in the order of the path.
 fn Subscriber.crossings(self, vehicle: Name, path: Segment) -> List<AreaCrossing> {
+  proved require every name: Name {
+    if @area(name) is some(area) and @has_inside(name, vehicle) {
+      area.has_within_margin(place_of(path.from))
+    }
+  }
+
   claim every name: Name {
-    if @places(vehicle, path.from)
-        and @area(name) is some(area)
+    if @area(name) is some(area)
         and area.crossings(path, @has_inside(name, vehicle)) returns crossings {
       crossings_of(result, name) == crossings
+    }
+  }
+
+  claim every name: Name {
+    if @area(name) is some(area) {
+      area.allows(path.to, @has_inside(name, vehicle) == (crossings_of(result, name).size % 2 == 0))
     }
   }
 
@@ -267,11 +358,20 @@ fn Subscriber.crossings(self, vehicle: Name, path: Segment) -> List<AreaCrossing
     prove identical(crossings_of(found, name), crossings)
   }
 
+  prove every name: Name {
+    if @area(name) is some(area) {
+      area.allows(path.to, @has_inside(name, vehicle) == (crossings_of(found, name).size % 2 == 0))
+    }
+  } by {
+    if not nearby.has(name) {
+      out_of_reach(@watches.at(name).area, path, @has_inside(name, vehicle))
+    }
+  }
+
   spec unsorted = found
   merge(edit found)
   prove every name: Name {
-    if @places(vehicle, path.from)
-        and @area(name) is some(area)
+    if @area(name) is some(area)
         and area.crossings(path, @has_inside(name, vehicle)) returns crossings {
       crossings_of(found, name) == crossings
     }
@@ -335,9 +435,8 @@ fn merge(edit found: List<AreaCrossing>) {
 // Nothing else changes who is inside an area, so that always agrees with what the subscriber hears.
 pub fn Subscriber.announce(edit self, notices: [Notice]) {
   proved require @may_hear(notices)
-  claim @keeps_areas(old self)
-  claim @is_cut_off() or @outbox.history == old @outbox.history + notices
-  claim if (old self).is_cut_off() { @is_cut_off() }
+  claim @has_heard(old self, notices)
+  claim @is_cut_off() or has_recorded(@watches, old @watches, notices)
 
   if @is_cut_off() { return }
 
@@ -406,6 +505,7 @@ pub fn Subscriber.has_output(self) -> Bool {
 }
 
 pub fn Subscriber.take_output(edit self) -> Output {
+  claim @knows_the_same(old self)
   claim result.is_last == @is_cut_off()
   claim lines_of(@outbox.history).is_prefix_of(old @outbox.taken + result.text)
   claim result.is_last or old @outbox.taken + result.text == lines_of(@outbox.history)

@@ -54,3 +54,38 @@ spec fn has_recorded(now: Table<Name, Watch>, was: Table<Name, Watch>, notices: 
     }
   }
 }
+
+pub spec fn Subscriber.knows_the_same(self, earlier: Subscriber) -> Bool {
+  every vehicle: Name {
+    every latest: Position? { @knows(vehicle, latest) == earlier.knows(vehicle, latest) }
+  }
+}
+
+// News of one vehicle brings a subscriber up to date on it, and changes nothing about the others.
+pub proof fn keeps_up(
+  now: Subscriber,
+  was: Subscriber,
+  notices: [Notice],
+  vehicle: Name,
+  latest: Position?,
+) {
+  require now.has_heard(was, notices), was.would_know(notices, vehicle, latest)
+  claim now.knows(vehicle, latest)
+  claim every other: Name {
+    every position: Position? {
+      if other != vehicle and was.knows(other, position) { now.knows(other, position) }
+    }
+  }
+
+  if now.is_cut_off() { return }
+  prove every name: Name {
+    every other: Name {
+      now.has_inside(name, other)
+        == (was.has_inside(name, other) != changes_side(notices, name, other))
+    }
+  }
+
+  prove every name: Name {
+    every other: Name { other == vehicle or not changes_side(notices, name, other) }
+  }
+}
