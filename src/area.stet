@@ -5,6 +5,8 @@ import ./place { Place, place_of }
 import ./polygon { Polygon }
 import ./span { Fraction, Span, covers, near_edge, path_end, path_start, place_at }
 
+part proofs/area
+
 pub data Area { polygon: Polygon, margin: Margin }
 
 pub fn Area.corners(self) -> Size { @polygon.edges.size }
@@ -37,21 +39,6 @@ pub proof fn out_of_reach(area: Area, path: Segment, was_inside: Bool) {
 
   prove place_at(path, path_start) == place_of(path.from)
   prove place_at(path, path_end) == place_of(path.to)
-}
-
-proof fn beyond_margin(area: Area, path: Segment, at: Fraction) {
-  spec place = place_at(path, at)
-
-  require not area.is_in_reach(path.bounds())
-
-  claim not area.has_within_margin(place)
-
-  prove place.is_within(path.bounds(), 0)
-  prove not place.is_within(area.polygon.bounds, area.margin)
-  polygon.inside_is_in_bounds(area.polygon, place)
-  prove every edge in area.polygon.edges { not place.is_near(edge, area.margin) } by {
-    polygon.near_is_in_bounds(place, edge, area.polygon.bounds, area.margin)
-  }
 }
 
 pub type Direction = enter | leave
@@ -172,43 +159,6 @@ fn Area.stretches(self, path: Segment) -> List<Stretch> {
   found
 }
 
-spec fn Area.is_true_of(self, stretch: Stretch, path: Segment) -> Bool {
-  every at: Fraction {
-    if covers(stretch.span, at) {
-      if stretch.is_in_polygon {
-        @has(place_at(path, at))
-      } else {
-        @has_within_margin(place_at(path, at))
-      }
-    }
-  }
-}
-
-spec fn is_in_polygon_at(stretches: [Stretch], at: Fraction) -> Bool {
-  any stretch in stretches { stretch.is_in_polygon and covers(stretch.span, at) }
-}
-
-spec fn is_covered_at(stretches: [Stretch], at: Fraction) -> Bool {
-  any stretch in stretches { covers(stretch.span, at) }
-}
-
-spec fn is_sorted(stretches: [Stretch]) -> Bool {
-  every j in 0..stretches.size {
-    every i in 0..j {
-      not stretches[j].span.start.is_before(stretches[i].span.start)
-    }
-  }
-}
-
-spec fn has_edge(stretches: [Stretch], path: Segment, edge: Segment, margin: Margin) -> Bool {
-  (if near_edge(path, edge, margin) is some(near) {
-    any each in stretches { each.span == near }
-  })
-    and (if near_edge(path, edge, 0) is not none {
-      any each in stretches { each.is_in_polygon }
-    })
-}
-
 // A vehicle enters at a stretch that's in the polygon, and leaves at the next gap between
 // stretches.
 fn sweep(stretches: [Stretch], was_inside: Bool) -> List<Crossing> {
@@ -292,8 +242,4 @@ fn sweep(stretches: [Stretch], was_inside: Bool) -> List<Crossing> {
   }
 
   crossings
-}
-
-spec fn has_started(stretch: Stretch?, at: Fraction) -> Bool {
-  stretch is some(it) and not at.is_before(it.span.start)
 }

@@ -10,7 +10,7 @@ import ./position { Event, Position, Trip }
 import ./protocol { Cause, Name, Notice, Refusal }
 import ./tables { is_distinct, keys_where }
 
-part proofs/subscriber
+part subscriber_news, subscriber_terms, proofs/subscriber
 
 type Watch { area: Frozen<Area>, inside: Table<Name, ()> = Table() }
 
@@ -40,10 +40,6 @@ pub type Subscriber {
   // One that has been cut off has no areas.
   claim @cut_off_for is none or every name: Name { not @watches.has(name) }
 
-spec fn is_inside(watches: Table<Name, Watch>, name: Name, vehicle: Name) -> Bool {
-  watches.get(name) is some(watch) and watch.inside.has(vehicle)
-}
-
 // Why a subscriber was cut off. It's told BYE and the case's name.
 type Excess = slow | full
 
@@ -57,82 +53,6 @@ pub fn Subscriber.visit_tables(edit self, edit visitor: Visitor) {
 
   @watches.visit_with_rows(edit visitor, (watch, inner) => watch.inside.visit(edit inner))
   @outbox.visit_tables(edit visitor)
-}
-
-pub spec fn Subscriber.area(self, name: Name) -> Area? { (try @watches.get(name)).area }
-
-pub spec fn Subscriber.has_area(self, name: Name) -> Bool { @watches.has(name) }
-
-pub spec fn Subscriber.has_inside(self, name: Name, vehicle: Name) -> Bool {
-  is_inside(@watches, name, vehicle)
-}
-
-// Whether the subscriber has a vehicle on the right side of each area, given its latest position.
-pub spec fn Subscriber.knows(self, vehicle: Name, latest: Position?) -> Bool {
-  opaque
-  every name: Name {
-    is_right_side(@area(name), latest, @has_inside(name, vehicle))
-  }
-}
-
-spec fn is_right_side(area: Area?, latest: Position?, counts_inside: Bool) -> Bool {
-  if area is some(it) and latest is some(position) {
-    it.allows(position.point, counts_inside)
-  } else {
-    not counts_inside
-  }
-}
-
-pub spec fn Subscriber.knows_all(self, vehicles: Table<Name, Position>) -> Bool {
-  every vehicle: Name { @knows(vehicle, vehicles.get(vehicle)) }
-}
-
-// Whether the notices are about just this vehicle, and put it on the right side of each area.
-pub spec fn Subscriber.would_know(
-  self,
-  notices: [Notice],
-  vehicle: Name,
-  latest: Position?,
-) -> Bool {
-  (every notice in notices { notice.vehicle == vehicle }) and every name: Name {
-    is_right_side(
-      @area(name),
-      latest,
-      @has_inside(name, vehicle) != changes_side(notices, name, vehicle),
-    )
-  }
-}
-
-// Whether the notices are all about the subscriber's own areas, and alternate with what it has
-// heard.
-pub spec fn Subscriber.may_hear(self, notices: [Notice]) -> Bool {
-  every index, notice in notices {
-    @has_area(notice.area)
-      and (notice.direction is :leave)
-        == (@has_inside(notice.area, notice.vehicle) != follows_odd(notices, index))
-  }
-}
-
-pub spec fn Subscriber.keeps_areas(self, earlier: Subscriber) -> Bool {
-  @is_cut_off() or every name: Name { identical(@area(name), earlier.area(name)) }
-}
-
-// Whether it was told just these notices, or else was cut off for going over its quota.
-pub spec fn Subscriber.has_heard(self, earlier: Subscriber, notices: [Notice]) -> Bool {
-  if @is_cut_off() {
-    earlier.is_cut_off()
-      or earlier.outbox.backlog > earlier.quota.backlog
-      or earlier.visits + visits_added(notices) > earlier.quota.visits
-  } else {
-    not earlier.is_cut_off()
-      and @keeps_areas(earlier)
-      and @outbox.history == earlier.outbox.history + notices
-  }
-}
-
-spec fn visits_added(notices: [Notice]) -> Int {
-  notices.count(notice => notice.direction is :enter)
-    - notices.count(notice => notice.direction is :leave)
 }
 
 // Adds an area, with a notice for each vehicle that's already in it.
@@ -213,223 +133,6 @@ fn Watch.vehicles(self) -> List<Name> {
   claim every vehicle: Name { result.has(vehicle) == @inside.has(vehicle) }
 
   keys_where(@inside, _ => true)
-}
-
-// Returns the notices that an event calls for.
-pub fn Subscriber.news_of(self, vehicle: Name, event: Event) -> List<Notice> {
-  proved require @knows(vehicle, event.earlier())
-  claim @may_hear(result) and @would_know(result, vehicle, event.later())
-  claim if event is :moved(trip) { result == @notices_for(vehicle, trip, :crossed) }
-
-  match event {
-    :appeared(first) => @notices_for(vehicle, Trip.standing(first), :appeared)
-    :moved(trip) => @notices_for(vehicle, trip, :crossed)
-    :forgotten(latest) => @farewells_for(vehicle, latest)
-  }
-}
-
-// Returns the notices that take a forgotten vehicle out of its areas.
-fn Subscriber.farewells_for(self, vehicle: Name, latest: Position) -> List<Notice> {
-  claim @may_hear(result) and @would_know(result, vehicle, none)
-
-  areas = @areas_holding(vehicle).sorted()
-  notices =
-    areas.map(area => Notice { direction: :leave, area, vehicle, at: latest, cause: :forgotten })
-  proof history.one_notice_each(notices)
-  notices
-}
-
-fn Subscriber.areas_holding(self, vehicle: Name) -> List<Name> {
-  claim is_distinct(result)
-  claim every name: Name { result.has(name) == @has_inside(name, vehicle) }
-
-  keys_where(@watches, watch => watch.inside.has(vehicle))
-}
-
-// Returns the notices that a trip calls for, in the order that the vehicle came to them.
-fn Subscriber.notices_for(self, vehicle: Name, trip: Trip, cause: Cause) -> List<Notice> {
-  proved require @knows(vehicle, trip.from) or @knows(vehicle, none)
-
-  // **Every crossing becomes a notice,** once and in order, whether or not its area was skipped.
-  claim every name: Name {
-    if @area(name) is some(area)
-        and area.crossings(trip.path(), @has_inside(name, vehicle)) returns crossings {
-      result.filter(notice => notice.area == name)
-        == crossings.map(crossing => notice_of(name, crossing, vehicle, trip, cause))
-    }
-  }
-
-  claim @may_hear(result)
-  claim @would_know(result, vehicle, trip.to)
-
-  found = @crossings(vehicle, trip.path())
-  notices = found.map(each => notice_of(each.area, each.crossing, vehicle, trip, cause))
-  prove every name: Name {
-    notices.filter(notice => notice.area == name)
-      == crossings_of(found, name).map(crossing => notice_of(name, crossing, vehicle, trip, cause))
-  } by {
-    notices_by_area(found, name, vehicle, trip, cause)
-  }
-
-  prove every index, notice in notices {
-    (notice.direction is :leave)
-      == (@has_inside(notice.area, vehicle) != follows_odd(notices, index))
-  } by {
-    history.place_in_area(notices, index)
-    notices_by_area(found, notice.area, vehicle, trip, cause)
-    prove alternates(crossings_of(found, notice.area), @has_inside(notice.area, vehicle))
-  }
-
-  prove every name: Name {
-    changes_side(notices, name, vehicle) == (crossings_of(found, name).size % 2 == 1)
-  } by {
-    notices_by_area(found, name, vehicle, trip, cause)
-  }
-
-  notices
-}
-
-fn notice_of(area: Name, crossing: Crossing, vehicle: Name, trip: Trip, cause: Cause) -> Notice {
-  Notice { direction: crossing.direction, area, vehicle, at: trip.position_at(crossing.at), cause }
-}
-
-data AreaCrossing { area: Name, crossing: Crossing }
-
-fn AreaCrossing.is_before(self, other: AreaCrossing) -> Bool {
-  @crossing.is_before(other.crossing)
-    or (not other.crossing.is_before(@crossing) and @area < other.area)
-}
-
-spec fn crossings_of(found: [AreaCrossing], name: Name) -> [Crossing] {
-  found.filter(each => each.area == name).map(each => each.crossing)
-}
-
-// Returns the crossings of all the areas, merged in the order of the path.
-fn Subscriber.crossings(self, vehicle: Name, path: Segment) -> List<AreaCrossing> {
-  proved require every name: Name {
-    if @area(name) is some(area) and @has_inside(name, vehicle) {
-      area.has_within_margin(place_of(path.from))
-    }
-  }
-
-  claim every name: Name {
-    if @area(name) is some(area)
-        and area.crossings(path, @has_inside(name, vehicle)) returns crossings {
-      crossings_of(result, name) == crossings
-    }
-  }
-
-  claim every name: Name {
-    if @area(name) is some(area) {
-      area.allows(path.to, @has_inside(name, vehicle) == (crossings_of(result, name).size % 2 == 0))
-    }
-  }
-
-  claim every each in result { @has_area(each.area) }
-  claim every name: Name {
-    alternates(crossings_of(result, name), @has_inside(name, vehicle))
-  }
-
-  claim every i in 1..result.size {
-    not result[i].crossing.at.is_before(result[i - 1].crossing.at)
-  }
-
-  nearby = @areas_in_reach(path.bounds())
-  var found = List<AreaCrossing>()
-  for index, name in nearby {
-    invariant every other: Name {
-      if nearby[..index].has(other) {
-        @has_crossings(other, vehicle, path, crossings_of(found, other))
-      } else {
-        crossings_of(found, other).is_empty()
-      }
-    }
-
-    invariant every other: Name {
-      is_in_order(crossings_of(found, other))
-        and alternates(crossings_of(found, other), @has_inside(other, vehicle))
-    }
-
-    watch = @watches.at(name)
-    crossings = watch.area.crossings(path, watch.inside.has(vehicle))
-    prove not nearby[..index].has(name)
-    prove @has_crossings(name, vehicle, path, crossings)
-    add_crossings(edit found, name, crossings)
-    prove identical(crossings_of(found, name), crossings)
-  }
-
-  prove every name: Name {
-    if @area(name) is some(area) {
-      area.allows(path.to, @has_inside(name, vehicle) == (crossings_of(found, name).size % 2 == 0))
-    }
-  } by {
-    if not nearby.has(name) {
-      out_of_reach(@watches.at(name).area, path, @has_inside(name, vehicle))
-    }
-  }
-
-  spec unsorted = found
-  merge(edit found)
-  prove every name: Name {
-    if @area(name) is some(area)
-        and area.crossings(path, @has_inside(name, vehicle)) returns crossings {
-      crossings_of(found, name) == crossings
-    }
-  } by {
-    if not nearby.has(name) {
-      out_of_reach(@watches.at(name).area, path, @has_inside(name, vehicle))
-    }
-
-    prove crossings_of(unsorted, name)
-      == @watches.at(name).area.crossings(path, @has_inside(name, vehicle))
-    prove is_in_order(crossings_of(unsorted, name))
-  }
-
-  found
-}
-
-fn Subscriber.areas_in_reach(self, bounds: Bounds) -> List<Name> {
-  claim every name in result { @has_area(name) }
-  claim every name: Name {
-    if @area(name) is some(area) and area.is_in_reach(bounds) { result.has(name) }
-  }
-
-  claim is_distinct(result)
-
-  keys_where(@watches, watch => watch.area.is_in_reach(bounds))
-}
-
-fn add_crossings(edit found: List<AreaCrossing>, area: Name, crossings: [Crossing]) {
-  claim every each in found { each.area == area or (old found).has(each) }
-  claim every name: Name {
-    crossings_of(found, name)
-      == crossings_of(old found, name) + if name == area { crossings } else { [] }
-  }
-
-  for index, crossing in crossings {
-    invariant every name: Name {
-      crossings_of(found, name)
-        == crossings_of(old found, name) + if name == area { crossings[..index] } else { [] }
-    }
-
-    found.push(AreaCrossing { area, crossing })
-  }
-}
-
-// Each area's crossings are already in order, so sorting only interleaves them.
-fn merge(edit found: List<AreaCrossing>) {
-  claim is_permutation(found, old found)
-  claim found.sorted((a, b) => a.is_before(b))
-  claim every name: Name {
-    if is_in_order(crossings_of(old found, name)) {
-      crossings_of(found, name) == crossings_of(old found, name)
-    }
-  } by {
-    sorting_keeps_area(found, old found, name)
-  }
-
-  proof order_is_valid(found)
-  found.sort_with((a, b) => a.is_before(b))
 }
 
 // Nothing else changes who is inside an area, so that always agrees with what the subscriber hears.

@@ -55,12 +55,6 @@ spec fn has_recorded(now: Table<Name, Watch>, was: Table<Name, Watch>, notices: 
   }
 }
 
-pub spec fn Subscriber.knows_the_same(self, earlier: Subscriber) -> Bool {
-  every vehicle: Name {
-    every latest: Position? { @knows(vehicle, latest) == earlier.knows(vehicle, latest) }
-  }
-}
-
 // News of one vehicle brings a subscriber up to date on it, and changes nothing about the others.
 pub proof fn keeps_up(
   now: Subscriber,

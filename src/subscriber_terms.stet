@@ -1,0 +1,88 @@
+// The terms that claims use about a subscriber. None of this runs.
+part of subscriber
+
+pub spec fn Subscriber.area(self, name: Name) -> Area? { (try @watches.get(name)).area }
+
+pub spec fn Subscriber.has_area(self, name: Name) -> Bool { @watches.has(name) }
+
+pub spec fn Subscriber.has_inside(self, name: Name, vehicle: Name) -> Bool {
+  is_inside(@watches, name, vehicle)
+}
+
+spec fn is_inside(watches: Table<Name, Watch>, name: Name, vehicle: Name) -> Bool {
+  watches.get(name) is some(watch) and watch.inside.has(vehicle)
+}
+
+// Whether the subscriber has a vehicle on the right side of each area, given its latest position.
+pub spec fn Subscriber.knows(self, vehicle: Name, latest: Position?) -> Bool {
+  opaque
+  every name: Name {
+    is_right_side(@area(name), latest, @has_inside(name, vehicle))
+  }
+}
+
+spec fn is_right_side(area: Area?, latest: Position?, counts_inside: Bool) -> Bool {
+  if area is some(it) and latest is some(position) {
+    it.allows(position.point, counts_inside)
+  } else {
+    not counts_inside
+  }
+}
+
+pub spec fn Subscriber.knows_all(self, vehicles: Table<Name, Position>) -> Bool {
+  every vehicle: Name { @knows(vehicle, vehicles.get(vehicle)) }
+}
+
+pub spec fn Subscriber.knows_the_same(self, earlier: Subscriber) -> Bool {
+  every vehicle: Name {
+    every latest: Position? { @knows(vehicle, latest) == earlier.knows(vehicle, latest) }
+  }
+}
+
+// Whether the notices are about just this vehicle, and put it on the right side of each area.
+pub spec fn Subscriber.would_know(
+  self,
+  notices: [Notice],
+  vehicle: Name,
+  latest: Position?,
+) -> Bool {
+  (every notice in notices { notice.vehicle == vehicle }) and every name: Name {
+    is_right_side(
+      @area(name),
+      latest,
+      @has_inside(name, vehicle) != changes_side(notices, name, vehicle),
+    )
+  }
+}
+
+// Whether the notices are all about the subscriber's own areas, and alternate with what it has
+// heard.
+pub spec fn Subscriber.may_hear(self, notices: [Notice]) -> Bool {
+  every index, notice in notices {
+    @has_area(notice.area)
+      and (notice.direction is :leave)
+        == (@has_inside(notice.area, notice.vehicle) != follows_odd(notices, index))
+  }
+}
+
+pub spec fn Subscriber.keeps_areas(self, earlier: Subscriber) -> Bool {
+  @is_cut_off() or every name: Name { identical(@area(name), earlier.area(name)) }
+}
+
+// Whether it was told just these notices, or else was cut off for going over its quota.
+pub spec fn Subscriber.has_heard(self, earlier: Subscriber, notices: [Notice]) -> Bool {
+  if @is_cut_off() {
+    earlier.is_cut_off()
+      or earlier.outbox.backlog > earlier.quota.backlog
+      or earlier.visits + visits_added(notices) > earlier.quota.visits
+  } else {
+    not earlier.is_cut_off()
+      and @keeps_areas(earlier)
+      and @outbox.history == earlier.outbox.history + notices
+  }
+}
+
+spec fn visits_added(notices: [Notice]) -> Int {
+  notices.count(notice => notice.direction is :enter)
+    - notices.count(notice => notice.direction is :leave)
+}
