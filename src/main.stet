@@ -6,12 +6,17 @@ import cli
 import net
 import tasks
 import server/listener
+import ./outbox { Outbox }
 import ./state { ClientId, Shared, State }
+import ./subscriber { Subscriber }
 import ./talk
 
 data Options is cli.Cli {
   listen: net.Address,  // where vehicles and subscribers connect
 }
+
+// **I hear only of my own areas.** Every notice goes through `announce`, which requires that.
+claim never uses Outbox.add except [Subscriber.announce]
 
 // **A connection acts only for itself.** It changes the areas and takes the notices of no client
 // but the one that it was given when it began.

@@ -20,7 +20,11 @@ spec fn joined(batches: [Text]) -> [u8] { batches.flat_map(batch => batch.bytes)
 
 pub fn Outbox.new() -> Outbox { Outbox {} }
 
-pub fn Outbox.visit_tables(edit self, edit visitor: Visitor) { @batches.visit(edit visitor) }
+pub fn Outbox.visit_tables(edit self, edit visitor: Visitor) {
+  claim @history == old @history and @taken == old @taken
+
+  @batches.visit(edit visitor)
+}
 
 pub fn Outbox.add(edit self, notices: [Notice]) {
   claim @history == old @history + notices and @taken == old @taken

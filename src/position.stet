@@ -17,6 +17,9 @@ pub fn Trip.path(self) -> Segment { Segment { from: @from.point, to: @to.point }
 // Returns the nearest whole numbers to a place on the way.
 pub fn Trip.position_at(self, at: Fraction) -> Position {
   claim never panics
+  claim is_nearest(result.time, @from.time, @to.time, at)
+  claim is_nearest(result.point.x, @from.point.x, @to.point.x, at)
+  claim is_nearest(result.point.y, @from.point.y, @to.point.y, at)
 
   x = between(@from.point.x, @to.point.x, at)
   y = between(@from.point.y, @to.point.y, at)
@@ -25,12 +28,45 @@ pub fn Trip.position_at(self, at: Fraction) -> Position {
 
 // A half is rounded up, so that a place has the same coordinates from either direction.
 fn between(first: Int, last: Int, at: Fraction) -> Int {
-  spec exact = first * at.whole + (last - first) * at.part
-  claim -at.whole < 2 * (result * at.whole - exact) <= at.whole
+  claim is_nearest(result, first, last, at)
   claim min(first, last) <= result <= max(first, last)
 
   offset = i128(last - first) * at.part
   first + Int((offset + at.whole / 2).floor_div(at.whole))
+}
+
+spec fn is_nearest(value: Int, first: Int, last: Int, at: Fraction) -> Bool {
+  exact = first * at.whole + (last - first) * at.part
+  -at.whole < 2 * (value * at.whole - exact) <= at.whole
+}
+
+pub proof fn time_goes_on(trip: Trip, earlier: Fraction, later: Fraction) {
+  require not later.is_before(earlier)
+  claim trip.position_at(earlier).time <= trip.position_at(later).time
+
+  rounding_keeps_order(
+    trip.position_at(earlier).time,
+    trip.position_at(later).time,
+    trip.from.time,
+    trip.to.time,
+    earlier,
+    later,
+  )
+}
+
+proof fn rounding_keeps_order(
+  a: Int,
+  b: Int,
+  first: Int,
+  last: Int,
+  earlier: Fraction,
+  later: Fraction,
+) {
+  require first <= last, not later.is_before(earlier)
+  require is_nearest(a, first, last, earlier), is_nearest(b, first, last, later)
+  claim a <= b
+
+  mul_monotonic(earlier.part * later.whole, later.part * earlier.whole, last - first)
 }
 
 // What a command does to a vehicle.

@@ -39,6 +39,9 @@ pub type Subscriber {
   }
   // One that has been cut off has no areas.
   claim @cut_off_for is none or every name: Name { not @watches.has(name) }
+  // No notice is taken back, and only one method takes them out.
+  claim every method { (old @outbox.history).is_prefix_of(@outbox.history) }
+  claim every method except [take_output] { @outbox.taken == old @outbox.taken }
 
 // Why a subscriber was cut off. It's told BYE and the case's name.
 type Excess = slow | full

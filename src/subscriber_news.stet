@@ -4,6 +4,7 @@ part of subscriber
 // Returns the notices that an event calls for.
 pub fn Subscriber.news_of(self, vehicle: Name, event: Event) -> List<Notice> {
   proved require @knows(vehicle, event.earlier())
+  claim never panics
   claim @may_hear(result) and @would_know(result, vehicle, event.later())
   claim if event is :moved(trip) { result == @notices_for(vehicle, trip, :crossed) }
 
@@ -48,6 +49,9 @@ fn Subscriber.notices_for(self, vehicle: Name, trip: Trip, cause: Cause) -> List
   claim @may_hear(result)
   claim @would_know(result, vehicle, trip.to)
 
+  // Time never goes back, even from one area's notice to another's.
+  claim every i in 1..result.size { result[i - 1].at.time <= result[i].at.time }
+
   found = @crossings(vehicle, trip.path())
   notices = found.map(each => notice_of(each.area, each.crossing, vehicle, trip, cause))
   prove every name: Name {
@@ -70,6 +74,10 @@ fn Subscriber.notices_for(self, vehicle: Name, trip: Trip, cause: Cause) -> List
     changes_side(notices, name, vehicle) == (crossings_of(found, name).size % 2 == 1)
   } by {
     notices_by_area(found, name, vehicle, trip, cause)
+  }
+
+  prove every i in 1..notices.size { notices[i - 1].at.time <= notices[i].at.time } by {
+    position.time_goes_on(trip, found[i - 1].crossing.at, found[i].crossing.at)
   }
 
   notices
