@@ -23,11 +23,17 @@ pub data BadShape {}
 // No ring may cross or touch itself or another, and each hole has to be cut from what's inside.
 // This compares every pair of edges.
 pub fn Polygon.new(outline: Ring, holes: [Ring] = []) -> Polygon fails BadShape {
+  // Its edges are the ones that were drawn.
+  claim if succeeds {
+    result.edges == sides_of(outline) + holes.flat_map(hole => sides_of(hole))
+  }
+
   outer = ring_edges(outline)
   var edges = outer
   inner = holes.map(hole => ring_edges(hole))
   for index, hole in inner {
     invariant is_closed(edges)
+    invariant edges == outer + holes[..index].flat_map(ring => sides_of(ring))
 
     if hole.any(edge => meets_any(edge, edges)) { fail BadShape {} }
 
@@ -53,11 +59,22 @@ fn bounds_of(edges: [Segment]) -> Bounds {
 }
 
 // A corner may be repeated, as when a ring ends with its first.
+spec fn sides_of(ring: [Point]) -> [Segment] { first_sides(ring, ring.size) }
+
+spec fn first_sides(ring: [Point], count: Int) -> [Segment] {
+  require count <= ring.size
+
+  range_list(0, count)
+    .map(i => Segment { from: ring[i], to: ring[(i + 1) % ring.size] })
+    .filter(side => side.from != side.to)
+}
+
 fn ring_edges(ring: Ring) -> List<Segment> fails BadShape {
-  claim if succeeds { is_closed(result) }
+  claim if succeeds { is_closed(result) and result == sides_of(ring) }
 
   var edges = List<Segment>()
   for index, from in ring {
+    invariant edges == first_sides(ring, index)
     invariant if ring.size > 0 {
       edges.map(edge => edge.from) + [ring[index % ring.size]]
         == [ring[0]] + edges.map(edge => edge.to)
