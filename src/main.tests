@@ -85,6 +85,43 @@ test "a stale position causes no notice, and the next path doesn't start from it
   })
 }
 
+test "a refused command leaves no trace" with scenarios {
+  (command, reason) = each(
+    ("POS van 99 5,5 now", "syntax"),
+    ("POS van 99 5,1000000001", "range"),
+    ("POS van 0 5,5", "stale"),
+    ("AREA yard 0,0 10,10 10,0 0,10", "shape"),
+    ("AREA depot -9,0 -1,0 -1,9 -9,9", "exists"),
+    ("REMOVE van", "unknown"),
+    ("FORGET depot", "unknown"),
+  )
+  with_server(() => {
+    expect send("office", "{depot}POS van 0 -5,5\n{command}\n") == "OK\nOK\nERR {reason}\n"
+    expect send("office", "POS van 10 5,5\nREMOVE yard\n")
+      == lines(["ENTER depot van 5 0,5 crossed", "OK", "ERR unknown"])
+  })
+}
+
+test "a van that's only within the margin is outside, whichever came first" with scenarios {
+  with_server(() => {
+    area = "AREA depot MARGIN 3 0,0 10,0 10,10 0,10\n"
+    expect send("office", "POS van 1 -1,5\n{area}POS bus 1 -1,5\nPOS van 2 -9,5\n")
+      == "OK\n".repeat(4)
+  })
+}
+
+test "an area that's added between two positions is compared with the whole path" with scenarios {
+  with_server(() => {
+    expect send("office", "POS van 0 -5,5\n{depot}POS van 20 15,5\n") == lines([
+      "OK",
+      "OK",
+      "ENTER depot van 5 0,5 crossed",
+      "LEAVE depot van 15 10,5 crossed",
+      "OK",
+    ])
+  })
+}
+
 test "a vehicle that's inside from the start enters first" with scenarios {
   with_server(() => {
     _ = send("vans", "POS b 1 5,5\nPOS a 2 0,0\nPOS c 3 50,50\n")
@@ -198,6 +235,21 @@ test "a van whose clock ran ahead can be forgotten, and start again" with scenar
   })
 }
 
+test "the notices from a FORGET go by area name, and those from a REMOVE by vehicle name"
+    with scenarios {
+  with_server(() => {
+    _ = send("office", "AREA yard 0,0 9,0 0,9\n{depot}POS c 1 1,1\nPOS b 1 1,1\nPOS a 1 1,1\n")
+    expect send("office", "FORGET a\nREMOVE yard\n") == lines([
+      "LEAVE depot a 1 1,1 forgotten",
+      "LEAVE yard a 1 1,1 forgotten",
+      "OK",
+      "LEAVE yard b 1 1,1 removed",
+      "LEAVE yard c 1 1,1 removed",
+      "OK",
+    ])
+  })
+}
+
 // ## Slow subscribers
 
 // A saw with 500 teeth, so a van that drives along it causes 1,000 notices.
@@ -227,6 +279,16 @@ test "a subscriber that stops reading is cut off with no gap, and holds nobody u
     expect reply.bytes().ends_with("crossed\nBYE slow\n")
     expect reply.bytes().size > 8 << 20
     expect heard.bytes.starts_with(reply.bytes()[..reply.bytes().size - "BYE slow\n".size])
+  })
+}
+
+test "a subscriber that takes none of its notices for a minute is dropped" with scenarios {
+  pause = each(30s, 90s)
+  with_server(() => {
+    expect send("office", saw("saw")) == "OK\n"
+    for time in 0..=10 { drive_along_saw("van", time) }
+    wait(pause)
+    expect write_bytes("office", "", 1s).is_closed() == (pause > 1m)
   })
 }
 

@@ -158,3 +158,52 @@ test "random shapes agree with the model" (seed: u64, margin: SmallMargin) {
     return compare([outline], margin, random_points(edit rng, 6))
   }
 }
+
+// ## Which shapes are accepted
+
+fn is_simple(corners: [Spot]) -> Bool {
+  edges = sides(corners).filter(((a, b)) => a != b)
+  for i, (a, b) in edges {
+    for j, (c, d) in edges {
+      if j == (i + 1) % edges.size {
+        if is_on(d, a, b) or is_on(a, c, d) { return false }
+      } else if j != i and i != (j + 1) % edges.size and lines_meet(a, b, c, d) {
+        return false
+      }
+    }
+  }
+
+  edges.size >= 3
+}
+
+fn is_well_formed(rings: [List<Spot>]) -> Bool {
+  for i, one in rings {
+    if not is_simple(one) { return false }
+    for j, other in rings {
+      if i == 0 or i == j { continue }
+      if sides(one).any(((a, b)) => sides(other).any(((c, d)) => lines_meet(a, b, c, d))) {
+        return false
+      }
+
+      if one.any(corner => winds_around(other, corner) != (j == 0)) { return false }
+    }
+  }
+
+  true
+}
+
+test "a shape is accepted exactly when the model finds it well formed" (seed: u64) {
+  var rng = random.new(seed)
+  for _ in 0..20 {
+    // Random holes seldom fit a random outline, so half of the outlines are roomy.
+    outline = if rng.below(2) == 0 {
+      ring("-1,-1 10,0 10,10 0,10")
+    } else {
+      random_points(edit rng, 3 + rng.below(4))
+    }
+
+    holes = List.filled_by(rng.below(3), _ => random_points(edit rng, 3))
+    is_accepted = (Polygon(outline, holes).edges.size > 0) catch _ { false }
+    expect is_accepted == is_well_formed(scaled_up([outline] + holes, 1))
+  }
+}

@@ -92,6 +92,17 @@ test "notices alternate, and leave each subscriber knowing where the vans are" (
   }
 }
 
+fn heard_by_first_client(steps: [Step]) -> Text {
+  var state = State {}, view = View {}
+  for step in steps { view.take_step(edit state, step) }
+  if state.has_output(0) { state.take_output(0).text } else { "" }
+}
+
+test "another subscriber's areas make no difference to what one hears" (steps: List<Step>) {
+  alone = steps.filter(step => step is not (:add(1, _) | :remove(1, _)))
+  expect heard_by_first_client(steps) == heard_by_first_client(alone)
+}
+
 // ## Limits
 
 fn State.report(edit self, vehicle: Name, time: Tick, x: Near) {
@@ -138,6 +149,30 @@ test "a subscriber with too many vehicles inside is cut off" {
   state.report("cab", 2, 7)
   expect state.take_output(0)
     == Output { text: "ENTER a cab 1 6,5 appeared\nBYE full\n", is_last: true }
+}
+
+test "a visit no longer counts toward the quota once it has ended, in any way" {
+  var state = State { limits: Limits { quota: Quota { visits: 1 } } }, tx = Tx.for_test()
+  state.add_area(0, "a", square(0, 0))
+  state.report("van", 1, 6)
+  state.forget_vehicle(edit tx, "van")
+  state.report("bus", 1, 6)
+  state.remove_area(0, "a")
+  state.add_area(0, "b", square(0, 0))
+  state.report("cab", 1, -4)
+  state.report("cab", 2, 14)
+  expect not state.take_output(0).is_last
+}
+
+test "a subscriber that's cut off gives up its corners, and the others still hear" {
+  var state = State { limits: Limits { corners: 16, quota: Quota { visits: 1 } } }
+  for name in ["a", "b"] { state.add_area(0, name, square(0, 0)) }
+  state.add_area(1, "a", square(0, 0))
+  state.report("van", 1, 1)
+  state.add_area(0, "c", square(0, 0))
+  expect state.take_output(0).is_last
+  for name in ["b", "c", "d"] { state.add_area(1, name, square(0, 1)) }
+  expect state.take_output(1) == Output { text: "ENTER a van 1 1,5 appeared\n" }
 }
 
 test "a subscriber that's behind is cut off with no gap, and can't start again" {
