@@ -82,10 +82,7 @@ pub fn Area.crossings(self, path: Segment, was_inside: Bool) -> List<Crossing> {
 
   // No crossing is left over for the next path, so that one starts from the truth.
   claim every crossing in result { crossing.has_happened_by(path_end) }
-  claim @allows(path.to, was_inside == (result.size % 2 == 0)) by {
-    prove place_at(path, path_end) == place_of(path.to)
-    prove is_inside_at(result, was_inside, path_end) == (was_inside == (result.size % 2 == 0))
-  }
+  claim @allows(path.to, was_inside == (result.size % 2 == 0))
 
   // **No flicker.** It never leaves at a place where it goes on within the margin of an edge.
   claim every edge in @polygon.edges {
@@ -139,7 +136,6 @@ fn Area.stretches(self, path: Segment) -> List<Stretch> {
   var found = @polygon.interior(path).map(span => Stretch { span, is_in_polygon: true })
   for index, edge in @polygon.edges {
     invariant every done in @polygon.edges[..index] { has_edge(found, path, done, @margin) }
-    invariant every stretch in found { @is_true_of(stretch, path) }
     invariant every at: Fraction {
       if @has(place_at(path, at)) {
         is_in_polygon_at(found, at) or place_at(path, at).is_near_any(@polygon.edges[index..], 0)

@@ -26,16 +26,6 @@ pub proof fn history_goes_on(history: [Notice], notices: [Notice]) {
   }
 
   claim is_alternating(history + notices)
-
-  prove every index, notice in history + notices {
-    (notice.direction is :leave) == follows_odd(history + notices, index)
-  } by {
-    if index < history.size {
-      prove (history + notices)[..index] == history[..index]
-    } else {
-      prove (history + notices)[..index] == history + notices[..index - history.size]
-    }
-  }
 }
 
 pub spec fn has_no_repeat(notices: [Notice]) -> Bool {
@@ -71,8 +61,4 @@ pub proof fn place_in_area(notices: [Notice], index: Int) {
   claim follows_odd(notices, index) == (earlier % 2 == 1)
 
   prove notices == notices[..index] + [notices[index]] + notices[index + 1..]
-  prove notices.filter(notice => notice.area == name)
-    == notices[..index].filter(notice => notice.area == name)
-      + [notices[index]]
-      + notices[index + 1..].filter(notice => notice.area == name)
 }

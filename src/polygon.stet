@@ -184,7 +184,6 @@ fn cuts_along(path: Segment, edges: [Segment]) -> List<Fraction> {
 
   var starts_inside = false, cuts = List<Fraction>()
   for index, edge in edges {
-    invariant every cut in cuts { cut.part > 0 }
     invariant every at: Fraction {
       if has_cut(cuts, at) { place_at(path, at).is_near_any(edges, 0) }
     }

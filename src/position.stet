@@ -43,30 +43,6 @@ spec fn is_nearest(value: Int, first: Int, last: Int, at: Fraction) -> Bool {
 pub proof fn time_goes_on(trip: Trip, earlier: Fraction, later: Fraction) {
   require not later.is_before(earlier)
   claim trip.position_at(earlier).time <= trip.position_at(later).time
-
-  rounding_keeps_order(
-    trip.position_at(earlier).time,
-    trip.position_at(later).time,
-    trip.from.time,
-    trip.to.time,
-    earlier,
-    later,
-  )
-}
-
-proof fn rounding_keeps_order(
-  a: Int,
-  b: Int,
-  first: Int,
-  last: Int,
-  earlier: Fraction,
-  later: Fraction,
-) {
-  require first <= last, not later.is_before(earlier)
-  require is_nearest(a, first, last, earlier), is_nearest(b, first, last, later)
-  claim a <= b
-
-  mul_monotonic(earlier.part * later.whole, later.part * earlier.whole, last - first)
 }
 
 // What a command does to a vehicle.

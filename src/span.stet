@@ -139,7 +139,6 @@ pub proof fn close_is_near(
   gap_x = gap(path.from.x, path.to.x, at, edge.from.x, edge.to.x, on)
   gap_y = gap(path.from.y, path.to.y, at, edge.from.y, edge.to.y, on)
   side = scaled(edge.side(path.from), edge.side(path.to), at)
-  prove side * on.whole == edge.dx() * gap_y - edge.dy() * gap_x
   close_to_line(side, on.whole, edge.dx(), edge.dy(), gap_x, gap_y, margin * at.whole)
 }
 

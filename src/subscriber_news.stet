@@ -200,14 +200,7 @@ fn add_crossings(edit found: List<AreaCrossing>, area: Name, crossings: [Crossin
       == crossings_of(old found, name) + if name == area { crossings } else { [] }
   }
 
-  for index, crossing in crossings {
-    invariant every name: Name {
-      crossings_of(found, name)
-        == crossings_of(old found, name) + if name == area { crossings[..index] } else { [] }
-    }
-
-    found.push(AreaCrossing { area, crossing })
-  }
+  for crossing in crossings { found.push(AreaCrossing { area, crossing }) }
 }
 
 // Each area's crossings are already in order, so sorting only interleaves them.
@@ -222,6 +215,5 @@ fn merge(edit found: List<AreaCrossing>) {
     sorting_keeps_area(found, old found, name)
   }
 
-  proof order_is_valid(found)
   found.sort_with((a, b) => a.is_before(b))
 }

@@ -10,9 +10,6 @@ proof fn beyond_margin(area: Area, path: Segment, at: Fraction) {
   prove place.is_within(path.bounds(), 0)
   prove not place.is_within(area.polygon.bounds, area.margin)
   polygon.inside_is_in_bounds(area.polygon, place)
-  prove every edge in area.polygon.edges { not place.is_near(edge, area.margin) } by {
-    polygon.near_is_in_bounds(place, edge, area.polygon.bounds, area.margin)
-  }
 }
 
 spec fn Area.is_true_of(self, stretch: Stretch, path: Segment) -> Bool {

@@ -94,15 +94,8 @@ proof fn seen_from_path(path: Segment, at: Fraction, edge: Segment) {
   claim place.is_near(edge, 0) == has_origin(a, b)
 
   side_is_cross(place, edge)
-  on_edge_has_origin(place, edge)
   scaling_keeps_sign(cross(heading(path), a), path.side(edge.from), at.whole)
   scaling_keeps_sign(cross(heading(path), b), path.side(edge.to), at.whole)
-}
-
-proof fn on_edge_has_origin(place: Place, edge: Segment) {
-  claim place.is_near(edge, 0) == has_origin(offset(place, edge.from), offset(place, edge.to))
-
-  side_is_cross(place, edge)
 }
 
 spec fn has_origin(a: Vector, b: Vector) -> Bool {
@@ -118,14 +111,8 @@ proof fn edge_and_wedge(ahead: Vector, a: Vector, b: Vector) {
 
   claim (crosses_right != crosses_back) == (is_in_wedge(ahead, a) != is_in_wedge(ahead, b))
 
-  line_meets_edge(ahead, a, b)
-  line_meets_edge(Vector { x: 1, y: 0 }, a, b)
-  if ahead.y == 0 {
-    sign_of_product(ahead.x, a.y)
-    sign_of_product(ahead.x, b.y)
-    sign_of_product(a.x, b.y)
-    sign_of_product(a.y, b.x)
-  } else {
+  if ahead.y != 0 {
+    // Any three vectors in a plane are tied by this identity, which rules out the other signs.
     signs_add_up(cross(ahead, b), a.y, cross(a, b), ahead.y, cross(ahead, a), b.y)
   }
 }
@@ -134,8 +121,6 @@ spec fn product_sign(a: Int, b: Int) -> Int {
   if a == 0 or b == 0 { 0 } else if (a > 0) == (b > 0) { 1 } else { -1 }
 }
 
-proof fn sign_of_product(a: Int, b: Int) { claim (a * b).sign() == product_sign(a, b) }
-
 proof fn signs_add_up(a: Int, b: Int, c: Int, d: Int, e: Int, f: Int) {
   spec first = product_sign(c, d)
   spec second = product_sign(e, f)
@@ -143,17 +128,12 @@ proof fn signs_add_up(a: Int, b: Int, c: Int, d: Int, e: Int, f: Int) {
   require a * b == c * d + e * f
 
   claim (first != 0 and first == -second) or product_sign(a, b) == (first + second).sign()
-
-  sign_of_product(a, b)
-  sign_of_product(c, d)
-  sign_of_product(e, f)
 }
 
 proof fn line_meets_edge(ahead: Vector, a: Vector, b: Vector) {
   claim if (cross(ahead, a) > 0) != (cross(ahead, b) > 0) and cross(a, b) == 0 { has_origin(a, b) }
 
   signs_add_up(cross(ahead, b), a.x, cross(a, b), ahead.x, cross(ahead, a), b.x)
-  signs_add_up(cross(ahead, b), a.y, cross(a, b), ahead.y, cross(ahead, a), b.y)
 }
 
 // If an edge has an end on each side of the path's line, their lines meet once, and on the edge.
@@ -164,7 +144,6 @@ proof fn meets_on_edge(path: Segment, at: Fraction, edge: Segment) {
   claim change == path.side(edge.to) - path.side(edge.from)
   claim side == edge.side(path.from) * at.whole - change * at.part
 
-  span.side_is_steady(path, at, edge)
   seen_from_path(path, at, edge)
   place = place_at(path, at)
   line_meets_edge(heading(path), offset(place, edge.from), offset(place, edge.to))
@@ -182,8 +161,6 @@ proof fn scale_is_ignored(place: Place, point: Point, edges: [Segment]) {
   } by {
     edge_ignores_scale(place, point, edge)
   }
-
-  count_same(edges, edge => place.ray_crosses(edge), edge => place_of(point).ray_crosses(edge))
 }
 
 proof fn edge_ignores_scale(place: Place, point: Point, edge: Segment) {
@@ -204,13 +181,6 @@ proof fn pairs_cover(cuts: [Fraction], spans: [Span], at: Fraction) {
   count = cuts_up_to(cuts, at)
   passed_cuts_come_first(cuts, at)
   prove if count % 2 == 1 { covers(spans[count / 2], at) }
-  prove every i, cut in cuts {
-    if cut.ties_with(at) { covers(spans[i / 2], at) }
-  }
-
-  prove every i, span in spans {
-    if covers(span, at) { count == 2 * i + 1 or cuts[2 * i + 1].ties_with(at) }
-  }
 }
 
 proof fn passed_cuts_come_first(cuts: [Fraction], at: Fraction) {
@@ -227,7 +197,5 @@ proof fn closing_cut_is_harmless(given: [Fraction], cuts: [Fraction], at: Fracti
 
   claim (is_odd_at(cuts, at) or has_cut(cuts, at)) == (is_odd_at(given, at) or has_cut(given, at))
 
-  prove cuts_up_to(cuts, at) == cuts_up_to(closed, at)
-  prove has_cut(cuts, at) == has_cut(closed, at)
   prove if not at.is_before(path_end) { cuts_up_to(given, at) == given.size }
 }

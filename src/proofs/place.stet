@@ -3,8 +3,6 @@ part of place
 proof fn band_scales(dx: Int, dy: Int, x: Int, y: Int, reach: Int, scale: Int) {
   require scale > 0, (dx * y - dy * x).abs() <= reach * (dx.abs() + dy.abs())
   claim (dx * scale * y - dy * scale * x).abs() <= reach * ((dx * scale).abs() + (dy * scale).abs())
-
-  mul_monotonic((dx * y - dy * x).abs(), reach * (dx.abs() + dy.abs()), scale)
 }
 
 // How far from the origin to (dx, dy) you have to go, to be within reach of (x, y).

@@ -6,7 +6,6 @@ proof fn rotated(starts: [Point], ends: [Point], first: Point) {
 
   prove every corner in starts + ends { starts.count_of(corner) == ends.count_of(corner) } by {
     count_of_concat(starts, [first], corner)
-    count_of_concat([first], ends, corner)
   }
 }
 
@@ -25,11 +24,6 @@ proof fn same_parity(
 
   claim edges.count(first) % 2 == edges.count(second) % 2
 
-  permutation_sum(
-    edges.map(edge => edge.from),
-    edges.map(edge => edge.to),
-    corner => Int(region(corner)),
-  )
   counts_add_to_even(edges, first, second, region)
 }
 
@@ -65,7 +59,6 @@ pub proof fn inside_is_in_bounds(polygon: Polygon, place: Place) {
       and place.ray_crosses(edge)
         == (is_left and place.is_below(edge.from) != place.is_below(edge.to))
   } by {
-    near_is_in_bounds(place, edge, polygon.bounds, 0)
     ray_from_outside(place, edge, polygon.bounds)
   }
 
@@ -77,11 +70,6 @@ pub proof fn inside_is_in_bounds(polygon: Polygon, place: Place) {
   )
 }
 
-pub proof fn near_is_in_bounds(place: Place, edge: Segment, bounds: Bounds, margin: Int) {
-  require bounds.has(edge.from), bounds.has(edge.to)
-  claim if place.is_near(edge, margin) { place.is_within(bounds, margin) }
-}
-
 proof fn ray_from_outside(place: Place, edge: Segment, bounds: Bounds) {
   require bounds.has(edge.from), bounds.has(edge.to), not place.is_within(bounds, 0)
   claim place.ray_crosses(edge)
@@ -91,10 +79,6 @@ proof fn ray_from_outside(place: Place, edge: Segment, bounds: Bounds) {
   (a, b) = (offset(place, edge.from), offset(place, edge.to))
   side_is_cross(place, edge)
   level_edge(a, b)
-  prove if place.x < bounds.low.x * place.scale { a.x > 0 and b.x > 0 }
-  prove if place.x > bounds.high.x * place.scale { a.x < 0 and b.x < 0 }
-  prove if place.y < bounds.low.y * place.scale { a.y > 0 and b.y > 0 }
-  prove if place.y > bounds.high.y * place.scale { a.y < 0 and b.y < 0 }
 }
 
 spec data Vector { x: Int, y: Int }

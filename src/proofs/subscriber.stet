@@ -12,16 +12,11 @@ spec fn Subscriber.has_crossings(
   area.crossings(path, was_inside) returns _ and crossings == area.crossings(path, was_inside)
 }
 
-proof fn order_is_valid(found: [AreaCrossing]) {
-  claim is_strict_weak_order(found, (a, b) => a.is_before(b))
-}
-
 proof fn sorting_keeps_area(sorted: [AreaCrossing], found: [AreaCrossing], name: Name) {
   require is_permutation(sorted, found), sorted.sorted((a, b) => a.is_before(b))
   require is_in_order(crossings_of(found, name))
   claim crossings_of(sorted, name) == crossings_of(found, name)
 
-  permutation_filter(sorted, found, each => each.area == name)
   permutation_sorted(
     sorted.filter(each => each.area == name),
     found.filter(each => each.area == name),
