@@ -117,6 +117,9 @@ pub fn State.move_vehicle(edit self, edit tx: Tx, vehicle: Name, position: Posit
 pub fn State.forget_vehicle(edit self, edit tx: Tx, vehicle: Name) {
   claim succeeds == (old @vehicles).has(vehicle)
   claim not @vehicles.has(vehicle)
+  claim if (old @vehicles).get(vehicle) is some(last) {
+    @has_told_all(old self, vehicle, :forgotten(last))
+  }
 
   latest = @vehicles.get(vehicle) else fail Refusal.unknown
   @publish(edit tx, vehicle, :forgotten(latest))
@@ -216,6 +219,10 @@ pub fn State.is_subscriber(self, client: ClientId) -> Bool { @subscribers.has(cl
 
 pub fn State.add_area(edit self, client: ClientId, name: Name, take area: Area) {
   claim @differs_only_in(old self, client)
+  claim if succeeds {
+    @subscribers.get(client) is some(owner)
+      and (owner.is_cut_off() or identical(owner.area(name), area))
+  }
 
   var corners = area.corners()
   @subscribers.each((_, subscriber) => corners += subscriber.corners)

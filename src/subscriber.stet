@@ -67,6 +67,7 @@ pub fn Subscriber.add_area(
 ) {
   claim fails == ((old self).has_area(name) or old @corners + area.corners() > @quota.corners)
   claim if succeeds { @is_cut_off() or identical(@area(name), area) }
+  claim @keeps_other_areas(old self, name)
   claim if (old self).knows_all(vehicles) { @knows_all(vehicles) }
 
   if @watches.has(name) { fail Refusal.exists }
@@ -122,6 +123,7 @@ fn notice_for_each(
 pub fn Subscriber.remove_area(edit self, name: Name, vehicles: Table<Name, Position>) {
   claim succeeds == (old self).has_area(name)
   claim not @has_area(name)
+  claim @keeps_other_areas(old self, name)
   claim if (old self).knows_all(vehicles) { @knows_all(vehicles) }
 
   watch = @watches.get(name) else fail Refusal.unknown

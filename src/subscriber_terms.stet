@@ -69,6 +69,12 @@ pub spec fn Subscriber.keeps_areas(self, earlier: Subscriber) -> Bool {
   @is_cut_off() or every name: Name { identical(@area(name), earlier.area(name)) }
 }
 
+spec fn Subscriber.keeps_other_areas(self, earlier: Subscriber, name: Name) -> Bool {
+  @is_cut_off() or every other: Name {
+    other == name or identical(@area(other), earlier.area(other))
+  }
+}
+
 // Whether it was told just these notices, or else was cut off for going over its quota.
 pub spec fn Subscriber.has_heard(self, earlier: Subscriber, notices: [Notice]) -> Bool {
   if @is_cut_off() {
