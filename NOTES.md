@@ -6,6 +6,7 @@
 - **How is the margin measured?** Along each axis, as a king moves in chess, which keeps every answer exact. In a straight line, a van is between 1 and 1.42 margins from the area when it leaves.
 - **What of a position with the same time as the latest?** Taken as a resend, which changes nothing, even if it names another place.
 - **Should anything outlast a connection or a restart, and who may connect?** The spec asks for neither storage nor sign-in, so there is none. Areas end with their connection, and any client may speak for any vehicle.
+- **Should a known van's position be refused when memory is nearly full?** Taken as yes, since it may add visits and notices. So under a small memory limit, one subscriber that's within its quota can stop everyone's positions until it makes room.
 
 ## Rules that must always hold
 1. For one van and one area, I hear enter, leave, enter, leave, and never the same one twice running.
@@ -14,6 +15,8 @@
 4. A van that stays within my margin of the area never leaves it.
 5. I get my notices in the order that they happened, with none missing. If I can't keep up, I'm cut off, and nobody waits for me.
 6. I hear only of my own areas, and nobody else can change them.
+7. A van only enters an area that it touches, and it has left once it's beyond the margin.
+8. A refused command changes nothing.
 
 ## Other rules
 - At one place on a path, entering comes before leaving, and then areas go by name. So over a shared border, a van enters the new zone before it leaves the old one.
@@ -25,4 +28,4 @@
 - A subscriber that reconnects adds its areas again, and hears which vans are inside now, but not what it missed.
 - Closing the sending side of a connection ends it.
 - Command words are in capitals, and a blank line gets `ERR syntax`.
-- When memory is nearly full, POS and AREA get `ERR full`. A command that runs out of memory ends its own connection.
+- When memory is nearly full, POS and AREA get `ERR full`, while REMOVE and FORGET still work and make room. A command that runs out of memory changes nothing, and its own connection is reset.

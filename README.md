@@ -66,13 +66,27 @@ The broker ends a connection with `BYE` and one of these: `bad` (not a command),
 The broker uses one core, and compares each path with every area's bounding box. It took about 150,000 positions a second with 1,000 areas, and 1,000 a second with 125,000. The slowest command, adding a 2,000-corner area over 100,000 vehicles, held everyone up for 0.7 s.
 
 ## How far to trust it
-**Proved,** for one area and one path:
-- Entering and leaving alternate, starting from whether the vehicle was inside, and are in order along the path.
-- If the path touches any edge, a vehicle that was outside enters, wherever the path's ends are.
-- A vehicle doesn't leave anywhere that its path stays within the margin of an edge.
+**Proved,** from a parsed command to the text that's ready to send, for any run of commands and any subscriber that hasn't been cut off:
+- For one vehicle and one area, your notices go ENTER, LEAVE, ENTER, LEAVE, even across a `REMOVE` or a `FORGET`.
+- No pass is missed. Wherever a path is in your area, the vehicle has entered and not yet left, even if both ends lie outside. Every crossing becomes one notice, and an area that's skipped as too far away had none.
+- A vehicle only enters where it's in the area. It doesn't leave while it stays within the margin of an edge, and it has left wherever it's beyond the margin.
+- After every command, your notices put each vehicle inside the areas that it's in, and outside those whose margin it's beyond. That includes one that appears inside, or was there before the area.
+- The notices from one path never go back in time, and working them out can't panic.
+- Notices leave your queue once each, in the order that they joined it.
+- An accepted position becomes the vehicle's latest, and one that's no later is refused.
+- A refused command changes nothing, whatever the reason.
+- You hear only of your own areas, and another client's `AREA`, `REMOVE` or departure doesn't change them. A `POS` or a `FORGET` only does so by cutting you off for being over a quota.
 
-It's also proved that an accepted position becomes the vehicle's latest, and that one which is no later changes nothing.
+"In an area" means on one of the drawn edges, or inside them by the even-odd rule, as src/place.stet defines it. A place on a path is any fraction of it that two 64-bit numbers can express. The proofs trust the standard library to commit a change whole or not at all, and say nothing of a command that runs out of memory.
 
-**Checked at every notice:** a subscriber's notices for one vehicle and area alternate, from one command to the next too.
+**Checked at run time:** the counts of a subscriber's corners, visits and waiting bytes stay in range. If one didn't, that command would change nothing, and would end its connection.
 
-**Only tested:** everything else. That includes which side of the edges is inside, that a vehicle leaves when it should and never enters when it shouldn't, skipping areas that are far from a path, the order across areas, rounding, the checks on shapes, the protocol, the limits and delivery. Crossings are compared with a slow model, and the built server is run with the most vehicles and corners that it allows.
+**Only tested:** everything else. That includes:
+- Reading commands, and the checks on shapes, which are compared with a slow model. Crossings are too.
+- The wording of a notice, and its time, place and cause, though the function that rounds them is proved.
+- The order of different areas' or vehicles' notices that have the same time, or come from one `AREA`, `REMOVE` or `FORGET`.
+- That a valid `AREA` is accepted, and the counts that decide when the broker is full or a subscriber has too many vehicles inside.
+- Delivery: waking a subscriber, writing to its socket, timeouts and shutdown, and that a closing connection gives up its own id and not another.
+- The largest sizes and running short of memory, on the built server. One script fills memory until it gets `ERR full` and then makes room, and also runs out in the middle of a `POS`.
+
+**Not tested:** the `BYE full` for too many connections.
