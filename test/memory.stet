@@ -54,6 +54,16 @@ fn nearly_full(port: net.Port) {
   ])
 }
 
+// Stacked areas hold the same vehicles, so all of their tables have to grow at the same position.
+fn areas_grow_together(port: net.Port, areas: Size) {
+  var office = Client(port)
+  parked = fill_memory(edit office, areas)
+
+  var newcomer = Client(port)
+  newcomer.expect_lines("FORGET {long_name(0)}", ["OK"])
+  check(office.ask(["REMOVE a0"]), "LEAVE", areas + parked - 1)
+}
+
 // With this many areas, one position needs more than is left before memory counts as nearly full.
 fn out_of_memory(port: net.Port) {
   areas = 10_000
@@ -79,5 +89,6 @@ fn out_of_memory(port: net.Port) {
 fn main() {
   limit = exec.EnvVar { name: "STET_MEMORY", value: "64M" }
   with_server([limit], nearly_full)
+  with_server([limit], port => areas_grow_together(port, areas: 44))
   with_server([limit], out_of_memory)
 }
