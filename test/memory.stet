@@ -64,6 +64,27 @@ fn areas_grow_together(port: net.Port, areas: Size) {
   check(office.ask(["REMOVE a0"]), "LEAVE", areas + parked - 1)
 }
 
+// So do the queues of subscribers that watch one place and have stopped reading.
+fn queues_grow_together(port: net.Port, subscribers: Size) {
+  var bystander = Client(port), van = Client(port)
+  bystander.expect_lines("AREA yard 100,0 110,0 110,10 100,10", ["OK"])
+  var stalled = List.filled_by(subscribers, _ => Client(port))
+  for edit office in stalled { check(office.ask(stacked_areas(1)), "OK", 1) }
+
+  for round in 0..1000 {
+    passes = List.filled_by(100, i => "POS v {round * 100 + i} {i % 2 * 10 - 5},5")
+    if van.ask(passes).has("ERR full") {
+      var newcomer = Client(port)
+      newcomer.expect_lines("FORGET v", ["OK"])
+      bystander.expect_lines("REMOVE yard", ["OK"])
+      for edit office in stalled { check(office.ask(["PING"]), "OK", 1) }
+      return
+    }
+  }
+
+  panic("memory never filled up")
+}
+
 // With this many areas, one position needs more than is left before memory counts as nearly full.
 fn out_of_memory(port: net.Port) {
   areas = 10_000
@@ -91,4 +112,15 @@ fn main() {
   with_server([limit], nearly_full)
   with_server([limit], port => areas_grow_together(port, areas: 44))
   with_server([limit], out_of_memory)
+
+  // However memory fills, everyone stays connected and can make room. Each range spans a doubling,
+  // so at some count in it the tables grow just as memory is about to count as nearly full.
+  small_limit = exec.EnvVar { name: "STET_MEMORY", value: "32M" }
+  for areas in 64..128 by 8 {
+    with_server([small_limit], port => areas_grow_together(port, areas))
+  }
+
+  for subscribers in 24..48 by 3 {
+    with_server([small_limit], port => queues_grow_together(port, subscribers))
+  }
 }
