@@ -28,4 +28,4 @@
 - A subscriber that reconnects adds its areas again, and hears which vans are inside now, but not what it missed.
 - Closing the sending side of a connection ends it.
 - Command words are in capitals, and a blank line gets `ERR syntax`.
-- When memory is nearly full, POS and AREA get `ERR full`, while REMOVE and FORGET still work and make room. A command that runs out of memory changes nothing, and its own connection is reset.
+- When memory is nearly full, counting the room that its tables may need to grow, POS and AREA get `ERR full`. Everyone stays connected, and REMOVE and FORGET still work and make room. A command that runs out of memory changes nothing, and its own connection is reset.

@@ -26,6 +26,8 @@ pub fn Outbox.visit_tables(edit self, edit visitor: Visitor) {
   @batches.visit(edit visitor)
 }
 
+pub fn Outbox.rows(self) -> Size { @batches.size() }
+
 pub fn Outbox.add(edit self, notices: [Notice]) {
   claim @history == old @history + notices and @taken == old @taken
 

@@ -73,6 +73,13 @@ fn visit_subscribers(edit subscribers: Table<ClientId, Subscriber>, edit visitor
 
 pub fn new() -> SharedState<State> { shared_state.new(State {}, State.visit_tables) }
 
+// Counts the rows of the tables and queues that a position can add to.
+pub fn State.rows(self) -> Size {
+  var rows = @vehicles.size()
+  @subscribers.each((_, subscriber) => rows += subscriber.rows())
+  rows
+}
+
 // ## Vehicles
 
 pub fn State.move_vehicle(edit self, edit tx: Tx, vehicle: Name, position: Position) {

@@ -58,6 +58,8 @@ pub fn Subscriber.visit_tables(edit self, edit visitor: Visitor) {
   @outbox.visit_tables(edit visitor)
 }
 
+pub fn Subscriber.rows(self) -> Size { @visits + @outbox.rows() }
+
 // Adds an area, with a notice for each vehicle that's already in it.
 pub fn Subscriber.add_area(
   edit self,

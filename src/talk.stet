@@ -11,6 +11,9 @@ import ./subscriber { Output }
 
 const max_line_size = 64 << 10
 
+// The bytes that doubling a table takes for each row, with some to spare.
+const growth_per_row = 64
+
 pub const options: listener.Options = listener.Options {
   shutdown_timeout: 4s,
   idle_timeout: 10m,  // A parked van may report seldom.
@@ -87,7 +90,7 @@ fn answer(client: ClientId, line: [u8]) -> Output {
 
 fn run(client: ClientId, command: Command) {
   adds_data = command is :position(_, _) | :add_area(_, _)
-  if adds_data and not config.has_memory_for_growth() { fail Refusal.full }
+  if adds_data and not has_room_to_grow() { fail Refusal.full }
 
   match command {
     :position(vehicle, position) =>
@@ -102,6 +105,13 @@ fn run(client: ClientId, command: Command) {
     :remove_area(name) => shared_state.change(Shared, (state, _) => state.remove_area(client, name))
     :ping => {}
   }
+}
+
+// A table doubles when it's full, and one position can fill all of them. That happens as the change
+// is committed, when it's too late to refuse it, so the room has to be there beforehand.
+fn has_room_to_grow() -> Bool {
+  rows = shared_state.read(Shared, state => state.rows())
+  config.has_memory_for_growth(rows * growth_per_row)
 }
 
 // The listener calls this whenever a connection ends, unless handle_connection returned normally.

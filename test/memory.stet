@@ -87,7 +87,7 @@ fn queues_grow_together(port: net.Port, subscribers: Size) {
 
 // With this many areas, one position needs more than is left before memory counts as nearly full.
 fn out_of_memory(port: net.Port) {
-  areas = 10_000
+  areas = 12_000
   var bystander = Client(port), office = Client(port), van = Client(port)
   check(bystander.ask(stacked_areas(1)), "OK", 1)
   check(office.ask(stacked_areas(areas)), "OK", areas)
@@ -107,20 +107,19 @@ fn out_of_memory(port: net.Port) {
   panic("memory never ran out")
 }
 
+fn with_memory<E>(limit: Setting, scenario: fn(net.Port) fails E) {
+  with_server([exec.EnvVar { name: "STET_MEMORY", value: limit }], scenario)
+}
+
 fn main() {
-  limit = exec.EnvVar { name: "STET_MEMORY", value: "64M" }
-  with_server([limit], nearly_full)
-  with_server([limit], port => areas_grow_together(port, areas: 44))
-  with_server([limit], out_of_memory)
+  with_memory("64M", nearly_full)
+  with_memory("64M", port => areas_grow_together(port, areas: 44))
+  with_memory("32M", out_of_memory)
 
   // However memory fills, everyone stays connected and can make room. Each range spans a doubling,
   // so at some count in it the tables grow just as memory is about to count as nearly full.
-  small_limit = exec.EnvVar { name: "STET_MEMORY", value: "32M" }
-  for areas in 64..128 by 8 {
-    with_server([small_limit], port => areas_grow_together(port, areas))
-  }
-
-  for subscribers in 24..48 by 3 {
-    with_server([small_limit], port => queues_grow_together(port, subscribers))
+  for areas in 64..128 by 8 { with_memory("32M", port => areas_grow_together(port, areas)) }
+  for count in 24..48 by 3 {
+    with_memory("16M", port => queues_grow_together(port, count))
   }
 }
