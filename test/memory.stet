@@ -54,8 +54,9 @@ fn nearly_full(port: net.Port) {
   ])
 }
 
-// Stacked areas hold the same vehicles, so all of their tables have to grow at the same position.
-fn areas_grow_together(port: net.Port, areas: Size) {
+// Many stacked areas all have to grow their tables at the same position. With a few, each holds so
+// many vehicles that its LEAVEs take a lot of memory.
+fn fill_and_make_room(port: net.Port, areas: Size) {
   var office = Client(port)
   parked = fill_memory(edit office, areas)
 
@@ -64,7 +65,7 @@ fn areas_grow_together(port: net.Port, areas: Size) {
   check(office.ask(["REMOVE a0"]), "LEAVE", areas + parked - 1)
 }
 
-// So do the queues of subscribers that watch one place and have stopped reading.
+// The queues of subscribers that watch one place and have stopped reading all grow at once.
 fn queues_grow_together(port: net.Port, subscribers: Size) {
   var bystander = Client(port), van = Client(port)
   bystander.expect_lines("AREA yard 100,0 110,0 110,10 100,10", ["OK"])
@@ -113,12 +114,13 @@ fn with_memory<E>(limit: Setting, scenario: fn(net.Port) fails E) {
 
 fn main() {
   with_memory("64M", nearly_full)
-  with_memory("64M", port => areas_grow_together(port, areas: 44))
+  with_memory("64M", port => fill_and_make_room(port, areas: 44))
+  with_memory("16M", port => fill_and_make_room(port, areas: 2))
   with_memory("32M", out_of_memory)
 
   // However memory fills, everyone stays connected and can make room. Each range spans a doubling,
   // so at some count in it the tables grow just as memory is about to count as nearly full.
-  for areas in 64..128 by 8 { with_memory("32M", port => areas_grow_together(port, areas)) }
+  for areas in 64..128 by 8 { with_memory("32M", port => fill_and_make_room(port, areas)) }
   for count in 24..48 by 3 {
     with_memory("16M", port => queues_grow_together(port, count))
   }
