@@ -86,6 +86,44 @@ fn queues_grow_together(port: net.Port, subscribers: Size) {
   panic("memory never filled up")
 }
 
+// However many vehicles an AREA covers, it's accepted or refused, and its sender stays connected.
+fn cover_a_growing_fleet(port: net.Port) {
+  var office = Client(port), vans = Client(port)
+  for round in 1..=40 {
+    parked = round * 1000
+    check(vans.ask(List.filled_by(1000, i => "POS {long_name(parked + i)} 1 5,5")), "OK", 1000)
+    heard = office.ask(stacked_areas(1))
+    if heard == ["ERR full"] {
+      // An area that's clear of the fleet needs none of that room.
+      return office.expect_lines("AREA yard 100,0 110,0 110,10 100,10", ["OK"])
+    }
+
+    check(heard, "ENTER", parked)
+    check(office.ask(["REMOVE a0"]), "LEAVE", parked)
+  }
+
+  panic("memory never filled up")
+}
+
+// A LEAVE that's waiting to be read can take more memory than the visit that it ends.
+fn forget_with_nobody_reading(port: net.Port, subscribers: Size) {
+  var van = Client(port), stalled = List.filled_by(subscribers, _ => Client(port))
+  areas = List.filled_by(10, i => "AREA {long_name(i)} 0,0 10,0 10,10 0,10")
+  for edit office in stalled { check(office.ask(areas), "OK", areas.size) }
+
+  for count in 0..50_000 {
+    if van.ask(["POS {long_name(count)} 1 5,5"]) == ["ERR full"] {
+      check(van.ask(List.filled_by(count, i => "FORGET {long_name(i)}")), "OK", count)
+      var newcomer = Client(port)
+      newcomer.expect_lines("PING", ["OK"])
+      for edit office in stalled { check(office.ask(["PING"]), "LEAVE", areas.size * count) }
+      return
+    }
+  }
+
+  panic("memory never filled up")
+}
+
 // With this many areas, one position needs more than is left before memory counts as nearly full.
 fn out_of_memory(port: net.Port) {
   areas = 12_000
@@ -123,5 +161,15 @@ fn main() {
   for areas in 64..128 by 8 { with_memory("32M", port => fill_and_make_room(port, areas)) }
   for count in 24..48 by 3 {
     with_memory("16M", port => queues_grow_together(port, count))
+  }
+
+  // Nor does any command but POS run out of memory, whether the visits are in few areas or many.
+  for areas in [1, 4, 16, 256, 1024, 3000] {
+    with_memory("16M", port => fill_and_make_room(port, areas))
+  }
+
+  with_memory("16M", cover_a_growing_fleet)
+  for count in [1, 2, 4, 8] {
+    with_memory("16M", port => forget_with_nobody_reading(port, count))
   }
 }
