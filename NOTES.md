@@ -28,4 +28,5 @@
 - A subscriber that reconnects adds its areas again, and hears which vans are inside now, but not what it missed.
 - Closing the sending side of a connection ends it.
 - Command words are in capitals, and a blank line gets `ERR syntax`.
-- When memory is nearly full, counting the room that its tables may need to grow, POS and AREA get `ERR full`. Everyone stays connected, and REMOVE and FORGET still work and make room. A command that runs out of memory changes nothing, and its own connection is reset.
+- When memory is nearly full, counting the room that it may take to end every visit and send every notice, POS and AREA get `ERR full`. Everyone stays connected, and REMOVE and FORGET still work and make room.
+- A POS with more crossings than memory can hold changes nothing, and its own connection is reset.

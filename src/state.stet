@@ -24,8 +24,8 @@ pub shared port Shared = SharedState<State>
 
 pub type State {
   limits: Limits = Limits {},
-  vehicles: Table<Name, Position> = Table(),           // each vehicle's latest position
-  subscribers: Table<ClientId, Subscriber> = Table(),  // the clients that have added an area
+  pub readonly vehicles: Table<Name, Position> = Table(),           // each one's latest position
+  pub readonly subscribers: Table<ClientId, Subscriber> = Table(),  // those that added an area
   last_client: ClientId = 0,
 }
   // **What I've heard is true.** I have each vehicle inside the areas that it's in, and outside
@@ -72,13 +72,6 @@ fn visit_subscribers(edit subscribers: Table<ClientId, Subscriber>, edit visitor
 }
 
 pub fn new() -> SharedState<State> { shared_state.new(State {}, State.visit_tables) }
-
-// Counts the rows of the tables and queues that a position can add to.
-pub fn State.rows(self) -> Size {
-  var rows = @vehicles.size()
-  @subscribers.each((_, subscriber) => rows += subscriber.rows())
-  rows
-}
 
 // ## Vehicles
 

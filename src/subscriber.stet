@@ -22,10 +22,10 @@ pub data Quota {
 }
 
 pub type Subscriber {
-  quota: Quota,
+  pub readonly quota: Quota,
   watches: Table<Name, Watch> = Table(),
   pub readonly corners: Size = 0,
-  visits: Size = 0,
+  pub readonly visits: Size = 0,
   pub readonly outbox: Outbox = Outbox(),
   cut_off_for: Excess? = none,
 }
@@ -58,7 +58,7 @@ pub fn Subscriber.visit_tables(edit self, edit visitor: Visitor) {
   @outbox.visit_tables(edit visitor)
 }
 
-pub fn Subscriber.rows(self) -> Size { @visits + @outbox.rows() }
+pub fn Subscriber.area_count(self) -> Size { @watches.size() }
 
 // Adds an area, with a notice for each vehicle that's already in it.
 pub fn Subscriber.add_area(

@@ -4,15 +4,13 @@ import shared_state
 import server/config
 import server/listener
 import ./area { Area }
+import ./memory
 import ./polygon { Polygon }
 import ./protocol { Command, Drawing, Refusal }
 import ./state { ClientId, Shared, State }
 import ./subscriber { Output }
 
 const max_line_size = 64 << 10
-
-// The bytes that doubling a table takes for each row, with some to spare.
-const growth_per_row = 64
 
 pub const options: listener.Options = listener.Options {
   shutdown_timeout: 4s,
@@ -89,17 +87,17 @@ fn answer(client: ClientId, line: [u8]) -> Output {
 }
 
 fn run(client: ClientId, command: Command) {
-  adds_data = command is :position(_, _) | :add_area(_, _)
-  if adds_data and not has_room_to_grow() { fail Refusal.full }
-
   match command {
-    :position(vehicle, position) =>
+    :position(vehicle, position) => {
+      check_memory()
       shared_state.change(Shared, (state, tx) => state.move_vehicle(edit tx, vehicle, position))
+    }
     :forget(vehicle) =>
       shared_state.change(Shared, (state, tx) => state.forget_vehicle(edit tx, vehicle))
     :add_area(name, Drawing { outline, holes, margin }) => {
       polygon = Polygon(outline, holes) catch _ { fail Refusal.shape }
       area = Area { polygon, margin }
+      check_memory(shared_state.read(Shared, state => memory.to_add(state, area)))
       shared_state.change(Shared, (state, _) => state.add_area(client, name, area))
     }
     :remove_area(name) => shared_state.change(Shared, (state, _) => state.remove_area(client, name))
@@ -107,11 +105,10 @@ fn run(client: ClientId, command: Command) {
   }
 }
 
-// A table doubles when it's full, and one position can fill all of them. That happens as the change
-// is committed, when it's too late to refuse it, so the room has to be there beforehand.
-fn has_room_to_grow() -> Bool {
-  rows = shared_state.read(Shared, state => state.rows())
-  config.has_memory_for_growth(rows * growth_per_row)
+// Refuses a command unless memory has room for it, besides what has to be kept free.
+fn check_memory(bytes: Int = 0) {
+  kept_free = shared_state.read(Shared, state => memory.to_keep_free(state))
+  if not config.has_memory_for_growth(kept_free + bytes) { fail Refusal.full }
 }
 
 // The listener calls this whenever a connection ends, unless handle_connection returned normally.

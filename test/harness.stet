@@ -54,3 +54,9 @@ pub fn check(heard: [Text], prefix: Str, expected: Int) {
     panic("{count} lines began with {prefix}, and not {expected}")
   }
 }
+
+// An area with 2,000 corners. The line y = 500 goes in or out of it 1,998 times.
+pub fn saw(name: Str) -> Text {
+  teeth = List.filled_by(1999, i => "{i * 100},{i % 2 * 1000}")
+  "AREA {name} MARGIN 1 {teeth.join(" ")} 100000,-1000"
+}

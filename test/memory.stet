@@ -1,7 +1,7 @@
 // Runs the built server short of memory, which a simulated one never is.
 import exec
 import net
-import ./harness { Client, check, with_server }
+import ./harness { Client, check, saw, with_server }
 
 // These all cover one place, so a vehicle that's there takes some memory in each.
 fn stacked_areas(count: Size) -> List<Text> {
@@ -124,23 +124,18 @@ fn forget_with_nobody_reading(port: net.Port, subscribers: Size) {
   panic("memory never filled up")
 }
 
-// With this many areas, one position needs more than is left before memory counts as nearly full.
+// Nothing is kept free for a path's crossings, and this one has 50,000.
 fn out_of_memory(port: net.Port) {
-  areas = 12_000
+  name = long_name(0)
   var bystander = Client(port), office = Client(port), van = Client(port)
-  check(bystander.ask(stacked_areas(1)), "OK", 1)
-  check(office.ask(stacked_areas(areas)), "OK", areas)
-  for count in 0..50 {
-    name = long_name(count)
-    van.expect_lines("POS {name} 1 5,5", ["OK"]) catch _ {
-      // Only the van's connection was reset, and no part of its command took effect.
-      office.expect_lines("PING", ["OK"])
-      bystander.expect_lines("FORGET {name}", ["ERR unknown"])
-      return
-    }
-
-    check(office.ask(["PING"]), "ENTER", areas)
-    bystander.expect_lines("PING", ["ENTER a0 {name} 1 5,5 appeared", "OK"])
+  bystander.expect_lines("AREA yard 0,0 1000,0 0,1000", ["OK"])
+  check(office.ask(List.filled_by(25, i => saw(long_name(i)))), "OK", 25)
+  van.expect_lines("POS {name} 0 -10,500", ["OK"])
+  van.expect_lines("POS {name} 1 300000,500", ["OK"]) catch _ {
+    // Only the van's connection was reset, and no part of its command took effect.
+    office.expect_lines("PING", ["OK"])
+    bystander.expect_lines("POS {name} 1 0,500", ["ENTER yard {name} 1 0,500 crossed", "OK"])
+    return
   }
 
   panic("memory never ran out")
@@ -154,7 +149,7 @@ fn main() {
   with_memory("64M", nearly_full)
   with_memory("64M", port => fill_and_make_room(port, areas: 44))
   with_memory("16M", port => fill_and_make_room(port, areas: 2))
-  with_memory("32M", out_of_memory)
+  with_memory("16M", out_of_memory)
 
   // However memory fills, everyone stays connected and can make room. Each range spans a doubling,
   // so at some count in it the tables grow just as memory is about to count as nearly full.

@@ -1,13 +1,7 @@
 // Tries the built server on real sockets, at its largest sizes.
 import net
 import tasks
-import ./harness { Client, check, with_server }
-
-// An area with 2,000 corners. The line y = 500 goes in or out of it 1,998 times.
-fn saw(name: Str) -> Text {
-  teeth = List.filled_by(1999, i => "{i * 100},{i % 2 * 1000}")
-  "AREA {name} MARGIN 1 {teeth.join(" ")} 100000,-1000"
-}
+import ./harness { Client, check, saw, with_server }
 
 fn many_connections(port: net.Port) {
   var office = Client(port), vans = List.filled_by(200, _ => Client(port))
