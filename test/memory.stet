@@ -66,7 +66,7 @@ fn fill_and_make_room(port: net.Port, areas: Size) {
 }
 
 // The queues of subscribers that watch one place and have stopped reading all grow at once.
-fn queues_grow_together(port: net.Port, subscribers: Size) {
+pub fn queues_grow_together(port: net.Port, subscribers: Size) {
   var bystander = Client(port), van = Client(port)
   bystander.expect_lines("AREA yard 100,0 110,0 110,10 100,10", ["OK"])
   var stalled = List.filled_by(subscribers, _ => Client(port))
@@ -141,7 +141,7 @@ fn out_of_memory(port: net.Port) {
   panic("memory never ran out")
 }
 
-fn with_memory<E>(limit: Setting, scenario: fn(net.Port) fails E) {
+pub fn with_memory<E>(limit: Setting, scenario: fn(net.Port) fails E) {
   with_server([exec.EnvVar { name: "STET_MEMORY", value: limit }], scenario)
 }
 
@@ -154,9 +154,7 @@ fn main() {
   // However memory fills, everyone stays connected and can make room. Each range spans a doubling,
   // so at some count in it the tables grow just as memory is about to count as nearly full.
   for areas in 64..128 by 8 { with_memory("32M", port => fill_and_make_room(port, areas)) }
-  for count in 24..48 by 3 {
-    with_memory("16M", port => queues_grow_together(port, count))
-  }
+  with_memory("16M", port => queues_grow_together(port, subscribers: 36))  // slow/ has the range.
 
   // Nor does any command but POS run out of memory, whether the visits are in few areas or many.
   for areas in [1, 4, 16, 256, 1024, 3000] {
