@@ -4,5 +4,7 @@
 import /test/memory { queues_grow_together, with_memory }
 
 fn main() {
-  for count in 24..48 by 3 { with_memory("16M", port => queues_grow_together(port, count)) }
+  for count in 24..48 by 3 {
+    with_memory("16M", port => queues_grow_together(port, count))
+  }
 }

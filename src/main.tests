@@ -171,6 +171,15 @@ test "closing a connection leaves the others' areas, even of the same name" with
   })
 }
 
+test "a name in Latin-1 is a mistake, and doesn't cost a subscriber its areas" with scenarios {
+  with_server(() => {
+    expect send("office", depot) == "OK\n"
+    line = concat(["AREA caf", [0xe9], " 0,0 9,0 0,9\n"])
+    expect write_bytes("office", line, 1s).bytes() == "ERR syntax\n"
+    expect send("office", "POS van 1 5,5\n") == "ENTER depot van 1 5,5 appeared\nOK\n"
+  })
+}
+
 test "a subscriber may stay silent, and its areas end with its connection" with scenarios {
   with_server(() => {
     _ = send("office", depot)
