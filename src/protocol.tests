@@ -35,6 +35,12 @@ test "numbers and names have limits" {
 expect parse("HELO example") is none
 expect parse([0xff]) is none
 
+test "whatever follows a command's word, the line is accepted or refused" (rest: List<u8>) {
+  verb = each("POS", "AREA", "FORGET", "REMOVE", "PING")
+  is_command = (parse(concat([verb, " ", rest])) is not none) catch _ { true }
+  expect is_command
+}
+
 test "no line causes a panic" (line: List<u8>) {
   _ = parse(line) catch _ { none }
 }
