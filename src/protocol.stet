@@ -54,7 +54,8 @@ pub fn Notice.line(self) -> Text {
 
 // Returns none if the line doesn't even begin with a command's word.
 pub fn parse(line: [u8]) -> Command? {
-  words = (try line.utf8()).words().list()
+  text = line.utf8_lossy()  // No word may hold the character that stands for a bad byte.
+  words = text.words().list()
   verb = words.first() else fail Refusal.syntax
   arguments = words[1..]
   match verb {
