@@ -24,9 +24,7 @@ pub data BadShape {}
 // This compares every pair of edges.
 pub fn Polygon.new(outline: Ring, holes: [Ring] = []) -> Polygon fails BadShape {
   // Its edges are the ones that were drawn.
-  claim if succeeds {
-    result.edges == sides_of(outline) + holes.flat_map(hole => sides_of(hole))
-  }
+  claim if succeeds { result.edges == drawn_edges(outline, holes) }
 
   outer = ring_edges(outline)
   var edges = outer
@@ -56,6 +54,10 @@ fn bounds_of(edges: [Segment]) -> Bounds {
   var bounds = edges[0].bounds()
   for edge in edges { bounds = bounds.including(edge.from).including(edge.to) }
   bounds
+}
+
+pub spec fn drawn_edges(outline: Ring, holes: [Ring]) -> [Segment] {
+  sides_of(outline) + holes.flat_map(hole => sides_of(hole))
 }
 
 // A corner may be repeated, as when a ring ends with its first.

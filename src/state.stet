@@ -3,6 +3,7 @@
 import shared_state { SharedState, Table, Tx, Visitor }
 import tasks
 import ./area { Area }
+import ./outbox { lines_of }
 import ./position { Event, Position, Trip }
 import ./protocol { Name, Refusal }
 import ./subscriber { Output, Quota, Subscriber, keeps_up }
@@ -41,12 +42,21 @@ pub type State {
   claim every pub method except [add_area, remove_area, disconnect] {
     every client: ClientId { @keeps_areas(old self, client) }
   }
+  // **What I've been told stays told** until I disconnect, so notices alternate across commands.
+  claim every pub method except [disconnect] {
+    every client: ClientId { @keeps_history(old self, client) }
+  }
   // With the claim on `connect`, this says that no id is given out twice.
   claim every method { @last_client >= old @last_client }
 
 spec fn State.keeps_areas(self, earlier: State, client: ClientId) -> Bool {
   was = earlier.subscribers.get(client) else return not @subscribers.has(client)
   @subscribers.get(client) is some(now) and now.keeps_areas(was)
+}
+
+spec fn State.keeps_history(self, earlier: State, client: ClientId) -> Bool {
+  was = earlier.subscribers.get(client) else return true
+  @subscribers.get(client) is some(now) and was.outbox.history.is_prefix_of(now.outbox.history)
 }
 
 spec fn State.differs_only_in(self, earlier: State, client: ClientId) -> Bool {
@@ -224,6 +234,8 @@ pub fn State.add_area(edit self, client: ClientId, name: Name, take area: Area) 
       and (owner.is_cut_off() or identical(owner.area(name), area))
   }
 
+  claim @keeps_other_areas(old self, client, name)
+
   var corners = area.corners()
   @subscribers.each((_, subscriber) => corners += subscriber.corners)
   if corners > @limits.corners { fail Refusal.full }
@@ -236,21 +248,39 @@ pub fn State.add_area(edit self, client: ClientId, name: Name, take area: Area) 
 pub fn State.remove_area(edit self, client: ClientId, name: Name) {
   claim @differs_only_in(old self, client)
   claim succeeds == ((old @subscribers).get(client) is some(owner) and owner.has_area(name))
+  claim if @subscribers.get(client) is some(owner) { not owner.has_area(name) }
+  claim @keeps_other_areas(old self, client, name)
 
   var subscriber = copy @subscribers.get(client) else fail Refusal.unknown
   subscriber.remove_area(name, @vehicles)
   @subscribers.put(client, subscriber)
 }
 
+spec fn State.keeps_other_areas(self, earlier: State, client: ClientId, name: Name) -> Bool {
+  was = earlier.subscribers.get(client) else return true
+  @subscribers.get(client) is some(now) and now.keeps_other_areas(was, name)
+}
+
 // This is woken when another client's command gives this one notices.
 pub fn output_signal(client: ClientId) -> tasks.Notify { notices_added.derive(client) }
 
 pub fn State.has_output(self, client: ClientId) -> Bool {
+  claim if @subscribers.get(client) is some(it) {
+    result or it.outbox.taken == lines_of(it.outbox.history)
+  }
+
   @subscribers.get(client) is some(subscriber) and subscriber.has_output()
 }
 
 pub fn State.take_output(edit self, client: ClientId) -> Output {
   claim @differs_only_in(old self, client)
+
+  // **None missing.** This returns all that the client has been told and has yet to be sent.
+  claim if (old @subscribers).get(client) is some(was) {
+    if not was.is_cut_off() {
+      not result.is_last and was.outbox.taken + result.text == lines_of(was.outbox.history)
+    }
+  }
 
   @subscribers.at_to_edit(client).take_output()
 }

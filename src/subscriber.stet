@@ -72,6 +72,14 @@ pub fn Subscriber.add_area(
   claim @keeps_other_areas(old self, name)
   claim if (old self).knows_all(vehicles) { @knows_all(vehicles) }
 
+  // **No false arrival.** It tells only of vehicles that are in the area, and not just near it.
+  claim every notice in @outbox.history[(old @outbox.history).size..] {
+    notice.direction is :enter
+      and notice.area == name
+      and vehicles.get(notice.vehicle) is some(latest)
+      and area.has(place_of(latest.point))
+  }
+
   if @watches.has(name) { fail Refusal.exists }
   if @corners + area.corners() > @quota.corners { fail Refusal.full }
   if @is_cut_off() { return }
@@ -127,6 +135,9 @@ pub fn Subscriber.remove_area(edit self, name: Name, vehicles: Table<Name, Posit
   claim not @has_area(name)
   claim @keeps_other_areas(old self, name)
   claim if (old self).knows_all(vehicles) { @knows_all(vehicles) }
+  claim every notice in @outbox.history[(old @outbox.history).size..] {
+    notice.direction is :leave and notice.area == name
+  }
 
   watch = @watches.get(name) else fail Refusal.unknown
   farewells = notice_for_each(watch.vehicles(), :leave, name, :removed, vehicles)
@@ -146,6 +157,7 @@ fn Watch.vehicles(self) -> List<Name> {
 pub fn Subscriber.announce(edit self, notices: [Notice]) {
   proved require @may_hear(notices)
   claim @has_heard(old self, notices)
+  claim @outbox.history == old @outbox.history or @outbox.history == old @outbox.history + notices
   claim @is_cut_off() or has_recorded(@watches, old @watches, notices)
 
   if @is_cut_off() { return }
@@ -216,7 +228,8 @@ pub fn Subscriber.has_output(self) -> Bool {
 
 pub fn Subscriber.take_output(edit self) -> Output {
   claim @knows_the_same(old self)
-  claim result.is_last == @is_cut_off()
+  claim result.is_last == @is_cut_off() and @is_cut_off() == (old self).is_cut_off()
+  claim @outbox.history == old @outbox.history
   claim lines_of(@outbox.history).is_prefix_of(old @outbox.taken + result.text)
   claim result.is_last or old @outbox.taken + result.text == lines_of(@outbox.history)
 

@@ -7,6 +7,13 @@ pub fn Subscriber.news_of(self, vehicle: Name, event: Event) -> List<Notice> {
   claim never panics
   claim @may_hear(result) and @would_know(result, vehicle, event.later())
   claim if event is :moved(trip) { result == @notices_for(vehicle, trip, :crossed) }
+  claim if event is :appeared(first) {
+    result == @notices_for(vehicle, Trip.standing(first), :appeared)
+  }
+
+  claim if event is :forgotten(_) {
+    every notice in result { notice.direction is :leave }
+  }
 
   match event {
     :appeared(first) => @notices_for(vehicle, Trip.standing(first), :appeared)
@@ -18,6 +25,7 @@ pub fn Subscriber.news_of(self, vehicle: Name, event: Event) -> List<Notice> {
 // Returns the notices that take a forgotten vehicle out of its areas.
 fn Subscriber.farewells_for(self, vehicle: Name, latest: Position) -> List<Notice> {
   claim @may_hear(result) and @would_know(result, vehicle, none)
+  claim every notice in result { notice.direction is :leave }
 
   areas = @areas_holding(vehicle).sorted()
   notices =

@@ -69,7 +69,7 @@ pub spec fn Subscriber.keeps_areas(self, earlier: Subscriber) -> Bool {
   @is_cut_off() or every name: Name { identical(@area(name), earlier.area(name)) }
 }
 
-spec fn Subscriber.keeps_other_areas(self, earlier: Subscriber, name: Name) -> Bool {
+pub spec fn Subscriber.keeps_other_areas(self, earlier: Subscriber, name: Name) -> Bool {
   @is_cut_off() or every other: Name {
     other == name or identical(@area(other), earlier.area(other))
   }
@@ -77,15 +77,16 @@ spec fn Subscriber.keeps_other_areas(self, earlier: Subscriber, name: Name) -> B
 
 // Whether it was told just these notices, or else was cut off for going over its quota.
 pub spec fn Subscriber.has_heard(self, earlier: Subscriber, notices: [Notice]) -> Bool {
-  if @is_cut_off() {
-    earlier.is_cut_off()
-      or earlier.outbox.backlog > earlier.quota.backlog
-      or earlier.visits + visits_added(notices) > earlier.quota.visits
-  } else {
-    not earlier.is_cut_off()
-      and @keeps_areas(earlier)
-      and @outbox.history == earlier.outbox.history + notices
-  }
+  earlier.outbox.history.is_prefix_of(@outbox.history)
+    and if @is_cut_off() {
+      earlier.is_cut_off()
+        or earlier.outbox.backlog > earlier.quota.backlog
+        or earlier.visits + visits_added(notices) > earlier.quota.visits
+    } else {
+      not earlier.is_cut_off()
+        and @keeps_areas(earlier)
+        and @outbox.history == earlier.outbox.history + notices
+    }
 }
 
 spec fn visits_added(notices: [Notice]) -> Int {

@@ -5,7 +5,7 @@ import server/config
 import server/listener
 import ./area { Area }
 import ./memory
-import ./polygon { Polygon }
+import ./polygon { Polygon, drawn_edges }
 import ./protocol { Command, Drawing, Refusal }
 import ./state { ClientId, Shared, State }
 import ./subscriber { Output }
@@ -74,6 +74,7 @@ fn take_notices(client: ClientId) -> Output {
 fn answer(client: ClientId, line: [u8]) -> Output {
   // Unless the reply is OK, no change was committed, whatever the reason for the refusal.
   claim result.text == "OK\n" or not shared_state.change returned _
+  claim if result.text == "OK\n" { run returned _ }
 
   {
     // After a line that isn't a command, nothing more is run, as it may be some other protocol.
@@ -87,6 +88,23 @@ fn answer(client: ClientId, line: [u8]) -> Output {
 }
 
 fn run(client: ClientId, command: Command) {
+  // **OK means done.** Unless it's refused, a command is carried out as it was given.
+  claim if succeeds {
+    match command {
+      :position(vehicle, position) => State.move_vehicle(_, _, vehicle, position) returned _
+      :forget(vehicle) => State.forget_vehicle(_, _, vehicle) returned _
+      :add_area(name, _) => State.add_area(_, client, name, _) returned _
+      :remove_area(name) => State.remove_area(_, client, name) returned _
+      :ping => true
+    }
+  }
+
+  claim before State.add_area(_, _, _, added) {
+    command is :add_area(_, drawing)
+      and added.margin == drawing.margin
+      and added.polygon.edges == drawn_edges(drawing.outline, drawing.holes)
+  }
+
   match command {
     :position(vehicle, position) => {
       check_memory()
