@@ -185,3 +185,12 @@ test "a subscriber that's behind is cut off with no gap, and can't start again" 
   expect state.take_output(0)
     == Output { text: "ENTER a van 1 6,5 appeared\nBYE slow\n", is_last: true }
 }
+
+test "a subscriber that's behind isn't cut off by an AREA or a REMOVE with no notices" {
+  var state = State { limits: Limits { quota: Quota { backlog: 1 } } }
+  state.add_area(0, "a", square(0, 0))
+  state.report("van", 1, 1)
+  state.add_area(0, "b", square(0, 1))
+  state.remove_area(0, "b")
+  expect state.take_output(0) == Output { text: "ENTER a van 1 1,5 appeared\n" }
+}
