@@ -80,7 +80,7 @@ pub spec fn Subscriber.has_heard(self, earlier: Subscriber, notices: [Notice]) -
   earlier.outbox.history.is_prefix_of(@outbox.history)
     and if @is_cut_off() {
       earlier.is_cut_off()
-        or earlier.outbox.backlog > earlier.quota.backlog
+        or (not notices.is_empty() and earlier.outbox.backlog > earlier.quota.backlog)
         or earlier.visits + visits_added(notices) > earlier.quota.visits
     } else {
       not earlier.is_cut_off()
