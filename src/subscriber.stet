@@ -160,7 +160,7 @@ pub fn Subscriber.announce(edit self, notices: [Notice]) {
   claim @outbox.history == old @outbox.history or @outbox.history == old @outbox.history + notices
   claim @is_cut_off() or has_recorded(@watches, old @watches, notices)
 
-  if @is_cut_off() { return }
+  if @is_cut_off() or notices.is_empty() { return }
 
   // Only earlier notices count, so that no single command is too much for a prompt reader.
   if @outbox.backlog > @quota.backlog { return @cut_off(:slow) }
