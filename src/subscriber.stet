@@ -71,6 +71,7 @@ pub fn Subscriber.add_area(
   claim if succeeds { @is_cut_off() or identical(@area(name), area) }
   claim @keeps_other_areas(old self, name)
   claim if (old self).knows_all(vehicles) { @knows_all(vehicles) }
+  claim if @is_cut_off() { (old self).is_over_quota(vehicles_in(area, vehicles).size) }
 
   // **No false arrival.** It tells only of vehicles that are in the area, and not just near it.
   claim every notice in @outbox.history[(old @outbox.history).size..] {
@@ -108,6 +109,7 @@ fn notice_for_each(
   vehicles: Table<Name, Position>,
 ) -> List<Notice> {
   proved require is_distinct(names)
+  claim result.size == names.size
   claim every index, notice in result {
     notice.direction == direction
       and notice.area == area
@@ -133,6 +135,7 @@ fn notice_for_each(
 pub fn Subscriber.remove_area(edit self, name: Name, vehicles: Table<Name, Position>) {
   claim succeeds == (old self).has_area(name)
   claim not @has_area(name)
+  claim if @is_cut_off() { (old self).is_over_quota(0) }
   claim @keeps_other_areas(old self, name)
   claim if (old self).knows_all(vehicles) { @knows_all(vehicles) }
   claim every notice in @outbox.history[(old @outbox.history).size..] {

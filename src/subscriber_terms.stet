@@ -75,6 +75,11 @@ pub spec fn Subscriber.keeps_other_areas(self, earlier: Subscriber, name: Name) 
   }
 }
 
+// Whether there are grounds to cut it off, if this many more vehicles enter its areas.
+spec fn Subscriber.is_over_quota(self, arrivals: Int) -> Bool {
+  @is_cut_off() or @outbox.backlog > @quota.backlog or @visits + arrivals > @quota.visits
+}
+
 // Whether it was told just these notices, or else was cut off for going over its quota.
 pub spec fn Subscriber.has_heard(self, earlier: Subscriber, notices: [Notice]) -> Bool {
   earlier.outbox.history.is_prefix_of(@outbox.history)
