@@ -43,6 +43,12 @@ pub fn Client.ask(edit self, commands: [Text]) -> List<Text> {
   heard
 }
 
+// Sends a command, and returns whatever arrives first, which may be a BYE.
+pub fn Client.first_reply(edit self, command: Text) -> Text {
+  @socket.add("{command}\n".bytes)
+  (@socket.next() else panic("the server hung up")).utf8_lossy()
+}
+
 pub fn Client.expect_lines(edit self, command: Text, expected: [Text]) {
   heard = @ask([command])
   if heard != expected { panic("{command} got {heard}, and not {expected}") }

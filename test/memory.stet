@@ -141,6 +141,24 @@ fn out_of_memory(port: net.Port) {
   panic("memory never ran out")
 }
 
+// Memory also limits how many clients may connect.
+fn too_many_connections(port: net.Port) {
+  var clients = List<Client>()
+  for _ in 0..500 {
+    var client = Client(port)
+    first_line = client.first_reply("PING")
+    if first_line == "BYE full\n" {
+      for edit other in clients { other.expect_lines("PING", ["OK"]) }
+      return
+    }
+
+    if first_line != "OK\n" { panic("PING got {first_line}") }
+    clients.push(client)
+  }
+
+  panic("no client was turned away")
+}
+
 pub fn with_memory<E>(limit: Setting, scenario: fn(net.Port) fails E) {
   with_server([exec.EnvVar { name: "STET_MEMORY", value: limit }], scenario)
 }
@@ -150,6 +168,7 @@ fn main() {
   with_memory("64M", port => fill_and_make_room(port, areas: 44))
   with_memory("16M", port => fill_and_make_room(port, areas: 2))
   with_memory("16M", out_of_memory)
+  with_memory("16M", too_many_connections)
 
   // However memory fills, everyone stays connected and can make room. Each range spans a doubling,
   // so at some count in it the tables grow just as memory is about to count as nearly full.
