@@ -7,6 +7,8 @@
 - **What of a position with the same time as the latest?** Taken as a resend, which changes nothing, even if it names another place.
 - **Should anything outlast a connection or a restart, and who may connect?** The spec asks for neither storage nor sign-in, so there is none. Areas end with their connection, and any client may speak for any vehicle.
 - **Should a known van's position be refused when memory is nearly full?** Taken as yes, since it may add visits and notices. So under a small memory limit, one subscriber that's within its quota can stop everyone's positions until it makes room.
+- **Should positions wait for a subscriber that's reading as fast as it can?** Taken as no. So when each of a run of positions gives it megabytes of notices, even a prompt reader can be cut off as `slow`. The alternative is to slow the vans down.
+- **Does a repeated corner count toward an area's 2,000?** Taken as yes, so a ring that ends with its first corner has room for 1,999.
 
 ## Rules that must always hold
 1. For one van and one area, I hear enter, leave, enter, leave, and never the same one twice running.

@@ -61,9 +61,10 @@ The broker ends a connection with `BYE` and one of these: `bad` (not a command),
 - Coordinates are within ±1,000,000,000, a margin is at most 100,000,000, and a time is from 0 to 2^63 − 1.
 - There's room for 100,000 vehicles, and for 2,000 corners in an area, 50,000 for a subscriber and 500,000 in all.
 - A subscriber is cut off as `slow` if new notices find it over 8 MiB behind, and as `full` if its areas hold over 1,000,000 vehicles between them. It's reset if it takes none of its waiting notices for a minute.
-- A client that has never added an area is dropped after ten silent minutes.
+- A client that has never added an area is dropped after ten silent minutes, and any client after a silent minute in the middle of a line.
+- Memory may run short before those limits are reached. `STET_MEMORY=512M` holds 100,000 vehicles in ten areas each, and 64M holds about 29,000 in one.
 
-The broker uses one core, and compares each path with every area's bounding box. It took about 150,000 positions a second with 1,000 areas, and 1,000 a second with 125,000. The slowest command, adding a 2,000-corner area over 100,000 vehicles, held everyone up for 0.7 s.
+The broker uses one core, and compares each path with every area's bounding box. It took about 150,000 positions a second with 1,000 areas, and 1,000 a second with 125,000. It took 50 a second when every path was within the bounding boxes of all 500,000 corners. The slowest command, adding a 2,000-corner area over 100,000 vehicles, held everyone up for as long as 1.7 s.
 
 ## How far to trust it
 **Proved,** from a parsed command to the text that's ready to send, for any run of commands and any subscriber that hasn't been cut off:
@@ -74,7 +75,8 @@ The broker uses one core, and compares each path with every area's bounding box.
 - The notices from one path never go back in time, and working them out can't panic.
 - Notices leave your queue once each, in the order that they joined it.
 - An accepted position becomes the vehicle's latest, and one that's no later is refused.
-- A refused command changes nothing, whatever the reason.
+- A command that gets `OK` was carried out, and an area has the edges and margin that you sent. A refused command changes nothing, whatever the reason.
+- An `AREA` or a `REMOVE` leaves your other areas alone, and only cuts you off if you're over a quota.
 - You hear only of your own areas, and another client's `AREA`, `REMOVE` or departure doesn't change them. A `POS` or a `FORGET` only does so by cutting you off for being over a quota.
 
 "In an area" means on one of the drawn edges, or inside them by the even-odd rule, as src/place.stet defines it. A place on a path is any fraction of it that two 64-bit numbers can express. The proofs trust the standard library to commit a change whole or not at all, and say nothing of a command that runs out of memory.
@@ -86,7 +88,5 @@ The broker uses one core, and compares each path with every area's bounding box.
 - The wording of a notice, and its time, place and cause, though the function that rounds them is proved.
 - The order of different areas' or vehicles' notices that have the same time, or come from one `AREA`, `REMOVE` or `FORGET`.
 - That a valid `AREA` is accepted, and the counts that decide when the broker is full or a subscriber has too many vehicles inside.
-- Delivery: waking a subscriber, writing to its socket, timeouts and shutdown, and that a closing connection gives up its own id and not another.
-- The largest sizes and running short of memory, on the built server. One script fills memory until it gets `ERR full` and then makes room, and also runs out in the middle of a `POS`.
-
-**Not tested:** the `BYE full` for too many connections.
+- Delivery: waking a subscriber, fetching its notices and writing them to its socket, timeouts, shutdown and the limit on connections, and that a closing connection gives up its own id and not another.
+- The largest sizes and running short of memory, on the built server. The scripts fill memory in several ways until they get `ERR full`, and then make room. One also runs out in the middle of a `POS`. How much memory is kept free rests on sizes that were found by trial.
