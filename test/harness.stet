@@ -17,6 +17,10 @@ pub fn with_server<E>(variables: List<exec.EnvVar>, scenario: fn(net.Port) fails
   if exec.stop(server, :term, 10s) is not :exited(0) { panic("the server didn't stop cleanly") }
 }
 
+pub fn with_memory<E>(limit: Setting, scenario: fn(net.Port) fails E) {
+  with_server([exec.EnvVar { name: "STET_MEMORY", value: limit }], scenario)
+}
+
 pub type Client { socket: net.Conn, unread: Text = "" }
 
 pub fn Client.new(port: net.Port) -> Client { Client { socket: net.connect("127.0.0.1", port) } }
@@ -44,7 +48,7 @@ pub fn Client.ask(edit self, commands: [Text]) -> List<Text> {
 }
 
 // Sends a command, and returns whatever arrives first, which may be a BYE.
-pub fn Client.first_reply(edit self, command: Text) -> Text {
+pub fn Client.first_reply(self, command: Text) -> Text {
   @socket.add("{command}\n".bytes)
   (@socket.next() else panic("the server hung up")).utf8_lossy()
 }
@@ -52,6 +56,39 @@ pub fn Client.first_reply(edit self, command: Text) -> Text {
 pub fn Client.expect_lines(edit self, command: Text, expected: [Text]) {
   heard = @ask([command])
   if heard != expected { panic("{command} got {heard}, and not {expected}") }
+}
+
+// How a run of notices ended.
+pub type Ending = ok | bye_full | bye_slow | reset
+
+// Reads up to an OK or the end of the connection. What comes first has to be an unbroken start of
+// `notices`, and all of them if the client is still connected.
+pub fn Client.expect_no_gap(edit self, notices: Str) -> Ending {
+  var heard = replace(edit @unread, "")
+  while not heard.ends_with("OK\n") {
+    bytes = @socket.next() catch _ {
+      if not notices.starts_with(heard.cut_text("BYE").0) { panic("a gap came before a reset") }
+      return :reset
+    }
+
+    heard.add((bytes else break).utf8_lossy())
+  }
+
+  if heard.strip_suffix("OK\n") == notices { return :ok }
+  (start, reason) = heard.cut_text("BYE ")
+  if not notices.starts_with(start) { panic("the notices had a gap") }
+  if not (start.is_empty() or start.ends_with("\n")) { panic("a notice was cut short") }
+  match reason else "" {
+    "full\n" => :bye_full
+    "slow\n" => :bye_slow
+    else => panic("the notices ended with neither BYE full nor BYE slow")
+  }
+}
+
+// The same, for a client that may or may not have been cut off.
+pub fn Client.catch_up(edit self, notices: Str) -> Ending {
+  _ = Net.write(@socket, "PING\n")  // If the connection has ended, reading shows how.
+  @expect_no_gap(notices)
 }
 
 pub fn check(heard: [Text], prefix: Str, expected: Int) {

@@ -1,7 +1,6 @@
 // Runs the built server short of memory, which a simulated one never is.
-import exec
 import net
-import ./harness { Client, check, saw, with_server }
+import ./harness { Client, check, saw, with_memory }
 
 // These all cover one place, so a vehicle that's there takes some memory in each.
 fn stacked_areas(count: Size) -> List<Text> {
@@ -157,10 +156,6 @@ fn too_many_connections(port: net.Port) {
   }
 
   panic("no client was turned away")
-}
-
-pub fn with_memory<E>(limit: Setting, scenario: fn(net.Port) fails E) {
-  with_server([exec.EnvVar { name: "STET_MEMORY", value: limit }], scenario)
 }
 
 fn main() {
