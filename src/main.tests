@@ -271,6 +271,14 @@ fn drive_along_saw(vehicle: Str, time: Int) {
   expect send("van", "POS {vehicle} {time} {time % 2 * 10_000},5\n") == "OK\n"
 }
 
+test "a reply comes after all of its notices, however many pieces they take" with scenarios {
+  with_server(() => {
+    heard = send("office", "{saw("saw")}POS van 0 0,5\nPOS van 1 10000,5\nPING\n")
+    expect heard.count("crossed\n") == 1000
+    expect heard.ends_with("crossed\nOK\nOK\n")
+  })
+}
+
 test "a subscriber that stops reading is cut off with no gap, and holds nobody up" with scenarios {
   long_name = "n".repeat(64)
   with_server(() => {

@@ -275,12 +275,20 @@ pub fn State.has_output(self, client: ClientId) -> Bool {
 pub fn State.take_output(edit self, client: ClientId) -> Output {
   claim @differs_only_in(old self, client)
 
-  // **None missing.** This returns all that the client has been told and has yet to be sent.
+  // **None missing.** This returns the next part of what the client has been told, and says whether
+  // any is left of what was waiting when it began.
   claim if (old @subscribers).get(client) is some(was) {
-    if not was.is_cut_off() {
-      not result.is_last and was.outbox.taken + result.text == lines_of(was.outbox.history)
+    if result.is_last {
+      was.is_cut_off()
+    } else {
+      @subscribers.get(client) is some(now)
+        and now.outbox.taken == was.outbox.taken + result.text
+        and now.outbox.taken.is_prefix_of(lines_of(was.outbox.history))
+        and result.has_more == (now.outbox.taken.size < was.outbox.due_until())
     }
   }
+
+  claim if (old self).has_output(client) { not result.text.is_empty() }
 
   @subscribers.at_to_edit(client).take_output()
 }

@@ -194,3 +194,17 @@ test "a subscriber that's behind isn't cut off by an AREA or a REMOVE with no no
   state.remove_area(0, "b")
   expect state.take_output(0) == Output { text: "ENTER a van 1 1,5 appeared\n" }
 }
+
+test "notices come out in small pieces, and those that are due don't count as being behind" {
+  var state = State { limits: Limits { quota: Quota { backlog: 1 } } }
+  for i in 1000..4000 { state.report("v{i}", 1, 6) }
+  state.add_area(0, "a", square(0, 0))
+  var pieces: List<Output> = [state.take_output(0)]
+  state.report("van", 1, 6)
+  while pieces[pieces.size - 1].has_more { pieces.push(state.take_output(0)) }
+
+  expect pieces.all(piece => piece.text.size <= 32 << 10)
+  expect pieces.map(piece => piece.text).join("")
+    == List.filled_by(3000, i => "ENTER a v{1000 + i} 1 6,5 added\n").join("")
+  expect state.take_output(0) == Output { text: "ENTER a van 1 6,5 appeared\n" }
+}

@@ -46,8 +46,9 @@ pub type Subscriber {
 // Why a subscriber was cut off. It's told BYE and the case's name.
 type Excess = slow | full
 
-// Lines to send. If `is_last` is set, the connection ends after them.
-pub data Output { text: Text, is_last: Bool = false }
+// Lines to send. If `is_last` is set, the connection ends after them. If `has_more` is, no reply
+// may come before the next ones.
+pub data Output { text: Text, is_last: Bool = false, has_more: Bool = false }
 
 pub fn Subscriber.new(quota: Quota) -> Subscriber { Subscriber { quota } }
 
@@ -166,7 +167,7 @@ pub fn Subscriber.announce(edit self, notices: [Notice]) {
   if @is_cut_off() or notices.is_empty() { return }
 
   // Only earlier notices count, so that no single command is too much for a prompt reader.
-  if @outbox.backlog > @quota.backlog { return @cut_off(:slow) }
+  if @outbox.behind() > @quota.backlog { return @cut_off(:slow) }
 
   proof history.history_goes_on(@outbox.history, notices)
   record_visits(edit @watches, notices)
@@ -231,12 +232,18 @@ pub fn Subscriber.has_output(self) -> Bool {
 
 pub fn Subscriber.take_output(edit self) -> Output {
   claim @knows_the_same(old self)
-  claim result.is_last == @is_cut_off() and @is_cut_off() == (old self).is_cut_off()
+  claim @is_cut_off() == (old self).is_cut_off()
   claim @outbox.history == old @outbox.history
-  claim lines_of(@outbox.history).is_prefix_of(old @outbox.taken + result.text)
-  claim result.is_last or old @outbox.taken + result.text == lines_of(@outbox.history)
+  claim result.is_last == (@is_cut_off() and @outbox.backlog == 0)
+  claim @outbox.taken.is_prefix_of(old @outbox.taken + result.text)
+  claim result.is_last or @outbox.taken == old @outbox.taken + result.text
+  claim result.has_more == (@outbox.taken.size < (old @outbox).due_until())
+  claim if (old self).has_output() { not result.text.is_empty() }
 
-  var text = @outbox.take_all()
-  if @cut_off_for is some(reason) { text.add("BYE {reason.name}\n") }
-  Output { text, is_last: @is_cut_off() }
+  text = @outbox.take_piece()
+  if @cut_off_for is some(reason) and @outbox.backlog == 0 {
+    return Output { text: "{text}BYE {reason.name}\n", is_last: true }
+  }
+
+  Output { text, has_more: @outbox.due > 0 }
 }

@@ -77,7 +77,7 @@ pub spec fn Subscriber.keeps_other_areas(self, earlier: Subscriber, name: Name) 
 
 // Whether there are grounds to cut it off, if this many more vehicles enter its areas.
 spec fn Subscriber.is_over_quota(self, arrivals: Int) -> Bool {
-  @is_cut_off() or @outbox.backlog > @quota.backlog or @visits + arrivals > @quota.visits
+  @is_cut_off() or @outbox.behind() > @quota.backlog or @visits + arrivals > @quota.visits
 }
 
 // Whether it was told just these notices, or else was cut off for going over its quota.
@@ -85,7 +85,7 @@ pub spec fn Subscriber.has_heard(self, earlier: Subscriber, notices: [Notice]) -
   earlier.outbox.history.is_prefix_of(@outbox.history)
     and if @is_cut_off() {
       earlier.is_cut_off()
-        or (not notices.is_empty() and earlier.outbox.backlog > earlier.quota.backlog)
+        or (not notices.is_empty() and earlier.outbox.behind() > earlier.quota.backlog)
         or earlier.visits + visits_added(notices) > earlier.quota.visits
     } else {
       not earlier.is_cut_off()

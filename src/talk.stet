@@ -42,10 +42,15 @@ pub fn handle_connection(edit connection: listener.Connection) {
     reply = if line is some(whole) { answer(client, whole) } else { Output { text: "" } }
 
     // Notices go ahead of the reply, so a client that has its reply has heard all that came before.
-    for output in [take_notices(client), reply] {
-      connection.send(output.text)
-      if output.is_last { return }
+    loop {
+      notices = take_notices(client)
+      connection.send(notices.text)
+      if notices.is_last { return }
+      if not notices.has_more { break }
     }
+
+    connection.send(reply.text)
+    if reply.is_last { return }
   }
 }
 
