@@ -15,8 +15,11 @@ pub type Outbox {
   pub readonly history: ProofOnly<List<Notice>> = proof_only([]),  // every notice ever added
   pub readonly taken: ProofOnly<List<u8>> = proof_only([]),  // all the text that has been taken out
   waiting: ProofOnly<List<Text>> = proof_only([]),
+  pub readonly lost: ProofOnly<List<u8>> = proof_only([]),  // the text that was dropped unsent
 }
-  claim @taken + joined(@waiting) == lines_of(@history)
+  // **No gap.** Whatever is lost comes after all that is or will be taken.
+  claim @taken + joined(@waiting) + @lost == lines_of(@history)
+  claim every method except [drop_waiting] { @lost == old @lost }
   claim @backlog == joined(@waiting).size
   claim @due <= @backlog
   claim @batches.size() == @waiting.size
@@ -47,11 +50,12 @@ pub spec fn Outbox.due_until(self) -> Int {
 }
 
 pub fn Outbox.add(edit self, notices: [Notice]) {
+  proved require @lost.is_empty()
   claim @history == old @history + notices and @taken == old @taken
 
   var done = 0
   while done < notices.size {
-    invariant 0 <= done <= notices.size
+    invariant 0 <= done <= notices.size and @lost.is_empty()
     invariant @history == old @history + notices[..done] and @taken == old @taken
 
     end = min(done + notices_per_batch, notices.size)
@@ -61,6 +65,7 @@ pub fn Outbox.add(edit self, notices: [Notice]) {
 }
 
 fn Outbox.add_batch(edit self, notices: [Notice]) {
+  proved require @lost.is_empty()
   claim @history == old @history + notices and @taken == old @taken
 
   var lines = ""
@@ -87,7 +92,7 @@ pub fn Outbox.take_piece(edit self) -> Text {
   if @due == 0 { @due = @backlog }
   var text = ""
   while @due > 0 and text.size < piece_size {
-    invariant @taken == old @taken + text and @history == old @history
+    invariant @taken == old @taken + text and @history == old @history and @lost == old @lost
     invariant @taken.size + @due == (old self).due_until()
 
     text.add(@take_batch())
@@ -108,4 +113,12 @@ fn Outbox.take_batch(edit self) -> Text {
   @backlog -= batch.size
   @due -= batch.size
   batch
+}
+
+// Frees the notices that are waiting. None may be added afterward, as that would leave a gap.
+pub fn Outbox.drop_waiting(edit self) {
+  claim @backlog == 0 and @rows() == 0
+  claim @history == old @history and @taken == old @taken
+
+  self = Outbox { history: @history, taken: @taken, lost: proof_only(joined(@waiting) + @lost) }
 }

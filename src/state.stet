@@ -292,3 +292,38 @@ pub fn State.take_output(edit self, client: ClientId) -> Output {
 
   @subscribers.at_to_edit(client).take_output()
 }
+
+// ## Memory
+
+// Evicts the subscriber that holds the most memory. It returns false if none holds any.
+pub fn State.evict_largest(edit self, edit tx: Tx) -> Bool {
+  // **Only the largest pays.** No vehicle or other subscriber is touched.
+  claim if result {
+    any client: ClientId { @has_evicted(old self, client) }
+  }
+
+  claim if not result { identical(self, old self) and @each_holds_at_most(0) }
+
+  holders = keys_where(@subscribers, subscriber => subscriber.memory_held() > 0)
+  largest = holders.max_by(client => @subscribers.at(client).memory_held()) else return false
+  @subscribers.at_to_edit(largest).evict()
+  tx.wake_all(output_signal(largest))
+  prove @has_evicted(old self, largest)
+  true
+}
+
+spec fn State.has_evicted(self, earlier: State, client: ClientId) -> Bool {
+  @differs_only_in(earlier, client)
+    and earlier.subscribers.get(client) is some(was)
+    and was.memory_held() > 0
+    and earlier.each_holds_at_most(was.memory_held())
+    and @subscribers.get(client) is some(now)
+    and now.is_cut_off()
+    and now.memory_held() == 0
+}
+
+spec fn State.each_holds_at_most(self, bytes: Int) -> Bool {
+  every client: ClientId {
+    if @subscribers.get(client) is some(it) { it.memory_held() <= bytes }
+  }
+}

@@ -208,3 +208,49 @@ test "notices come out in small pieces, and those that are due don't count as be
     == List.filled_by(3000, i => "ENTER a v{1000 + i} 1 6,5 added\n").join("")
   expect state.take_output(0) == Output { text: "ENTER a van 1 6,5 appeared\n" }
 }
+
+// ## Eviction
+
+test "whoever holds the most is evicted first, be it in areas, vehicles or notices" {
+  var state = State {}, tx = Tx.for_test()
+  for name in ["a", "b"] { state.add_area(0, name, square(0, 1)) }
+  state.add_area(1, "a", square(0, 0))
+  held = each("areas", "vehicles", "notices")
+  for i in 0..20 {
+    if held == "areas" {
+      state.add_area(1, "a{i}", square(0, 0))
+    } else {
+      state.report("v{i}", 1, 1)
+    }
+
+    if held == "vehicles" { _ = state.take_output(1) }
+    if held == "notices" { state.forget_vehicle(edit tx, "v{i}") }
+  }
+
+  expect state.evict_largest(edit tx)
+  expect state.take_output(1) == Output { text: "BYE full\n", is_last: true }
+  expect not state.has_output(0)
+
+  expect state.evict_largest(edit tx)
+  expect state.take_output(0).is_last
+  expect not state.evict_largest(edit tx)
+}
+
+test "an evicted subscriber hears nothing after the notices that it lost" {
+  var state = State {}, tx = Tx.for_test()
+  for i in 0..1000 { state.report("v{i}", 1, 6) }
+  state.add_area(0, "a", square(0, 0))
+  expect state.take_output(0).has_more
+  expect state.evict_largest(edit tx)
+  state.report("van", 1, 6)
+  state.add_area(0, "b", square(0, 0))
+  expect state.take_output(0) == Output { text: "BYE full\n", is_last: true }
+}
+
+test "one that was cut off as slow can still be evicted, for the notices that it holds" {
+  var state = State { limits: Limits { quota: Quota { backlog: 1 } } }, tx = Tx.for_test()
+  state.add_area(0, "a", square(0, 0))
+  for vehicle in ["van", "bus"] { state.report(vehicle, 1, 6) }
+  expect state.evict_largest(edit tx)
+  expect state.take_output(0) == Output { text: "BYE full\n", is_last: true }
+}

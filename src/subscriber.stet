@@ -12,6 +12,10 @@ import ./tables { is_distinct, keys_where }
 
 part subscriber_news, subscriber_terms, proofs/subscriber
 
+const bytes_per_area = 320
+const bytes_per_corner = 40
+const bytes_per_row = 96  // a visit, or a batch of notices besides its text
+
 type Watch { area: Frozen<Area>, inside: Table<Name, ()> = Table() }
 
 // One subscriber's share of the broker. Tests make it smaller.
@@ -39,6 +43,9 @@ pub type Subscriber {
   }
   // One that has been cut off has no areas.
   claim @cut_off_for is none or every name: Name { not @watches.has(name) }
+  // Only one that's evicted loses any notices, and it's told BYE full.
+  claim @outbox.lost.is_empty() or @cut_off_for is some(:full)
+  claim every method except [evict] { @outbox.lost == old @outbox.lost }
   // No notice is taken back, and only one method takes them out.
   claim every method { (old @outbox.history).is_prefix_of(@outbox.history) }
   claim every method except [take_output] { @outbox.taken == old @outbox.taken }
@@ -216,10 +223,28 @@ fn record_visit(edit watches: Table<Name, Watch>, notice: Notice) {
 
 // Drops the areas at once. The subscriber still gets its earlier notices, and then the reason.
 fn Subscriber.cut_off(edit self, reason: Excess) {
+  proved require reason is :full or not @is_cut_off()
+
   @watches = Table()
   @corners = 0
   @visits = 0
   @cut_off_for = reason
+}
+
+// Roughly the bytes that its areas, the vehicles in them and its unsent notices take.
+pub fn Subscriber.memory_held(self) -> i128 {
+  @area_count() * bytes_per_area
+    + @corners * bytes_per_corner
+    + (@visits + @outbox.rows()) * bytes_per_row
+    + @outbox.backlog
+}
+
+// Cuts it off to free all that it holds, so it loses the notices that were waiting too.
+pub fn Subscriber.evict(edit self) {
+  claim @is_cut_off() and @memory_held() == 0
+
+  @cut_off(:full)
+  @outbox.drop_waiting()
 }
 
 pub fn Subscriber.is_cut_off(self) -> Bool { @cut_off_for is not none }
