@@ -1,5 +1,6 @@
 // These tests run the real main on a simulated network and clock, so a wait takes no time and a
 // race can be repeated.
+import runtime
 import tasks
 import server/scenarios { checkpoint, close, send_sigterm, wait, write_bytes }
 
@@ -321,5 +322,24 @@ test "a shutdown delivers the notices that were waiting" with scenarios {
 
     expect heard.count("crossed\n") == 10_000
     expect heard.ends_with("BYE shutdown\n")
+  })
+}
+
+// ## Short of memory
+// This shortage lasts whoever is evicted. The scripts in test/ have real ones.
+
+test "when memory is short, only a known van's accepted position cuts anyone off" with scenarios {
+  with_server(() => {
+    expect send("office", "{depot}AREA yard 50,0 60,0 60,9\n") == "OK\nOK\n"
+    expect send("feed", "POS v0 1 -5,5\nPOS v1 1 -5,5\nPOS old 1 -5,5\n") == "OK\nOK\nOK\n"
+
+    runtime.simulate_memory_shortage(true)
+    expect send("feed", "POS new 1 5,5\nPOS v0 1 5,5\n{depot}FORGET old\n")
+      == lines(["ERR full", "ERR stale", "ERR full", "OK"])
+    expect send("office", "REMOVE yard\n") == "OK\n"
+
+    replies = simulate(only: [], () => tasks.map_index(2, i => send("c{i}", "POS v{i} 2 -4,5\n")))
+    expect replies == ["OK\n", "OK\n"]
+    expect receive("office") == "BYE full\n"
   })
 }

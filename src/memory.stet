@@ -1,39 +1,78 @@
-// How much memory to keep free. A command that runs out costs its sender the connection, and REMOVE
-// and FORGET can't be refused, so POS and AREA are refused while there's still room for the others.
+// How much memory to keep free. A command that runs out costs its sender the connection, and a
+// known vehicle's POS, a REMOVE and a FORGET can't be refused, so there's always room for those.
 //
-// These sizes are in bytes, with some to spare. test/memory.stet tries them on the built server.
-import ./area { Area }
+// These sizes are in bytes, and were found by trial. The scripts try them on the built server.
 import ./state { State }
 import ./subscriber { Subscriber }
 
-const growth_per_row = 64     // to double a table or a queue, which all may do at one position
-const line_per_notice = 192   // to hold the longest notice until it's sent
-const work_per_notice = 1024  // to work a notice out, and record it
+const growth_per_row = 48          // to double a table or a queue, which all may do at one position
+const growth_per_vehicle = 96      // to double the table of vehicles
+const line_per_notice = 192        // to hold the longest notice until it's sent
+const work_per_area = 1536         // to work out and record a notice, when each has its own area
+const work_per_vehicle = 640       // the same, when all have one area
+const room_per_visit = 640         // a new visit, its ENTER, and what's then kept free for it
+const room_per_first_visit = 1024  // the same, in an area that was empty
+const room_per_sender = 64 << 10   // what a connection holds while its subscriber isn't reading
 
-// Returns the room that it may take to grow every table, end every visit and send every notice.
-pub fn to_keep_free(state: State) -> Int {
+// Room is kept for a POS with this many notices, under a limit on memory. README.md promises it.
+fn safe_notices(limit: Int?) -> Int {
+  most = 25_000
+  if limit is some(bytes) { min(12_000 * (bytes >> 20) / 64, most) } else { most }
+}
+
+// What the state may yet ask of memory.
+pub type Needs {
+  safe_notices: Int,
+  lasting: Int,  // bytes to grow every table, or to end every visit and send its notice
+  growth: Int,   // bytes just to grow every table
+  pub readonly areas: Int = 0,
+  corners: Int = 0,
+  most_forgotten: Int = 0,  // the most visits that one FORGET may end
+  most_removed: Int = 0,    // and that one REMOVE may
+}
+
+pub fn Needs.new(state: State, limit: Int?) -> Needs {
   vehicles = state.vehicles.size()
-  var lasting = vehicles * growth_per_row
-  var passing = 0  // for one subscriber at a time
-  state.subscribers.each((_, subscriber) => {
-    rows = subscriber.visits + subscriber.outbox.rows()
-    farewells = min(subscriber.visits * line_per_notice, subscriber.quota.backlog)
-    lasting += rows * growth_per_row + farewells
-
-    // The waiting notices are joined into one text, which doubles as it grows.
-    to_send = 2 * (subscriber.outbox.backlog + farewells)
-    passing = max(passing, max(to_send, most_leaves(subscriber, vehicles) * work_per_notice))
-  })
-
-  lasting + passing
+  growth = vehicles * growth_per_vehicle
+  var needs = Needs { safe_notices: safe_notices(limit), lasting: growth, growth }
+  state.subscribers.each((_, subscriber) => needs.add_subscriber(subscriber, vehicles))
+  needs
 }
 
-// A REMOVE ends at most one visit for each vehicle, and a FORGET at most one for each area.
-fn most_leaves(subscriber: Subscriber, vehicles: Size) -> Int {
-  min(subscriber.visits, max(vehicles, subscriber.area_count()))
+fn Needs.add_subscriber(edit self, subscriber: Subscriber, vehicles: Size) {
+  visits = subscriber.visits
+  queue = subscriber.outbox.rows() * growth_per_row
+  tables = visits * growth_per_row
+  farewells = min(visits * line_per_notice, subscriber.quota.backlog)
+
+  @lasting += room_per_sender + queue + max(tables, farewells)
+  @growth += queue + tables
+  @areas += subscriber.area_count()
+  @corners += subscriber.corners
+  @most_forgotten += min(visits, subscriber.area_count())
+  @most_removed = max(@most_removed, min(visits, vehicles))
 }
 
-// Returns the further room that it may take to add an area.
-pub fn to_add(state: State, area: Area) -> Int {
-  state.vehicles.count((_, latest) => area.polygon.bounds.has(latest.point)) * work_per_notice
+// Returns the room for the next POS, and for any run of REMOVEs and FORGETs before it.
+pub fn Needs.to_keep_free(self) -> Int {
+  // A path enters and leaves at most once for each edge.
+  most_crossed = min(2 * @corners, @safe_notices)
+  @lasting
+    + max(max(most_crossed, @most_forgotten) * work_per_area, @most_removed * work_per_vehicle)
 }
+
+// Returns the room that it takes to accept a new vehicle that's in this many areas.
+pub fn Needs.to_add_vehicle(self, areas: Int) -> Int {
+  after = Needs { ..self, most_forgotten: @most_forgotten + areas }
+  areas * room_per_first_visit + after.to_keep_free() + @to_spare()
+}
+
+// Returns the room that it takes to accept an area with this many corners and vehicles.
+pub fn Needs.to_add_area(self, corners: Size, vehicles: Int) -> Int {
+  after = Needs { ..self, corners: @corners + corners, most_removed: max(@most_removed, vehicles) }
+  vehicles * room_per_visit + after.to_keep_free() + @to_spare()
+}
+
+// Anything new is refused this far short of cutting someone off. That leaves room for ordinary
+// crossings, even if they double every table.
+fn Needs.to_spare(self) -> Int { @growth + @safe_notices / 8 * work_per_area }

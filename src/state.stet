@@ -3,6 +3,7 @@
 import shared_state { SharedState, Table, Tx, Visitor }
 import tasks
 import ./area { Area }
+import ./grid { Bounds, Point }
 import ./outbox { lines_of }
 import ./position { Event, Position, Trip }
 import ./protocol { Name, Refusal }
@@ -84,6 +85,12 @@ fn visit_subscribers(edit subscribers: Table<ClientId, Subscriber>, edit visitor
 pub fn new() -> SharedState<State> { shared_state.new(State {}, State.visit_tables) }
 
 // ## Vehicles
+
+pub fn State.has_vehicle(self, vehicle: Name) -> Bool {
+  claim result == @vehicles.has(vehicle)
+
+  @vehicles.has(vehicle)
+}
 
 pub fn State.move_vehicle(edit self, edit tx: Tx, vehicle: Name, position: Position) {
   // **Old news.** A position that's no later than the latest is refused, and changes nothing.
@@ -294,6 +301,17 @@ pub fn State.take_output(edit self, client: ClientId) -> Output {
 }
 
 // ## Memory
+
+// These two give the most visits that a new vehicle or a new area could begin.
+pub fn State.areas_around(self, point: Point) -> Int {
+  var count = 0
+  @subscribers.each((_, subscriber) => count += subscriber.areas_around(point))
+  count
+}
+
+pub fn State.vehicles_within(self, bounds: Bounds) -> Int {
+  @vehicles.count((_, latest) => bounds.has(latest.point))
+}
 
 // Evicts the subscriber that holds the most memory. It returns false if none holds any.
 pub fn State.evict_largest(edit self, edit tx: Tx) -> Bool {

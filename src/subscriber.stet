@@ -2,7 +2,7 @@
 // sent.
 import shared_state { Table, Visitor }
 import ./area { Area, Crossing, Direction, alternates, is_in_order, out_of_reach }
-import ./grid { Bounds, Segment }
+import ./grid { Bounds, Point, Segment }
 import ./history { changes_side, follows_odd, is_alternating }
 import ./outbox { Outbox, lines_of }
 import ./place { place_of }
@@ -67,6 +67,11 @@ pub fn Subscriber.visit_tables(edit self, edit visitor: Visitor) {
 }
 
 pub fn Subscriber.area_count(self) -> Size { @watches.size() }
+
+// Counts the areas whose bounding box has the point.
+pub fn Subscriber.areas_around(self, point: Point) -> Int {
+  @watches.count((_, watch) => watch.area.polygon.bounds.has(point))
+}
 
 // Adds an area, with a notice for each vehicle that's already in it.
 pub fn Subscriber.add_area(

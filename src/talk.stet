@@ -1,10 +1,12 @@
 // Handles one connection: it reads each line, carries it out, and sends replies and notices.
 import net
+import runtime
 import shared_state
 import server/config
 import server/listener
 import ./area { Area }
-import ./memory
+import ./grid { Point }
+import ./memory { Needs }
 import ./polygon { Polygon, drawn_edges }
 import ./protocol { Command, Drawing, Refusal }
 import ./state { ClientId, Shared, State }
@@ -104,6 +106,20 @@ fn run(client: ClientId, command: Command) {
     }
   }
 
+  // **No van pays for memory.** Only a new vehicle is refused here, and the state only refuses a
+  // known one's position if it's stale.
+  claim if fails and command is :position(vehicle, position) {
+    State.has_vehicle(_, vehicle) returned false
+      or State.move_vehicle(_, _, vehicle, position) failed _
+  }
+
+  // Only a known vehicle's accepted position evicts anyone, and only while memory is short.
+  claim before State.evict_largest(_, _) {
+    State.has_vehicle returned true
+      and State.move_vehicle returned _
+      and last config.has_memory_for_growth returned false
+  }
+
   claim before State.add_area(_, _, _, added) {
     command is :add_area(_, drawing)
       and added.margin == drawing.margin
@@ -112,15 +128,17 @@ fn run(client: ClientId, command: Command) {
 
   match command {
     :position(vehicle, position) => {
-      check_memory()
+      is_known = shared_state.read(Shared, state => state.has_vehicle(vehicle))
+      if not is_known and not has_room_for_vehicle(position.point) { fail Refusal.full }
       shared_state.change(Shared, (state, tx) => state.move_vehicle(edit tx, vehicle, position))
+      if is_known { make_room() }
     }
     :forget(vehicle) =>
       shared_state.change(Shared, (state, tx) => state.forget_vehicle(edit tx, vehicle))
     :add_area(name, Drawing { outline, holes, margin }) => {
       polygon = Polygon(outline, holes) catch _ { fail Refusal.shape }
       area = Area { polygon, margin }
-      check_memory(shared_state.read(Shared, state => memory.to_add(state, area)))
+      if not has_room_for_area(area) { fail Refusal.full }
       shared_state.change(Shared, (state, _) => state.add_area(client, name, area))
     }
     :remove_area(name) => shared_state.change(Shared, (state, _) => state.remove_area(client, name))
@@ -128,10 +146,31 @@ fn run(client: ClientId, command: Command) {
   }
 }
 
-// Refuses a command unless memory has room for it, besides what has to be kept free.
-fn check_memory(bytes: Int = 0) {
-  kept_free = shared_state.read(Shared, state => memory.to_keep_free(state))
-  if not config.has_memory_for_growth(kept_free + bytes) { fail Refusal.full }
+fn memory_needs() -> Needs {
+  limit = runtime.read(:memory_limit)
+  shared_state.read(Shared, state => Needs(state, limit))
+}
+
+fn has_room_for_vehicle(point: Point) -> Bool {
+  needs = memory_needs()
+
+  // It takes a while to count a vehicle's areas, and there's usually room for it to be in them all.
+  if config.has_memory_for_growth(needs.to_add_vehicle(needs.areas)) { return true }
+  areas = shared_state.read(Shared, state => state.areas_around(point))
+  config.has_memory_for_growth(needs.to_add_vehicle(areas))
+}
+
+fn has_room_for_area(area: Area) -> Bool {
+  vehicles = shared_state.read(Shared, state => state.vehicles_within(area.polygon.bounds))
+  config.has_memory_for_growth(memory_needs().to_add_area(area.corners(), vehicles))
+}
+
+// A position takes its memory from the room that's kept free, and this then restores that. Since it
+// comes afterward, a position that's refused, or that runs out of memory, cuts nobody off.
+fn make_room() {
+  while not config.has_memory_for_growth(memory_needs().to_keep_free()) {
+    if not shared_state.change(Shared, (state, tx) => state.evict_largest(edit tx)) { return }
+  }
 }
 
 // The listener calls this whenever a connection ends, unless handle_connection returned normally.

@@ -30,10 +30,11 @@ fn nearly_full(port: net.Port) {
   van.expect_lines("POS van 0 90,5", ["OK"])
   parked = fill_memory(edit office, areas: 100)
 
-  // Whatever could add data is refused, and changes nothing.
-  van.expect_lines("POS van 15 105,5", ["ERR full"])
+  // A new vehicle or area is refused, and changes nothing, but a known vehicle still moves.
+  gate = "AREA gate 0,-10 95,-10 95,10 80,10 80,0"  // Its bounding box has the parked vehicles.
+  van.expect_lines("POS van 1 91,5", ["OK"])
   van.expect_lines("FORGET {long_name(parked)}", ["ERR unknown"])
-  bystander.expect_lines("AREA gate 80,0 95,0 95,10 80,10", ["ERR full"])
+  bystander.expect_lines(gate, ["ERR full"])
 
   // Clients can still connect, and make room.
   var newcomer = Client(port)
@@ -43,8 +44,8 @@ fn nearly_full(port: net.Port) {
   check(heard, "LEAVE", 50 * (parked - 1))
   check(heard, "OK", 50)
 
-  // The same commands now work, as if they had never been sent.
-  bystander.expect_lines("AREA gate 80,0 95,0 95,10 80,10", ["ENTER gate van 0 90,5 added", "OK"])
+  // The same command now works, as if it had never been sent.
+  bystander.expect_lines(gate, ["ENTER gate van 1 91,5 added", "OK"])
   van.expect_lines("POS van 15 105,5", ["OK"])
   bystander.expect_lines("PING", [
     "LEAVE gate van 5 95,5 crossed",
@@ -73,7 +74,8 @@ pub fn queues_grow_together(port: net.Port, subscribers: Size) {
 
   for round in 0..1000 {
     passes = List.filled_by(100, i => "POS v {round * 100 + i} {i % 2 * 10 - 5},5")
-    if van.ask(passes).has("ERR full") {
+    check(van.ask(passes), "OK", passes.size)
+    if van.ask(["POS new{round} 0 99,99"]) == ["ERR full"] {
       var newcomer = Client(port)
       newcomer.expect_lines("FORGET v", ["OK"])
       bystander.expect_lines("REMOVE yard", ["OK"])
@@ -123,7 +125,7 @@ fn forget_with_nobody_reading(port: net.Port, subscribers: Size) {
   panic("memory never filled up")
 }
 
-// Nothing is kept free for a path's crossings, and this one has 50,000.
+// Room is kept for 3,000 crossings at 16M, and this path has 50,000.
 fn out_of_memory(port: net.Port) {
   name = long_name(0)
   var bystander = Client(port), office = Client(port), van = Client(port)
