@@ -142,6 +142,16 @@ fn out_of_memory(port: net.Port) {
   panic("memory never ran out")
 }
 
+// What's kept free mustn't crowd out the largest fleet, even with the longest names.
+fn most_visits(port: net.Port) {
+  var office = Client(port)
+  check(office.ask(stacked_areas(10)), "OK", 10)
+  heard = office.ask(List.filled_by(100_000, i => "POS {long_name(i)} 1 5,5"))
+  check(heard, "OK", 100_000)
+  check(heard, "ENTER", 1_000_000)
+  check(office.ask(["POS {long_name(0)} 2 15,5", "REMOVE a0"]), "LEAVE", 10 + 99_999)
+}
+
 // Memory also limits how many clients may connect.
 fn too_many_connections(port: net.Port) {
   var clients = List<Client>()
@@ -166,6 +176,7 @@ fn main() {
   with_memory("16M", port => fill_and_make_room(port, areas: 2))
   with_memory("16M", out_of_memory)
   with_memory("16M", too_many_connections)
+  with_memory("512M", most_visits)
 
   // However memory fills, everyone stays connected and can make room. Each range spans a doubling,
   // so at some count in it the tables grow just as memory is about to count as nearly full.
