@@ -52,7 +52,7 @@ A notice is `ENTER` or `LEAVE`, followed by `area vehicle time x,y cause`. The t
 | `stale` | The time is no later than the vehicle's latest |
 | `shape` | A ring encloses nothing, or touches itself or another, or a hole is outside the outline or inside a hole |
 | `exists`, `unknown` | The name is already in use, or isn't |
-| `full` | The broker has no room |
+| `full` | The broker has no room for a new vehicle or area |
 
 The broker ends a connection with `BYE` and one of these: `bad` (not a command), `too_long`, `idle`, `slow`, `full` or `shutdown`.
 
@@ -62,9 +62,15 @@ The broker ends a connection with `BYE` and one of these: `bad` (not a command),
 - There's room for 100,000 vehicles, and for 2,000 corners in an area, 50,000 for a subscriber and 500,000 in all.
 - A subscriber is cut off as `slow` if new notices find it over 8 MiB behind, and as `full` if its areas hold over 1,000,000 vehicles between them. It's reset if it takes none of its waiting notices for a minute.
 - A client that has never added an area is dropped after ten silent minutes, and any client after a silent minute in the middle of a line.
-- Memory may run short before those limits are reached. `STET_MEMORY=512M` holds 100,000 vehicles in ten areas each, and 64M holds about 29,000 in one.
+- Memory may run short before those limits are reached. `STET_MEMORY=512M` holds 100,000 vehicles in ten areas each, or somewhat fewer if over ten subscribers share those areas. 64M holds about 32,000 in one.
 
 The broker uses one core, and compares each path with every area's bounding box. It took about 150,000 positions a second with 1,000 areas, and 1,000 a second with 125,000. It took 50 a second when every path was within the bounding boxes of all 500,000 corners. The slowest command, adding a 2,000-corner area over 100,000 vehicles, held everyone up for as long as 1.7 s.
+
+## When memory is short
+- **A known vehicle's later position still gets `OK`.** The broker cuts off the subscriber that holds the most, going roughly by its areas, the vehicles now in them and its unsent notices, and then the next, until there's room.
+- That subscriber loses its areas and the notices that were still waiting. What it does get has no gap, and ends with `BYE full`. If it isn't reading, it may be reset instead.
+- An `AREA` or a new vehicle gets `ERR full` a little sooner, so that a known van's next ordinary crossing cuts nobody off. `REMOVE` and `FORGET` still work, and make room.
+- **One `POS` can safely cause 12,000 notices at 64M, and 25,000 at 512M,** counting all subscribers'. Below 64M, the number is in proportion. A `POS` with more crossings than memory can hold changes nothing, and resets its sender.
 
 ## How far to trust it
 **Proved,** from a parsed command to the text that's ready to send, for any run of commands and any subscriber that hasn't been cut off:
@@ -73,11 +79,12 @@ The broker uses one core, and compares each path with every area's bounding box.
 - A vehicle only enters where it's in the area. It doesn't leave while it stays within the margin of an edge, and it has left wherever it's beyond the margin.
 - After every command, your notices put each vehicle inside the areas that it's in, and outside those whose margin it's beyond. That includes one that appears inside, or was there before the area.
 - The notices from one path never go back in time, and working them out can't panic.
-- Notices leave your queue once each, in the order that they joined it.
-- An accepted position becomes the vehicle's latest, and one that's no later is refused.
+- Notices leave your queue once each, in the order that they joined it. Even if you're cut off, what has left it has no gap.
+- An accepted position becomes the vehicle's latest, and one that's no later is refused. A known vehicle's later position is never refused.
 - A command that gets `OK` was carried out, and an area has the edges and margin that you sent. A refused command changes nothing, whatever the reason.
 - An `AREA` or a `REMOVE` leaves your other areas alone, and only cuts you off if you're over a quota.
-- You hear only of your own areas, and another client's `AREA`, `REMOVE` or departure doesn't change them. A `POS` or a `FORGET` only does so by cutting you off for being over a quota.
+- You hear only of your own areas, and another client's `AREA`, `REMOVE` or departure doesn't change them. A `POS` or a `FORGET` only does so by cutting you off, for being over a quota or to free memory.
+- You're only cut off to free memory after a known vehicle's position was accepted, while the test for room fails, and when nobody holds more than you by the broker's measure. That test and that measure are only tested.
 
 "In an area" means on one of the drawn edges, or inside them by the even-odd rule, as src/place.stet defines it. A place on a path is any fraction of it that two 64-bit numbers can express. The proofs trust the standard library to commit a change whole or not at all, and say nothing of a command that runs out of memory.
 
@@ -89,4 +96,4 @@ The broker uses one core, and compares each path with every area's bounding box.
 - The order of different areas' or vehicles' notices that have the same time, or come from one `AREA`, `REMOVE` or `FORGET`.
 - That a valid `AREA` is accepted, and the counts that decide when the broker is full or a subscriber has too many vehicles inside.
 - Delivery: waking a subscriber, fetching its notices and writing them to its socket, timeouts, shutdown and the limit on connections, and that a closing connection gives up its own id and not another.
-- The largest sizes and running short of memory, on the built server. The scripts fill memory in several ways until they get `ERR full`, and then make room. One also runs out in the middle of a `POS`. How much memory is kept free rests on sizes that were found by trial.
+- The largest sizes and running short of memory, on the built server. The scripts fill memory in many ways, until they get `ERR full` or a subscriber is cut off. They try the safe numbers of notices when it's full, and one runs out in the middle of a `POS`. How much memory is kept free rests on sizes that were found by trial.

@@ -226,7 +226,7 @@ fn record_visit(edit watches: Table<Name, Watch>, notice: Notice) {
   }
 }
 
-// Drops the areas at once. The subscriber still gets its earlier notices, and then the reason.
+// Drops the areas at once. The subscriber still gets what's in its outbox, and then the reason.
 fn Subscriber.cut_off(edit self, reason: Excess) {
   proved require reason is :full or not @is_cut_off()
 
