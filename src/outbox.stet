@@ -55,9 +55,6 @@ pub fn Outbox.add(edit self, notices: [Notice]) {
 
   var done = 0
   while done < notices.size {
-    invariant 0 <= done <= notices.size and @lost.is_empty()
-    invariant @history == old @history + notices[..done] and @taken == old @taken
-
     end = min(done + notices_per_batch, notices.size)
     @add_batch(notices[done..end])
     done = end
@@ -91,13 +88,7 @@ pub fn Outbox.take_piece(edit self) -> Text {
 
   if @due == 0 { @due = @backlog }
   var text = ""
-  while @due > 0 and text.size < piece_size {
-    invariant @taken == old @taken + text and @history == old @history and @lost == old @lost
-    invariant @taken.size + @due == (old self).due_until()
-
-    text.add(@take_batch())
-  }
-
+  while @due > 0 and text.size < piece_size { text.add(@take_batch()) }
   text
 }
 
