@@ -72,6 +72,17 @@ fn cross_when_full(edit scene: Scene, areas: Size) {
   if office.catch_up(arrivals(fleet, areas)) is not :ok { panic("a crossing cut someone off") }
 }
 
+// Nor does an accepted AREA leave memory short, even if it gives many areas' owner its first
+// visits.
+pub fn cross_after_large_areas(edit scene: Scene) {
+  var offices = List.filled_by(3, _ => scene.subscribe(areas: 12_000))
+  fleet = add_fleet(edit scene, 12_000)
+  for edit office in offices { _ = office.ask(["AREA city -9,0 -1,0 -1,10 -9,10"]) }
+
+  scene.feed.expect_lines("POS {fleet[0]} 1 -20,5", ["OK"])
+  for edit office in offices { check(office.ask(["PING"]), "OK", 1) }
+}
+
 // README.md says that this many notices from one POS are safe. These are of the costliest kind:
 // they're as long as any, and each is the first ENTER of an area of its own.
 fn largest_safe_position(edit scene: Scene, notices: Size, hogs: Size) {
@@ -110,6 +121,8 @@ fn main() {
   for areas in [1, 3, 10, 24, 28, 32, 36, 40, 44, 100, 300] {
     with_scene("16M", scene => cross_when_full(edit scene, areas))
   }
+
+  with_scene("112M", scene => cross_after_large_areas(edit scene))  // slow/ has a range.
 
   with_scene("64M", scene => largest_safe_position(edit scene, notices: 12_000, hogs: 20))
   with_scene("512M", scene => largest_safe_position(edit scene, notices: 25_000, hogs: 60))
