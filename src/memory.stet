@@ -69,7 +69,13 @@ pub fn Needs.to_add_vehicle(self, areas: Int) -> Int {
 
 // Returns the room that it takes to accept an area with this many corners and vehicles.
 pub fn Needs.to_add_area(self, corners: Size, vehicles: Int) -> Int {
-  after = Needs { ..self, corners: @corners + corners, most_removed: max(@most_removed, vehicles) }
+  after = Needs {
+    ..self,
+    corners: @corners + corners,
+    most_forgotten: min(@most_forgotten + vehicles, @areas + 1),
+    most_removed: max(@most_removed, vehicles),
+  }
+
   vehicles * room_per_visit + after.to_keep_free() + @to_spare()
 }
 
