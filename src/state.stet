@@ -285,14 +285,11 @@ pub fn State.take_output(edit self, client: ClientId) -> Output {
   // **None missing.** This returns the next part of what the client has been told, and says whether
   // any is left of what was waiting when it began.
   claim if (old @subscribers).get(client) is some(was) {
-    if result.is_last {
-      was.is_cut_off()
-    } else {
-      @subscribers.get(client) is some(now)
-        and now.outbox.taken == was.outbox.taken + result.text
-        and now.outbox.taken.is_prefix_of(lines_of(was.outbox.history))
-        and result.has_more == (now.outbox.taken.size < was.outbox.due_until())
-    }
+    @subscribers.get(client) is some(now)
+      and now.has_sent(was, result)
+      and now.outbox.taken.is_prefix_of(lines_of(was.outbox.history))
+      and result.has_more == (now.outbox.taken.size < was.outbox.due_until())
+      and (was.is_cut_off() or not result.is_last)
   }
 
   claim if (old self).has_output(client) { not result.text.is_empty() }

@@ -265,8 +265,7 @@ pub fn Subscriber.take_output(edit self) -> Output {
   claim @is_cut_off() == (old self).is_cut_off()
   claim @outbox.history == old @outbox.history
   claim result.is_last == (@is_cut_off() and @outbox.backlog == 0)
-  claim @outbox.taken.is_prefix_of(old @outbox.taken + result.text)
-  claim result.is_last or @outbox.taken == old @outbox.taken + result.text
+  claim @has_sent(old self, result)
   claim result.has_more == (@outbox.taken.size < (old @outbox).due_until())
   claim if (old self).has_output() { not result.text.is_empty() }
 

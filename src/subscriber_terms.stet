@@ -98,3 +98,14 @@ spec fn visits_added(notices: [Notice]) -> Int {
   notices.count(notice => notice.direction is :enter)
     - notices.count(notice => notice.direction is :leave)
 }
+
+// Whether the output is just what was taken from the outbox, followed by a BYE if it's the last.
+pub spec fn Subscriber.has_sent(self, earlier: Subscriber, output: Output) -> Bool {
+  sent = earlier.outbox.taken + output.text
+  if output.is_last {
+    sent == @outbox.taken + "BYE full\n"
+      or (sent == @outbox.taken + "BYE slow\n" and @outbox.taken == lines_of(@outbox.history))
+  } else {
+    sent == @outbox.taken
+  }
+}
