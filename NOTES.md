@@ -1,8 +1,7 @@
 # Notes
 
 ## Open questions about the spec
-- **Should a subscriber that's behind be cut off to let a new vehicle in?** Taken as no, since a new vehicle that memory has no room for gets `ERR full`. So subscribers that nearly fill the memory can keep out a van's first position, and others' areas, until they catch up or go.
-- **What if the connection that sends the positions is also the subscriber that holds the most?** Taken as a subscriber like any other. Its position is accepted, and it gets `BYE full` in place of the `OK`. A feed avoids that by adding no areas.
+None.
 
 ## Rules that must always hold
 1. For one van and one area, I hear enter, leave, enter, leave, and never the same one twice running.
@@ -14,6 +13,9 @@
 7. A van only enters an area that it touches, and it has left once it's beyond the margin.
 8. A refused command changes nothing, and cuts nobody off.
 9. Subscribers that fall behind or fill the memory never cost my known van a position or its connection.
+10. If I resume from the last notice that I read, I hear exactly what an unbroken connection would have, once each and in order. Otherwise I'm refused or cut off: there's never a silent gap.
+11. Only one connection holds my named subscription at a time, and nobody without its key can read, change or take it.
+12. A subscription that's away never costs a known van its position or its connection.
 
 ## Other rules
 - The boundary is inside, and so is a hole's. So a path that only touches a corner enters and leaves there.
@@ -28,8 +30,14 @@
 - A van that's only within the margin of a new area, or that first appears there, is outside.
 - However long the silence between two positions, the path is straight. An area that was added during it is compared with the whole path.
 - A ring may run either way, and may repeat a corner twice running or end with its first.
-- A subscriber that reconnects adds its areas again, and hears which vans are inside now, but not what it missed.
+- A subscriber without a name that reconnects adds its areas again, and hears which vans are inside now, but not what it missed.
 - Closing the sending side of a connection ends it.
 - Command words are in capitals, and a blank line gets `ERR syntax`.
 - Memory counts as short once there's no room for the next POS, and to end every visit and send every notice. The broker cuts subscribers off right after the known van's position that leaves it so.
-- A subscriber that was cut off as `slow` can still lose its waiting notices when memory is short, and then gets `BYE full`.
+- A subscriber that was cut off as `slow`, or has sent CLOSE, can still lose its waiting notices when memory is short, and then gets `BYE full`.
+- Nobody is cut off to let in a new vehicle, area or subscription. So subscribers that nearly fill the memory can keep those out until they catch up or go.
+- A feed that adds areas is a subscriber like any other. If it holds the most when memory is short, its position is accepted, and it gets `BYE full` in place of the `OK`.
+- A subscription that's away still counts toward the limits on corners and on named subscriptions.
+- The 8 MiB that a named subscription may leave unacknowledged counts its notices as they're sent, with their numbers and newlines.
+- `BYE bad`, `too_long` and `idle`, and a reset for not reading, end only the connection. Its named subscription is then away.
+- An `n` below 0 or above 2^63 − 1 is out of range as a word, so that refusal comes first.
