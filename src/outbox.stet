@@ -1,37 +1,66 @@
-// The notices that a subscriber has yet to be sent.
+// The notices that a subscriber has yet to be sent. A named subscription's are numbered, and are
+// also kept until they're acknowledged, so that they can be sent again.
 import shared_state { Table, Visitor }
-import ./protocol { Notice }
+import ./protocol { Notice, Refusal }
 
 // A connection takes a small piece at a time, since it holds that for as long as its client isn't
 // reading. A piece ends with the batch that brings it to this size.
 const piece_size = 16 << 10
 const notices_per_batch = 64
 
+// A change takes memory for each row that it removes, so it removes only this many. A piece has
+// fewer.
+const most_freed = 1024
+
 pub type Outbox {
+  pub readonly is_numbered: Bool,       // If so, each notice is a batch of its own.
   batches: Table<Int, Text> = Table(),  // numbered in order, from `first`
   first: Size = 0,
+  next: Size = 0,  // the first batch that's waiting
   pub readonly backlog: Size = 0,  // bytes that are waiting
   pub readonly due: Size = 0,  // the first of those, which the connection has set out to send
+  pub readonly acknowledged: Size = 0,  // the highest number that was acknowledged
+  unacknowledged: Size = 0,  // bytes in the numbered notices after that one
   pub readonly history: ProofOnly<List<Notice>> = proof_only([]),  // every notice ever added
-  pub readonly taken: ProofOnly<List<u8>> = proof_only([]),  // all the text that has been taken out
-  waiting: ProofOnly<List<Text>> = proof_only([]),
+  pub readonly made: ProofOnly<List<Text>> = proof_only([]),  // and every batch
+  pub readonly taken: ProofOnly<List<u8>> = proof_only([]),  // all the text before what's waiting
   pub readonly lost: ProofOnly<List<u8>> = proof_only([]),  // the text that was dropped unsent
 }
+  // The text has a line for each notice, and their numbers count from 1.
+  claim @is_numbered or @text() == lines_of(@history)
+  claim if @is_numbered {
+    @made.size == @history.size
+      and every index, notice in @history { @made[index] == notice.numbered_line(index + 1) }
+  }
+  claim every method { @is_numbered == old @is_numbered }
   // **No gap.** Whatever is lost comes after all that is or will be taken.
-  claim @taken + joined(@waiting) + @lost == lines_of(@history)
+  claim @first <= @next <= @made.size
+  claim @taken + joined(@made[@next..]) + @lost == @text()
   claim every method except [drop_waiting] { @lost == old @lost }
-  claim @backlog == joined(@waiting).size
+  claim @backlog == joined(@made[@next..]).size
   claim @due <= @backlog
-  claim @batches.size() == @waiting.size
+  // **Kept until acknowledged,** even if it was sent.
+  claim if @is_numbered {
+    @first <= @acknowledged <= @made.size and @unacknowledged == joined(@made[@acknowledged..]).size
+  }
+  claim @first + @batches.size() == @made.size
   claim every number: Int {
-    @batches.get(number) == if number < @first { none } else { @waiting.get(number - @first) }
+    @batches.get(number) == if number < @first { none } else { @made.get(number) }
   }
 
-pub spec fn lines_of(notices: [Notice]) -> [u8] { notices.flat_map(notice => notice.line().bytes) }
+spec fn lines_of(notices: [Notice]) -> [u8] { notices.flat_map(notice => notice.line().bytes) }
 
 spec fn joined(batches: [Text]) -> [u8] { batches.flat_map(batch => batch.bytes) }
 
-pub fn Outbox.new() -> Outbox { Outbox {} }
+// All that an unbroken connection would be sent.
+pub spec fn Outbox.text(self) -> [u8] { joined(@made) }
+
+// The start of that, to the end of the notice with this number.
+pub spec fn Outbox.text_up_to(self, number: Int) -> [u8] {
+  joined(@made[..max(min(number, @made.size), 0)])
+}
+
+pub fn Outbox.new(is_numbered: Bool = false) -> Outbox { Outbox { is_numbered } }
 
 pub fn Outbox.visit_tables(edit self, edit visitor: Visitor) {
   claim @history == old @history and @taken == old @taken
@@ -41,8 +70,16 @@ pub fn Outbox.visit_tables(edit self, edit visitor: Visitor) {
 
 pub fn Outbox.rows(self) -> Size { @batches.size() }
 
-// The bytes that have come since the connection last set out to send all that was waiting.
-pub fn Outbox.behind(self) -> Int { @backlog - @due }
+// The bytes that are waiting, or unacknowledged, or both.
+pub fn Outbox.bytes_kept(self) -> Size { max(@backlog, @unacknowledged) }
+
+fn Outbox.batches_made(self) -> Size { @first + @batches.size() }
+
+// The bytes that count toward being cut off as slow. Without acknowledgments to go by, those are
+// the ones that have come since the connection last set out to send all that was waiting.
+pub fn Outbox.behind(self) -> Int {
+  if @is_numbered { @unacknowledged } else { @backlog - @due }
+}
 
 // How many bytes will have been taken in all, when the connection has sent what it set out to.
 pub spec fn Outbox.due_until(self) -> Int {
@@ -53,6 +90,11 @@ pub fn Outbox.add(edit self, notices: [Notice]) {
   proved require @lost.is_empty()
   claim @history == old @history + notices and @taken == old @taken
 
+  if @is_numbered {
+    for notice in notices { @add_numbered(notice) }
+    return
+  }
+
   var done = 0
   while done < notices.size {
     end = min(done + notices_per_batch, notices.size)
@@ -61,8 +103,21 @@ pub fn Outbox.add(edit self, notices: [Notice]) {
   }
 }
 
+fn Outbox.add_numbered(edit self, notice: Notice) {
+  proved require @lost.is_empty() and @is_numbered
+  claim @history == old @history + [notice] and @taken == old @taken
+
+  index = @batches_made()
+  line = notice.numbered_line(index + 1)
+  @history = proof_only(@history + [notice])
+  @made = proof_only(@made + [line])
+  @backlog += line.size
+  @unacknowledged += line.size
+  @batches.put(index, line)
+}
+
 fn Outbox.add_batch(edit self, notices: [Notice]) {
-  proved require @lost.is_empty()
+  proved require @lost.is_empty() and not @is_numbered
   claim @history == old @history + notices and @taken == old @taken
 
   var lines = ""
@@ -73,7 +128,7 @@ fn Outbox.add_batch(edit self, notices: [Notice]) {
   }
 
   @history = proof_only(@history + notices)
-  @waiting = proof_only(@waiting + [lines])
+  @made = proof_only(@made + [lines])
   @backlog += lines.size
   @batches.put(@first + @batches.size(), lines)
 }
@@ -82,34 +137,91 @@ fn Outbox.add_batch(edit self, notices: [Notice]) {
 pub fn Outbox.take_piece(edit self) -> Text {
   // **None missing.** The texts that this returns add up to every notice, once each and in order.
   claim @taken == old @taken + result
-  claim @history == old @history
+  claim @history == old @history and @made == old @made
   claim @taken.size + @due == (old self).due_until()
   claim result.is_empty() == (old @backlog == 0)
 
   if @due == 0 { @due = @backlog }
   var text = ""
   while @due > 0 and text.size < piece_size { text.add(@take_batch()) }
+  _ = @free_some()
   text
 }
 
 fn Outbox.take_batch(edit self) -> Text {
-  claim @taken == old @taken + result and @history == old @history
+  claim @taken == old @taken + result and @history == old @history and @made == old @made
   claim @due == old @due - result.size
 
-  batch: Text = @batches.at(@first)
-  @batches.remove(@first)
-  @first += 1
-  @waiting = proof_only(@waiting[1..])
+  batch: Text = @batches.at(@next)
+  @next += 1
   @taken = proof_only(@taken + batch)
   @backlog -= batch.size
   @due -= batch.size
   batch
 }
 
-// Frees the notices that are waiting. None may be added afterward, as that would leave a gap.
+// Frees some of the batches that won't be sent again, and returns whether any are left.
+pub fn Outbox.free_some(edit self) -> Bool {
+  claim identical(self, Outbox { ..old self, batches: @batches, first: @first })
+
+  needed = if @is_numbered { min(@next, @acknowledged) } else { @next }
+  end = min(needed, @first + most_freed)
+  for number in @first..end { @batches.remove(number) }
+  @first = end
+  end < needed
+}
+
+// Lets the notices up to this number be freed, once they've been taken.
+pub fn Outbox.acknowledge(edit self, number: Int) {
+  proved require @is_numbered
+  claim succeeds == (old @acknowledged <= number <= @history.size)
+  claim if succeeds { @acknowledged == number } else { identical(self, old self) }
+
+  // **An ACK skips nothing.** What was waiting still is.
+  claim @history == old @history and @made == old @made and @taken == old @taken
+
+  if number > @batches_made() { fail Refusal.range }
+  if number < @acknowledged { fail Refusal.stale }
+
+  var bytes = @unacknowledged
+  for index in @acknowledged..number { bytes -= @batches.at(index).size }
+  @unacknowledged = bytes
+  @acknowledged = number
+}
+
+// Acknowledges the notices up to this number, and has all the later ones wait to be taken.
+pub fn Outbox.resume_after(edit self, number: Int) {
+  proved require @is_numbered and @lost.is_empty()
+  claim succeeds == (old @acknowledged <= number <= @history.size)
+  claim if succeeds {
+    @acknowledged == number and @taken == @text_up_to(number) and @due == 0
+  } else {
+    identical(self, old self)
+  }
+
+  claim @history == old @history and @made == old @made
+
+  @acknowledge(number)
+  @next = number
+  @taken = proof_only(joined(@made[..number]))
+  @backlog = @unacknowledged
+  @due = 0
+}
+
+// Frees every notice. None may be added afterward, as that would leave a gap.
 pub fn Outbox.drop_waiting(edit self) {
-  claim @backlog == 0 and @rows() == 0
+  claim @bytes_kept() == 0 and @rows() == 0
   claim @history == old @history and @taken == old @taken
 
-  self = Outbox { history: @history, taken: @taken, lost: proof_only(joined(@waiting) + @lost) }
+  end = @batches_made()
+  self = Outbox {
+    is_numbered: @is_numbered,
+    first: end,
+    next: end,
+    acknowledged: end,
+    history: @history,
+    made: @made,
+    taken: @taken,
+    lost: proof_only(joined(@made[@next..]) + @lost),
+  }
 }

@@ -52,6 +52,9 @@ pub fn Notice.line(self) -> Text {
   "{verb} {@area} {@vehicle} {@at.time} {@at.point.x},{@at.point.y} {@cause.name}\n"
 }
 
+// The line that a named subscription gets.
+pub fn Notice.numbered_line(self, number: Int) -> Text { "{@line().trim_suffix("\n")} {number}\n" }
+
 // Returns none if the line doesn't even begin with a command's word.
 pub fn parse(line: [u8]) -> Command? {
   text = line.utf8_lossy()  // No word may hold the character that stands for a bad byte.

@@ -4,7 +4,6 @@ import shared_state { SharedState, Table, Tx, Visitor }
 import tasks
 import ./area { Area }
 import ./grid { Bounds, Point }
-import ./outbox { lines_of }
 import ./position { Event, Position, Trip }
 import ./protocol { Name, Refusal }
 import ./subscriber { Output, Quota, Subscriber, keeps_up }
@@ -272,9 +271,7 @@ spec fn State.keeps_other_areas(self, earlier: State, client: ClientId, name: Na
 pub fn output_signal(client: ClientId) -> tasks.Notify { notices_added.derive(client) }
 
 pub fn State.has_output(self, client: ClientId) -> Bool {
-  claim if @subscribers.get(client) is some(it) {
-    result or it.outbox.taken == lines_of(it.outbox.history)
-  }
+  claim if @subscribers.get(client) is some(it) { result or it.outbox.taken == it.outbox.text() }
 
   @subscribers.get(client) is some(subscriber) and subscriber.has_output()
 }
@@ -287,7 +284,7 @@ pub fn State.take_output(edit self, client: ClientId) -> Output {
   claim if (old @subscribers).get(client) is some(was) {
     @subscribers.get(client) is some(now)
       and now.has_sent(was, result)
-      and now.outbox.taken.is_prefix_of(lines_of(was.outbox.history))
+      and now.outbox.taken.is_prefix_of(was.outbox.text())
       and result.has_more == (now.outbox.taken.size < was.outbox.due_until())
       and (was.is_cut_off() or not result.is_last)
   }

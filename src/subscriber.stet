@@ -4,7 +4,7 @@ import shared_state { Table, Visitor }
 import ./area { Area, Crossing, Direction, alternates, is_in_order, out_of_reach }
 import ./grid { Bounds, Point, Segment }
 import ./history { changes_side, follows_odd, is_alternating }
-import ./outbox { Outbox, lines_of }
+import ./outbox { Outbox }
 import ./place { place_of }
 import ./position { Event, Position, Trip }
 import ./protocol { Cause, Name, Notice, Refusal }
@@ -255,7 +255,7 @@ pub fn Subscriber.evict(edit self) {
 pub fn Subscriber.is_cut_off(self) -> Bool { @cut_off_for is not none }
 
 pub fn Subscriber.has_output(self) -> Bool {
-  claim result or @outbox.taken == lines_of(@outbox.history)
+  claim result or @outbox.taken == @outbox.text()
 
   @outbox.backlog > 0 or @is_cut_off()
 }

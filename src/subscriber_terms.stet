@@ -104,7 +104,7 @@ pub spec fn Subscriber.has_sent(self, earlier: Subscriber, output: Output) -> Bo
   sent = earlier.outbox.taken + output.text
   if output.is_last {
     sent == @outbox.taken + "BYE full\n"
-      or (sent == @outbox.taken + "BYE slow\n" and @outbox.taken == lines_of(@outbox.history))
+      or (sent == @outbox.taken + "BYE slow\n" and @outbox.taken == @outbox.text())
   } else {
     sent == @outbox.taken
   }
