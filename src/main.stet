@@ -23,6 +23,9 @@ claim never uses Outbox.add except [Subscriber.announce]
 claim before State.add_area(_, client) inside talk.handle_connection { is_own_id(client) }
 claim before State.remove_area(_, client) inside talk.handle_connection { is_own_id(client) }
 claim before State.take_output(_, client) inside talk.handle_connection { is_own_id(client) }
+claim before State.open(_, client) inside talk.handle_connection { is_own_id(client) }
+claim before State.acknowledge(_, client) inside talk.handle_connection { is_own_id(client) }
+claim before State.close(_, client) inside talk.handle_connection { is_own_id(client) }
 
 spec fn is_own_id(client: ClientId) -> Bool { talk.connect returned client }
 

@@ -343,3 +343,40 @@ test "when memory is short, only a known van's accepted position cuts anyone off
     expect receive("office") == "BYE full\n"
   })
 }
+
+// ## Named subscriptions
+
+const open_desk = "OPEN desk k1\n"
+
+test "a named subscription numbers its notices, and CLOSE frees its name" with scenarios {
+  with_server(() => {
+    expect send("a", "ACK 0\nCLOSE\n{open_desk}{depot}{open_desk}")
+      == lines(["ERR unknown", "ERR unknown", "OK", "OK", "ERR busy"])
+    expect send("b", "OPEN desk k2\n") == "ERR exists\n"
+    expect send("feed", "POS van 1 5,5\n") == "OK\n"
+    expect send("a", "ACK 2\nACK 1\nACK 0\n")
+      == lines(["ENTER depot van 1 5,5 appeared 1", "ERR range", "OK", "ERR stale"])
+
+    reply = write_bytes("a", "CLOSE\nPING\n", 1s)
+    expect reply.bytes() == "BYE closed\n"
+    expect reply.is_closed()
+    expect send("b", "OPEN desk k2\n{depot}")
+      == lines(["OK", "ENTER depot van 1 5,5 added 1", "OK"])
+  })
+}
+
+test "only an accepted AREA makes a connection busy, and it stays so" with scenarios {
+  with_server(() => {
+    expect send("a", "{depot}REMOVE depot\n{open_desk}ACK 0\nCLOSE\n")
+      == lines(["OK", "OK", "ERR busy", "ERR unknown", "ERR unknown"])
+    expect send("b", "AREA flat 0,0 1,1 2,2\n{open_desk}") == "ERR shape\nOK\n"
+  })
+}
+
+test "a holder may stay silent, even with no areas" with scenarios {
+  with_server(() => {
+    expect send("a", open_desk) == "OK\n"
+    wait(2h)
+    expect send("a", "ACK 0\n") == "OK\n"
+  })
+}

@@ -79,6 +79,9 @@ pub fn Needs.to_add_area(self, corners: Size, vehicles: Int) -> Int {
   vehicles * room_per_visit + after.to_keep_free() + @to_spare()
 }
 
+// Returns the room that it takes to accept a named subscription.
+pub fn Needs.to_open(self) -> Int { room_per_sender + @to_keep_free() + @to_spare() }
+
 // Anything new is refused this far short of cutting someone off. That leaves room for ordinary
 // crossings, even if they double every table.
 fn Needs.to_spare(self) -> Int { @growth + @safe_notices / 8 * work_per_area }

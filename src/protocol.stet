@@ -10,14 +10,22 @@ const max_corners = 2000
 const name_bytes = ascii_set_where(c => c is 'a'..='z' | 'A'..='Z' | '0'..='9' | '_' | '-' | '.')
 
 // The name of a vehicle or an area. It's repeated in notices, so it can't hold a space or a
-// newline.
+// newline. A subscription's name and key have the same form.
 pub type Name = Text where 1 <= it.size <= 64 and it.bytes.all(byte => name_bytes.has(byte))
+
+pub data Credentials { name: Name, key: Name }
+
+// A named subscription's notices count from 1, so 0 stands for none of them.
+pub type NoticeNumber = Int where it >= 0
 
 pub type Command =
   | position(vehicle: Name, position: Position)
   | forget(vehicle: Name)
   | add_area(name: Name, drawing: Drawing)
   | remove_area(name: Name)
+  | open(credentials: Credentials)
+  | acknowledge(number: NoticeNumber)
+  | close
   | ping
 
 // An area as a client gave it, before its shape is checked.
@@ -27,11 +35,12 @@ pub data Drawing { outline: Ring, holes: List<Ring>, margin: Margin }
 pub type Refusal =
   | syntax   // A word is missing, left over or of the wrong form.
   | range    // A number is outside its limits, or an area has too many corners.
-  | stale    // The position is no later than the vehicle's latest.
+  | stale    // The position is no later than the latest, or a later notice was acknowledged.
   | shape    // A ring encloses nothing or meets a ring, or a hole is out of place.
-  | exists   // This connection already has an area of that name.
-  | unknown  // There is no such vehicle, or this connection has no such area.
+  | exists   // This connection already has an area of that name, or a subscription has the name.
+  | unknown  // There is no such vehicle, or this connection has no such area or subscription.
   | full     // The broker has no room for it.
+  | busy     // This connection is already a subscriber.
 
 // Why a notice was sent.
 pub type Cause =
@@ -72,6 +81,15 @@ pub fn parse(line: [u8]) -> Command? {
     }
     "FORGET" => :forget(parse_only_name(arguments))
     "REMOVE" => :remove_area(parse_only_name(arguments))
+    "OPEN" => {
+      [name, key] = arguments else fail Refusal.syntax
+      :open(parse_credentials(name, key))
+    }
+    "ACK" => {
+      [number] = arguments else fail Refusal.syntax
+      :acknowledge(parse_notice_number(number))
+    }
+    "CLOSE" => if arguments.is_empty() { :close } else { fail Refusal.syntax }
     "PING" => if arguments.is_empty() { :ping } else { fail Refusal.syntax }
     else => none
   }
@@ -97,6 +115,14 @@ fn parse_only_name(words: [Str]) -> Name {
 }
 
 fn parse_name(word: Str) -> Name { Name.of(word) else fail Refusal.syntax }
+
+fn parse_credentials(name: Str, key: Str) -> Credentials {
+  Credentials { name: parse_name(name), key: parse_name(key) }
+}
+
+fn parse_notice_number(word: Str) -> NoticeNumber {
+  NoticeNumber.of(parse_int(word)) else fail Refusal.range
+}
 
 fn parse_time(word: Str) -> Time { Time.of(parse_int(word)) else fail Refusal.range }
 

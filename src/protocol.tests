@@ -36,7 +36,7 @@ expect parse("HELO example") is none
 expect parse([0xff]) is none
 
 test "whatever follows a command's word, the line is accepted or refused" (rest: List<u8>) {
-  verb = each("POS", "AREA", "FORGET", "REMOVE", "PING")
+  verb = each("POS", "AREA", "FORGET", "REMOVE", "PING", "OPEN", "ACK", "CLOSE")
   is_command = (parse(concat([verb, " ", rest])) is not none) catch _ { true }
   expect is_command
 }
@@ -67,3 +67,16 @@ expect parse("FORGET van") == :forget("van")
 expect parse("REMOVE depot") == :remove_area("depot")
 expect parse("FORGET") fails :syntax
 expect parse("REMOVE a b") fails :syntax
+
+expect parse("OPEN desk k1") == :open(Credentials { name: "desk", key: "k1" })
+expect parse("ACK 0") == :acknowledge(0)
+expect parse("ACK 9223372036854775807") == :acknowledge(Int.max_value())
+expect parse("CLOSE") == :close
+
+test "a malformed command about a subscription is refused" {
+  line =
+    each("OPEN desk", "OPEN desk k1 0", "OPEN desk k!", "ACK", "ACK 1 2", "ACK one", "CLOSE desk")
+  expect parse(line) fails :syntax
+  expect parse("OPEN desk {"k".repeat(65)}") fails :syntax
+  expect parse(each("ACK -1", "ACK 9223372036854775808")) fails :range
+}

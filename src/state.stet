@@ -5,7 +5,7 @@ import tasks
 import ./area { Area }
 import ./grid { Bounds, Point }
 import ./position { Event, Position, Trip }
-import ./protocol { Name, Refusal }
+import ./protocol { Credentials, Name, Refusal }
 import ./subscriber { Output, Quota, Subscriber, keeps_up }
 import ./tables { keys_where }
 
@@ -18,6 +18,7 @@ pub type ClientId = Int
 data Limits {
   vehicles: Size = 100_000,
   corners: Size = 500_000,  // in everyone's areas, which bounds the work for one position
+  named_subscriptions: Size = 1000,
   quota: Quota = Quota {},
 }
 
@@ -26,7 +27,7 @@ pub shared port Shared = SharedState<State>
 pub type State {
   limits: Limits = Limits {},
   pub readonly vehicles: Table<Name, Position> = Table(),           // each one's latest position
-  pub readonly subscribers: Table<ClientId, Subscriber> = Table(),  // those that added an area
+  pub readonly subscribers: Table<ClientId, Subscriber> = Table(),  // those with an area or a name
   last_client: ClientId = 0,
 }
   // **What I've heard is true.** I have each vehicle inside the areas that it's in, and outside
@@ -34,12 +35,18 @@ pub type State {
   claim every client: ClientId {
     if @subscribers.get(client) is some(it) { it.knows_all(@vehicles) }
   }
+  // **One holder.** No two clients have a subscription of the same name.
+  claim every one: ClientId {
+    every other: ClientId {
+      one == other or not share_a_name(@subscribers.get(one), @subscribers.get(other))
+    }
+  }
   // **A refused command changes nothing,** even before its draft is dropped.
   claim every pub method {
     if fails { identical(self, old self) }
   }
-  // **Nobody else can change my areas.** These three claim to touch only the client that asks.
-  claim every pub method except [add_area, remove_area, disconnect] {
+  // **Nobody else can change my areas.** These claim to touch only the client that asks.
+  claim every pub method except [add_area, remove_area, disconnect, open] {
     every client: ClientId { @keeps_areas(old self, client) }
   }
   // **What I've been told stays told** until I disconnect, so notices alternate across commands.
@@ -48,6 +55,10 @@ pub type State {
   }
   // With the claim on `connect`, this says that no id is given out twice.
   claim every method { @last_client >= old @last_client }
+
+spec fn share_a_name(one: Subscriber?, other: Subscriber?) -> Bool {
+  one is some(a) and other is some(b) and a.credentials is some(own) and b.has_name(own.name)
+}
 
 spec fn State.keeps_areas(self, earlier: State, client: ClientId) -> Bool {
   was = earlier.subscribers.get(client) else return not @subscribers.has(client)
@@ -292,6 +303,67 @@ pub fn State.take_output(edit self, client: ClientId) -> Output {
   claim if (old self).has_output(client) { not result.text.is_empty() }
 
   @subscribers.at_to_edit(client).take_output()
+}
+
+// ## Named subscriptions
+
+pub fn State.open(edit self, client: ClientId, credentials: Credentials, has_memory: Bool) {
+  claim @differs_only_in(old self, client)
+  claim if succeeds {
+    @subscribers.get(client) is some(it)
+      and it.credentials == credentials
+      and it.outbox.history.is_empty()
+  }
+
+  if @is_subscriber(client) { fail Refusal.busy }
+  if @holder_of(credentials.name) is not none { fail Refusal.exists }
+  named = @subscribers.count((_, subscriber) => subscriber.is_named())
+  if named >= @limits.named_subscriptions or not has_memory { fail Refusal.full }
+  @subscribers.put(client, Subscriber.named(@limits.quota, credentials))
+}
+
+fn State.holder_of(self, name: Name) -> ClientId? {
+  claim every client: ClientId { @holds(client, name) == (result == client) }
+
+  keys_where(@subscribers, subscriber => subscriber.has_name(name)).first()
+}
+
+spec fn State.holds(self, client: ClientId, name: Name) -> Bool {
+  @subscribers.get(client) is some(it) and it.has_name(name)
+}
+
+pub fn State.acknowledge(edit self, client: ClientId, number: Int) {
+  claim @differs_only_in(old self, client)
+
+  // **An ACK skips nothing.** The client's next notice is the same as it would have been.
+  claim if succeeds {
+    (old @subscribers).get(client) is some(was)
+      and @subscribers.get(client) is some(now)
+      and now.outbox.acknowledged == number
+      and now.outbox.taken == was.outbox.taken
+      and not now.is_cut_off()
+  }
+
+  var subscriber = copy @subscribers.get(client) else fail Refusal.unknown
+  subscriber.acknowledge(number)
+  @subscribers.put(client, subscriber)
+}
+
+// Frees some of the notices that a client has acknowledged, and returns whether any are left.
+pub fn State.free_some(edit self, client: ClientId) -> Bool {
+  claim @differs_only_in(old self, client)
+
+  @subscribers.at_to_edit(client).free_some()
+}
+
+pub fn State.close(edit self, client: ClientId) {
+  claim @differs_only_in(old self, client)
+  claim succeeds == ((old @subscribers).get(client) is some(it) and it.is_named())
+  claim if succeeds { @subscribers.get(client) is some(it) and it.is_cut_off() }
+
+  var subscriber = copy @subscribers.get(client) else fail Refusal.unknown
+  subscriber.close()
+  @subscribers.put(client, subscriber)
 }
 
 // ## Memory

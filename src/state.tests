@@ -254,3 +254,68 @@ test "one that was cut off as slow can still be evicted, for the notices that it
   expect state.evict_largest(edit tx)
   expect state.take_output(0) == Output { text: "BYE full\n", is_last: true }
 }
+
+// ## Named subscriptions
+
+const desk = Credentials { name: "desk", key: "k1" }
+const yard = Credentials { name: "yard", key: "k2" }
+
+// Client 0 holds the desk, which has one area.
+fn with_desk(limits: Limits = Limits {}) -> State {
+  var state = State { limits }
+  state.open(0, desk, has_memory: true)
+  state.add_area(0, "a", square(0, 0))
+  state
+}
+
+test "an OPEN is refused as busy, then as existing, and then as full" {
+  var state = with_desk(Limits { named_subscriptions: 1 })
+  has_memory = each(true, false)
+  expect state.open(0, desk, has_memory) fails :busy
+  expect state.open(1, desk, has_memory) fails :exists
+  expect state.open(1, yard, has_memory) fails :full
+
+  state.close(0)
+  expect state.open(1, desk, has_memory: false) fails :full
+  state.open(1, desk, has_memory: true)
+}
+
+test "neither an ACK nor a CLOSE costs the holder a notice that it has yet to be sent" {
+  var state = with_desk()
+  for vehicle in ["van", "bus"] { state.report(vehicle, 1, 6) }
+  state.acknowledge(0, 1)
+  expect not state.free_some(0)
+  state.close(0)
+  expect state.take_output(0).text
+    == "ENTER a van 1 6,5 appeared 1\nENTER a bus 1 6,5 appeared 2\nBYE closed\n"
+}
+
+test "a holder is slow once it's over its quota of unacknowledged notices, though it has them all" {
+  size = "ENTER a v1 1 6,5 appeared 1\n".size
+  var state = with_desk(Limits { quota: Quota { backlog: size } })
+  for vehicle in ["v1", "v2"] { state.report(vehicle, 1, 6) }
+  state.acknowledge(0, 1)
+  state.report("v3", 1, 6)
+  expect state.take_output(0).text.ends_with("appeared 3\n")
+
+  state.report("v4", 1, 6)
+  state.open(1, desk, has_memory: true)
+  expect state.close(0) fails :unknown
+  expect state.take_output(0) == Output { text: "BYE slow\n", is_last: true }
+}
+
+test "notices that were sent count toward eviction until they're acknowledged" {
+  var state = with_desk(), tx = Tx.for_test()
+  for name in ["a", "b"] { state.add_area(1, name, square(0, 1)) }
+  for _ in 0..10 {
+    state.report("van", 1, 1)
+    state.forget_vehicle(edit tx, "van")
+  }
+
+  _ = state.take_output(0)
+  acknowledged = each(0, 20)
+  state.acknowledge(0, acknowledged)
+  expect not state.free_some(0)
+  expect state.evict_largest(edit tx)
+  expect state.take_output(if acknowledged == 0 { 0 } else { 1 }).text == "BYE full\n"
+}

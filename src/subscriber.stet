@@ -7,7 +7,7 @@ import ./history { changes_side, follows_odd, is_alternating }
 import ./outbox { Outbox }
 import ./place { place_of }
 import ./position { Event, Position, Trip }
-import ./protocol { Cause, Name, Notice, Refusal }
+import ./protocol { Cause, Credentials, Name, Notice, Refusal }
 import ./tables { is_distinct, keys_where }
 
 part subscriber_news, subscriber_terms, proofs/subscriber
@@ -22,7 +22,7 @@ type Watch { area: Frozen<Area>, inside: Table<Name, ()> = Table() }
 pub data Quota {
   corners: Size = 50_000,    // in all of its areas
   visits: Size = 1_000_000,  // vehicles inside, added up over its areas
-  backlog: Size = 8 << 20,   // bytes of notices that it has yet to be sent
+  backlog: Size = 8 << 20,   // bytes of notices that it has yet to be sent, or to acknowledge
 }
 
 pub type Subscriber {
@@ -31,7 +31,8 @@ pub type Subscriber {
   pub readonly corners: Size = 0,
   pub readonly visits: Size = 0,
   pub readonly outbox: Outbox = Outbox(),
-  cut_off_for: Excess? = none,
+  cut_off_for: Ending? = none,
+  pub readonly credentials: Credentials? = none,  // if it's a named subscription that hasn't ended
 }
   // **Entering and leaving alternate,** in all that the subscriber is ever told.
   claim is_alternating(@outbox.history)
@@ -43,6 +44,11 @@ pub type Subscriber {
   }
   // One that has been cut off has no areas.
   claim @cut_off_for is none or every name: Name { not @watches.has(name) }
+  // A named subscription's notices are numbered. It keeps its name and key until it's cut off.
+  claim @credentials is none or (@outbox.is_numbered and @cut_off_for is none)
+  claim every method {
+    @credentials == if @cut_off_for is none { old @credentials } else { none }
+  }
   // Only one that's evicted loses any notices, and it's told BYE full.
   claim @outbox.lost.is_empty() or @cut_off_for is some(:full)
   claim every method except [evict] { @outbox.lost == old @outbox.lost }
@@ -51,13 +57,17 @@ pub type Subscriber {
   claim every method except [take_output] { @outbox.taken == old @outbox.taken }
 
 // Why a subscriber was cut off. It's told BYE and the case's name.
-type Excess = slow | full
+type Ending = slow | full | closed
 
 // Lines to send. If `is_last` is set, the connection ends after them. If `has_more` is, no reply
 // may come before the next ones.
 pub data Output { text: Text, is_last: Bool = false, has_more: Bool = false }
 
 pub fn Subscriber.new(quota: Quota) -> Subscriber { Subscriber { quota } }
+
+pub fn Subscriber.named(quota: Quota, credentials: Credentials) -> Subscriber {
+  Subscriber { quota, credentials, outbox: Outbox(is_numbered: true) }
+}
 
 pub fn Subscriber.visit_tables(edit self, edit visitor: Visitor) {
   claim @knows_the_same(old self)
@@ -226,22 +236,24 @@ fn record_visit(edit watches: Table<Name, Watch>, notice: Notice) {
   }
 }
 
-// Drops the areas at once. The subscriber still gets what's in its outbox, and then the reason.
-fn Subscriber.cut_off(edit self, reason: Excess) {
+// Drops the areas and any name at once. The subscriber still gets what's waiting, and then the
+// reason.
+fn Subscriber.cut_off(edit self, reason: Ending) {
   proved require reason is :full or not @is_cut_off()
 
   @watches = Table()
   @corners = 0
   @visits = 0
   @cut_off_for = reason
+  @credentials = none
 }
 
-// Roughly the bytes that its areas, the vehicles in them and its unsent notices take.
+// Roughly the bytes that its areas, the vehicles in them and the notices kept for it take.
 pub fn Subscriber.memory_held(self) -> i128 {
   @area_count() * bytes_per_area
     + @corners * bytes_per_corner
     + (@visits + @outbox.rows()) * bytes_per_row
-    + @outbox.backlog
+    + @outbox.bytes_kept()
 }
 
 // Cuts it off to free all that it holds, so it loses the notices that were waiting too.
@@ -275,4 +287,38 @@ pub fn Subscriber.take_output(edit self) -> Output {
   }
 
   Output { text, has_more: @outbox.due > 0 }
+}
+
+// ## Named subscriptions
+
+pub fn Subscriber.is_named(self) -> Bool { @credentials is not none }
+
+pub fn Subscriber.has_name(self, name: Name) -> Bool {
+  @credentials is some(own) and own.name == name
+}
+
+pub fn Subscriber.acknowledge(edit self, number: Int) {
+  claim succeeds == (@is_named() and old @outbox.acknowledged <= number <= @outbox.history.size)
+  claim if succeeds { @outbox.acknowledged == number }
+  claim identical(self, Subscriber { ..old self, outbox: @outbox })
+  claim @knows_the_same(old self)
+
+  if not @is_named() { fail Refusal.unknown }
+  @outbox.acknowledge(number)
+}
+
+pub fn Subscriber.free_some(edit self) -> Bool {
+  claim identical(self, Subscriber { ..old self, outbox: @outbox })
+  claim @knows_the_same(old self)
+
+  @outbox.free_some()
+}
+
+pub fn Subscriber.close(edit self) {
+  claim succeeds == (old self).is_named()
+  claim if succeeds { @is_cut_off() }
+  claim identical(@outbox, old @outbox)
+
+  if not @is_named() { fail Refusal.unknown }
+  @cut_off(:closed)
 }

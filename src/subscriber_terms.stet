@@ -105,6 +105,7 @@ pub spec fn Subscriber.has_sent(self, earlier: Subscriber, output: Output) -> Bo
   if output.is_last {
     sent == @outbox.taken + "BYE full\n"
       or (sent == @outbox.taken + "BYE slow\n" and @outbox.taken == @outbox.text())
+      or (sent == @outbox.taken + "BYE closed\n" and @outbox.taken == @outbox.text())
   } else {
     sent == @outbox.taken
   }

@@ -102,6 +102,9 @@ fn run(client: ClientId, command: Command) {
       :forget(vehicle) => State.forget_vehicle(_, _, vehicle) returned _
       :add_area(name, _) => State.add_area(_, client, name, _) returned _
       :remove_area(name) => State.remove_area(_, client, name) returned _
+      :open(credentials) => State.open(_, client, credentials, _) returned _
+      :acknowledge(number) => State.acknowledge(_, client, number) returned _
+      :close => State.close(_, client) returned _
       :ping => true
     }
   }
@@ -142,8 +145,22 @@ fn run(client: ClientId, command: Command) {
       shared_state.change(Shared, (state, _) => state.add_area(client, name, area))
     }
     :remove_area(name) => shared_state.change(Shared, (state, _) => state.remove_area(client, name))
+    :open(credentials) => {
+      has_memory = config.has_memory_for_growth(memory_needs().to_open())
+      shared_state.change(Shared, (state, _) => state.open(client, credentials, has_memory))
+    }
+    :acknowledge(number) => {
+      shared_state.change(Shared, (state, _) => state.acknowledge(client, number))
+      free_acknowledged(client)
+    }
+    :close => shared_state.change(Shared, (state, _) => state.close(client))
     :ping => {}
   }
+}
+
+// This takes many small changes, so that it works when memory is short.
+fn free_acknowledged(client: ClientId) {
+  while shared_state.change(Shared, (state, _) => state.free_some(client)) {}
 }
 
 fn memory_needs() -> Needs {
