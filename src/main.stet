@@ -25,6 +25,7 @@ claim before State.remove_area(_, client) inside talk.handle_connection { is_own
 claim before State.take_output(_, client) inside talk.handle_connection { is_own_id(client) }
 claim before State.open(_, client) inside talk.handle_connection { is_own_id(client) }
 claim before State.acknowledge(_, client) inside talk.handle_connection { is_own_id(client) }
+claim before State.resume(_, _, client) inside talk.handle_connection { is_own_id(client) }
 claim before State.close(_, client) inside talk.handle_connection { is_own_id(client) }
 
 spec fn is_own_id(client: ClientId) -> Bool { talk.connect returned client }

@@ -380,3 +380,79 @@ test "a holder may stay silent, even with no areas" with scenarios {
     expect send("a", "ACK 0\n") == "OK\n"
   })
 }
+
+test "a dispatcher resumes after a dropped link, and another takes over" with scenarios {
+  (second, third, fourth) = (
+    "LEAVE depot van 15 10,5 crossed 2",
+    "ENTER depot van 25 10,5 crossed 3",
+    "LEAVE depot van 35 0,5 crossed 4",
+  )
+  with_server(() => {
+    expect send("a", open_desk + depot) == "OK\nOK\n"
+    expect send("feed", "POS van 0 -5,5\nPOS van 10 5,5\n") == "OK\nOK\n"
+    expect receive("a") == "ENTER depot van 5 0,5 crossed 1\n"
+    close("a")
+    expect send("feed", "POS van 20 15,5\nPOS van 40 -5,5\n") == "OK\nOK\n"
+    expect send("b", "RESUME desk k1 1\n") == lines([second, third, fourth, "OK"])
+
+    close("b")
+    expect send("c", "RESUME desk k1 2\n") == lines([third, fourth, "OK"])
+    expect send("c", "ACK 3\nACK 3\nACK 2\nACK 5\n{depot}{open_desk}")
+      == lines(["OK", "OK", "ERR stale", "ERR range", "ERR exists", "ERR busy"])
+
+    expect send("d", "RESUME desk k2 9\nACK 0\nCLOSE\n") == "ERR unknown\n".repeat(3)
+    expect send("d", "RESUME desk k1 2\nRESUME desk k1 5\n{open_desk}OPEN desk\n")
+      == lines(["ERR stale", "ERR range", "ERR exists", "ERR syntax"])
+    expect send("d", "{depot}RESUME desk k1 4\n") == "OK\nERR busy\n"
+    expect send("c", "PING\n") == "OK\n"
+
+    expect send("e", "RESUME desk k1 3\n") == lines([fourth, "OK"])
+    expect receive("c") == "BYE replaced\n"
+    expect send("feed", "POS van 50 5,5\n") == "OK\n"
+    expect receive("e") == "ENTER depot van 45 0,5 crossed 5\n"
+    expect receive("d") == "ENTER depot van 45 0,5 crossed\n"
+    expect send("e", "REMOVE depot\n") == "LEAVE depot van 50 5,5 removed 6\nOK\n"
+    expect send("e", "CLOSE\n") == "BYE closed\n"
+    expect send("f", "RESUME desk k1 6\nOPEN desk k3\n{depot}")
+      == lines(["ERR unknown", "OK", "ENTER depot van 50 5,5 added 1", "OK"])
+  })
+}
+
+test "a subscription outlives a connection that the broker ends" with scenarios {
+  (text, reason) = each(("HELO\n", "bad"), ("x".repeat(70_000), "too_long"), ("AC", "idle"))
+  with_server(() => {
+    expect send("a", open_desk + depot) == "OK\nOK\n"
+    expect write_bytes("a", text, 2m).bytes() == "BYE {reason}\n"
+    expect send("b", "POS van 1 5,5\nRESUME desk k1 0\n")
+      == lines(["OK", "ENTER depot van 1 5,5 appeared 1", "OK"])
+  })
+}
+
+test "a RESUME doesn't wait for a holder that has stopped reading" with scenarios {
+  with_server(() => {
+    expect send("a", open_desk + saw("saw")) == "OK\nOK\n"
+    for time in 0..=10 { drive_along_saw("van", time) }
+
+    heard = send("b", "RESUME desk k1 0\n")
+    expect heard.count("\n") == 10_001 and heard.ends_with(" 10000\nOK\n")
+
+    start = receive("a").strip_suffix("BYE replaced\n") else panic("it wasn't replaced")
+    expect start.ends_with("\n") and heard.starts_with(start)
+    expect send("b", "ACK 10000\n") == "OK\n"
+  })
+}
+
+test "of the clients that resume at once while a van reports, one ends up the holder"
+    with scenarios {
+  with_server(() => {
+    expect send("a", open_desk + depot) == "OK\nOK\n"
+    replies = simulate(only: [], () => tasks.map_index(4, i => {
+      send("c{i}", if i == 3 { "POS van 1 5,5\n" } else { "RESUME desk k1 0\n" })
+    }))
+
+    notice = "ENTER depot van 1 5,5 appeared 1\n"
+    heard = List.filled_by(3, i => (replies[i] + receive("c{i}")).replace("OK\n", ""))
+    expect heard.count(text => text == notice) == 1
+    expect heard.count(text => text.trim_prefix(notice) == "BYE replaced\n") == 2
+  })
+}

@@ -45,7 +45,8 @@ fn Needs.add_subscriber(edit self, subscriber: Subscriber, vehicles: Size) {
   tables = visits * growth_per_row
   farewells = min(visits * line_per_notice, subscriber.quota.backlog)
 
-  @lasting += room_per_sender + queue + max(tables, farewells)
+  if not subscriber.is_away() { @lasting += room_per_sender }
+  @lasting += queue + max(tables, farewells)
   @growth += queue + tables
   @areas += subscriber.area_count()
   @corners += subscriber.corners

@@ -25,6 +25,7 @@ pub type Command =
   | remove_area(name: Name)
   | open(credentials: Credentials)
   | acknowledge(number: NoticeNumber)
+  | resume(credentials: Credentials, number: NoticeNumber)
   | close
   | ping
 
@@ -88,6 +89,10 @@ pub fn parse(line: [u8]) -> Command? {
     "ACK" => {
       [number] = arguments else fail Refusal.syntax
       :acknowledge(parse_notice_number(number))
+    }
+    "RESUME" => {
+      [name, key, number] = arguments else fail Refusal.syntax
+      :resume(parse_credentials(name, key), parse_notice_number(number))
     }
     "CLOSE" => if arguments.is_empty() { :close } else { fail Refusal.syntax }
     "PING" => if arguments.is_empty() { :ping } else { fail Refusal.syntax }

@@ -36,7 +36,7 @@ expect parse("HELO example") is none
 expect parse([0xff]) is none
 
 test "whatever follows a command's word, the line is accepted or refused" (rest: List<u8>) {
-  verb = each("POS", "AREA", "FORGET", "REMOVE", "PING", "OPEN", "ACK", "CLOSE")
+  verb = each("POS", "AREA", "FORGET", "REMOVE", "PING", "OPEN", "ACK", "RESUME", "CLOSE")
   is_command = (parse(concat([verb, " ", rest])) is not none) catch _ { true }
   expect is_command
 }
@@ -71,6 +71,7 @@ expect parse("REMOVE a b") fails :syntax
 expect parse("OPEN desk k1") == :open(Credentials { name: "desk", key: "k1" })
 expect parse("ACK 0") == :acknowledge(0)
 expect parse("ACK 9223372036854775807") == :acknowledge(Int.max_value())
+expect parse("RESUME desk k1 7") == :resume(Credentials { name: "desk", key: "k1" }, 7)
 expect parse("CLOSE") == :close
 
 test "a malformed command about a subscription is refused" {
@@ -78,5 +79,6 @@ test "a malformed command about a subscription is refused" {
     each("OPEN desk", "OPEN desk k1 0", "OPEN desk k!", "ACK", "ACK 1 2", "ACK one", "CLOSE desk")
   expect parse(line) fails :syntax
   expect parse("OPEN desk {"k".repeat(65)}") fails :syntax
-  expect parse(each("ACK -1", "ACK 9223372036854775808")) fails :range
+  expect parse(each("RESUME desk k1", "RESUME desk k! -1", "RESUME desk k1 0 0")) fails :syntax
+  expect parse(each("RESUME desk k1 -1", "ACK -1", "ACK 9223372036854775808")) fails :range
 }

@@ -11,7 +11,8 @@ import ./tables { keys_where }
 
 const notices_added = tasks.Notify.new()
 
-// Each connection has an id, which is never used again.
+// Each connection has an id, which is never used again. A named subscription is kept under its
+// holder's id, and while it's away, under its last holder's.
 pub type ClientId = Int
 
 // Tests make these smaller.
@@ -45,12 +46,13 @@ pub type State {
   claim every pub method {
     if fails { identical(self, old self) }
   }
-  // **Nobody else can change my areas.** These claim to touch only the client that asks.
-  claim every pub method except [add_area, remove_area, disconnect, open] {
+  // **Nobody else can change my areas.** These claim to touch only the client that asks, and the
+  // subscription whose key it gives.
+  claim every pub method except [add_area, remove_area, disconnect, open, resume] {
     every client: ClientId { @keeps_areas(old self, client) }
   }
   // **What I've been told stays told** until I disconnect, so notices alternate across commands.
-  claim every pub method except [disconnect] {
+  claim every pub method except [disconnect, resume] {
     every client: ClientId { @keeps_history(old self, client) }
   }
   // With the claim on `connect`, this says that no id is given out twice.
@@ -62,12 +64,14 @@ spec fn share_a_name(one: Subscriber?, other: Subscriber?) -> Bool {
 
 spec fn State.keeps_areas(self, earlier: State, client: ClientId) -> Bool {
   was = earlier.subscribers.get(client) else return not @subscribers.has(client)
-  @subscribers.get(client) is some(now) and now.keeps_areas(was)
+  now = @subscribers.get(client) else return was.is_away()
+  now.keeps_areas(was)
 }
 
 spec fn State.keeps_history(self, earlier: State, client: ClientId) -> Bool {
   was = earlier.subscribers.get(client) else return true
-  @subscribers.get(client) is some(now) and was.outbox.history.is_prefix_of(now.outbox.history)
+  now = @subscribers.get(client) else return was.is_away()
+  was.outbox.history.is_prefix_of(now.outbox.history)
 }
 
 spec fn State.differs_only_in(self, earlier: State, client: ClientId) -> Bool {
@@ -210,7 +214,14 @@ fn tell(
   notices = subscribers.at(client).news_of(vehicle, event)
   if notices.is_empty() { return }
   subscribers.at_to_edit(client).announce(notices)
+  drop_if_ended(edit subscribers, client)
   tx.wake_all(output_signal(client))
+}
+
+// One that's cut off while it's away has no connection to tell, or to remove it.
+fn drop_if_ended(edit subscribers: Table<ClientId, Subscriber>, client: ClientId) {
+  subscriber = subscribers.at(client)
+  if subscriber.is_cut_off() and subscriber.is_away() { subscribers.remove(client) }
 }
 
 spec fn State.has_told_all(self, earlier: State, vehicle: Name, event: Event) -> Bool {
@@ -221,10 +232,10 @@ spec fn State.has_told_all(self, earlier: State, vehicle: Name, event: Event) ->
 
 spec fn was_told(later: Subscriber?, earlier: Subscriber?, vehicle: Name, event: Event) -> Bool {
   was = earlier else return later is none
-  was.knows(vehicle, event.earlier())
-    and was.news_of(vehicle, event) returns _
-    and later is some(now)
-    and now.has_heard(was, was.news_of(vehicle, event))
+  was.knows(vehicle, event.earlier()) and was.news_of(vehicle, event) returns _ and match later {
+    some(now) => now.has_heard(was, was.news_of(vehicle, event))
+    none => was.is_away() and was.is_overwhelmed_by(was.news_of(vehicle, event))
+  }
 }
 
 // ## Clients
@@ -236,10 +247,21 @@ pub fn State.connect(edit self) -> ClientId {
   @last_client
 }
 
-pub fn State.disconnect(edit self, client: ClientId) {
-  claim @differs_only_in(old self, client) and not @is_subscriber(client)
+pub fn State.disconnect(edit self, client: ClientId, now: MonotonicTime) {
+  claim @differs_only_in(old self, client)
 
-  @subscribers.remove(client)
+  // A named subscription outlives its connection, and nothing else does.
+  claim if (old @subscribers).get(client) is some(was) and was.is_named() {
+    @subscribers.get(client) is some(it) and it.has_gone_away(was, now)
+  } else {
+    not @is_subscriber(client)
+  }
+
+  if @subscribers.get(client) is some(subscriber) and subscriber.is_named() {
+    @subscribers.at_to_edit(client).go_away(now)
+  } else {
+    @subscribers.remove(client)
+  }
 }
 
 pub fn State.is_subscriber(self, client: ClientId) -> Bool { @subscribers.has(client) }
@@ -322,6 +344,72 @@ pub fn State.open(edit self, client: ClientId, credentials: Credentials, has_mem
   @subscribers.put(client, Subscriber.named(@limits.quota, credentials))
 }
 
+// Moves a subscription to this client, out of reach of whatever its last holder still does.
+pub fn State.resume(
+  edit self,
+  edit tx: Tx,
+  client: ClientId,
+  credentials: Credentials,
+  number: Int,
+) {
+  // **No silent gap.** The client carries on from just after that notice, and the last holder is
+  // cut off.
+  claim if succeeds {
+    any holder: ClientId {
+      @has_handed_over(old self, holder, client, credentials, number)
+    }
+  }
+
+  // **Nobody without my key** touches my subscription, and nobody loses one by taking another.
+  claim every other: ClientId {
+    if (old @subscribers).get(other) is some(was) and was.credentials != credentials {
+      identical(@subscribers.get(other), (old @subscribers).get(other))
+    }
+  }
+
+  // With my key, I can resume from any notice that's no earlier than the last that I acknowledged.
+  claim every holder: ClientId {
+    if (old @subscribers).get(holder) is some(was) and was.credentials == credentials {
+      succeeds
+        == (not (old self).is_subscriber(client)
+          and was.outbox.acknowledged <= number <= was.outbox.history.size)
+    }
+  }
+
+  if @is_subscriber(client) { fail Refusal.busy }
+  holder = @holder_of(credentials.name) else fail Refusal.unknown
+  var subscriber = copy @subscribers.at(holder)
+  if not subscriber.has_key(credentials.key) { fail Refusal.unknown }
+
+  was_away = subscriber.is_away()
+  subscriber.resume_after(number)
+  @subscribers.put(client, subscriber)
+  if was_away {
+    @subscribers.remove(holder)
+  } else {
+    @subscribers.put(holder, Subscriber.replaced(@limits.quota))
+    tx.wake_all(output_signal(holder))
+  }
+}
+
+spec fn State.has_handed_over(
+  self,
+  earlier: State,
+  holder: ClientId,
+  client: ClientId,
+  credentials: Credentials,
+  number: Int,
+) -> Bool {
+  earlier.subscribers.get(holder) is some(was)
+    and was.credentials == credentials
+    and @subscribers.get(client) is some(now)
+    and now.has_resumed(was, number)
+    and match @subscribers.get(holder) {
+      some(left) => left.is_cut_off() and left.outbox.history.is_empty()
+      none => was.is_away()
+    }
+}
+
 fn State.holder_of(self, name: Name) -> ClientId? {
   claim every client: ClientId { @holds(client, name) == (result == client) }
 
@@ -391,6 +479,7 @@ pub fn State.evict_largest(edit self, edit tx: Tx) -> Bool {
   holders = keys_where(@subscribers, subscriber => subscriber.memory_held() > 0)
   largest = holders.max_by(client => @subscribers.at(client).memory_held()) else return false
   @subscribers.at_to_edit(largest).evict()
+  drop_if_ended(edit @subscribers, largest)
   tx.wake_all(output_signal(largest))
   prove @has_evicted(old self, largest)
   true
@@ -401,9 +490,10 @@ spec fn State.has_evicted(self, earlier: State, client: ClientId) -> Bool {
     and earlier.subscribers.get(client) is some(was)
     and was.memory_held() > 0
     and earlier.each_holds_at_most(was.memory_held())
-    and @subscribers.get(client) is some(now)
-    and now.is_cut_off()
-    and now.memory_held() == 0
+    and match @subscribers.get(client) {
+      some(now) => now.is_cut_off() and now.memory_held() == 0
+      none => was.is_away()
+    }
 }
 
 spec fn State.each_holds_at_most(self, bytes: Int) -> Bool {

@@ -128,7 +128,7 @@ test "corners are limited for each subscriber and in all, and come free again" {
 
   state.remove_area(0, "a")
   state.add_area(0, "c", square(0, 0))
-  state.disconnect(0)
+  state.disconnect(0, Clock.monotonic())
   state.add_area(1, "b", square(0, 0))
 }
 
@@ -318,4 +318,48 @@ test "notices that were sent count toward eviction until they're acknowledged" {
   expect not state.free_some(0)
   expect state.evict_largest(edit tx)
   expect state.take_output(if acknowledged == 0 { 0 } else { 1 }).text == "BYE full\n"
+}
+
+test "a replaced holder's commands and departure leave the subscription alone" {
+  var state = with_desk(), tx = Tx.for_test()
+  state.report("van", 1, 6)
+  state.resume(edit tx, 1, desk, 0)
+
+  state.add_area(0, "b", square(0, 0))
+  expect state.remove_area(0, "a") fails :unknown
+  expect state.acknowledge(0, 1) fails :unknown
+  expect state.close(0) fails :unknown
+  expect state.resume(edit tx, 0, desk, 1) fails :busy
+  expect state.take_output(0) == Output { text: "BYE replaced\n", is_last: true }
+  state.disconnect(0, Clock.monotonic())
+
+  state.report("bus", 1, 6)
+  expect not state.subscribers.at(1).is_away()
+  expect state.take_output(1)
+    == Output { text: "ENTER a van 1 6,5 appeared 1\nENTER a bus 1 6,5 appeared 2\n" }
+}
+
+test "a subscription that's cut off can't be resumed, and leaves nothing if it was away" {
+  (quota, is_evicted) =
+    each((Quota { backlog: 1 }, false), (Quota { visits: 1 }, false), (Quota {}, true))
+  is_away = each(true, false)
+  var state = with_desk(Limits { quota }), tx = Tx.for_test()
+  if is_away { state.disconnect(0, Clock.monotonic()) }
+  for vehicle in ["van", "bus"] { state.report(vehicle, 1, 6) }
+  if is_evicted { expect state.evict_largest(edit tx) }
+
+  expect state.subscribers.is_empty() == is_away
+  expect state.resume(edit tx, 1, desk, 0) fails :unknown
+
+  // The old holder's departure doesn't touch a new subscription of the same name.
+  state.open(1, desk, has_memory: true)
+  state.disconnect(0, Clock.monotonic())
+  expect not state.subscribers.at(1).is_away()
+}
+
+test "a subscription that's away counts toward the limits" {
+  var state = with_desk(Limits { corners: 4, named_subscriptions: 1 })
+  state.disconnect(0, Clock.monotonic())
+  expect state.open(1, yard, has_memory: true) fails :full
+  expect state.add_area(1, "a", square(0, 0)) fails :full
 }

@@ -1,5 +1,6 @@
 // One subscriber's areas, the vehicles that are in each, and the notices that it has yet to be
 // sent.
+import sha256
 import shared_state { Table, Visitor }
 import ./area { Area, Crossing, Direction, alternates, is_in_order, out_of_reach }
 import ./grid { Bounds, Point, Segment }
@@ -32,7 +33,8 @@ pub type Subscriber {
   pub readonly visits: Size = 0,
   pub readonly outbox: Outbox = Outbox(),
   cut_off_for: Ending? = none,
-  pub readonly credentials: Credentials? = none,  // if it's a named subscription that hasn't ended
+  pub readonly credentials: Credentials? = none,   // if it's a named subscription that hasn't ended
+  pub readonly away_since: MonotonicTime? = none,  // if no connection holds that
 }
   // **Entering and leaving alternate,** in all that the subscriber is ever told.
   claim is_alternating(@outbox.history)
@@ -49,15 +51,16 @@ pub type Subscriber {
   claim every method {
     @credentials == if @cut_off_for is none { old @credentials } else { none }
   }
+  claim every method except [go_away, resume_after] { @away_since == old @away_since }
   // Only one that's evicted loses any notices, and it's told BYE full.
   claim @outbox.lost.is_empty() or @cut_off_for is some(:full)
   claim every method except [evict] { @outbox.lost == old @outbox.lost }
-  // No notice is taken back, and only one method takes them out.
+  // No notice is taken back. Only one method takes them out, and only one goes back for them.
   claim every method { (old @outbox.history).is_prefix_of(@outbox.history) }
-  claim every method except [take_output] { @outbox.taken == old @outbox.taken }
+  claim every method except [take_output, resume_after] { @outbox.taken == old @outbox.taken }
 
 // Why a subscriber was cut off. It's told BYE and the case's name.
-type Ending = slow | full | closed
+type Ending = slow | full | closed | replaced
 
 // Lines to send. If `is_last` is set, the connection ends after them. If `has_more` is, no reply
 // may come before the next ones.
@@ -67,6 +70,11 @@ pub fn Subscriber.new(quota: Quota) -> Subscriber { Subscriber { quota } }
 
 pub fn Subscriber.named(quota: Quota, credentials: Credentials) -> Subscriber {
   Subscriber { quota, credentials, outbox: Outbox(is_numbered: true) }
+}
+
+// What a holder is left with when another connection takes over.
+pub fn Subscriber.replaced(quota: Quota) -> Subscriber {
+  Subscriber { quota, cut_off_for: :replaced }
 }
 
 pub fn Subscriber.visit_tables(edit self, edit visitor: Visitor) {
@@ -295,6 +303,30 @@ pub fn Subscriber.is_named(self) -> Bool { @credentials is not none }
 
 pub fn Subscriber.has_name(self, name: Name) -> Bool {
   @credentials is some(own) and own.name == name
+}
+
+// The time that this takes doesn't tell how much of a guess was right.
+pub fn Subscriber.has_key(self, key: Name) -> Bool {
+  @credentials is some(own) and sha256.constant_time_eq(own.key, key)
+}
+
+pub fn Subscriber.is_away(self) -> Bool { @away_since is not none }
+
+pub fn Subscriber.go_away(edit self, now: MonotonicTime) {
+  claim @has_gone_away(old self, now)
+  claim @knows_the_same(old self)
+
+  @away_since = now
+}
+
+pub fn Subscriber.resume_after(edit self, number: Int) {
+  proved require @is_named()
+  claim succeeds == (old @outbox.acknowledged <= number <= @outbox.history.size)
+  claim if succeeds { @has_resumed(old self, number) }
+  claim @knows_the_same(old self)
+
+  @outbox.resume_after(number)
+  @away_since = none
 }
 
 pub fn Subscriber.acknowledge(edit self, number: Int) {

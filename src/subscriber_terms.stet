@@ -84,14 +84,18 @@ spec fn Subscriber.is_over_quota(self, arrivals: Int) -> Bool {
 pub spec fn Subscriber.has_heard(self, earlier: Subscriber, notices: [Notice]) -> Bool {
   earlier.outbox.history.is_prefix_of(@outbox.history)
     and if @is_cut_off() {
-      earlier.is_cut_off()
-        or (not notices.is_empty() and earlier.outbox.behind() > earlier.quota.backlog)
-        or earlier.visits + visits_added(notices) > earlier.quota.visits
+      earlier.is_overwhelmed_by(notices)
     } else {
       not earlier.is_cut_off()
         and @keeps_areas(earlier)
         and @outbox.history == earlier.outbox.history + notices
     }
+}
+
+pub spec fn Subscriber.is_overwhelmed_by(self, notices: [Notice]) -> Bool {
+  @is_cut_off()
+    or (not notices.is_empty() and @outbox.behind() > @quota.backlog)
+    or @visits + visits_added(notices) > @quota.visits
 }
 
 spec fn visits_added(notices: [Notice]) -> Int {
@@ -106,7 +110,23 @@ pub spec fn Subscriber.has_sent(self, earlier: Subscriber, output: Output) -> Bo
     sent == @outbox.taken + "BYE full\n"
       or (sent == @outbox.taken + "BYE slow\n" and @outbox.taken == @outbox.text())
       or (sent == @outbox.taken + "BYE closed\n" and @outbox.taken == @outbox.text())
+      or (sent == @outbox.taken + "BYE replaced\n" and @outbox.taken == @outbox.text())
   } else {
     sent == @outbox.taken
   }
+}
+
+pub spec fn Subscriber.has_gone_away(self, earlier: Subscriber, now: MonotonicTime) -> Bool {
+  identical(self, Subscriber { ..earlier, away_since: now })
+}
+
+// Whether it's the same subscription, and will next be sent the notice after the one with this
+// number.
+pub spec fn Subscriber.has_resumed(self, earlier: Subscriber, number: Int) -> Bool {
+  identical(self, Subscriber { ..earlier, outbox: @outbox, away_since: none })
+    and @outbox.history == earlier.outbox.history
+    and @outbox.made == earlier.outbox.made
+    and @outbox.acknowledged == number
+    and @outbox.taken == earlier.outbox.text_up_to(number)
+    and @outbox.due == 0
 }

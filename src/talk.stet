@@ -22,7 +22,8 @@ pub const options: listener.Options = listener.Options {
   memory_per_connection: 2 * max_line_size,
 }
 
-// However the connection ends, even in a panic, its Session is dropped, and its areas go too.
+// However the connection ends, even in a panic, its Session is dropped. Its areas go too, unless
+// they belong to a named subscription.
 unique type Session { client: ClientId } cleanup disconnect(client)
 
 fn connect() -> ClientId {
@@ -32,7 +33,7 @@ fn connect() -> ClientId {
 }
 
 fn disconnect(client: ClientId) {
-  shared_state.change(Shared, (state, _) => state.disconnect(client))
+  shared_state.change(Shared, (state, _) => state.disconnect(client, Clock.monotonic()))
 }
 
 pub fn handle_connection(edit connection: listener.Connection) {
@@ -104,6 +105,7 @@ fn run(client: ClientId, command: Command) {
       :remove_area(name) => State.remove_area(_, client, name) returned _
       :open(credentials) => State.open(_, client, credentials, _) returned _
       :acknowledge(number) => State.acknowledge(_, client, number) returned _
+      :resume(credentials, number) => State.resume(_, _, client, credentials, number) returned _
       :close => State.close(_, client) returned _
       :ping => true
     }
@@ -151,6 +153,10 @@ fn run(client: ClientId, command: Command) {
     }
     :acknowledge(number) => {
       shared_state.change(Shared, (state, _) => state.acknowledge(client, number))
+      free_acknowledged(client)
+    }
+    :resume(credentials, number) => {
+      shared_state.change(Shared, (state, tx) => state.resume(edit tx, client, credentials, number))
       free_acknowledged(client)
     }
     :close => shared_state.change(Shared, (state, _) => state.close(client))
