@@ -1,4 +1,4 @@
-// broker --listen HOST:PORT
+// broker --listen HOST:PORT [--keep SECONDS]
 //
 // Turns vehicles' positions into notices for the subscribers whose areas they enter and leave.
 // README.md describes the protocol.
@@ -11,8 +11,11 @@ import ./state { ClientId, Shared, State }
 import ./subscriber { Subscriber }
 import ./talk
 
+type KeepSeconds = Int where 1 <= it <= 604_800
+
 data Options is cli.Cli {
-  listen: net.Address,  // where vehicles and subscribers connect
+  listen: net.Address,       // where vehicles and subscribers connect
+  keep: KeepSeconds = 3600,  // how many seconds a named subscription lasts with no holder
 }
 
 // **I hear only of my own areas.** Every notice goes through `announce`, which requires that.
@@ -36,7 +39,7 @@ claim never uses Subscriber.evict except [State.evict_largest]
 
 // The exit code is 2 for a bad option, and 1 for any other failure.
 fn main() {
-  Options { listen: address } = cli.read<Options>("broker")
+  Options { listen: address, keep } = cli.read<Options>("broker")
   with Shared = state.new() {
     has_listened = listener.serve(
       address.host,
@@ -45,6 +48,7 @@ fn main() {
       port => Console.line("listening on {address.line_with_port(port)}"),
       connection => talk.handle_connection(edit connection),
       talk.send_goodbye,
+      background: () => talk.expire_subscriptions(Duration.from_seconds(keep)),
     )
     if not has_listened { tasks.quit(1) }
   }

@@ -456,3 +456,38 @@ test "of the clients that resume at once while a van reports, one ends up the ho
     expect heard.count(text => text.trim_prefix(notice) == "BYE replaced\n") == 2
   })
 }
+
+test "a subscription ends after --keep seconds with no holder, counted afresh each time"
+    with scenarios {
+  scenarios.run(main, settings: ["--listen", "127.0.0.1:8090", "--keep", "3"], () => {
+    expect send("a", open_desk) == "OK\n"
+    close("a")
+    wait(1s)
+    expect send("b", "RESUME desk k1 0\n") == "OK\n"
+    wait(5s)
+    close("b")
+    wait(1s)
+    expect send("c", "RESUME desk k1 0\n") == "OK\n"
+    close("c")
+    wait(5s)
+    expect send("d", "RESUME desk k1 0\nOPEN desk k2\n") == "ERR unknown\nOK\n"
+  })
+}
+
+test "each subscription has its own hour, which a refused RESUME doesn't extend" with scenarios {
+  with_server(() => {
+    for name in ["desk", "yard"] {
+      wait(5s)
+      expect send(name, "OPEN {name} k1\n") == "OK\n"
+      close(name)
+    }
+
+    both = "RESUME desk k1 9\nRESUME yard k1 9\n"
+    wait(1h - 7s)
+    expect send("a", both) == "ERR range\nERR range\n"
+    wait(3s)
+    expect send("a", both) == "ERR unknown\nERR range\n"
+    wait(5s)
+    expect send("a", both) == "ERR unknown\nERR unknown\n"
+  })
+}

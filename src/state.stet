@@ -7,7 +7,7 @@ import ./grid { Bounds, Point }
 import ./position { Event, Position, Trip }
 import ./protocol { Credentials, Name, Refusal }
 import ./subscriber { Output, Quota, Subscriber, keeps_up }
-import ./tables { keys_where }
+import ./tables { keys_where, remove_all }
 
 const notices_added = tasks.Notify.new()
 
@@ -452,6 +452,31 @@ pub fn State.close(edit self, client: ClientId) {
   var subscriber = copy @subscribers.get(client) else fail Refusal.unknown
   subscriber.close()
   @subscribers.put(client, subscriber)
+}
+
+// Ends the subscriptions that have had no holder since this time.
+pub fn State.expire(edit self, cutoff: MonotonicTime) {
+  claim every client: ClientId {
+    if (old @subscribers).get(client) is some(was)
+        and was.away_since is some(since)
+        and since <= cutoff {
+      not @subscribers.has(client)
+    } else {
+      identical(@subscribers.get(client), (old @subscribers).get(client))
+    }
+  }
+
+  remove_all(
+    edit @subscribers,
+    keys_where(@subscribers, subscriber => subscriber.went_away_by(cutoff)),
+  )
+}
+
+// Returns when the longest absence began, or `now` if no subscription is away.
+pub fn State.earliest_departure(self, now: MonotonicTime) -> MonotonicTime {
+  var earliest = now
+  @subscribers.each((_, subscriber) => earliest = min(earliest, subscriber.away_since else now))
+  earliest
 }
 
 // ## Memory

@@ -312,6 +312,10 @@ pub fn Subscriber.has_key(self, key: Name) -> Bool {
 
 pub fn Subscriber.is_away(self) -> Bool { @away_since is not none }
 
+pub fn Subscriber.went_away_by(self, time: MonotonicTime) -> Bool {
+  @away_since is some(since) and since <= time
+}
+
 pub fn Subscriber.go_away(edit self, now: MonotonicTime) {
   claim @has_gone_away(old self, now)
   claim @knows_the_same(old self)

@@ -22,3 +22,15 @@ pub fn keys_where<K: Key + Copy + Owned, V: Copy + Owned>(
   rows.each((key, row) => if matches(row) { keys.push(key) })
   keys
 }
+
+pub fn remove_all<K: Key + Copy + Owned, V: Copy + Owned>(edit rows: Table<K, V>, keys: [K]) {
+  claim every key: K {
+    if keys.has(key) {
+      rows.get(key) is none
+    } else {
+      identical(rows.get(key), (old rows).get(key))
+    }
+  }
+
+  for key in keys { rows.remove(key) }
+}

@@ -2,6 +2,7 @@
 import net
 import runtime
 import shared_state
+import tasks
 import server/config
 import server/listener
 import ./area { Area }
@@ -194,6 +195,25 @@ fn make_room() {
   while not config.has_memory_for_growth(memory_needs().to_keep_free()) {
     if not shared_state.change(Shared, (state, tx) => state.evict_largest(edit tx)) { return }
   }
+}
+
+// Ends each subscription once it has been away for `keep`. Nothing has to wake this, since one that
+// goes away while it sleeps is due later than it is.
+pub fn expire_subscriptions(keep: Duration) {
+  var pause = keep
+  while tasks.sleep(pause) is :woke {
+    pause = tasks.isolated(() => expire_overdue(keep)) catch stop {
+      Log.line("couldn't end the overdue subscriptions, and will try again: {stop}")
+      1s
+    }
+  }
+}
+
+// Returns the time until another could be due.
+fn expire_overdue(keep: Duration) -> Duration {
+  now = Clock.monotonic()
+  shared_state.change(Shared, (state, _) => state.expire(now - keep))
+  shared_state.read(Shared, state => state.earliest_departure(now)) + keep - now
 }
 
 // The listener calls this whenever a connection ends, unless handle_connection returned normally.
