@@ -30,6 +30,7 @@ pub type Outbox {
   claim @is_numbered or @text() == lines_of(@history)
   claim if @is_numbered {
     @made.size == @history.size
+      and @history.size < Int.max_value()
       and every index, notice in @history { @made[index] == notice.numbered_line(index + 1) }
   }
   claim every method { @is_numbered == old @is_numbered }
@@ -166,9 +167,26 @@ pub fn Outbox.free_some(edit self) -> Bool {
 
   needed = if @is_numbered { min(@next, @acknowledged) } else { @next }
   end = min(needed, @first + most_freed)
-  for number in @first..end { @batches.remove(number) }
+  remove_range(edit @batches, @first, end)
   @first = end
   end < needed
+}
+
+fn remove_range(edit batches: Table<Int, Text>, start: Size, end: Size) {
+  proved require start <= end and every number in start..end { batches.has(number) }
+  claim batches.size() == old batches.size() - (end - start)
+  claim every number: Int {
+    batches.get(number) == if start <= number < end { none } else { (old batches).get(number) }
+  }
+
+  for next in start..end {
+    invariant batches.size() == old batches.size() - (next - start)
+    invariant every number: Int {
+      batches.get(number) == if start <= number < next { none } else { (old batches).get(number) }
+    }
+
+    batches.remove(next)
+  }
 }
 
 // Lets the notices up to this number be freed, once they've been taken.

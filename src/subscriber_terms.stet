@@ -87,6 +87,7 @@ pub spec fn Subscriber.has_heard(self, earlier: Subscriber, notices: [Notice]) -
       earlier.is_overwhelmed_by(notices)
     } else {
       not earlier.is_cut_off()
+        and @credentials == earlier.credentials
         and @keeps_areas(earlier)
         and @outbox.history == earlier.outbox.history + notices
     }
