@@ -31,9 +31,13 @@ Each command is a line of words, and its reply is `OK` or `ERR reason`. You may 
 | Command | What it does |
 |-|-|
 | `POS vehicle time x,y` | Reports a position. The time is a whole number from the vehicle's own clock, in any unit |
-| `AREA name [MARGIN m] x,y x,y x,y … [HOLE x,y x,y x,y …]…` | Watches a polygon until this connection ends |
+| `AREA name [MARGIN m] x,y x,y x,y … [HOLE x,y x,y x,y …]…` | Watches a polygon until this connection, or its named subscription, ends |
 | `REMOVE name` | Stops watching it |
 | `FORGET vehicle` | Drops a vehicle that's retired, or whose clock has to be set back |
+| `OPEN name key` | Starts a named subscription, held by this connection |
+| `ACK n` | Acknowledges its notices up to number n |
+| `RESUME name key n` | Makes this connection the holder, acts as `ACK n`, and sends every later notice |
+| `CLOSE` | Ends the subscription and the connection, with the unsent notices and then `BYE closed` |
 | `PING` | Nothing |
 
 A vehicle enters an area when it touches it, boundary included. It leaves when no part of the area is within the margin of it along both axes. The margin is 0 by default.
@@ -48,28 +52,37 @@ A notice is `ENTER` or `LEAVE`, followed by `area vehicle time x,y cause`. The t
 
 | `ERR` | Meaning. A refused command changes nothing |
 |-|-|
-| `syntax`, `range` | The command is malformed, or a number or its count of corners is out of range |
-| `stale` | The time is no later than the vehicle's latest |
+| `syntax`, `range` | The command is malformed, or a number or its count of corners is out of range, or n is beyond the latest notice |
+| `stale` | The time is no later than the vehicle's latest, or n is below a number already acknowledged |
 | `shape` | A ring encloses nothing, or touches itself or another, or a hole is outside the outline or inside a hole |
-| `exists`, `unknown` | The name is already in use, or isn't |
-| `full` | The broker has no room for a new vehicle or area |
+| `exists`, `unknown` | The name is already in use, or isn't. `unknown` is also for a wrong key, and for `ACK` or `CLOSE` without a named subscription |
+| `busy` | `OPEN` or `RESUME` on a connection that holds a subscription, or has ever had an `AREA` accepted |
+| `full` | The broker has no room for a new vehicle, area or named subscription |
 
-The broker ends a connection with `BYE` and one of these: `bad` (not a command), `too_long`, `idle`, `slow`, `full` or `shutdown`.
+The broker ends a connection with `BYE` and one of these: `bad` (not a command), `too_long`, `idle`, `slow`, `full`, `closed`, `replaced` or `shutdown`.
+
+## Resuming after a dropped link
+Send `OPEN` before your first `AREA`. Each notice then ends with its number, counting from 1, and is kept until you acknowledge it. If the connection ends, the subscription keeps its areas and gathers notices. `RESUME` from the last whole notice that you read, or from 0.
+- **Use a new key for each `OPEN`,** and one that's hard to guess. An ended subscription's name is free at once, so with the same key, an old client could resume a new subscription and take it for its own.
+- A subscription ends after an hour with no holder. `--keep SECONDS`, from 1 to 604,800, changes that. `CLOSE`, a cut-off (`slow` or `full`) and a restart end it too.
+- `RESUME` never waits for another holder. That one gets `BYE replaced`, or a reset if it isn't reading.
+- Acknowledge a run of notices with one `ACK`. It's only read after the reply to your previous command has been sent.
 
 ## Limits
-- A name has 1 to 64 letters, digits, `_`, `-` or `.`, and a line has at most 64 KiB.
+- A name or a key has 1 to 64 letters, digits, `_`, `-` or `.`, and a line has at most 64 KiB.
 - Coordinates are within ±1,000,000,000, a margin is at most 100,000,000, and a time is from 0 to 2^63 − 1.
-- There's room for 100,000 vehicles, and for 2,000 corners in an area, 50,000 for a subscriber and 500,000 in all.
+- There's room for 100,000 vehicles and 1,000 named subscriptions, and for 2,000 corners in an area, 50,000 for a subscriber and 500,000 in all.
 - A subscriber is cut off as `slow` if new notices find it over 8 MiB behind, and as `full` if its areas hold over 1,000,000 vehicles between them. It's reset if it takes none of its waiting notices for a minute.
-- A client that has never added an area is dropped after ten silent minutes, and any client after a silent minute in the middle of a line.
+- A named subscription has those limits, held or away, and is behind by all that it hasn't acknowledged.
+- A client that has never added an area or held a subscription is dropped after ten silent minutes, and any client after a silent minute in the middle of a line.
 - Memory may run short before those limits are reached. `STET_MEMORY=512M` holds 100,000 vehicles in ten areas each, or somewhat fewer if over ten subscribers share those areas. 64M holds about 32,000 in one.
 
 The broker uses one core, and compares each path with every area's bounding box. It took about 150,000 positions a second with 1,000 areas, and 1,000 a second with 125,000. It took 50 a second when every path was within the bounding boxes of all 500,000 corners. The slowest command, adding a 2,000-corner area over 100,000 vehicles, held everyone up for as long as 1.7 s.
 
 ## When memory is short
-- **A known vehicle's later position still gets `OK`.** The broker cuts off the subscriber that holds the most, going roughly by its areas, the vehicles now in them and its unsent notices, and then the next, until there's room.
+- **A known vehicle's later position still gets `OK`.** The broker cuts off the subscriber that holds the most, going roughly by its areas, the vehicles now in them and the notices kept for it, and then the next, until there's room. A named subscription is weighed in the same way, held or away.
 - That subscriber loses its areas and the notices that were still waiting. What it does get has no gap, and ends with `BYE full`. If it isn't reading, it may be reset instead.
-- An `AREA` or a new vehicle gets `ERR full` a little sooner, so that a known van's next ordinary crossing cuts nobody off. `REMOVE` and `FORGET` still work, and make room.
+- An `AREA`, an `OPEN` or a new vehicle gets `ERR full` a little sooner, so that a known van's next ordinary crossing cuts nobody off. `REMOVE`, `FORGET`, `RESUME`, `ACK` and `CLOSE` still work.
 - **One `POS` can safely cause 12,000 notices at 64M, and 25,000 at 512M,** counting all subscribers'. Below 64M, the number is in proportion. A `POS` with more crossings than memory can hold changes nothing, and resets its sender.
 
 ## How far to trust it
@@ -80,6 +93,8 @@ The broker uses one core, and compares each path with every area's bounding box.
 - After every command, your notices put each vehicle inside the areas that it's in, and outside those whose margin it's beyond. That includes one that appears inside, or was there before the area.
 - The notices from one path never go back in time, and working them out can't panic.
 - Notices leave your queue once each, in the order that they joined it. Even if you're cut off, what has left it has no gap.
+- After `RESUME` from n, the queue starts again just after notice n, with the same text. An `ACK` skips nothing that was waiting.
+- No two clients hold a subscription of the same name, and a `RESUME` without its name and key leaves yours alone.
 - An accepted position becomes the vehicle's latest, and one that's no later is refused. A known vehicle's later position is never refused.
 - A command that gets `OK` was carried out, and an area has the edges and margin that you sent. A refused command changes nothing, whatever the reason.
 - An `AREA` or a `REMOVE` leaves your other areas alone, and only cuts you off if you're over a quota.
@@ -92,7 +107,8 @@ The broker uses one core, and compares each path with every area's bounding box.
 
 **Only tested:** everything else. That includes:
 - Reading commands, and the checks on shapes, which are compared with a slow model. Crossings are too.
-- The wording of a notice, and its time, place and cause, though the function that rounds them is proved.
+- When a subscription that's away expires, and the limit on named subscriptions.
+- The wording of a notice and of its number, and its time, place and cause, though the function that rounds them is proved.
 - The order of different areas' or vehicles' notices that have the same time, or come from one `AREA`, `REMOVE` or `FORGET`.
 - That a valid `AREA` is accepted, and the counts that decide when the broker is full or a subscriber has too many vehicles inside.
 - Delivery: waking a subscriber, fetching its notices and writing them to its socket, timeouts, shutdown and the limit on connections, and that a closing connection gives up its own id and not another.
