@@ -89,7 +89,9 @@ fn State.visit_tables(edit self, edit visitor: Visitor) {
 fn visit_subscribers(edit subscribers: Table<ClientId, Subscriber>, edit visitor: Visitor) {
   claim every client: ClientId {
     if subscribers.get(client) is some(now) {
-      (old subscribers).get(client) is some(was) and now.knows_the_same(was) and now.credentials == was.credentials
+      (old subscribers).get(client) is some(was)
+        and now.knows_the_same(was)
+        and now.credentials == was.credentials
     }
   }
 

@@ -19,7 +19,13 @@ pub fn keys_where<K: Key + Copy + Owned, V: Copy + Owned>(
   }
 
   var keys = List<K>()
-  rows.each((key, row) => if matches(row) { keys.push(key) })
+  rows.each((key, row) => {
+    invariant is_distinct(keys)
+
+    prove not keys.has(key)
+    if matches(row) { keys.push(key) }
+  })
+
   keys
 }
 
