@@ -21,7 +21,7 @@ pub fn with_memory<E>(limit: Setting, scenario: fn(net.Port) fails E) {
   with_server([exec.EnvVar { name: "STET_MEMORY", value: limit }], scenario)
 }
 
-pub type Client { socket: net.Conn, unread: Text = "" }
+pub type Client { pub readonly socket: net.Conn, unread: Text = "" }
 
 pub fn Client.new(port: net.Port) -> Client { Client { socket: net.connect("127.0.0.1", port) } }
 

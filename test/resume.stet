@@ -1,0 +1,112 @@
+// Resumes named subscriptions on the built server, at large sizes and over links that break.
+import tasks
+import ./harness { Client, check }
+import ./scene { Scene, area_names, shuttle_notices, shuttle_position, stacked_areas, with_scene }
+
+fn numbered(notices: [Text]) -> List<Text> {
+  List.filled_by(notices.size, i => "{notices[i]} {i + 1}")
+}
+
+// What a subscription with 100 stacked areas hears of the shuttle's first positions.
+fn shuttle_history(positions: Size) -> List<Text> {
+  names = area_names(100)
+  text = List.filled_by(positions, time => shuttle_notices(names, time)).join("")
+  numbered(text.lines().map(line => "{line}"))
+}
+
+fn resume_once(scene: Scene, name: Str, number: Int) -> List<Text> {
+  var holder = Client(scene.port)
+  holder.ask(["RESUME {name} k1 {number}"])
+}
+
+fn stay_away(edit scene: Scene) {
+  _ = scene.open("desk", stacked_areas(100))
+  for time in 0..500 { scene.move_shuttle(time) }
+  if resume_once(scene, "desk", 0) != shuttle_history(500) + ["OK"] { panic("the notices differ") }
+
+  for time in 500..2000 { scene.move_shuttle(time) }
+  if resume_once(scene, "desk", 99_800) != ["ERR unknown"] { panic("it wasn't cut off") }
+}
+
+fn keep_acknowledging(edit scene: Scene) {
+  var holder = scene.open("desk", stacked_areas(100))
+  notices = shuttle_history(2000)
+  scene.move_shuttle(0)
+  for time in 1..2000 {
+    scene.move_shuttle(time)
+    holder.expect_lines("ACK {time * 200}", notices[(time - 1) * 200..time * 200] + ["OK"])
+  }
+}
+
+fn fill_memory_while_away(edit scene: Scene) {
+  for i in 0..60 { _ = scene.open("desk{i}", stacked_areas(100)) }
+  for time in 0..300 { scene.move_shuttle(time) }
+
+  everything = shuttle_history(300) + ["OK"]
+  var survivors = 0
+  for i in 0..60 {
+    heard = resume_once(scene, "desk{i}", 0)
+    if heard == ["ERR unknown"] { continue }
+    if heard != everything { panic("the notices differ") }
+    survivors += 1
+  }
+
+  if survivors == 0 { panic("every subscription was cut off") }
+}
+
+fn most_subscriptions(edit scene: Scene) {
+  for i in 0..1000 { _ = scene.open("desk{i}", stacked_areas(100)) }
+  scene.feed.expect_lines("OPEN another k1", ["ERR full"])
+  for time in 0..3 { scene.move_shuttle(time) }
+
+  everything = shuttle_history(3) + ["OK"]
+  for i in 0..1000 {
+    if resume_once(scene, "desk{i}", 0) != everything { panic("the notices differ") }
+  }
+}
+
+// Returns the whole notices in the first bytes that a connection gets.
+fn first_notices(holder: Client, bytes: Size) -> List<Text> {
+  var text = ""
+  while text.size < bytes {
+    text.add((holder.socket.next() else panic("the server hung up")).utf8_lossy())
+  }
+
+  text[..bytes].cut_last('\n').0.lines().filter(line => line != "OK").map(line => "{line}")
+}
+
+fn break_fifty_links(edit scene: Scene) {
+  depot: List<Text> = ["AREA depot 0,0 10,0 10,10 0,10"]
+  port = scene.port
+  var holder = scene.open("desk", depot), unnamed = Client(port)
+  check(unnamed.ask(depot), "OK", 1)
+
+  var heard = List<Text>(), left_open = List<Client>()
+  _ = tasks.all(
+    () => {
+      for round in 0..50 {
+        if round > 0 { holder.socket.add("RESUME desk k1 {heard.size}\n".bytes) }
+        heard.append(first_notices(holder, bytes: 2500 + round))
+        broken = replace(edit holder, Client(port))
+        if round % 2 == 0 { left_open.push(broken) }
+      }
+    },
+    () => {
+      var feed = Client(port)
+      for time in 0..2000 { feed.expect_lines(shuttle_position(time), ["OK"]) }
+    },
+  )
+
+  heard.append(holder.ask(["RESUME desk k1 {heard.size}"]))
+  notices = unnamed.ask(["PING"]).filter(line => line != "OK")
+  if notices.size != 3998 or heard != numbered(notices) + ["OK"] { panic("the notices differ") }
+}
+
+fn main() {
+  with_scene("512M", scene => stay_away(edit scene))
+  with_scene("512M", scene => keep_acknowledging(edit scene))
+  with_scene("16M", scene => keep_acknowledging(edit scene))
+  with_scene("64M", scene => fill_memory_while_away(edit scene))
+  with_scene("512M", scene => most_subscriptions(edit scene))
+  with_scene("64M", scene => break_fifty_links(edit scene))
+}
