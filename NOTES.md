@@ -37,6 +37,7 @@ None.
 - A subscriber that was cut off as `slow`, or has sent CLOSE, can still lose its waiting notices when memory is short, and then gets `BYE full`.
 - Nobody is cut off to let in a new vehicle, area or subscription. So subscribers that nearly fill the memory can keep those out until they catch up or go.
 - A feed that adds areas is a subscriber like any other. If it holds the most when memory is short, its position is accepted, and it gets `BYE full` in place of the `OK`.
+- While any subscription is named, memory counts as short somewhat sooner, since numbered notices take more room.
 - A subscription that's away still counts toward the limits on corners and on named subscriptions.
 - The 8 MiB that a named subscription may leave unacknowledged counts its notices as they're sent, with their numbers and newlines.
 - `BYE bad`, `too_long` and `idle`, and a reset for not reading, end only the connection. Its named subscription is then away.

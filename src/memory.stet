@@ -9,7 +9,8 @@ const growth_per_row = 48          // to double a table or a queue, which all ma
 const growth_per_vehicle = 96      // to double the table of vehicles
 const line_per_notice = 192        // to hold the longest notice until it's sent
 const work_per_area = 1536         // to work out and record a notice, when each has its own area
-const work_per_vehicle = 640       // the same, when all have one area
+const work_per_named_area = 2176   // the same, when each is numbered, and so has its own row too
+const work_per_vehicle = 640       // to work out and record a notice, when all have one area
 const room_per_visit = 640         // a new visit, its ENTER, and what's then kept free for it
 const room_per_first_visit = 1024  // the same, in an area that was empty
 const room_per_sender = 64 << 10   // what a connection holds while its subscriber isn't reading
@@ -25,6 +26,7 @@ pub type Needs {
   safe_notices: Int,
   lasting: Int,  // bytes to grow every table, or to end every visit and send its notice
   growth: Int,   // bytes just to grow every table
+  work_per_notice: Int = work_per_area,
   pub readonly areas: Int = 0,
   corners: Int = 0,
   most_forgotten: Int = 0,  // the most visits that one FORGET may end
@@ -46,6 +48,7 @@ fn Needs.add_subscriber(edit self, subscriber: Subscriber, vehicles: Size) {
   farewells = min(visits * line_per_notice, subscriber.quota.backlog)
 
   if not subscriber.is_away() { @lasting += room_per_sender }
+  if subscriber.is_named() { @work_per_notice = work_per_named_area }
   @lasting += queue + max(tables, farewells)
   @growth += queue + tables
   @areas += subscriber.area_count()
@@ -59,7 +62,7 @@ pub fn Needs.to_keep_free(self) -> Int {
   // A path enters and leaves at most once for each edge.
   most_crossed = min(2 * @corners, @safe_notices)
   @lasting
-    + max(max(most_crossed, @most_forgotten) * work_per_area, @most_removed * work_per_vehicle)
+    + max(max(most_crossed, @most_forgotten) * @work_per_notice, @most_removed * work_per_vehicle)
 }
 
 // Returns the room that it takes to accept a new vehicle that's in this many areas.
@@ -81,7 +84,10 @@ pub fn Needs.to_add_area(self, corners: Size, vehicles: Int) -> Int {
 }
 
 // Returns the room that it takes to accept a named subscription.
-pub fn Needs.to_open(self) -> Int { room_per_sender + @to_keep_free() + @to_spare() }
+pub fn Needs.to_open(self) -> Int {
+  after = Needs { ..self, work_per_notice: work_per_named_area }
+  room_per_sender + after.to_keep_free() + @to_spare()
+}
 
 // Anything new is refused this far short of cutting someone off. That leaves room for ordinary
 // crossings, even if they double every table.

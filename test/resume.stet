@@ -65,6 +65,27 @@ fn most_subscriptions(edit scene: Scene) {
   }
 }
 
+// Room is kept for 3,000 notices at 16M. These are as long as any, and each has an area of its own.
+fn largest_safe_commands(edit scene: Scene, overrun: Size) {
+  (van, edge) = ("v".repeat(64), -1_000_000_000)
+  areas = List.filled_by(300, i => "AREA {i.zero_pad(64)} {edge},{edge} -9,{edge} {edge},-9")
+  for i in 0..10 { _ = scene.open("desk{i}", areas) }
+  scene.feed.expect_lines("POS {van} 0 -1,-1", ["OK"])
+
+  // The hogs' notices pile up until a new vehicle is refused, and then for a little longer.
+  for i in 0..5 { _ = scene.open("hog{i}", stacked_areas(100)) }
+  var tick = 0
+  while scene.feed.ask(["POS probe{tick} 0 99,99"]) == ["OK"] {
+    scene.move_shuttle(tick)
+    tick += 1
+  }
+
+  for later in tick..tick + overrun { scene.move_shuttle(later) }
+
+  scene.feed.expect_lines("POS {van} {Int.max_value()} {edge},{edge}", ["OK"])
+  scene.feed.expect_lines("FORGET {van}", ["OK"])
+}
+
 // Returns the whole notices in the first bytes that a connection gets.
 fn first_notices(holder: Client, bytes: Size) -> List<Text> {
   var text = ""
@@ -109,4 +130,7 @@ fn main() {
   with_scene("64M", scene => fill_memory_while_away(edit scene))
   with_scene("512M", scene => most_subscriptions(edit scene))
   with_scene("64M", scene => break_fifty_links(edit scene))
+  for overrun in 0..48 by 3 {
+    with_scene("16M", scene => largest_safe_commands(edit scene, overrun))
+  }
 }
