@@ -34,6 +34,7 @@ None.
 - Closing the sending side of a connection ends it.
 - Command words are in capitals, and a blank line gets `ERR syntax`.
 - Memory counts as short once there's no room for the next POS, and to end every visit and send every notice. The broker cuts subscribers off right after the known van's position that leaves it so.
+- If a known van's position has more than the safe number of notices, and there may be no room for them, the subscriptions that are away and would get the most of them end first. They end only if the position is accepted.
 - A subscriber that was cut off as `slow`, or has sent CLOSE, can still lose its waiting notices when memory is short, and then gets `BYE full`.
 - Nobody is cut off to let in a new vehicle, area or subscription. So subscribers that nearly fill the memory can keep those out until they catch up or go.
 - A feed that adds areas is a subscriber like any other. If it holds the most when memory is short, its position is accepted, and it gets `BYE full` in place of the `OK`.

@@ -77,13 +77,14 @@ Send `OPEN` before your first `AREA`. Each notice then ends with its number, cou
 - A client that has never added an area or held a subscription is dropped after ten silent minutes, and any client after a silent minute in the middle of a line.
 - Memory may run short before those limits are reached. `STET_MEMORY=512M` holds 100,000 vehicles in ten areas each, or somewhat fewer if over ten subscribers share those areas. 64M holds about 32,000 in one.
 
-The broker uses one core, and compares each path with every area's bounding box. It took about 150,000 positions a second with 1,000 areas, and 1,000 a second with 125,000. It took 50 a second when every path was within the bounding boxes of all 500,000 corners. The slowest command, adding a 2,000-corner area over 100,000 vehicles, held everyone up for as long as 1.7 s.
+The broker uses one core, and compares each path with every area's bounding box. It took about 150,000 positions a second with 1,000 areas, and 1,000 a second with 125,000. It took 50 a second when every path was within the bounding boxes of all 500,000 corners. If memory couldn't hold two notices for every corner, a position can take up to three times as long while a subscription is away. The slowest command, adding a 2,000-corner area over 100,000 vehicles, held everyone up for as long as 1.7 s.
 
 ## When memory is short
 - **A known vehicle's later position still gets `OK`.** The broker cuts off the subscriber that holds the most, going roughly by its areas, the vehicles now in them and the notices kept for it, and then the next, until there's room. A named subscription is weighed in the same way, held or away.
 - That subscriber loses its areas and the notices that were still waiting. What it does get has no gap, and ends with `BYE full`. If it isn't reading, it may be reset instead.
 - An `AREA`, an `OPEN` or a new vehicle gets `ERR full` a little sooner, so that a known van's next ordinary crossing cuts nobody off. `REMOVE`, `FORGET`, `RESUME`, `ACK` and `CLOSE` still work.
 - **One `POS` can safely cause 12,000 notices at 64M, and 25,000 at 512M,** counting all subscribers'. Below 64M, the number is in proportion. A `POS` with more crossings than memory can hold changes nothing, and resets its sender.
+- **Subscriptions that are away don't count toward that number.** If a `POS` has more, and there may be no room for them, those that are away and would get the most are cut off first. That goes by the costliest kind of notice, about 2 KB each.
 
 ## How far to trust it
 **Proved,** from a parsed command to the text that's ready to send, for any run of commands and any subscriber that hasn't been cut off:
@@ -92,14 +93,15 @@ The broker uses one core, and compares each path with every area's bounding box.
 - A vehicle only enters where it's in the area. It doesn't leave while it stays within the margin of an edge, and it has left wherever it's beyond the margin.
 - After every command, your notices put each vehicle inside the areas that it's in, and outside those whose margin it's beyond. That includes one that appears inside, or was there before the area.
 - The notices from one path never go back in time, and working them out can't panic.
-- Notices leave your queue once each, in the order that they joined it. Even if you're cut off, what has left it has no gap.
+- Unless you `RESUME`, notices leave your queue once each, in the order that they joined it. Even if you're cut off, what has left it has no gap.
 - After `RESUME` from n, the queue starts again just after notice n, with the same text. An `ACK` skips nothing that was waiting.
 - No two clients hold a subscription of the same name, and a `RESUME` without its name and key leaves yours alone.
 - An accepted position becomes the vehicle's latest, and one that's no later is refused. A known vehicle's later position is never refused.
 - A command that gets `OK` was carried out, and an area has the edges and margin that you sent. A refused command changes nothing, whatever the reason.
 - An `AREA` or a `REMOVE` leaves your other areas alone, and only cuts you off if you're over a quota.
 - You hear only of your own areas, and another client's `AREA`, `REMOVE` or departure doesn't change them. A `POS` or a `FORGET` only does so by cutting you off, for being over a quota or to free memory.
-- You're only cut off to free memory after a known vehicle's position was accepted, while the test for room fails, and when nobody holds more than you by the broker's measure. That test and that measure are only tested.
+- While you're connected, you're only cut off to free memory after a known vehicle's position was accepted, while the test for room fails, and when nobody holds more than you by the broker's measure. That test and that measure are only tested.
+- A subscription that's away can also be cut off as part of a known vehicle's accepted position, but only if a test for room has failed. Which ones are, and that this saves the position, is only tested.
 
 "In an area" means on one of the drawn edges, or inside them by the even-odd rule, as src/place.stet defines it. A place on a path is any fraction of it that two 64-bit numbers can express. The proofs trust the standard library to commit a change whole or not at all, and say nothing of a command that runs out of memory.
 

@@ -35,6 +35,7 @@ spec fn is_own_id(client: ClientId) -> Bool { talk.connect returned client }
 
 // **Nobody is evicted without need.** The claims on `run` say when it may happen.
 claim never uses State.evict_largest except [talk.run]
+claim never uses State.end_away except [talk.run]
 claim never uses Subscriber.evict except [State.evict_largest]
 
 // The exit code is 2 for a bad option, and 1 for any other failure.

@@ -23,7 +23,7 @@ fn safe_notices(limit: Int?) -> Int {
 
 // What the state may yet ask of memory.
 pub type Needs {
-  safe_notices: Int,
+  pub readonly safe_notices: Int,
   lasting: Int,  // bytes to grow every table, or to end every visit and send its notice
   growth: Int,   // bytes just to grow every table
   work_per_notice: Int = work_per_area,
@@ -57,10 +57,15 @@ fn Needs.add_subscriber(edit self, subscriber: Subscriber, vehicles: Size) {
   @most_removed = max(@most_removed, min(visits, vehicles))
 }
 
+// The most notices that a POS could cause. A path enters and leaves at most once for each edge.
+pub fn Needs.most_notices(self) -> Int { 2 * @corners }
+
+// Returns the room for a POS with this many notices.
+pub fn Needs.to_announce(self, notices: Int) -> Int { @lasting + notices * @work_per_notice }
+
 // Returns the room for the next POS, and for any run of REMOVEs and FORGETs before it.
 pub fn Needs.to_keep_free(self) -> Int {
-  // A path enters and leaves at most once for each edge.
-  most_crossed = min(2 * @corners, @safe_notices)
+  most_crossed = min(@most_notices(), @safe_notices)
   @lasting
     + max(max(most_crossed, @most_forgotten) * @work_per_notice, @most_removed * work_per_vehicle)
 }

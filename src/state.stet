@@ -3,7 +3,7 @@
 import shared_state { SharedState, Table, Tx, Visitor }
 import tasks
 import ./area { Area }
-import ./grid { Bounds, Point }
+import ./grid { Bounds, Point, Segment }
 import ./position { Event, Position, Trip }
 import ./protocol { Credentials, Name, Refusal }
 import ./subscriber { Output, Quota, Subscriber, keeps_up }
@@ -492,6 +492,40 @@ pub fn State.areas_around(self, point: Point) -> Int {
 
 pub fn State.vehicles_within(self, bounds: Bounds) -> Int {
   @vehicles.count((_, latest) => bounds.has(latest.point))
+}
+
+pub fn State.is_anyone_away(self) -> Bool {
+  @subscribers.any((_, subscriber) => subscriber.is_away())
+}
+
+// How many notices a position would give one subscriber.
+pub data Share { client: ClientId, notices: Int }
+
+// Returns the shares of the subscribers that are away, or of those that aren't, if a known vehicle
+// moved to this point. The largest is last, and none is empty.
+pub fn State.shares(self, vehicle: Name, to: Point, is_away: Bool) -> List<Share> {
+  path = Segment { from: @vehicles.at(vehicle).point, to }
+  keys_where(@subscribers, subscriber => subscriber.is_away() == is_away)
+    .map(client => Share { client, notices: @subscribers.at(client).count_notices(vehicle, path) })
+    .filter(share => share.notices > 0)
+    .sorted_by(share => share.notices)
+}
+
+// Ends these clients' subscriptions, but none that has a holder.
+pub fn State.end_away(edit self, clients: [ClientId]) {
+  claim identical(@vehicles, old @vehicles)
+  claim every client: ClientId {
+    if clients.has(client) and (old @subscribers).get(client) is some(was) and was.is_away() {
+      not @subscribers.has(client)
+    } else {
+      identical(@subscribers.get(client), (old @subscribers).get(client))
+    }
+  }
+
+  remove_all(
+    edit @subscribers,
+    clients.filter(client => @subscribers.get(client) is some(it) and it.is_away()),
+  )
 }
 
 // Evicts the subscriber that holds the most memory. It returns false if none holds any.

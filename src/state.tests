@@ -357,6 +357,31 @@ test "a subscription that's cut off can't be resumed, and leaves nothing if it w
   expect not state.subscribers.at(1).is_away()
 }
 
+test "a position's shares are the notices that it then gives, and the largest is last" (
+  x: Near,
+  later_x: Near,
+) {
+  var state = with_desk()
+  state.open(1, yard, has_memory: true)
+  for client in 1..=2 {
+    for area in 0..=1 { state.add_area(client, "a{area}", square(client - 1, area)) }
+  }
+
+  state.report("van", 1, x)
+  for client in 0..=2 { _ = state.take_output(client) }
+  for client in 0..=1 { state.disconnect(client, Clock.monotonic()) }
+  away = state.shares("van", Point { x: later_x, y: 5 }, is_away: true)
+  held = state.shares("van", Point { x: later_x, y: 5 }, is_away: false)
+
+  state.report("van", 2, later_x)
+  given = List
+    .filled_by(3, client => Share { client, notices: state.take_output(client).text.count("\n") })
+    .filter(share => share.notices > 0)
+  expect away.sorted_by(share => share.client) == given.filter(share => share.client < 2)
+  expect held == given.filter(share => share.client == 2)
+  expect away.map(share => share.notices).is_sorted()
+}
+
 test "a subscription that's away counts toward the limits" {
   var state = with_desk(Limits { corners: 4, named_subscriptions: 1 })
   state.disconnect(0, Clock.monotonic())

@@ -9,7 +9,7 @@ import ./area { Area }
 import ./grid { Point }
 import ./memory { Needs }
 import ./polygon { Polygon, drawn_edges }
-import ./protocol { Command, Drawing, Refusal }
+import ./protocol { Command, Drawing, Name, Refusal }
 import ./state { ClientId, Shared, State }
 import ./subscriber { Output }
 
@@ -126,6 +126,12 @@ fn run(client: ClientId, command: Command) {
       and last config.has_memory_for_growth returned false
   }
 
+  // A position only ends a subscription that's away if the vehicle is known and memory is short.
+  claim before State.end_away(_, clients) {
+    clients.is_empty()
+      or (State.has_vehicle returned true and config.has_memory_for_growth returned false)
+  }
+
   claim before State.add_area(_, _, _, added) {
     command is :add_area(_, drawing)
       and added.margin == drawing.margin
@@ -136,7 +142,19 @@ fn run(client: ClientId, command: Command) {
     :position(vehicle, position) => {
       is_known = shared_state.read(Shared, state => state.has_vehicle(vehicle))
       if not is_known and not has_room_for_vehicle(position.point) { fail Refusal.full }
-      shared_state.change(Shared, (state, tx) => state.move_vehicle(edit tx, vehicle, position))
+
+      // These end in the same change, so they stay if the position is refused.
+      too_costly: List<ClientId> = if is_known {
+        away_without_room(vehicle, position.point)
+      } else {
+        []
+      }
+
+      shared_state.change(Shared, (state, tx) => {
+        state.end_away(too_costly)
+        state.move_vehicle(edit tx, vehicle, position)
+      })
+
       if is_known { make_room() }
     }
     :forget(vehicle) =>
@@ -187,6 +205,36 @@ fn has_room_for_vehicle(point: Point) -> Bool {
 fn has_room_for_area(area: Area) -> Bool {
   vehicles = shared_state.read(Shared, state => state.vehicles_within(area.polygon.bounds))
   config.has_memory_for_growth(memory_needs().to_add_area(area.corners(), vehicles))
+}
+
+// A POS with too many notices runs out of memory, and its sender is reset. No subscription that's
+// away may cause that, so this returns those that have to end first, the largest share first.
+fn away_without_room(vehicle: Name, to: Point) -> List<ClientId> {
+  claim result.is_empty() or config.has_memory_for_growth returned false
+
+  if not shared_state.read(Shared, state => state.is_anyone_away()) { return [] }
+
+  // It takes a while to count a path's notices, and there's usually room for the most there can be.
+  needs = memory_needs()
+  if has_room_for_notices(needs, needs.most_notices()) { return [] }
+  var away = shared_state.read(Shared, state => state.shares(vehicle, to, is_away: true))
+  if away.is_empty() { return [] }
+  held = shared_state.read(Shared, state => state.shares(vehicle, to, is_away: false))
+
+  var notices = (held + away).sum(share => share.notices), clients = List<ClientId>()
+  while not has_room_for_notices(needs, notices) {
+    largest = away.pop() else break
+    clients.push(largest.client)
+    notices -= largest.notices
+  }
+
+  clients
+}
+
+fn has_room_for_notices(needs: Needs, notices: Int) -> Bool {
+  claim result or config.has_memory_for_growth returned false
+
+  notices <= needs.safe_notices or config.has_memory_for_growth(needs.to_announce(notices))
 }
 
 // A position takes its memory from the room that's kept free, and this then restores that. Since it

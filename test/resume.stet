@@ -1,6 +1,6 @@
 // Resumes named subscriptions on the built server, at large sizes and over links that break.
 import tasks
-import ./harness { Client, check }
+import ./harness { Client, check, saw }
 import ./scene { Scene, area_names, shuttle_notices, shuttle_position, stacked_areas, with_scene }
 
 fn numbered(notices: [Text]) -> List<Text> {
@@ -86,6 +86,28 @@ fn largest_safe_commands(edit scene: Scene, overrun: Size) {
   scene.feed.expect_lines("FORGET {van}", ["OK"])
 }
 
+// Each position would give these far more notices than memory can hold. That costs the feed
+// nothing, nor a subscriber that's connected, nor a subscription that's away and gets few of them.
+fn too_many_notices_while_away(edit scene: Scene, subscriptions: Size, areas: [Text]) {
+  gate: List<Text> = ["AREA gate 0,0 10,0 10,500 0,500"]
+  var holder = scene.open("held", gate)
+  _ = scene.open("modest", gate)
+  scene.feed.expect_lines("POS truck 0 -10,500", ["OK"])
+  for i in 0..subscriptions { _ = scene.open("desk{i}", areas) }
+
+  scene.feed.expect_lines("POS truck 0 300000,500", ["ERR stale"])
+  probes = List.filled_by(subscriptions, i => "RESUME desk{i} k1 1")
+  check(scene.feed.ask(probes), "ERR range", subscriptions)
+
+  for time in 1..=4 {
+    scene.feed.expect_lines("POS truck {time} {time % 2 * 300_010 - 10},500", ["OK"])
+  }
+
+  heard = holder.ask(["PING"])
+  check(heard, "LEAVE gate truck", 4)
+  if resume_once(scene, "modest", 0) != heard { panic("the notices differ") }
+}
+
 // Returns the whole notices in the first bytes that a connection gets.
 fn first_notices(holder: Client, bytes: Size) -> List<Text> {
   var text = ""
@@ -128,9 +150,15 @@ fn main() {
   with_scene("512M", scene => keep_acknowledging(edit scene))
   with_scene("16M", scene => keep_acknowledging(edit scene))
   with_scene("64M", scene => fill_memory_while_away(edit scene))
-  with_scene("512M", scene => most_subscriptions(edit scene))
+  with_scene("1G", scene => most_subscriptions(edit scene))
   with_scene("64M", scene => break_fifty_links(edit scene))
   for overrun in 0..48 by 3 {
     with_scene("16M", scene => largest_safe_commands(edit scene, overrun))
   }
+
+  saws = List.filled_by(24, i => saw(i.zero_pad(64)))
+  strips = List.filled_by(100, i => "AREA z{i} 20,490 30,490 30,510 20,510")
+  with_scene("16M", scene => too_many_notices_while_away(edit scene, 1, saws))
+  with_scene("512M", scene => too_many_notices_while_away(edit scene, 10, saws))
+  with_scene("64M", scene => too_many_notices_while_away(edit scene, 300, strips))
 }
