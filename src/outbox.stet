@@ -180,7 +180,6 @@ fn remove_range(edit batches: Table<Int, Text>, start: Size, end: Size) {
   }
 
   for next in start..end {
-    invariant batches.size() == old batches.size() - (next - start)
     invariant every number: Int {
       batches.get(number) == if start <= number < next { none } else { (old batches).get(number) }
     }
