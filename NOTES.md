@@ -1,7 +1,7 @@
 # Notes
 
 ## Open questions about the spec
-None.
+- Does rule 12 reach past the safe number of notices? A POS that gives connected subscribers more than that may still reset its sender, and the memory that absent subscriptions hold can be what tips it. As built, those that the POS gives no notices aren't cut off to prevent that.
 
 ## Rules that must always hold
 1. For one van and one area, I hear enter, leave, enter, leave, and never the same one twice running.
