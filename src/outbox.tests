@@ -18,7 +18,9 @@ test "a numbered outbox matches a list that forgets nothing" (steps: List<Step>)
         for time in 0..count { lines.push("ENTER a v {time} 0,0 added {lines.size + 1}\n") }
       }
       :send => {
-        expect outbox.take_piece() == lines[sent..].join("")
+        var text = outbox.take_piece()
+        while outbox.due > 0 { text.add(outbox.take_piece()) }
+        expect text == lines[sent..].join("")
         sent = lines.size
       }
       :acknowledge(number) | :resume(number) if number > lines.size => {
