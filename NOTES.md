@@ -1,7 +1,7 @@
 # Notes
 
 ## Open questions about the spec
-- Does rule 12 reach past the safe number of notices? A POS that gives connected subscribers more than that may still reset its sender, and the memory that absent subscriptions hold can be what tips it. As built, those that the POS gives no notices aren't cut off to prevent that.
+- Should a REDRAW send a LEAVE for a van that the new shape leaves out, but that's within the new margin? The ticket says that one that's left out gets a LEAVE, and rule 4 says that it stays. As built, rule 4 wins: it stays until it's beyond the margin.
 
 ## Rules that must always hold
 1. For one van and one area, I hear enter, leave, enter, leave, and never the same one twice running.
@@ -15,7 +15,9 @@
 9. Subscribers that fall behind or fill the memory never cost my known van a position or its connection.
 10. If I resume from the last notice that I read, I hear exactly what an unbroken connection would have, once each and in order. Otherwise I'm refused or cut off: there's never a silent gap.
 11. Only one connection holds my named subscription at a time, and nobody without its key can read, change or take it.
-12. A subscription that's away never costs a known van its position or its connection.
+12. A subscription that's away never costs a known van its position or its connection. But a POS that gives connected subscribers more than the safe number of notices may reset its sender, whatever the subscriptions that are away hold.
+13. A van that's in both the old shape and the new gets no notice from a REDRAW.
+14. After a refused REDRAW, my area is as it was.
 
 ## Other rules
 - The boundary is inside, and so is a hole's. So a path that only touches a corner enters and leaves there.
@@ -26,9 +28,10 @@
 - A repeated corner counts toward an area's 2,000.
 - At one place on a path, entering comes before leaving, and then areas go by name. So over a shared border, a van enters the new zone before it leaves the old one.
 - A LEAVE names the last place at which the van still counted as inside. A half is rounded up.
-- The notices from one AREA or REMOVE go by vehicle name, and those from one FORGET by area name.
+- The notices from one AREA, REDRAW or REMOVE go by vehicle name, whichever kind they are, and those from one FORGET by area name.
 - A van that's only within the margin of a new area, or that first appears there, is outside.
-- However long the silence between two positions, the path is straight. An area that was added during it is compared with the whole path.
+- At a REDRAW, a van that was outside enters if it's in the new shape, and one that was inside leaves if it's beyond the new margin. One that's only within the new margin stays on the side that it was on.
+- However long the silence between two positions, the path is straight. An area that was added or redrawn during it is compared, as it now is, with the whole path.
 - A ring may run either way, and may repeat a corner twice running or end with its first.
 - A subscriber without a name that reconnects adds its areas again, and hears which vans are inside now, but not what it missed.
 - Closing the sending side of a connection ends it.
@@ -36,7 +39,8 @@
 - Memory counts as short once there's no room for the next POS, and to end every visit and send every notice. The broker cuts subscribers off right after the known van's position that leaves it so.
 - If a known van's position has more than the safe number of notices, and there may be no room for them, the subscriptions that are away and would get the most of them end first. They end only if the position is accepted.
 - A subscriber that was cut off as `slow`, or has sent CLOSE, can still lose its waiting notices when memory is short, and then gets `BYE full`.
-- Nobody is cut off to let in a new vehicle, area or subscription. So subscribers that nearly fill the memory can keep those out until they catch up or go.
+- A REDRAW needs room only for what it changes. But once memory is nearly full, even one that shrinks an area gets `ERR full`.
+- Nobody is cut off to let in a new vehicle, area, shape or subscription. So subscribers that nearly fill the memory can keep those out until they catch up or go.
 - A feed that adds areas is a subscriber like any other. If it holds the most when memory is short, its position is accepted, and it gets `BYE full` in place of the `OK`.
 - While any subscription is named, memory counts as short somewhat sooner, since numbered notices take more room.
 - A subscription that's away still counts toward the limits on corners and on named subscriptions.
