@@ -26,6 +26,18 @@ pub spec fn Area.allows(self, point: Point, is_inside: Bool) -> Bool {
 // If this is false, nothing inside the bounds is within the margin of the polygon.
 pub fn Area.is_in_reach(self, bounds: Bounds) -> Bool { @polygon.bounds.is_near(bounds, @margin) }
 
+// Whether a vehicle that stands at the point counts as inside, once its area has become this one.
+pub fn Area.holds(self, point: Point, was_inside: Bool) -> Bool {
+  claim result
+    == if was_inside { @has_within_margin(place_of(point)) } else { @has(place_of(point)) }
+
+  if @polygon.contains(point) { return true }
+  was_inside
+    and @margin > 0
+    and @is_in_reach(point.bounds())
+    and @polygon.edges.any(edge => edge.is_near(point, @margin))
+}
+
 // **An area that's out of reach has no crossing,** so it can be skipped.
 pub proof fn out_of_reach(area: Area, path: Segment, was_inside: Bool) {
   require not area.is_in_reach(path.bounds())

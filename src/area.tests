@@ -67,3 +67,11 @@ test "a vehicle leaves in a hole only if it gets beyond the margin there" {
   expect drive(frame, "1,5 9,5", margin: 2) == "enter 1.0,5.0"
   expect drive(frame, "1,5 9,5", margin: 1) == "enter 1.0,5.0; leave 4.0,5.0; enter 7.0,5.0"
 }
+
+test "a vehicle that's only within the margin of a new shape stays on the side that it was on" {
+  area = Area { polygon: shape(frame), margin: 1 }
+  was_inside = each(true, false)
+  for point in ring("0,0 1,5 3,5") { expect area.holds(point, was_inside) }
+  for point in ring("-1,-1 11,5 4,5") { expect area.holds(point, was_inside) == was_inside }
+  for point in ring("-2,0 11,12 5,5") { expect not area.holds(point, was_inside) }
+}

@@ -22,10 +22,18 @@ pub fn Segment.side(self, point: Point) -> Int {
   @dx() * (point.y - @from.y) - @dy() * (point.x - @from.x)
 }
 
+// Whether some part of the segment is within the margin of the point, along both axes.
+pub fn Segment.is_near(self, point: Point, margin: Margin) -> Bool {
+  @bounds().is_near(point.bounds(), margin)
+    and @side(point).abs() <= margin * (@dx().abs() + @dy().abs())
+}
+
 // The smallest upright rectangle around some points.
 pub data Bounds { low: Point, high: Point }
 
-pub fn Segment.bounds(self) -> Bounds { Bounds { low: @from, high: @from }.including(@to) }
+pub fn Point.bounds(self) -> Bounds { Bounds { low: self, high: self } }
+
+pub fn Segment.bounds(self) -> Bounds { @from.bounds().including(@to) }
 
 pub fn Bounds.including(self, point: Point) -> Bounds {
   Bounds {
