@@ -48,6 +48,7 @@ pub type Cause =
   | crossed    // The vehicle's path went in or out.
   | appeared   // Its first position is in the area.
   | added      // It was already there when the area was added.
+  | redrawn    // The area's new shape took it in, or left it out.
   | removed    // It was still there when the area was removed.
   | forgotten  // It was there when a client had the broker forget it.
 

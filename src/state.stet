@@ -48,7 +48,7 @@ pub type State {
   }
   // **Nobody else can change my areas.** These claim to touch only the client that asks, and the
   // subscription whose key it gives.
-  claim every pub method except [add_area, remove_area, disconnect, open, resume] {
+  claim every pub method except [add_area, redraw_area, remove_area, disconnect, open, resume] {
     every client: ClientId { @keeps_areas(old self, client) }
   }
   // **What I've been told stays told** until I disconnect, so notices alternate across commands.
@@ -168,7 +168,7 @@ fn State.publish(edit self, edit tx: Tx, vehicle: Name, event: Event) {
 
   claim @has_told_all(old self, vehicle, event)
 
-  clients = keys_where(@subscribers, _ => true)
+  clients = keys_where(@subscribers, (_, _) => true)
   for index, client in clients {
     invariant every each: ClientId {
       if clients[..index].has(each) {
@@ -277,13 +277,31 @@ pub fn State.add_area(edit self, client: ClientId, name: Name, take area: Area) 
 
   claim @keeps_other_areas(old self, client, name)
 
-  var corners = area.corners()
-  @subscribers.each((_, subscriber) => corners += subscriber.corners)
-  if corners > @limits.corners { fail Refusal.full }
+  if @corners() + area.corners() > @limits.corners { fail Refusal.full }
 
   var subscriber = @subscribers.get(client) else Subscriber(@limits.quota)
   subscriber.add_area(name, area, @vehicles)
   @subscribers.put(client, subscriber)
+}
+
+pub fn State.redraw_area(
+  edit self,
+  client: ClientId,
+  name: Name,
+  take area: Area,
+  has_memory: Bool,
+) {
+  var subscriber = copy @subscribers.get(client) else fail Refusal.unknown
+  added = subscriber.corners_added(name, area) else fail Refusal.unknown
+  if @corners() + added > @limits.corners or not has_memory { fail Refusal.full }
+  subscriber.redraw_area(name, area, @vehicles)
+  @subscribers.put(client, subscriber)
+}
+
+fn State.corners(self) -> Int {
+  var corners = 0
+  @subscribers.each((_, subscriber) => corners += subscriber.corners)
+  corners
 }
 
 pub fn State.remove_area(edit self, client: ClientId, name: Name) {
@@ -415,7 +433,7 @@ spec fn State.has_handed_over(
 fn State.holder_of(self, name: Name) -> ClientId? {
   claim every client: ClientId { @holds(client, name) == (result == client) }
 
-  keys_where(@subscribers, subscriber => subscriber.has_name(name)).first()
+  keys_where(@subscribers, (_, subscriber) => subscriber.has_name(name)).first()
 }
 
 spec fn State.holds(self, client: ClientId, name: Name) -> Bool {
@@ -470,7 +488,7 @@ pub fn State.expire(edit self, cutoff: MonotonicTime) {
 
   remove_all(
     edit @subscribers,
-    keys_where(@subscribers, subscriber => subscriber.went_away_by(cutoff)),
+    keys_where(@subscribers, (_, subscriber) => subscriber.went_away_by(cutoff)),
   )
 }
 
@@ -505,7 +523,7 @@ pub data Share { client: ClientId, notices: Int }
 // moved to this point. The largest is last, and none is empty.
 pub fn State.shares(self, vehicle: Name, to: Point, is_away: Bool) -> List<Share> {
   path = Segment { from: @vehicles.at(vehicle).point, to }
-  keys_where(@subscribers, subscriber => subscriber.is_away() == is_away)
+  keys_where(@subscribers, (_, subscriber) => subscriber.is_away() == is_away)
     .map(client => Share { client, notices: @subscribers.at(client).count_notices(vehicle, path) })
     .filter(share => share.notices > 0)
     .sorted_by(share => share.notices)
@@ -537,7 +555,7 @@ pub fn State.evict_largest(edit self, edit tx: Tx) -> Bool {
 
   claim if not result { identical(self, old self) and @each_holds_at_most(0) }
 
-  holders = keys_where(@subscribers, subscriber => subscriber.memory_held() > 0)
+  holders = keys_where(@subscribers, (_, subscriber) => subscriber.memory_held() > 0)
   largest = holders.max_by(client => @subscribers.at(client).memory_held()) else return false
   @subscribers.at_to_edit(largest).evict()
   drop_if_ended(edit @subscribers, largest)

@@ -10,6 +10,7 @@ type Step =
   | report(van: Pick, tick: Tick, x: Near, y: Near)
   | forget(van: Pick)
   | add(client: Pick, area: Pick)
+  | redraw(client: Pick, area: Pick, place: Pick, margin: Pick)
   | remove(client: Pick, area: Pick)
 
 // Each area is a square of side 6. The two overlap, and the second client's have a margin.
@@ -22,10 +23,13 @@ fn distance(point: Point, area: Pick) -> Int {
   max(max((point.x - 4 * area - 3).abs(), (point.y - 4 * area - 3).abs()) - 3, 0)
 }
 
+// Which square an area is now, and its margin.
+type Drawn { place: Pick, margin: Margin }
+
 // What the clients know from their replies and notices alone.
 type View {
   vans: Map<Pick, Position> = Map(),
-  areas: Set<(Pick, Pick)> = Set(),
+  areas: Map<(Pick, Pick), Drawn> = Map(),
   inside: Set<(Pick, Text, Text)> = Set(),
 }
 
@@ -34,6 +38,10 @@ fn View.hear(edit self, client: Pick, line: Str) {
   visit = (client, "{area}", "{van}")
   expect @inside.has(visit) == (verb == "LEAVE")
   if verb == "ENTER" { @inside.add(visit) } else { @inside.swap_remove(visit) }
+}
+
+fn State.redraw(edit self, client: ClientId, name: Name, area: Area) {
+  @redraw_area(client, name, area, has_memory: true)
 }
 
 fn View.take_step(edit self, edit state: State, step: Step) {
@@ -53,12 +61,19 @@ fn View.take_step(edit self, edit state: State, step: Step) {
     } else {
       expect state.forget_vehicle(edit tx, "v{van}") fails :unknown
     }
-    :add(client, area) => if @areas.add((client, area)) {
+    :add(client, area) => if not @areas.has((client, area)) {
+      @areas[(client, area)] = Drawn { place: area, margin: 2 * client }
       state.add_area(client, "a{area}", square(client, area))
     } else {
       expect state.add_area(client, "a{area}", square(client, area)) fails :exists
     }
-    :remove(client, area) => if @areas.swap_remove((client, area)) {
+    :redraw(client, area, place, margin) => if @areas.has((client, area)) {
+      @areas[(client, area)] = Drawn { place, margin: 2 * margin }
+      state.redraw(client, "a{area}", square(margin, place))
+    } else {
+      expect state.redraw(client, "a{area}", square(margin, place)) fails :unknown
+    }
+    :remove(client, area) => if @areas.swap_remove((client, area)) is not none {
       state.remove_area(client, "a{area}")
     } else {
       expect state.remove_area(client, "a{area}") fails :unknown
@@ -68,9 +83,9 @@ fn View.take_step(edit self, edit state: State, step: Step) {
 
 fn View.check(self, client: Pick, area: Pick, van: Pick) {
   is_inside = @inside.has((client, "a{area}", "v{van}"))
-  if @areas.has((client, area)) and @vans.get(van) is some(latest) {
-    if distance(latest.point, area) == 0 { expect is_inside }
-    if distance(latest.point, area) > 2 * client { expect not is_inside }
+  if @areas.get((client, area)) is some(drawn) and @vans.get(van) is some(latest) {
+    if distance(latest.point, drawn.place) == 0 { expect is_inside }
+    if distance(latest.point, drawn.place) > drawn.margin { expect not is_inside }
   } else {
     expect not is_inside
   }
@@ -99,8 +114,33 @@ fn heard_by_first_client(steps: [Step]) -> Text {
 }
 
 test "another subscriber's areas make no difference to what one hears" (steps: List<Step>) {
-  alone = steps.filter(step => step is not (:add(1, _) | :remove(1, _)))
+  alone = steps.filter(step => step is not (:add(1, _) | :redraw(1, _, _, _) | :remove(1, _)))
   expect heard_by_first_client(steps) == heard_by_first_client(alone)
+}
+
+test "a REDRAW tells of just the vans that it takes in, and those that are beyond its margin" {
+  (was, now) =
+    (Drawn { place: each(0..=1), margin: 2 }, Drawn { place: each(0..=1), margin: each(0, 2) })
+  var state = State {}
+  state.add_area(0, "a", square(1, was.place))
+
+  // Each place has a van that appeared there, and one that came from inside.
+  var expected = List<(Text, Text)>()
+  for x in -4..=14 {
+    state.report("parked{x}", 2, x)
+    state.report("moved{x}", 1, 5)
+    state.report("moved{x}", 2, x)
+    for (van, reach) in [("parked{x}", 0), ("moved{x}", was.margin)] {
+      was_inside = distance(Point { x, y: 5 }, was.place) <= reach
+      gap = distance(Point { x, y: 5 }, now.place)
+      if was_inside and gap > now.margin { expected.push((van, "LEAVE a {van} 2 {x},5 redrawn\n")) }
+      if not was_inside and gap == 0 { expected.push((van, "ENTER a {van} 2 {x},5 redrawn\n")) }
+    }
+  }
+
+  _ = state.take_output(0)
+  state.redraw(0, "a", Area { ..square(0, now.place), margin: now.margin })
+  expect state.take_output(0).text == expected.sorted().map(((_, line)) => line).join("")
 }
 
 // ## Limits
@@ -130,6 +170,62 @@ test "corners are limited for each subscriber and in all, and come free again" {
   state.add_area(0, "c", square(0, 0))
   state.disconnect(0, Clock.monotonic())
   state.add_area(1, "b", square(0, 0))
+}
+
+test "a REDRAW's corners count in place of the old ones, under both limits" {
+  var state = State { limits: each(Limits { corners: 12 }, Limits { quota: Quota { corners: 8 } }) }
+  for (client, name) in [(0, "a"), (0, "b"), (1, "a")] {
+    state.add_area(client, name, square(0, 0))
+  }
+
+  triangle = Area { polygon: shape("0,0 9,0 0,9"), margin: 0 }
+  pentagon = Area { polygon: shape("0,0 9,0 9,9 5,12 0,9"), margin: 0 }
+
+  state.redraw(0, "a", square(0, 1))
+  expect state.redraw(0, "a", pentagon) fails :full
+  expect state.redraw(0, "c", pentagon) fails :unknown
+  state.redraw(0, "b", triangle)
+  state.redraw(0, "a", pentagon)
+  expect state.redraw(0, "b", square(0, 0)) fails :full
+
+  state.remove_area(0, "a")
+  state.add_area(0, "c", pentagon)
+  expect state.subscribers.at(0).corners == 8
+}
+
+test "a REDRAW is refused as unknown before it is for memory, and the area stays as it was" {
+  var state = State {}
+  state.add_area(0, "a", square(0, 0))
+  expect state.redraw_area(1, "a", square(0, 1), has_memory: false) fails :unknown
+  expect state.redraw_area(0, "b", square(0, 1), has_memory: false) fails :unknown
+  expect state.redraw_area(0, "a", square(0, 1), has_memory: false) fails :full
+  expect not state.is_subscriber(1)
+  state.report("van", 1, 1)
+  expect state.take_output(0) == Output { text: "ENTER a van 1 1,5 appeared\n" }
+}
+
+test "a REDRAW cuts a subscriber off if it ends up with too many vehicles inside" {
+  var state = State { limits: Limits { quota: Quota { visits: 1 } } }
+  state.report("bus", 1, 9)
+  state.report("van", 1, 1)
+  state.add_area(0, "a", square(0, 0))
+  state.redraw(0, "a", square(0, 1))
+  expect not state.take_output(0).is_last
+  state.redraw(0, "a", Area { polygon: shape("0,0 9,0 9,9 0,9"), margin: 0 })
+  expect state.take_output(0)
+    == Output { text: "ENTER a van 1 1,5 redrawn\nBYE full\n", is_last: true }
+}
+
+test "a subscriber that's behind is cut off by a REDRAW only if it has notices" {
+  var state = State { limits: Limits { quota: Quota { backlog: 1 } } }
+  state.add_area(0, "a", square(0, 0))
+  state.report("van", 1, 1)
+  state.redraw(0, "a", square(1, 0))
+  expect not state.subscribers.at(0).is_cut_off()
+  state.redraw(0, "a", square(0, 1))
+  expect state.redraw(0, "a", square(0, 0)) fails :unknown
+  expect state.take_output(0)
+    == Output { text: "ENTER a van 1 1,5 appeared\nBYE slow\n", is_last: true }
 }
 
 test "a client whose first area is refused doesn't become a subscriber" {
@@ -326,6 +422,7 @@ test "a replaced holder's commands and departure leave the subscription alone" {
   state.resume(edit tx, 1, desk, 0)
 
   state.add_area(0, "b", square(0, 0))
+  expect state.redraw(0, "a", square(0, 1)) fails :unknown
   expect state.remove_area(0, "a") fails :unknown
   expect state.acknowledge(0, 1) fails :unknown
   expect state.close(0) fails :unknown

@@ -118,7 +118,7 @@ pub fn Subscriber.add_area(
   @corners += area.corners()
   inside = vehicles_in(area, vehicles)
   @watches.put(name, Watch { area: Frozen.of(area) })
-  @announce(notice_for_each(inside, :enter, name, :added, vehicles))
+  @announce(notice_for_each(inside, _ => :enter, name, :added, vehicles))
 }
 
 fn vehicles_in(area: Area, vehicles: Table<Name, Position>) -> List<Name> {
@@ -128,13 +128,13 @@ fn vehicles_in(area: Area, vehicles: Table<Name, Position>) -> List<Name> {
       == (vehicles.get(vehicle) is some(latest) and area.has(place_of(latest.point)))
   }
 
-  keys_where(vehicles, latest => area.polygon.contains(latest.point))
+  keys_where(vehicles, (_, latest) => area.polygon.contains(latest.point))
 }
 
 // Returns a notice for each of the named vehicles, at its latest position and in order of name.
 fn notice_for_each(
   take names: List<Name>,
-  direction: Direction,
+  direction_of: fn(Name) -> Direction,
   area: Name,
   cause: Cause,
   vehicles: Table<Name, Position>,
@@ -142,7 +142,7 @@ fn notice_for_each(
   proved require is_distinct(names)
   claim result.size == names.size
   claim every index, notice in result {
-    notice.direction == direction
+    notice.direction == direction_of(notice.vehicle)
       and notice.area == area
       and names.has(notice.vehicle)
       and not follows_odd(result, index)
@@ -155,10 +155,54 @@ fn notice_for_each(
   }
 
   names.sort()
-  notices =
-    names.map(vehicle => Notice { direction, area, vehicle, at: vehicles.at(vehicle), cause })
+  notices = names.map(vehicle => {
+    Notice { direction: direction_of(vehicle), area, vehicle, at: vehicles.at(vehicle), cause }
+  })
+
   proof history.one_notice_each(notices)
   notices
+}
+
+// Returns how many more corners it would have if this area had that shape, or none if it has no
+// such area.
+pub fn Subscriber.corners_added(self, name: Name, area: Area) -> Int? {
+  area.corners() - (try @watches.get(name)).area.corners()
+}
+
+// Gives an area a new shape and margin, with a notice for each vehicle that changes sides.
+pub fn Subscriber.redraw_area(
+  edit self,
+  name: Name,
+  take area: Area,
+  vehicles: Table<Name, Position>,
+) {
+  added = @corners_added(name, area) else fail Refusal.unknown
+  if @corners + added > @quota.corners { fail Refusal.full }
+  notices = @watches.at(name).news_of_redraw(name, area, vehicles)
+  @corners += added
+  @watches.at_to_edit(name).area = Frozen.of(area)
+  @announce(notices)
+}
+
+fn Watch.news_of_redraw(
+  self,
+  name: Name,
+  area: Area,
+  vehicles: Table<Name, Position>,
+) -> List<Notice> {
+  notice_for_each(
+    keys_where(vehicles, (vehicle, latest) => @is_moved_by(area, vehicle, latest.point)),
+    vehicle => if @inside.has(vehicle) { :leave } else { :enter },
+    name,
+    :redrawn,
+    vehicles,
+  )
+}
+
+// Whether a new shape puts a vehicle at this point on the other side.
+fn Watch.is_moved_by(self, area: Area, vehicle: Name, point: Point) -> Bool {
+  was_inside = @inside.has(vehicle)
+  area.holds(point, was_inside) != was_inside
 }
 
 // Removes an area, with a notice for each vehicle that's still in it. So notices alternate even if
@@ -174,7 +218,7 @@ pub fn Subscriber.remove_area(edit self, name: Name, vehicles: Table<Name, Posit
   }
 
   watch = @watches.get(name) else fail Refusal.unknown
-  farewells = notice_for_each(watch.vehicles(), :leave, name, :removed, vehicles)
+  farewells = notice_for_each(watch.vehicles(), _ => :leave, name, :removed, vehicles)
   @corners -= watch.area.corners()
   @announce(farewells)
   @watches.remove(name)
@@ -184,7 +228,7 @@ fn Watch.vehicles(self) -> List<Name> {
   claim is_distinct(result)
   claim every vehicle: Name { result.has(vehicle) == @inside.has(vehicle) }
 
-  keys_where(@inside, _ => true)
+  keys_where(@inside, (_, _) => true)
 }
 
 // Nothing else changes who is inside an area, so that always agrees with what the subscriber hears.

@@ -10,12 +10,12 @@ pub spec fn is_distinct<T: Exact>(items: [T]) -> Bool {
 // Returns the keys of the rows that match, in no particular order.
 pub fn keys_where<K: Key + Copy + Owned, V: Copy + Owned>(
   rows: Table<K, V>,
-  matches: fn(V) -> Bool,
+  matches: fn(K, V) -> Bool,
 ) -> List<K> {
   claim is_distinct(result)
-  claim every key in result { rows.get(key) is some(row) and matches(row) }
+  claim every key in result { rows.get(key) is some(row) and matches(key, row) }
   claim every key: K {
-    if rows.get(key) is some(row) and matches(row) { result.has(key) }
+    if rows.get(key) is some(row) and matches(key, row) { result.has(key) }
   }
 
   var keys = List<K>()
@@ -23,7 +23,7 @@ pub fn keys_where<K: Key + Copy + Owned, V: Copy + Owned>(
     invariant is_distinct(keys)
 
     prove not keys.has(key)
-    if matches(row) { keys.push(key) }
+    if matches(key, row) { keys.push(key) }
   })
 
   keys
