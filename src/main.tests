@@ -93,6 +93,8 @@ test "a refused command leaves no trace" with scenarios {
     ("POS van 0 5,5", "stale"),
     ("AREA yard 0,0 10,10 10,0 0,10", "shape"),
     ("AREA depot -9,0 -1,0 -1,9 -9,9", "exists"),
+    ("REDRAW depot -9,0 -1,9 -1,0 -9,9", "shape"),
+    ("REDRAW yard -9,0 -1,0 -1,9 -9,9", "unknown"),
     ("REMOVE van", "unknown"),
     ("FORGET depot", "unknown"),
   )
@@ -260,6 +262,99 @@ test "the notices from a FORGET go by area name, and those from a REMOVE by vehi
   })
 }
 
+// ## Redrawing
+
+test "a REDRAW tells only of the vans that change sides, and a refused one changes nothing"
+    with scenarios {
+  with_server(() => {
+    expect send("feed", "POS a 1 2,5\nPOS b 2 8,5\nPOS c 3 15,5\nPOS d 4 40,5\n")
+      == "OK\n".repeat(4)
+    expect send("a", depot)
+      == lines(["ENTER depot a 1 2,5 added", "ENTER depot b 2 8,5 added", "OK"])
+    shifted = "REDRAW depot 5,0 20,0 20,10 5,10\n"
+    expect send("a", shifted)
+      == lines(["LEAVE depot a 1 2,5 redrawn", "ENTER depot c 3 15,5 redrawn", "OK"])
+    expect send("a", shifted) == "OK\n"
+
+    expect send("feed", "POS d 44 0,5\n") == "OK\n"
+    expect receive("a") == lines(["ENTER depot d 24 20,5 crossed", "LEAVE depot d 39 5,5 crossed"])
+
+    expect send("a", "REDRAW\n") == "ERR syntax\n"
+    expect send("a", "REDRAW depot MARGIN -1 0,0 9,0 0,9\n") == "ERR range\n"
+    expect send("a", "REDRAW depot 0,0 10,10 10,0 0,10\n") == "ERR shape\n"
+    expect send("a", "REDRAW yard 0,0 1,1 2,2\n") == "ERR shape\n"
+    expect send("a", "REDRAW yard 0,0 9,0 0,9\n") == "ERR unknown\n"
+    expect send("b", "REDRAW depot 0,0 9,0 0,9\n{open_desk}") == "ERR unknown\nOK\n"
+    expect send("feed", "POS c 13 25,5\n") == "OK\n"
+    expect receive("a") == "LEAVE depot c 8 20,5 crossed\n"
+
+    expect send("a", "REDRAW depot 0,0 20,0 20,10 0,10 HOLE 6,3 10,3 10,7 6,7\n") == lines([
+      "ENTER depot a 1 2,5 redrawn",
+      "LEAVE depot b 2 8,5 redrawn",
+      "ENTER depot d 44 0,5 redrawn",
+      "OK",
+    ])
+    expect send("a", "REMOVE depot\n")
+      == lines(["LEAVE depot a 1 2,5 removed", "LEAVE depot d 44 0,5 removed", "OK"])
+  })
+}
+
+test "a REDRAW sets the margin, which is 0 unless it's given" with scenarios {
+  with_server(() => {
+    expect send("a", depot) == "OK\n"
+    expect send("feed", "POS van 0 5,5\n") == "OK\n"
+    expect receive("a") == "ENTER depot van 0 5,5 appeared\n"
+    expect send("a", "REDRAW depot MARGIN 3 0,0 10,0 10,10 0,10\n") == "OK\n"
+    expect send("feed", "POS van 7 12,5\nPOS van 14 5,5\n") == "OK\nOK\n"
+    expect send("a", "REDRAW depot 0,0 10,0 10,10 0,10\n") == "OK\n"
+    expect send("feed", "POS van 21 12,5\n") == "OK\n"
+    expect receive("a") == "LEAVE depot van 19 10,5 crossed\n"
+  })
+}
+
+test "a van that's left out by a REDRAW stays inside until it's beyond the margin" with scenarios {
+  with_server(() => {
+    _ = send("a", "{depot}POS van 0 8,5\nPOS bus 0 7,5\nPOS cab 0 -1,5\n")
+    expect send("a", "REDRAW depot MARGIN 3 0,0 5,0 5,10 0,10\n") == "OK\n"
+    expect send("a", "REDRAW depot MARGIN 2 0,0 5,0 5,10 0,10\n")
+      == "LEAVE depot van 0 8,5 redrawn\nOK\n"
+    expect send("a", "POS bus 10 17,5\nPOS cab 10 -9,5\n")
+      == "LEAVE depot bus 0 7,5 crossed\nOK\nOK\n"
+  })
+}
+
+test "a REDRAW's notices are numbered and kept, and its shape outlives the connection"
+    with scenarios {
+  with_server(() => {
+    expect send("feed", "POS van 0 15,5\n") == "OK\n"
+    first = "ENTER depot van 0 15,5 redrawn 1"
+    expect send("a", "{open_desk}{depot}REDRAW depot 0,0 20,0 20,10 0,10\n")
+      == lines(["OK", "OK", first, "OK"])
+    close("a")
+    expect send("feed", "POS van 10 25,5\n") == "OK\n"
+    expect send("b", "RESUME desk k1 0\n")
+      == lines([first, "LEAVE depot van 5 20,5 crossed 2", "OK"])
+  })
+}
+
+test "a van that drives through during a REDRAW is reported, and a parked one isn't"
+    with scenarios {
+  with_server(() => {
+    _ = send("office", "{depot}POS parked 0 5,5\nPOS van 0 5,-5\nPOS bus 0 30,5\n")
+    commands = ["REDRAW depot 0,0 20,0 20,10 0,10\n", "POS van 20 5,15\n", "POS bus 15 15,5\n"]
+    replies = simulate(only: [], () => tasks.map_index(3, i => {
+      send(if i == 0 { "office" } else { "feed{i}" }, commands[i])
+    }))
+
+    expect replies[1..] == ["OK\n", "OK\n"]
+    heard = replies[0] + receive("office")
+    expect heard.lines().filter(line => not line.contains(" bus ") and line != "OK")
+      == ["ENTER depot van 5 5,0 crossed", "LEAVE depot van 15 5,10 crossed"]
+    [arrival] = heard.lines().filter(line => line.contains(" bus ")) else panic("not one notice")
+    expect arrival is "ENTER depot bus 15 15,5 redrawn" | "ENTER depot bus 10 20,5 crossed"
+  })
+}
+
 // ## Slow subscribers
 
 // A saw with 500 teeth, so a van that drives along it causes 1,000 notices.
@@ -341,6 +436,20 @@ test "when memory is short, only a known van's accepted position cuts anyone off
     replies = simulate(only: [], () => tasks.map_index(2, i => send("c{i}", "POS v{i} 2 -4,5\n")))
     expect replies == ["OK\n", "OK\n"]
     expect receive("office") == "BYE full\n"
+  })
+}
+
+test "when memory is short, a REDRAW is refused last of all, and changes nothing" with scenarios {
+  with_server(() => {
+    _ = send("office", "{depot}POS van 0 5,5\n")
+    runtime.simulate_memory_shortage(true)
+    expect send(
+      "office",
+      "REDRAW depot 0,0 1,1 2,2\nREDRAW yard 0,0 1,0 0,1\nREDRAW depot 0,0 1,0 0,1\n",
+    ) == lines(["ERR shape", "ERR unknown", "ERR full"])
+
+    runtime.simulate_memory_shortage(false)
+    expect send("office", "POS van 10 15,5\n") == "LEAVE depot van 5 10,5 crossed\nOK\n"
   })
 }
 

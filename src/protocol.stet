@@ -22,6 +22,7 @@ pub type Command =
   | position(vehicle: Name, position: Position)
   | forget(vehicle: Name)
   | add_area(name: Name, drawing: Drawing)
+  | redraw_area(name: Name, drawing: Drawing)
   | remove_area(name: Name)
   | open(credentials: Credentials)
   | acknowledge(number: NoticeNumber)
@@ -80,6 +81,10 @@ pub fn parse(line: [u8]) -> Command? {
     "AREA" => {
       name = arguments.first() else fail Refusal.syntax
       :add_area(parse_name(name), parse_drawing(arguments[1..]))
+    }
+    "REDRAW" => {
+      name = arguments.first() else fail Refusal.syntax
+      :redraw_area(parse_name(name), parse_drawing(arguments[1..]))
     }
     "FORGET" => :forget(parse_only_name(arguments))
     "REMOVE" => :remove_area(parse_only_name(arguments))

@@ -36,7 +36,7 @@ expect parse("HELO example") is none
 expect parse([0xff]) is none
 
 test "whatever follows a command's word, the line is accepted or refused" (rest: List<u8>) {
-  verb = each("POS", "AREA", "FORGET", "REMOVE", "PING", "OPEN", "ACK", "RESUME", "CLOSE")
+  verb = each("POS", "AREA", "REDRAW", "FORGET", "REMOVE", "PING", "OPEN", "ACK", "RESUME", "CLOSE")
   is_command = (parse(concat([verb, " ", rest])) is not none) catch _ { true }
   expect is_command
 }
@@ -61,6 +61,16 @@ test "a malformed or oversized area is refused" {
   expect parse("AREA a MARGIN 100000001 0,0") fails :range
   expect parse("AREA a MARGIN 100000000{" 0,0".repeat(2000)}") is not none
   expect parse("AREA a{" 0,0".repeat(2000)} HOLE 1,1") fails :range
+}
+
+test "a REDRAW has an AREA's form and limits" {
+  drawing = Drawing { outline: ring("0,0 9,0 0,9"), holes: [ring("1,1 2,2")], margin: 0 }
+  expect parse("REDRAW a 0,0 9,0 0,9 HOLE 1,1 2,2") == :redraw_area("a", drawing)
+  expect parse("REDRAW a MARGIN 3 0,0 9,0 0,9 HOLE 1,1 2,2")
+    == :redraw_area("a", Drawing { ..drawing, margin: 3 })
+  expect parse(each("REDRAW", "REDRAW 0,0 9,0 0,9", "REDRAW a MARGIN")) fails :syntax
+  expect parse("REDRAW a MARGIN 100000001 0,0") fails :range
+  expect parse("REDRAW a{" 0,0".repeat(2000)} HOLE 1,1") fails :range
 }
 
 expect parse("FORGET van") == :forget("van")

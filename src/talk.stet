@@ -103,6 +103,7 @@ fn run(client: ClientId, command: Command) {
       :position(vehicle, position) => State.move_vehicle(_, _, vehicle, position) returned _
       :forget(vehicle) => State.forget_vehicle(_, _, vehicle) returned _
       :add_area(name, _) => State.add_area(_, client, name, _) returned _
+      :redraw_area(name, _) => State.redraw_area(_, client, name, _, _) returned _
       :remove_area(name) => State.remove_area(_, client, name) returned _
       :open(credentials) => State.open(_, client, credentials, _) returned _
       :acknowledge(number) => State.acknowledge(_, client, number) returned _
@@ -159,11 +160,15 @@ fn run(client: ClientId, command: Command) {
     }
     :forget(vehicle) =>
       shared_state.change(Shared, (state, tx) => state.forget_vehicle(edit tx, vehicle))
-    :add_area(name, Drawing { outline, holes, margin }) => {
-      polygon = Polygon(outline, holes) catch _ { fail Refusal.shape }
-      area = Area { polygon, margin }
+    :add_area(name, drawing) => {
+      area = area_of(drawing)
       if not has_room_for_area(area) { fail Refusal.full }
       shared_state.change(Shared, (state, _) => state.add_area(client, name, area))
+    }
+    :redraw_area(name, drawing) => {
+      area = area_of(drawing)
+      has_memory = has_room_for_area(area)
+      shared_state.change(Shared, (state, _) => state.redraw_area(client, name, area, has_memory))
     }
     :remove_area(name) => shared_state.change(Shared, (state, _) => state.remove_area(client, name))
     :open(credentials) => {
@@ -181,6 +186,11 @@ fn run(client: ClientId, command: Command) {
     :close => shared_state.change(Shared, (state, _) => state.close(client))
     :ping => {}
   }
+}
+
+fn area_of(drawing: Drawing) -> Area {
+  polygon = Polygon(drawing.outline, drawing.holes) catch _ { fail Refusal.shape }
+  Area { polygon, margin: drawing.margin }
 }
 
 // This takes many small changes, so that it works when memory is short.
