@@ -3,7 +3,7 @@
 //
 // These sizes are in bytes, and were found by trial. The scripts try them on the built server.
 import ./state { State }
-import ./subscriber { Subscriber }
+import ./subscriber { Effect, Subscriber }
 
 const growth_per_row = 48          // to double a table or a queue, which all may do at one position
 const growth_per_vehicle = 96      // to double the table of vehicles
@@ -27,6 +27,7 @@ pub type Needs {
   lasting: Int,  // bytes to grow every table, or to end every visit and send its notice
   growth: Int,   // bytes just to grow every table
   work_per_notice: Int = work_per_area,
+  pub readonly vehicles: Size,
   pub readonly areas: Int = 0,
   corners: Int = 0,
   most_forgotten: Int = 0,  // the most visits that one FORGET may end
@@ -36,12 +37,12 @@ pub type Needs {
 pub fn Needs.new(state: State, limit: Int?) -> Needs {
   vehicles = state.vehicles.size()
   growth = vehicles * growth_per_vehicle
-  var needs = Needs { safe_notices: safe_notices(limit), lasting: growth, growth }
-  state.subscribers.each((_, subscriber) => needs.add_subscriber(subscriber, vehicles))
+  var needs = Needs { safe_notices: safe_notices(limit), lasting: growth, growth, vehicles }
+  state.subscribers.each((_, subscriber) => needs.add_subscriber(subscriber))
   needs
 }
 
-fn Needs.add_subscriber(edit self, subscriber: Subscriber, vehicles: Size) {
+fn Needs.add_subscriber(edit self, subscriber: Subscriber) {
   visits = subscriber.visits
   queue = subscriber.outbox.rows() * growth_per_row
   tables = visits * growth_per_row
@@ -54,7 +55,7 @@ fn Needs.add_subscriber(edit self, subscriber: Subscriber, vehicles: Size) {
   @areas += subscriber.area_count()
   @corners += subscriber.corners
   @most_forgotten += min(visits, subscriber.area_count())
-  @most_removed = max(@most_removed, min(visits, vehicles))
+  @most_removed = max(@most_removed, min(visits, @vehicles))
 }
 
 // The most notices that a POS could cause. A path enters and leaves at most once for each edge.
@@ -86,6 +87,22 @@ pub fn Needs.to_add_area(self, corners: Size, vehicles: Int) -> Int {
   }
 
   vehicles * room_per_visit + after.to_keep_free() + @to_spare()
+}
+
+// Returns the room that it takes to accept a REDRAW. The work for the vehicles that were inside
+// fits in what's kept free for a REMOVE.
+pub fn Needs.to_redraw_area(self, effect: Effect) -> Int {
+  after = Needs {
+    ..self,
+    corners: @corners + effect.corners_added,
+    most_forgotten: min(@most_forgotten + effect.arrivals, @areas),
+    most_removed: max(@most_removed, min(effect.visits, @vehicles)),
+  }
+
+  effect.arrivals * room_per_visit
+    + effect.departures * line_per_notice
+    + after.to_keep_free()
+    + @to_spare()
 }
 
 // Returns the room that it takes to accept a named subscription.

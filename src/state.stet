@@ -6,7 +6,7 @@ import ./area { Area }
 import ./grid { Bounds, Point, Segment }
 import ./position { Event, Position, Trip }
 import ./protocol { Credentials, Name, Refusal }
-import ./subscriber { Output, Quota, Subscriber, keeps_up }
+import ./subscriber { Effect, Output, Quota, Subscriber, keeps_up }
 import ./tables { keys_where, remove_all }
 
 const notices_added = tasks.Notify.new()
@@ -510,6 +510,11 @@ pub fn State.areas_around(self, point: Point) -> Int {
 
 pub fn State.vehicles_within(self, bounds: Bounds) -> Int {
   @vehicles.count((_, latest) => bounds.has(latest.point))
+}
+
+// Returns none if the client has no such area.
+pub fn State.effect_of_redraw(self, client: ClientId, name: Name, area: Area) -> Effect? {
+  (try @subscribers.get(client)).effect_of_redraw(name, area, @vehicles)
 }
 
 pub fn State.is_anyone_away(self) -> Bool {

@@ -139,8 +139,17 @@ test "a REDRAW tells of just the vans that it takes in, and those that are beyon
   }
 
   _ = state.take_output(0)
-  state.redraw(0, "a", Area { ..square(0, now.place), margin: now.margin })
-  expect state.take_output(0).text == expected.sorted().map(((_, line)) => line).join("")
+  area = Area { ..square(0, now.place), margin: now.margin }
+  effect = state.effect_of_redraw(0, "a", area)
+  state.redraw(0, "a", area)
+  heard = state.take_output(0).text
+  expect heard == expected.sorted().map(((_, line)) => line).join("")
+  expect effect == Effect {
+    corners_added: 0,
+    arrivals: heard.count("ENTER"),
+    departures: heard.count("LEAVE"),
+    visits: state.subscribers.at(0).visits,
+  }
 }
 
 // ## Limits

@@ -199,6 +199,28 @@ fn Watch.news_of_redraw(
   )
 }
 
+// What a REDRAW would do to a subscriber. `visits` is how many it would then have in all.
+pub data Effect { corners_added: Int, arrivals: Int, departures: Int, visits: Int }
+
+// Works that out without the memory that it takes to make the notices.
+pub fn Subscriber.effect_of_redraw(
+  self,
+  name: Name,
+  area: Area,
+  vehicles: Table<Name, Position>,
+) -> Effect? {
+  corners_added = try @corners_added(name, area)
+  watch = @watches.at(name)
+  var arrivals = 0, departures = 0
+  vehicles.each((vehicle, latest) => {
+    if watch.is_moved_by(area, vehicle, latest.point) {
+      if watch.inside.has(vehicle) { departures += 1 } else { arrivals += 1 }
+    }
+  })
+
+  Effect { corners_added, arrivals, departures, visits: @visits + arrivals - departures }
+}
+
 // Whether a new shape puts a vehicle at this point on the other side.
 fn Watch.is_moved_by(self, area: Area, vehicle: Name, point: Point) -> Bool {
   was_inside = @inside.has(vehicle)

@@ -167,7 +167,7 @@ fn run(client: ClientId, command: Command) {
     }
     :redraw_area(name, drawing) => {
       area = area_of(drawing)
-      has_memory = has_room_for_area(area)
+      has_memory = has_room_to_redraw(client, name, area)
       shared_state.change(Shared, (state, _) => state.redraw_area(client, name, area, has_memory))
     }
     :remove_area(name) => shared_state.change(Shared, (state, _) => state.remove_area(client, name))
@@ -215,6 +215,15 @@ fn has_room_for_vehicle(point: Point) -> Bool {
 fn has_room_for_area(area: Area) -> Bool {
   vehicles = shared_state.read(Shared, state => state.vehicles_within(area.polygon.bounds))
   config.has_memory_for_growth(memory_needs().to_add_area(area.corners(), vehicles))
+}
+
+fn has_room_to_redraw(client: ClientId, name: Name, area: Area) -> Bool {
+  needs = memory_needs()
+
+  // It takes a while to count those that change sides, and there's usually room for all to enter.
+  if config.has_memory_for_growth(needs.to_add_area(area.corners(), needs.vehicles)) { return true }
+  effect = shared_state.read(Shared, state => state.effect_of_redraw(client, name, area))
+  effect is some(it) and config.has_memory_for_growth(needs.to_redraw_area(it))
 }
 
 // A POS with too many notices runs out of memory, and its sender is reset. No subscription that's
