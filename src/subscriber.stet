@@ -179,9 +179,18 @@ pub fn Subscriber.redraw_area(
   added = @corners_added(name, area) else fail Refusal.unknown
   if @corners + added > @quota.corners { fail Refusal.full }
   notices = @watches.at(name).news_of_redraw(name, area, vehicles)
+  visits_before = @visits
   @corners += added
   @watches.at_to_edit(name).area = Frozen.of(area)
   @announce(notices)
+  if not @is_cut_off() and @visits < visits_before { shrink(edit @watches.at_to_edit(name).inside) }
+}
+
+// A table keeps the room for the rows that it has lost, and `memory_held` doesn't count that.
+fn shrink(edit inside: Table<Name, ()>) {
+  var fitted = Table<Name, ()>()
+  inside.each((vehicle, _) => fitted.put(vehicle, ()))
+  inside = fitted
 }
 
 fn Watch.news_of_redraw(

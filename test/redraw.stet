@@ -96,10 +96,22 @@ fn adjust_when_crowded(port: net.Port) {
   panic("memory never filled up")
 }
 
+// An area that held the whole fleet keeps no room for it. If it did, memory would fill with what
+// no subscriber is seen to hold, and the wrong one could be cut off.
+fn shrink_many_areas(port: net.Port) {
+  var feed = Client(port), office = Client(port)
+  park(edit feed, 3000)
+  for i in 0..100 {
+    check(office.ask(["AREA z{i} {strip(0, 2999)}"]), "ENTER", 3000)
+    check(office.ask(["REDRAW z{i} {strip(0, 1)}"]), "LEAVE", 2998)
+  }
+}
+
 fn main() {
   with_memory("512M", most_corners)
   with_memory("512M", most_vehicles)
   with_memory("64M", adjust_when_crowded)
+  with_memory("16M", shrink_many_areas)
   for is_named in [false, true] {
     with_memory("16M", port => swing_until_full(port, vans: 10_000, step: 200, is_named))
     with_memory("16M", port => swing_until_full(port, vans: 10_000, step: 2000, is_named))
