@@ -24,6 +24,7 @@ claim never uses Outbox.add except [Subscriber.announce]
 // **A connection acts only for itself.** It changes the areas and takes the notices of no client
 // but the one that it was given when it began.
 claim before State.add_area(_, client) inside talk.handle_connection { is_own_id(client) }
+claim before State.redraw_area(_, client) inside talk.handle_connection { is_own_id(client) }
 claim before State.remove_area(_, client) inside talk.handle_connection { is_own_id(client) }
 claim before State.take_output(_, client) inside talk.handle_connection { is_own_id(client) }
 claim before State.open(_, client) inside talk.handle_connection { is_own_id(client) }

@@ -4,9 +4,10 @@ import shared_state { SharedState, Table, Tx, Visitor }
 import tasks
 import ./area { Area }
 import ./grid { Bounds, Point, Segment }
+import ./place { place_of }
 import ./position { Event, Position, Trip }
 import ./protocol { Credentials, Name, Refusal }
-import ./subscriber { Effect, Output, Quota, Subscriber, keeps_up }
+import ./subscriber { Effect, Output, Quota, Subscriber, is_redrawn, keeps_up }
 import ./tables { keys_where, remove_all }
 
 const notices_added = tasks.Notify.new()
@@ -291,6 +292,31 @@ pub fn State.redraw_area(
   take area: Area,
   has_memory: Bool,
 ) {
+  claim @differs_only_in(old self, client)
+  claim (fails :unknown) == not ((old @subscribers).get(client) is some(it) and it.has_area(name))
+  claim if succeeds {
+    @subscribers.get(client) is some(owner)
+      and (owner.is_cut_off() or identical(owner.area(name), area))
+  }
+
+  claim @keeps_other_areas(old self, client, name)
+  claim @keeps_history(old self, client)
+
+  // **No false arrival or departure.** Each notice is true of the new shape and its margin.
+  claim if (old @subscribers).get(client) is some(was) and @subscribers.get(client) is some(now) {
+    every notice in now.told_since(was) { is_redrawn(notice, name, area, @vehicles) }
+  }
+
+  // **A van that's in both shapes gets no notice.**
+  claim if (old @subscribers).get(client) is some(was)
+      and was.area(name) is some(old_area)
+      and @subscribers.get(client) is some(now) {
+    every notice in now.told_since(was) {
+      @vehicles.get(notice.vehicle) is some(latest)
+        and not (old_area.has(place_of(latest.point)) and area.has(place_of(latest.point)))
+    }
+  }
+
   var subscriber = copy @subscribers.get(client) else fail Refusal.unknown
   added = subscriber.corners_added(name, area) else fail Refusal.unknown
   if @corners() + added > @limits.corners or not has_memory { fail Refusal.full }

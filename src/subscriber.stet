@@ -144,6 +144,8 @@ fn notice_for_each(
   claim every index, notice in result {
     notice.direction == direction_of(notice.vehicle)
       and notice.area == area
+      and notice.cause == cause
+      and vehicles.get(notice.vehicle) == notice.at
       and names.has(notice.vehicle)
       and not follows_odd(result, index)
   }
@@ -176,6 +178,31 @@ pub fn Subscriber.redraw_area(
   take area: Area,
   vehicles: Table<Name, Position>,
 ) {
+  claim if not (old self).has_area(name) { fails :unknown }
+  claim if (old self).area(name) is some(was) {
+    if old @corners - was.corners() + area.corners() > @quota.corners {
+      fails :full
+    } else {
+      succeeds
+    }
+  }
+
+  claim if succeeds { @is_cut_off() or identical(@area(name), area) }
+  claim @keeps_other_areas(old self, name)
+  claim if (old self).knows_all(vehicles) { @knows_all(vehicles) }
+  claim if succeeds and @is_cut_off() {
+    (old self).is_overwhelmed_by((old @watches).at(name).news_of_redraw(name, area, vehicles))
+  }
+
+  claim every notice in @told_since(old self) { is_redrawn(notice, name, area, vehicles) }
+
+  // A vehicle that was in the old shape doesn't enter again.
+  claim if (old self).knows_all(vehicles) and (old self).area(name) is some(was) {
+    every notice in @told_since(old self) {
+      notice.direction is :leave or not was.has(place_of(notice.at.point))
+    }
+  }
+
   added = @corners_added(name, area) else fail Refusal.unknown
   if @corners + added > @quota.corners { fail Refusal.full }
   notices = @watches.at(name).news_of_redraw(name, area, vehicles)
@@ -188,8 +215,10 @@ pub fn Subscriber.redraw_area(
 
 // A table keeps the room for the rows that it has lost, and `memory_held` doesn't count that.
 fn shrink(edit inside: Table<Name, ()>) {
+  claim every vehicle: Name { inside.has(vehicle) == (old inside).has(vehicle) }
+
   var fitted = Table<Name, ()>()
-  inside.each((vehicle, _) => fitted.put(vehicle, ()))
+  for vehicle in keys_where(inside, (_, _) => true) { fitted.put(vehicle, ()) }
   inside = fitted
 }
 
@@ -199,6 +228,21 @@ fn Watch.news_of_redraw(
   area: Area,
   vehicles: Table<Name, Position>,
 ) -> List<Notice> {
+  claim every index, notice in result {
+    is_redrawn(notice, name, area, vehicles)
+      and (notice.direction is :leave) == @inside.has(notice.vehicle)
+      and not follows_odd(result, index)
+  }
+
+  claim every other: Name {
+    every vehicle: Name {
+      changes_side(result, other, vehicle)
+        == (other == name
+          and vehicles.get(vehicle) is some(latest)
+          and @is_moved_by(area, vehicle, latest.point))
+    }
+  }
+
   notice_for_each(
     keys_where(vehicles, (vehicle, latest) => @is_moved_by(area, vehicle, latest.point)),
     vehicle => if @inside.has(vehicle) { :leave } else { :enter },

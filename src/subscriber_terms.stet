@@ -75,6 +75,27 @@ pub spec fn Subscriber.keeps_other_areas(self, earlier: Subscriber, name: Name) 
   }
 }
 
+pub spec fn Subscriber.told_since(self, earlier: Subscriber) -> [Notice] {
+  @outbox.history[min(earlier.outbox.history.size, @outbox.history.size)..]
+}
+
+// Whether the notice is true of an area's new shape. An ENTER is for a vehicle that's in it, and a
+// LEAVE for one that's beyond its margin.
+pub spec fn is_redrawn(
+  notice: Notice,
+  name: Name,
+  area: Area,
+  vehicles: Table<Name, Position>,
+) -> Bool {
+  notice.area == name
+    and notice.cause is :redrawn
+    and vehicles.get(notice.vehicle) == notice.at
+    and match notice.direction {
+      :enter => area.has(place_of(notice.at.point))
+      :leave => not area.has_within_margin(place_of(notice.at.point))
+    }
+}
+
 // Whether there are grounds to cut it off, if this many more vehicles enter its areas.
 spec fn Subscriber.is_over_quota(self, arrivals: Int) -> Bool {
   @is_cut_off() or @outbox.behind() > @quota.backlog or @visits + arrivals > @quota.visits

@@ -133,10 +133,12 @@ fn run(client: ClientId, command: Command) {
       or (State.has_vehicle returned true and config.has_memory_for_growth returned false)
   }
 
-  claim before State.add_area(_, _, _, added) {
-    command is :add_area(_, drawing)
-      and added.margin == drawing.margin
-      and added.polygon.edges == drawn_edges(drawing.outline, drawing.holes)
+  claim before State.add_area(_, _, _, area) {
+    command is :add_area(_, drawing) and is_as_drawn(area, drawing)
+  }
+
+  claim before State.redraw_area(_, _, _, area, _) {
+    command is :redraw_area(_, drawing) and is_as_drawn(area, drawing)
   }
 
   match command {
@@ -188,7 +190,14 @@ fn run(client: ClientId, command: Command) {
   }
 }
 
+spec fn is_as_drawn(area: Area, drawing: Drawing) -> Bool {
+  area.margin == drawing.margin
+    and area.polygon.edges == drawn_edges(drawing.outline, drawing.holes)
+}
+
 fn area_of(drawing: Drawing) -> Area {
+  claim if succeeds { is_as_drawn(result, drawing) }
+
   polygon = Polygon(drawing.outline, drawing.holes) catch _ { fail Refusal.shape }
   Area { polygon, margin: drawing.margin }
 }
