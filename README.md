@@ -32,6 +32,7 @@ Each command is a line of words, and its reply is `OK` or `ERR reason`. You may 
 |-|-|
 | `POS vehicle time x,y` | Reports a position. The time is a whole number from the vehicle's own clock, in any unit |
 | `AREA name [MARGIN m] x,y x,y x,y … [HOLE x,y x,y x,y …]…` | Watches a polygon until this connection, or its named subscription, ends |
+| `REDRAW name [MARGIN m] x,y x,y x,y … [HOLE x,y x,y x,y …]…` | Gives one of your areas a new shape and margin, in one step |
 | `REMOVE name` | Stops watching it |
 | `FORGET vehicle` | Drops a vehicle that's retired, or whose clock has to be set back |
 | `OPEN name key` | Starts a named subscription, held by this connection |
@@ -42,6 +43,8 @@ Each command is a line of words, and its reply is `OK` or `ERR reason`. You may 
 
 A vehicle enters an area when it touches it, boundary included. It leaves when no part of the area is within the margin of it along both axes. The margin is 0 by default.
 
+At a `REDRAW`, a vehicle that was outside enters if it's in the new shape, and one that was inside leaves if it's beyond the new margin, which is 0 unless you give it again. No other gets a notice. Each vehicle's next path is compared, whole, with the new shape.
+
 A notice is `ENTER` or `LEAVE`, followed by `area vehicle time x,y cause`. The time and place assume a steady speed, and are rounded to whole numbers. Notices come in the order that the positions were accepted, and then in order along the path. A reply comes after the notices from its own command and all earlier ones, from any client.
 
 | Cause | Meaning |
@@ -49,6 +52,7 @@ A notice is `ENTER` or `LEAVE`, followed by `area vehicle time x,y cause`. The t
 | `crossed` | The vehicle's path went in or out |
 | `appeared`, `forgotten` | It was inside at its first position, or at a `FORGET` |
 | `added`, `removed` | It was inside at your `AREA` or `REMOVE` |
+| `redrawn` | Your `REDRAW` took it in or left it out. These have its latest time and place, and go by vehicle name |
 
 | `ERR` | Meaning. A refused command changes nothing |
 |-|-|
@@ -57,7 +61,9 @@ A notice is `ENTER` or `LEAVE`, followed by `area vehicle time x,y cause`. The t
 | `shape` | A ring encloses nothing, or touches itself or another, or a hole is outside the outline or inside a hole |
 | `exists`, `unknown` | The name is already in use, or isn't. `unknown` is also for a wrong key, and for `ACK` or `CLOSE` without a named subscription |
 | `busy` | `OPEN` or `RESUME` on a connection that holds a subscription, or has ever had an `AREA` accepted |
-| `full` | The broker has no room for a new vehicle, area or named subscription |
+| `full` | The broker has no room for a new vehicle, area, shape or named subscription |
+
+A `REDRAW` is refused as `syntax`, `range` or `shape` first, then as `unknown`, and then as `full`. Its corners count in place of the old ones.
 
 The broker ends a connection with `BYE` and one of these: `bad` (not a command), `too_long`, `idle`, `slow`, `full`, `closed`, `replaced` or `shutdown`.
 
@@ -77,29 +83,30 @@ Send `OPEN` before your first `AREA`. Each notice then ends with its number, cou
 - A client that has never added an area or held a subscription is dropped after ten silent minutes, and any client after a silent minute in the middle of a line.
 - Memory may run short before those limits are reached. `STET_MEMORY=512M` holds 100,000 vehicles in ten areas each, or somewhat fewer if over ten subscribers share those areas. 64M holds about 32,000 in one.
 
-The broker uses one core, and compares each path with every area's bounding box. It took about 150,000 positions a second with 1,000 areas, and 1,000 a second with 125,000. It took 50 a second when every path was within the bounding boxes of all 500,000 corners. If memory couldn't hold two notices for every corner, a position can take up to three times as long while a subscription is away. The slowest command, adding a 2,000-corner area over 100,000 vehicles, held everyone up for as long as 1.7 s.
+The broker uses one core, and compares each path with every area's bounding box. It took about 150,000 positions a second with 1,000 areas, and 1,000 a second with 125,000. It took 50 a second when every path was within the bounding boxes of all 500,000 corners. If memory couldn't hold two notices for every corner, a position can take up to three times as long while a subscription is away. Adding a 2,000-corner area over 100,000 vehicles held everyone up for as long as 1.7 s. The slowest command is a `REDRAW` to such a shape, which can take twice that if it has a margin, and twice as long again if memory couldn't hold a new visit for every vehicle.
 
 ## When memory is short
 - **A known vehicle's later position still gets `OK`.** The broker cuts off the subscriber that holds the most, going roughly by its areas, the vehicles now in them and the notices kept for it, and then the next, until there's room. A named subscription is weighed in the same way, held or away.
 - That subscriber loses its areas and the notices that were still waiting. What it does get has no gap, and ends with `BYE full`. If it isn't reading, it may be reset instead.
-- An `AREA`, an `OPEN` or a new vehicle gets `ERR full` a little sooner, so that a known van's next ordinary crossing cuts nobody off. `REMOVE`, `FORGET`, `RESUME`, `ACK` and `CLOSE` still work.
+- An `AREA`, a `REDRAW`, an `OPEN` or a new vehicle gets `ERR full` a little sooner, so that a known van's next ordinary crossing cuts nobody off. A `REDRAW` needs room for the vehicles that change sides, and not for those that stay. `REMOVE`, `FORGET`, `RESUME`, `ACK` and `CLOSE` still work.
 - **One `POS` can safely cause 12,000 notices at 64M, and 25,000 at 512M,** counting all subscribers'. Below 64M, the number is in proportion. A `POS` with more crossings than memory can hold changes nothing, and resets its sender.
 - **Subscriptions that are away don't count toward that number.** If a `POS` has more, and there may be no room for them, those that are away and would get the most are cut off first. That goes by the costliest kind of notice, about 2 KB each.
 
 ## How far to trust it
 **Proved,** from a parsed command to the text that's ready to send, for any run of commands and any subscriber that hasn't been cut off:
-- For one vehicle and one area, your notices go ENTER, LEAVE, ENTER, LEAVE, even across a `REMOVE` or a `FORGET`.
+- For one vehicle and one area, your notices go ENTER, LEAVE, ENTER, LEAVE, even across a `REDRAW`, a `REMOVE` or a `FORGET`.
 - No pass is missed. Wherever a path is in your area, the vehicle has entered and not yet left, even if both ends lie outside. Every crossing becomes one notice, and an area that's skipped as too far away had none.
 - A vehicle only enters where it's in the area. It doesn't leave while it stays within the margin of an edge, and it has left wherever it's beyond the margin.
 - After every command, your notices put each vehicle inside the areas that it's in, and outside those whose margin it's beyond. That includes one that appears inside, or was there before the area.
+- A `REDRAW` gives no notice for a vehicle that's in both the old shape and the new. Its ENTERs are for vehicles in the new shape, and its LEAVEs for those beyond the new margin, each with the latest position and the cause `redrawn`.
 - The notices from one path never go back in time, and working them out can't panic.
 - Unless you `RESUME`, notices leave your queue once each, in the order that they joined it. Even if you're cut off, what has left it has no gap.
 - After `RESUME` from n, the queue starts again just after notice n, with the same text. An `ACK` skips nothing that was waiting.
 - No two clients hold a subscription of the same name, and a `RESUME` without its name and key leaves yours alone.
 - An accepted position becomes the vehicle's latest, and one that's no later is refused. A known vehicle's later position is never refused.
 - A command that gets `OK` was carried out, and an area has the edges and margin that you sent. A refused command changes nothing, whatever the reason.
-- An `AREA` or a `REMOVE` leaves your other areas alone, and only cuts you off if you're over a quota.
-- You hear only of your own areas, and another client's `AREA`, `REMOVE` or departure doesn't change them. A `POS` or a `FORGET` only does so by cutting you off, for being over a quota or to free memory.
+- An `AREA`, a `REDRAW` or a `REMOVE` leaves your other areas alone, and only cuts you off if you're over a quota.
+- You hear only of your own areas, and another client's `AREA`, `REDRAW`, `REMOVE` or departure doesn't change them. A `POS` or a `FORGET` only does so by cutting you off, for being over a quota or to free memory.
 - While you're connected, you're only cut off to free memory after a known vehicle's position was accepted, while the test for room fails, and when nobody holds more than you by the broker's measure. That test and that measure are only tested.
 - A subscription that's away can also be cut off as part of a known vehicle's accepted position, but only if a test for room has failed. Which ones are, and that this saves the position, is only tested.
 
@@ -110,8 +117,8 @@ The broker uses one core, and compares each path with every area's bounding box.
 **Only tested:** everything else. That includes:
 - Reading commands, and the checks on shapes, which are compared with a slow model. Crossings are too.
 - When a subscription that's away expires, and the limit on named subscriptions.
-- The wording of a notice and of its number, and its time, place and cause, though the function that rounds them is proved.
-- The order of different areas' or vehicles' notices that have the same time, or come from one `AREA`, `REMOVE` or `FORGET`.
-- That a valid `AREA` is accepted, and the counts that decide when the broker is full or a subscriber has too many vehicles inside.
+- The wording of a notice and of its number, and, apart from a `REDRAW`'s, its time, place and cause, though the function that rounds them is proved.
+- The order of different areas' or vehicles' notices that have the same time, or come from one `AREA`, `REDRAW`, `REMOVE` or `FORGET`.
+- That a valid `AREA` or `REDRAW` is accepted, and the counts that decide when the broker is full or a subscriber has too many vehicles inside.
 - Delivery: waking a subscriber, fetching its notices and writing them to its socket, timeouts, shutdown and the limit on connections, and that a closing connection gives up its own id and not another.
 - The largest sizes and running short of memory, on the built server. The scripts fill memory in many ways, until they get `ERR full` or a subscriber is cut off. They try the safe numbers of notices when it's full, and one runs out in the middle of a `POS`. How much memory is kept free rests on sizes that were found by trial.
