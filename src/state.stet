@@ -7,7 +7,7 @@ import ./grid { Bounds, Point, Segment }
 import ./place { place_of }
 import ./position { Event, Position, Trip }
 import ./protocol { Credentials, Name, Refusal }
-import ./subscriber { Effect, Output, Quota, Subscriber, is_redrawn, keeps_up }
+import ./subscriber { Effect, Output, Quota, Subscriber, counts_inside, is_redrawn, keeps_up }
 import ./tables { keys_where, remove_all }
 
 const notices_added = tasks.Notify.new()
@@ -320,6 +320,17 @@ pub fn State.redraw_area(
   var subscriber = copy @subscribers.get(client) else fail Refusal.unknown
   added = subscriber.corners_added(name, area) else fail Refusal.unknown
   if @corners() + added > @limits.corners or not has_memory { fail Refusal.full }
+  spec was = subscriber
+  prove every vehicle: Name {
+    if @vehicles.get(vehicle) is some(latest)
+        and was.area(name) is some(old_area)
+        and old_area.has(place_of(latest.point)) {
+      was.has_inside(name, vehicle)
+    }
+  } by {
+    counts_inside(was, name, vehicle, @vehicles.at(vehicle))
+  }
+
   subscriber.redraw_area(name, area, @vehicles)
   @subscribers.put(client, subscriber)
 }

@@ -194,13 +194,9 @@ pub fn Subscriber.redraw_area(
     (old self).is_overwhelmed_by((old @watches).at(name).news_of_redraw(name, area, vehicles))
   }
 
-  claim every notice in @told_since(old self) { is_redrawn(notice, name, area, vehicles) }
-
-  // A vehicle that was in the old shape doesn't enter again.
-  claim if (old self).knows_all(vehicles) and (old self).area(name) is some(was) {
-    every notice in @told_since(old self) {
-      notice.direction is :leave or not was.has(place_of(notice.at.point))
-    }
+  claim every notice in @told_since(old self) {
+    is_redrawn(notice, name, area, vehicles)
+      and (notice.direction is :leave) == (old self).has_inside(name, notice.vehicle)
   }
 
   added = @corners_added(name, area) else fail Refusal.unknown
