@@ -7,7 +7,7 @@ import ./grid { Bounds, Point, Segment }
 import ./place { place_of }
 import ./position { Event, Position, Trip }
 import ./protocol { Credentials, Name, Refusal }
-import ./subscriber { Effect, Output, Quota, Subscriber, counts_inside, is_redrawn, keeps_up }
+import ./subscriber { Effect, Output, Quota, Subscriber, is_redrawn, keeps_up }
 import ./tables { keys_where, remove_all }
 
 const notices_added = tasks.Notify.new()
@@ -327,8 +327,6 @@ pub fn State.redraw_area(
         and old_area.has(place_of(latest.point)) {
       was.has_inside(name, vehicle)
     }
-  } by {
-    counts_inside(was, name, vehicle, @vehicles.at(vehicle))
   }
 
   subscriber.redraw_area(name, area, @vehicles)

@@ -95,6 +95,8 @@ proof fn seen_from_path(path: Segment, at: Fraction, edge: Segment) {
 
   side_is_cross(place, edge)
   scaling_keeps_sign(cross(heading(path), a), path.side(edge.from), at.whole)
+
+  // The same goes for the edge's other end.
   scaling_keeps_sign(cross(heading(path), b), path.side(edge.to), at.whole)
 }
 

@@ -78,11 +78,3 @@ pub proof fn keeps_up(
     every other: Name { other == vehicle or not changes_side(notices, name, other) }
   }
 }
-
-// A vehicle that's in an area counts as inside it.
-pub proof fn counts_inside(subscriber: Subscriber, name: Name, vehicle: Name, latest: Position) {
-  require subscriber.knows(vehicle, latest)
-  claim if subscriber.area(name) is some(area) and area.has(place_of(latest.point)) {
-    subscriber.has_inside(name, vehicle)
-  }
-}
