@@ -93,24 +93,34 @@ The broker uses one core, and compares each path with every area's bounding box.
 - **Subscriptions that are away don't count toward that number.** If a `POS` has more, and there may be no room for them, those that are away and would get the most are cut off first. That goes by the costliest kind of notice, about 2 KB each.
 
 ## How far to trust it
-**Proved,** from a parsed command to the text that's ready to send, for any run of commands and any subscriber that hasn't been cut off:
+**Proved,** for any run of commands, from a parsed command to the text that's ready to send. The proofs say nothing of a command that runs out of memory. What they say of your areas and notices holds until you're cut off.
+
+What you hear:
 - For one vehicle and one area, your notices go ENTER, LEAVE, ENTER, LEAVE, even across a `REDRAW`, a `REMOVE` or a `FORGET`.
-- No pass is missed. Wherever a path is in your area, the vehicle has entered and not yet left, even if both ends lie outside. Every crossing becomes one notice, and an area that's skipped as too far away had none.
-- A vehicle only enters where it's in the area. It doesn't leave while it stays within the margin of an edge, and it has left wherever it's beyond the margin.
+- No pass is missed. A path that touches your area has the vehicle inside there, even if both ends lie outside. Every crossing becomes one notice.
+- A vehicle only enters where it's in the area. On a path, it doesn't leave while it stays within the margin of an edge, and it has left once it's beyond the margin.
 - After every command, your notices put each vehicle inside the areas that it's in, and outside those whose margin it's beyond. That includes one that appears inside, or was there before the area.
 - A `REDRAW` gives no notice for a vehicle that's in both the old shape and the new. Its ENTERs are for vehicles in the new shape, and its LEAVEs for those beyond the new margin, each with the latest position and the cause `redrawn`.
 - The notices from one path never go back in time, and working them out can't panic.
-- Unless you `RESUME`, notices leave your queue once each, in the order that they joined it. Even if you're cut off, what has left it has no gap.
-- After `RESUME` from n, the queue starts again just after notice n, with the same text. An `ACK` skips nothing that was waiting.
-- No two clients hold a subscription of the same name, and a `RESUME` without its name and key leaves yours alone.
-- An accepted position becomes the vehicle's latest, and one that's no later is refused. A known vehicle's later position is never refused.
-- A command that gets `OK` was carried out, and an area has the edges and margin that you sent. A refused command changes nothing, whatever the reason.
-- An `AREA`, a `REDRAW` or a `REMOVE` leaves your other areas alone, and only cuts you off if you're over a quota.
-- You hear only of your own areas, and another client's `AREA`, `REDRAW`, `REMOVE` or departure doesn't change them. A `POS` or a `FORGET` only does so by cutting you off, for being over a quota or to free memory.
-- While you're connected, you're only cut off to free memory after a known vehicle's position was accepted, while the test for room fails, and when nobody holds more than you by the broker's measure. That test and that measure are only tested.
-- A subscription that's away can also be cut off as part of a known vehicle's accepted position, but only if a test for room has failed. Which ones are, and that this saves the position, is only tested.
 
-"In an area" means on one of the drawn edges, or inside them by the even-odd rule, as src/place.stet defines it. A place on a path is any fraction of it that two 64-bit numbers can express. The proofs trust the standard library to commit a change whole or not at all, and say nothing of a command that runs out of memory.
+Your queue of notices:
+- Unless you `RESUME`, notices leave it once each, in the order that they joined it. Even if you're cut off, what has left it has no gap.
+- After `RESUME` from n, it starts again just after notice n, with the same text. An `ACK` skips nothing that was waiting.
+
+Commands:
+- An accepted position becomes the vehicle's latest, and one that's no later is refused. A known vehicle's later position never gets an `ERR`.
+- A command that gets `OK` was carried out, and an area has the edges and margin that you sent. A refused command changes nothing, whatever the reason.
+- Your `AREA`, `REDRAW` or `REMOVE` leaves your other areas alone, unless it gets you cut off.
+- You hear only of your own areas. Another client's `AREA`, `REDRAW`, `REMOVE` or departure doesn't change them, and a `POS` or a `FORGET` only does so by cutting you off.
+- No two clients hold a subscription of the same name, and a `RESUME` without its name and key leaves yours alone.
+
+Being cut off:
+- An `AREA`, a `REDRAW`, a `REMOVE`, a `POS` or a `FORGET` only cuts you off for being over 8 MiB behind, or for having over 1,000,000 vehicles in your areas. The one exception is a known vehicle's accepted position, which may do so when the broker judges that memory is short.
+- If you're connected, that only happens when nobody holds more memory than you, by the broker's estimate. A subscription that's away has no such promise.
+
+That judgment and that estimate are only tested, and so is the choice among subscriptions that are away, and that ending them saves the position. **The estimate can be far out,** so you can be cut off for memory that another subscriber is using. REVIEWS.md has two cases.
+
+"In an area" means on one of the drawn edges, or inside them by the even-odd rule, as src/place.stet defines it. A place on a path is any fraction of it that two 64-bit numbers can express. The proofs trust the standard library to commit a change whole or not at all.
 
 **Checked at run time:** the counts of a subscriber's corners, visits and waiting bytes stay in range. If one didn't, that command would change nothing, and would end its connection.
 
