@@ -3,6 +3,7 @@
 import net
 import tasks
 import ./harness { Client, with_memory, zones }
+import ./scene { stacked_areas }
 
 const start_time = 1_700_000_000
 
@@ -16,11 +17,15 @@ fn Rush.position(self, van: Int, step: Int) -> Text {
   "POS van{van} {start_time + step} {step % 2 * 20 * @areas - 5},5\n"
 }
 
+fn connect_van(port: net.Port, first_position: Text) -> Client {
+  var van = Client(port)
+  van.expect_ok([first_position])
+  van
+}
+
 // Returns once every van has all of its replies.
 fn Rush.drive(self, port: net.Port) {
-  var vans = List.filled_by(@vans, _ => Client(port))
-  for i, edit van in vans { van.expect_ok([@position(i, 0).trim_end()]) }
-
+  var vans = List.filled_by(@vans, i => connect_van(port, @position(i, 0).trim_end()))
   writes = List.filled_by(@vans, i => {
     List.filled_by(@positions, step => @position(i, step + 1)).join("")
   })
@@ -36,21 +41,35 @@ fn Rush.drive(self, port: net.Port) {
   })
 }
 
-// How a dispatcher keeps up. One that's named sends an ACK after each read.
-data Habits { is_named: Bool }
+// How a dispatcher keeps up. One that's named sends an ACK after each read, behind any other
+// command that it has. If it has a van of its own, it reports that after each read too.
+data Habits {
+  is_named: Bool,
+  read_size: Size = 64 << 10,
+  sends_ping: Bool = false,
+  has_van: Bool = false,
+}
 
-fn subscribe(port: net.Port, areas: Size, habits: Habits) -> Client {
+fn Habits.after_read(self, name: Str, reads: Int, latest: Int) -> Text {
+  var commands = ""
+  if @sends_ping { commands.add("PING\n") }
+  if @has_van { commands.add("POS {name} {reads} -99,-99\n") }
+  if @is_named { commands.add("ACK {latest}\n") }
+  commands
+}
+
+fn subscribe(port: net.Port, name: Str, areas: [Text], is_named: Bool) -> Client {
   var office = Client(port)
-  if habits.is_named { office.expect_ok(["OPEN desk k"]) }
-  office.expect_ok(zones(areas))
+  if is_named { office.expect_ok(["OPEN {name} k"]) }
+  office.expect_ok(areas)
   office
 }
 
 // Reads without pause, and returns the notices. They're only checked afterward, as that takes time.
-fn keep_up(office: Client, notices: Int, habits: Habits) -> Text {
-  var heard = List<u8>(), counted = 0, latest = 0
+fn keep_up(office: Client, name: Str, notices: Int, habits: Habits) -> Text {
+  var heard = List<u8>(), counted = 0, latest = 0, reads = 0
   while latest < notices {
-    if Net.read(office.socket, edit heard, 64 << 10) is not :ok(_) {
+    if Net.read(office.socket, edit heard, habits.read_size) is not :ok(_) {
       panic("it was cut off after {latest} of {notices} notices")
     }
 
@@ -61,40 +80,105 @@ fn keep_up(office: Client, notices: Int, habits: Habits) -> Text {
       counted += lines.size
     }
 
-    if habits.is_named { _ = Net.write(office.socket, "ACK {latest}\n") }
+    reads += 1
+    _ = Net.write(office.socket, habits.after_read(name, reads, latest))
   }
 
   text = heard[..counted].utf8_lossy().replace("OK\n", "")
   var count = 0
   for line in text.trim_end().split('\n') {
     count += 1
-    ending = if habits.is_named { " crossed {count}" } else { " crossed" }
-    if not line.ends_with(ending) { panic("notice {count} was {line}") }
+    is_notice = line.starts_with("ENTER ") or line.starts_with("LEAVE ")
+    if not is_notice or (habits.is_named and not line.ends_with(" {count}")) {
+      panic("notice {count} was {line}")
+    }
   }
 
   if count != notices { panic("it got {count} notices, and not {notices}") }
   text
 }
 
-fn catch_up_together(port: net.Port, rush: Rush, habits: Habits) {
-  office = subscribe(port, rush.areas, habits)
-  _ = tasks.all(() => keep_up(office, rush.notices(), habits), () => rush.drive(port))
+fn catch_up_together(port: net.Port, rush: Rush, dispatchers: [Habits]) {
+  offices = List.filled_by(dispatchers.size, i => {
+    subscribe(port, "desk{i}", zones(rush.areas), dispatchers[i].is_named)
+  })
+
+  _ = tasks.all(
+    () => tasks.each_index(offices.size, i => {
+      _ = keep_up(offices[i], "desk{i}", rush.notices(), dispatchers[i])
+    }),
+    () => rush.drive(port),
+  )
 }
 
-// The vans get all their replies while this one reads nothing.
-fn one_stops_reading(port: net.Port, rush: Rush) {
-  habits = Habits { is_named: false }
-  office = subscribe(port, rush.areas, habits)
-  var stalled = subscribe(port, rush.areas, habits)
-  (notices, _) = tasks.all(() => keep_up(office, rush.notices(), habits), () => rush.drive(port))
+// A FORGET gives others notices too.
+fn retire_together(port: net.Port, habits: Habits) {
+  (fleet, areas) = (500, 600)
+  office = subscribe(port, "desk", stacked_areas(areas), habits.is_named)
+  _ = tasks.all(
+    () => keep_up(office, "desk", 2 * fleet * areas, habits),
+    () => {
+      var vans = List.filled_by(fleet, i => connect_van(port, "POS van{i} {start_time} 5,5"))
+      tasks.each(edit vans, (i, van) => van.expect_ok(["FORGET van{i}"]))
+    },
+  )
+}
+
+// The vans get all their replies while one subscriber reads nothing, whatever it has sent.
+fn one_stops_reading(port: net.Port, rush: Rush, last_words: Str) {
+  office = subscribe(port, "desk", zones(rush.areas), is_named: false)
+  var stalled = subscribe(port, "stalled", zones(rush.areas), is_named: false)
+  stalled.socket.add(last_words.bytes)
+  (notices, _) = tasks.all(
+    () => keep_up(office, "desk", rush.notices(), Habits { is_named: false }),
+    () => rush.drive(port),
+  )
   if stalled.expect_no_gap(notices) is not (:bye_slow | :reset) { panic("it wasn't cut off") }
 }
 
+// Nor do they wait for one that reads everything, and acknowledges none of it.
+fn one_stops_acknowledging(port: net.Port, rush: Rush) {
+  var office = subscribe(port, "desk", zones(rush.areas), is_named: true), heard = List<u8>()
+  _ = tasks.all(
+    () => {
+      while Net.read(office.socket, edit heard, 64 << 10) is :ok(_) {}
+    },
+    () => rush.drive(port),
+  )
+  if heard.size <= 8 << 20 or not heard.ends_with("BYE slow\n") { panic("it wasn't cut off") }
+}
+
 fn main() {
+  (unnamed, named) = (Habits { is_named: false }, Habits { is_named: true })
   outage = Rush { vans: 1000, positions: 100, areas: 10 }
-  for is_named in [false, true] {
-    with_memory("512M", port => catch_up_together(port, outage, Habits { is_named }))
+  for habits in [unnamed, named] {
+    with_memory("512M", port => catch_up_together(port, outage, [habits]))
   }
 
-  with_memory("512M", port => one_stops_reading(port, outage))
+  with_memory("512M", port => one_stops_reading(port, outage, last_words: ""))
+
+  // Each of these gives a subscriber about 20 MB, however that's split up.
+  rushes = [
+    Rush { vans: 500, positions: 200, areas: 2 },
+    Rush { vans: 500, positions: 1, areas: 400 },
+    Rush { vans: 50, positions: 4, areas: 1000 },
+  ]
+  dispatchers = [
+    unnamed,
+    Habits { ..unnamed, has_van: true },
+    Habits { ..named, read_size: 4096 },
+    Habits { ..named, sends_ping: true },
+    Habits { ..named, has_van: true },
+  ]
+  for rush in rushes {
+    for habits in dispatchers {
+      with_memory("512M", port => catch_up_together(port, rush, [habits]))
+    }
+
+    with_memory("512M", port => catch_up_together(port, rush, dispatchers))
+    with_memory("512M", port => one_stops_reading(port, rush, last_words: "PI"))
+    with_memory("512M", port => one_stops_acknowledging(port, rush))
+  }
+
+  for habits in [unnamed, named] { with_memory("512M", port => retire_together(port, habits)) }
 }

@@ -47,9 +47,7 @@ pub fn Client.ask(edit self, commands: [Text]) -> List<Text> {
   heard
 }
 
-pub fn Client.expect_ok(edit self, commands: [Text]) {
-  check(@ask(commands), "OK", commands.size)
-}
+pub fn Client.expect_ok(edit self, commands: [Text]) { check(@ask(commands), "OK", commands.size) }
 
 // Sends a command, and returns whatever arrives first, which may be a BYE.
 pub fn Client.first_reply(self, command: Text) -> Text {
@@ -111,6 +109,4 @@ pub fn saw(name: Str) -> Text {
 pub fn box_at(x: Int) -> Text { "{x},0 {x + 10},0 {x + 10},10 {x},10" }
 
 // Areas in a row, which don't overlap. The middle of z0 is at 5,5, that of z1 at 25,5, and so on.
-pub fn zones(count: Size) -> List<Text> {
-  List.filled_by(count, i => "AREA z{i} {box_at(20 * i)}")
-}
+pub fn zones(count: Size) -> List<Text> { List.filled_by(count, i => "AREA z{i} {box_at(20 * i)}") }
