@@ -18,13 +18,16 @@
 12. A subscription that's away never costs a known van its position or its connection. But a POS that gives connected subscribers more than the safe number of notices may reset its sender, whatever the subscriptions that are away hold.
 13. A van that's in both the old shape and the new gets no notice from a REDRAW.
 14. After a refused REDRAW, my area is as it was.
+15. I'm never cut off as `slow` because the broker was busy with other connections and didn't serve mine. If I stop reading, nobody waits for me.
 
 ## Other rules
 - The boundary is inside, and so is a hole's. So a path that only touches a corner enters and leaves there.
 - The margin delays only leaving, and is measured along each axis.
 - A position with the same time as the latest is stale, even if it names another place.
 - There's no storage, sign-in or limit on a client's pace. Any client may speak for any vehicle.
-- Vans are never slowed for a subscriber, even a prompt one. So a run of positions that each give it megabytes of notices can cut it off as `slow`.
+- Vans never wait for a subscriber to read, even a prompt one. So a run of positions that each give it megabytes of notices can cut it off as `slow`.
+- Each time a connected subscriber has been given 16 KiB of notices, every POS and FORGET waits while the broker writes what its socket will take, and runs up to 256 of its ACKs and PINGs.
+- An ACK of notices that haven't been sent yet counts only once the earlier commands' replies have gone. So one that stops reading can't stay by acknowledging.
 - A repeated corner counts toward an area's 2,000.
 - At one place on a path, entering comes before leaving, and then areas go by name. So over a shared border, a van enters the new zone before it leaves the old one.
 - A LEAVE names the last place at which the van still counted as inside. A half is rounded up.

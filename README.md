@@ -72,13 +72,14 @@ Send `OPEN` before your first `AREA`. Each notice then ends with its number, cou
 - **Use a new key for each `OPEN`,** and one that's hard to guess. An ended subscription's name is free at once, so with the same key, an old client could resume a new subscription and take it for its own.
 - A subscription ends after an hour with no holder. `--keep SECONDS`, from 1 to 604,800, changes that. `CLOSE`, a cut-off (`slow` or `full`) and a restart end it too.
 - `RESUME` never waits for another holder. That one gets `BYE replaced`, or a reset if it isn't reading.
-- Acknowledge a run of notices with one `ACK`. It's only read after the reply to your previous command has been sent.
+- Acknowledge a run of notices with one `ACK`. It counts even while later notices wait for you to read them, but not until your earlier commands have been run.
 
 ## Limits
 - A name or a key has 1 to 64 letters, digits, `_`, `-` or `.`, and a line has at most 64 KiB.
 - Coordinates are within ±1,000,000,000, a margin is at most 100,000,000, and a time is from 0 to 2^63 − 1.
 - There's room for 100,000 vehicles and 1,000 named subscriptions, and for 2,000 corners in an area, 50,000 for a subscriber and 500,000 in all.
 - A subscriber is cut off as `slow` if new notices find it over 8 MiB behind, and as `full` if its areas hold over 1,000,000 vehicles between them. It's reset if it takes none of its waiting notices for a minute.
+- However many vehicles report at once, they wait while the broker sends your notices and takes in the `ACK`s that have arrived. They never wait for you to read or acknowledge.
 - A named subscription has those limits, held or away, and is behind by all that it hasn't acknowledged.
 - A client that has never added an area or held a subscription is dropped after ten silent minutes, and any client after a silent minute in the middle of a line.
 - Memory may run short before those limits are reached. `STET_MEMORY=512M` holds 100,000 vehicles in ten areas each, or somewhat fewer if over ten subscribers share those areas. 64M holds about 32,000 in one.
@@ -130,5 +131,6 @@ That judgment and that estimate are only tested, and so is the choice among subs
 - The wording of a notice and of its number, and, apart from a `REDRAW`'s, its time, place and cause, though the function that rounds them is proved.
 - The order of different areas' or vehicles' notices that have the same time, or come from one `AREA`, `REDRAW`, `REMOVE` or `FORGET`.
 - That a valid `AREA` or `REDRAW` is accepted, and the counts that decide when the broker is full or a subscriber has too many vehicles inside.
+- That a subscriber that keeps up is served while many connections are busy, and that nobody waits for one that doesn't.
 - Delivery: waking a subscriber, fetching its notices and writing them to its socket, timeouts, shutdown and the limit on connections, and that a closing connection gives up its own id and not another.
 - The largest sizes and running short of memory, on the built server. The scripts fill memory in many ways, until they get `ERR full` or a subscriber is cut off. They try the safe numbers of notices when it's full, and one runs out in the middle of a `POS`. How much memory is kept free rests on sizes that were found by trial.

@@ -6,6 +6,7 @@ import cli
 import net
 import tasks
 import server/listener
+import ./line { Line, Waiting }
 import ./outbox { Outbox }
 import ./state { ClientId, Shared, State }
 import ./subscriber { Subscriber }
@@ -39,10 +40,13 @@ claim never uses State.evict_largest except [talk.run]
 claim never uses State.end_away except [talk.run]
 claim never uses Subscriber.evict except [State.evict_largest]
 
+// The listener's `send` waits for a client to read, and the vans would wait with it (link.stet).
+claim never uses listener.Connection.send
+
 // The exit code is 2 for a bad option, and 1 for any other failure.
 fn main() {
   Options { listen: address, keep } = cli.read<Options>("broker")
-  with Shared = state.new() {
+  with Shared = state.new(), Line = Waiting() {
     has_listened = listener.serve(
       address.host,
       address.port,

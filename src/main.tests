@@ -405,6 +405,24 @@ test "a subscriber that takes none of its notices for a minute is dropped" with 
   })
 }
 
+test "subscribers that drive vans at once don't wait for each other, or for one that isn't reading"
+    with scenarios {
+  with_server(() => {
+    for office in ["stalled", "c0", "c1"] { expect send(office, saw("saw")) == "OK\n" }
+    heard = simulate(only: [], () => tasks.map_index(4, i => {
+      send("c{i}", "POS v{i} 0 0,5\nPOS v{i} 1 10000,5\nFORGET v{i}\n")
+    }))
+
+    expect heard[2..] == ["OK\nOK\nOK\n", "OK\nOK\nOK\n"]
+    notices = receive("stalled")
+    expect notices.count("crossed\n") == 4000
+    for i in 0..2 {
+      text = heard[i] + receive("c{i}")
+      expect text.count("OK\n") == 3 and text.replace("OK\n", "") == notices
+    }
+  })
+}
+
 test "a shutdown delivers the notices that were waiting" with scenarios {
   with_server(() => {
     expect send("office", saw("saw")) == "OK\n"
@@ -548,6 +566,27 @@ test "a RESUME doesn't wait for a holder that has stopped reading" with scenario
     start = receive("a").strip_suffix("BYE replaced\n") else panic("it wasn't replaced")
     expect start.ends_with("\n") and heard.starts_with(start)
     expect send("b", "ACK 10000\n") == "OK\n"
+  })
+}
+
+test "an ACK counts while later notices wait to be read, but only for those that were sent"
+    with scenarios {
+  (long_name, number) = ("n".repeat(64), each(30_000, 32_000))
+  with_server(() => {
+    expect send("a", open_desk + saw(long_name)) == "OK\nOK\n"
+    for time in 0..=30 { drive_along_saw(long_name, time) }
+    expect receive("a").ends_with(" 30000\n")
+
+    for time in 31..=32 { drive_along_saw(long_name, time) }
+    start = write_bytes("a", "PING\nACK {number}\nACK 0\n", 0s).bytes().utf8_lossy()
+    for time in 33..=60 { drive_along_saw(long_name, time) }
+
+    heard = start + receive("a")
+    if number == 30_000 {
+      expect heard.ends_with(" 60000\nOK\nOK\nERR stale\n") and heard.count("\n") == 30_003
+    } else {
+      expect heard.ends_with("BYE slow\n")
+    }
   })
 }
 

@@ -16,7 +16,7 @@ pub type Outbox {
   pub readonly is_numbered: Bool,       // If so, each notice is a batch of its own.
   batches: Table<Int, Text> = Table(),  // numbered in order, from `first`
   first: Size = 0,
-  next: Size = 0,  // the first batch that's waiting
+  pub readonly next: Size = 0,  // the first batch that's waiting
   pub readonly backlog: Size = 0,  // bytes that are waiting
   pub readonly due: Size = 0,  // the first of those, which the connection has set out to send
   pub readonly acknowledged: Size = 0,  // the highest number that was acknowledged

@@ -67,6 +67,8 @@ pub fn Notice.line(self) -> Text {
 // The line that a named subscription gets.
 pub fn Notice.numbered_line(self, number: Int) -> Text { "{@line().trim_suffix("\n")} {number}\n" }
 
+pub fn first_word(line: [u8]) -> [u8]? { line.words().first() }
+
 // Returns none if the line doesn't even begin with a command's word.
 pub fn parse(line: [u8]) -> Command? {
   text = line.utf8_lossy()  // No word may hold the character that stands for a bad byte.

@@ -11,6 +11,7 @@ import ./subscriber { Effect, Output, Quota, Subscriber, is_redrawn, keeps_up }
 import ./tables { keys_where, remove_all }
 
 const notices_added = tasks.Notify.new()
+const turn_came = tasks.Notify.new()
 
 // Each connection has an id, which is never used again. A named subscription is kept under its
 // holder's id, and while it's away, under its last holder's.
@@ -217,6 +218,7 @@ fn tell(
   notices = subscribers.at(client).news_of(vehicle, event)
   if notices.is_empty() { return }
   subscribers.at_to_edit(client).announce(notices)
+  if subscribers.at(client).is_owed_turn() { tx.wake_all(turn_signal(client)) }
   drop_if_ended(edit subscribers, client)
   tx.wake_all(output_signal(client))
 }
@@ -380,6 +382,32 @@ pub fn State.take_output(edit self, client: ClientId) -> Output {
   claim if (old self).has_output(client) { not result.text.is_empty() }
 
   @subscribers.at_to_edit(client).take_output()
+}
+
+// ## Turns
+// link.stet says what these are for.
+
+// This is woken when another client's command leaves this one owed a turn, and when it's next in
+// line.
+pub fn turn_signal(client: ClientId) -> tasks.Notify { turn_came.derive(client) }
+
+pub fn State.is_owed_turn(self, client: ClientId) -> Bool {
+  @subscribers.get(client) is some(subscriber) and subscriber.is_owed_turn()
+}
+
+pub fn State.is_anyone_owed_turn(self) -> Bool {
+  @subscribers.any((_, subscriber) => subscriber.is_owed_turn())
+}
+
+pub fn State.end_turn(edit self, client: ClientId) {
+  claim @differs_only_in(old self, client)
+
+  @subscribers.at_to_edit(client).end_turn()
+}
+
+// Whether the client's connection has taken the notice with this number.
+pub fn State.was_sent(self, client: ClientId, number: Int) -> Bool {
+  @subscribers.get(client) is some(subscriber) and number <= subscriber.outbox.next
 }
 
 // ## Named subscriptions

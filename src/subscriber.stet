@@ -17,6 +17,9 @@ const bytes_per_area = 320
 const bytes_per_corner = 40
 const bytes_per_row = 96  // a visit, or a batch of notices besides its text
 
+// Bytes of notices. It's well under what a socket holds, so a prompt reader's turn sends them all.
+const notices_per_turn = 16 << 10
+
 type Watch { area: Frozen<Area>, inside: Table<Name, ()> = Table() }
 
 // One subscriber's share of the broker. Tests make it smaller.
@@ -32,6 +35,7 @@ pub type Subscriber {
   pub readonly corners: Size = 0,
   pub readonly visits: Size = 0,
   pub readonly outbox: Outbox = Outbox(),
+  unserved: Int = 0,  // bytes of notices since its connection last ended a turn
   cut_off_for: Ending? = none,
   pub readonly credentials: Credentials? = none,   // if it's a named subscription that hasn't ended
   pub readonly away_since: MonotonicTime? = none,  // if no connection holds that
@@ -316,7 +320,9 @@ pub fn Subscriber.announce(edit self, notices: [Notice]) {
 
   proof history.history_goes_on(@outbox.history, notices)
   record_visits(edit @watches, notices)
+  backlog = @outbox.backlog
   @outbox.add(notices)
+  @unserved += @outbox.backlog - backlog
   @visits += notices.sum(notice => if notice.direction is :enter { 1 } else { -1 })
   if @visits > @quota.visits { @cut_off(:full) }
 }
@@ -410,6 +416,15 @@ pub fn Subscriber.take_output(edit self) -> Output {
   }
 
   Output { text, has_more: @outbox.due > 0 }
+}
+
+pub fn Subscriber.is_owed_turn(self) -> Bool { @unserved >= notices_per_turn and not @is_away() }
+
+pub fn Subscriber.end_turn(edit self) {
+  claim identical(self, Subscriber { ..old self, unserved: 0 })
+  claim @knows_the_same(old self)
+
+  @unserved = 0
 }
 
 // ## Named subscriptions

@@ -7,13 +7,12 @@ import server/config
 import server/listener
 import ./area { Area }
 import ./grid { Point }
+import ./link { Ended, Link, leave_line, max_line_size, read_line }
 import ./memory { Needs }
 import ./polygon { Polygon, drawn_edges }
 import ./protocol { Command, Drawing, Name, Refusal }
 import ./state { ClientId, Shared, State }
 import ./subscriber { Output }
-
-const max_line_size = 64 << 10
 
 pub const options: listener.Options = listener.Options {
   shutdown_timeout: 4s,
@@ -35,52 +34,29 @@ fn connect() -> ClientId {
 
 fn disconnect(client: ClientId) {
   shared_state.change(Shared, (state, _) => state.disconnect(client, Clock.monotonic()))
+  leave_line(client)  // It may have been in that, or owed the turn that the others wait for.
 }
 
 pub fn handle_connection(edit connection: listener.Connection) {
   session = Session { client: connect() }
-  client = session.client
+  var link = Link(session.client)
   loop {
-    // Without a line, there are notices to send.
-    line = read_line_or_notices(edit connection, client)
-    reply = if line is some(whole) { answer(client, whole) } else { Output { text: "" } }
-
-    // Notices go ahead of the reply, so a client that has its reply has heard all that came before.
-    loop {
-      notices = take_notices(client)
-      connection.send(notices.text)
-      if notices.is_last { return }
-      if not notices.has_more { break }
-    }
-
-    connection.send(reply.text)
-    if reply.is_last { return }
+    serve_next(edit link, edit connection) catch Ended(_) { return }
   }
 }
 
-fn read_line_or_notices(edit connection: listener.Connection, client: ClientId) -> List<u8>? {
-  if shared_state.read(Shared, state => state.is_subscriber(client)) {
-    connection.idle_timeout = forever  // It may only listen. TCP keepalive drops a dead one.
-  }
+fn serve_next(edit link: Link, edit connection: listener.Connection) {
+  link.send_early_replies(edit connection)
+  line = read_line(edit connection, link.client) else return link.send_notices(edit connection)
+  gives_others_notices = protocol.first_word(line) is some("POS" | "FORGET")
+  if gives_others_notices { link.give_way(edit connection) }
+  link.send(edit connection, answer(link.client, line))
 
-  connection.mark_idle()  // A shutdown doesn't wait for a connection that is between requests.
-  signal = state.output_signal(client)
-  connection.read_line_or(max_line_size, signal, () => has_notices(client)) catch :draining {
-    // A shutdown stops the reading, but the notices that are waiting still go out.
-    if has_notices(client) { none } else { fail listener.EndReason.draining }
-  }
+  // Whoever makes a turn due waits behind those that were waiting already, or it could starve them.
+  if gives_others_notices { link.give_way(edit connection) }
 }
 
-fn has_notices(client: ClientId) -> Bool {
-  shared_state.read(Shared, state => state.has_output(client))
-}
-
-fn take_notices(client: ClientId) -> Output {
-  if not has_notices(client) { return Output { text: "" } }
-  shared_state.change(Shared, (state, _) => state.take_output(client))
-}
-
-fn answer(client: ClientId, line: [u8]) -> Output {
+pub fn answer(client: ClientId, line: [u8]) -> Output {
   // Unless the reply is OK, no change was committed, whatever the reason for the refusal.
   claim result.text == "OK\n" or not shared_state.change returned _
   claim if result.text == "OK\n" { run returned _ }
