@@ -1,0 +1,78 @@
+// The room that a subscriber takes on the built server follows what it holds now.
+import net
+import ./harness { Client, check, with_memory, zones }
+import ./scene { stacked_areas }
+
+// The fleet moves from one area to the next, each of which has a van parked in it.
+fn tour_the_areas(port: net.Port) {
+  var office = Client(port), bystander = Client(port), feed = Client(port)
+  office.expect_ok(zones(100))
+  bystander.expect_ok([
+    "AREA city -10,-10 3000,-10 3000,20 -10,20",
+    "AREA region -20,-20 4000,-20 4000,30 -20,30",
+  ])
+
+  feed.expect_ok(List.filled_by(100, i => "POS p{i} 0 {20 * i + 1},1"))
+  feed.expect_ok(List.filled_by(5000, i => "POS v{i} 0 -5,5"))
+  check(office.ask(["PING"]), "ENTER", 100)
+  check(bystander.ask(["PING"]), "ENTER", 10_200)
+
+  for stop in 0..100 {
+    for batch in List.filled_by(5000, i => "POS v{i} {stop + 1} {20 * stop + 5},5").chunks(500) {
+      feed.expect_ok(batch)
+      heard = office.ask(["PING"])
+      check(heard, "ENTER", 500)
+      check(heard, "LEAVE", if stop == 0 { 0 } else { 500 })
+      bystander.expect_lines("PING", ["OK"])
+    }
+
+    feed.expect_ok(["POS new 0 -99,-99", "FORGET new"])
+  }
+}
+
+fn stay_one_notice_behind(port: net.Port) {
+  var feed = Client(port), holders = List<Client>()
+  feed.expect_ok(["POS s 0 -5,5"])
+  for i in 0..40 {
+    var first = Client(port)
+    first.expect_ok(["OPEN d{i} k"])
+    first.expect_ok(stacked_areas(100))
+    Net.close(first.socket)
+    feed.expect_ok(List.filled_by(500, j => "POS s {500 * i + j + 1} {15 - j % 2 * 20},5"))
+
+    var holder = Client(port)
+    heard = holder.ask(["RESUME d{i} k 0"])
+    if heard.size != 100_001 or not heard[99_999].ends_with(" 100000") {
+      panic("d{i} got {heard.size} lines, and the last was {heard[heard.size - 1]}")
+    }
+
+    holder.expect_ok(["ACK 99999"])
+    holder.expect_ok(List.filled_by(100, j => "REMOVE z{j}"))
+    holders.push(holder)
+  }
+
+  var successor = Client(port)
+  successor.expect_lines("RESUME d0 k 99999", ["LEAVE z99 s 500 0,5 crossed 100000", "OK"])
+  if holders[0].socket.next() != "BYE replaced\n".bytes { panic("d0 wasn't replaced") }
+}
+
+fn keep_one_area(port: net.Port) {
+  var offices = List.filled_by(60, _ => {
+    var office = Client(port)
+    office.expect_ok(zones(5000))
+    office.expect_ok(List.filled_by(4999, i => "REMOVE z{i + 1}"))
+    office
+  })
+
+  var feed = Client(port)
+  feed.expect_ok(["POS van 0 5,5"])
+  for edit office in offices {
+    office.expect_lines("PING", ["ENTER z0 van 0 5,5 appeared", "OK"])
+  }
+}
+
+fn main() {
+  with_memory("64M", tour_the_areas)
+  with_memory("64M", stay_one_notice_behind)
+  with_memory("64M", keep_one_area)
+}
