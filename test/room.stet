@@ -1,6 +1,6 @@
 // The room that a subscriber takes on the built server follows what it holds now.
 import net
-import ./harness { Client, check, with_memory, zones }
+import ./harness { Client, box_at, check, with_memory, zones }
 import ./scene { stacked_areas }
 
 // The fleet moves from one area to the next, each of which has a van parked in it.
@@ -71,8 +71,93 @@ fn keep_one_area(port: net.Port) {
   }
 }
 
+// ## Every way of letting go
+// Each of these comes to hold `most` of something several times over, and is left with `kept`.
+
+type Release = drive_out | forget_visitors | redraw | acknowledge | resume | remove | forget
+
+fn end_visits(port: net.Port, release: Release, most: Size, kept: Size) -> List<Client> {
+  var office = Client(port)
+  for i in 0..20 {
+    // The vans that stay are in the lower half, and the others in the upper.
+    (x, visitors) = (20 * i + 5, List.filled_by(most - kept, j => "v{j}"))
+    office.expect_ok(["AREA z{i} {box_at(20 * i)}"])
+    office.expect_ok(List.filled_by(kept, j => "POS p{i}-{j} 0 {x},2"))
+    office.expect_ok(visitors.map(van => "POS {van} 0 {x},8"))
+    if release is :drive_out { office.expect_ok(visitors.map(van => "POS {van} 1 {x},20")) }
+    if release is :redraw { office.expect_ok(["REDRAW z{i} {x - 5},0 {x + 5},0 {x},5"]) }
+    office.expect_ok(visitors.map(van => "FORGET {van}"))
+  }
+
+  [office]
+}
+
+fn end_notices(port: net.Port, release: Release, most: Size, kept: Size) -> List<Client> {
+  List.filled_by(20, i => {
+    var holder = Client(port)
+    holder.expect_ok(["OPEN d{i} k", "AREA z {box_at(0)}"])
+    holder.expect_ok(List.filled_by(most / 2 + 1, time => "POS v {time} {time % 2 * 20 - 5},5"))
+    holder.expect_ok(["FORGET v", "REMOVE z"])
+    if release is :resume { holder = Client(port) }
+    command = if release is :resume { "RESUME d{i} k" } else { "ACK" }
+    holder.expect_ok(["{command} {most - kept}"])
+    holder
+  })
+}
+
+fn end_areas(port: net.Port, most: Size, kept: Size) -> List<Client> {
+  List.filled_by(10, _ => {
+    var office = Client(port)
+    office.expect_ok(zones(most))
+    office.expect_ok(List.filled_by(most - kept, i => "REMOVE z{kept + i}"))
+    office
+  })
+}
+
+fn end_vehicles(port: net.Port, most: Size, kept: Size) -> List<Client> {
+  var feed = Client(port)
+  feed.expect_ok(List.filled_by(10 * most, i => "POS v{i} 0 -99,-99"))
+  feed.expect_ok(List.filled_by(10 * (most - kept), i => "FORGET v{10 * kept + i}"))
+  [feed]
+}
+
+// Returns how many areas newcomers can add afterward.
+fn room_after(release: Release, most: Size, kept: Size) -> Int {
+  var accepted = 0
+  with_memory("48M", port => {
+    var clients = match release {
+      :drive_out | :forget_visitors | :redraw => end_visits(port, release, most, kept)
+      :acknowledge | :resume => end_notices(port, release, most, kept)
+      :remove => end_areas(port, most, kept)
+      :forget => end_vehicles(port, most, kept)
+    }
+
+    areas = List.filled_by(1000, i => "AREA z{i} 0,100 10,100 10,110")
+    loop {
+      var newcomer = Client(port)
+      count = newcomer.ask(areas).count(reply => reply == "OK")
+      accepted += count
+      clients.push(newcomer)
+      if count < areas.size { break }
+    }
+  })
+
+  accepted
+}
+
+// It's about the same as if the rest had never been there.
+fn expect_room_back(release: Release, kept: Size) {
+  (after, fresh) = (room_after(release, most: 6000, kept), room_after(release, most: kept, kept))
+  if after < fresh * 9 / 10 {
+    panic("after {release.name}, there was room for {after} areas, and not {fresh}")
+  }
+}
+
 fn main() {
   with_memory("64M", tour_the_areas)
   with_memory("64M", stay_one_notice_behind)
   with_memory("64M", keep_one_area)
+  for release in Release.all {
+    for kept in [2, 200] { expect_room_back(release, kept) }
+  }
 }
