@@ -205,7 +205,9 @@ fn has_notices(client: ClientId) -> Bool {
 
 fn take_notices(client: ClientId) -> Output {
   if not has_notices(client) { return Output { text: "" } }
-  shared_state.change(Shared, (state, _) => state.take_output(client))
+  output = shared_state.change(Shared, (state, _) => state.take_output(client))
+  if not output.has_more { talk.give_room_back(client) }
+  output
 }
 
 fn is_owed_turn(client: ClientId) -> Bool {

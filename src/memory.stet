@@ -2,7 +2,7 @@
 // known vehicle's POS, a REMOVE and a FORGET can't be refused, so there's always room for those.
 //
 // These sizes are in bytes, and were found by trial. The scripts try them on the built server.
-import ./state { State }
+import ./state { Sparse, State }
 import ./subscriber { Effect, Subscriber }
 
 const growth_per_row = 48          // to double a table or a queue, which all may do at one position
@@ -13,12 +13,26 @@ const work_per_named_area = 2176   // the same, when each is numbered, and so ha
 const work_per_vehicle = 640       // to work out and record a notice, when all have one area
 const room_per_visit = 640         // a new visit, its ENTER, and what's then kept free for it
 const room_per_first_visit = 1024  // the same, in an area that was empty
+const copies_of_text = 3           // that shrinking makes, as it's computed and then committed
 const room_per_sender = 64 << 10   // what a connection holds while its subscriber isn't reading
 
 // Room is kept for a POS with this many notices, under a limit on memory. README.md promises it.
 fn safe_notices(limit: Int?) -> Int {
   most = 25_000
   if limit is some(bytes) { min(12_000 * (bytes >> 20) / 64, most) } else { most }
+}
+
+// Returns the room that it takes to copy a table into a smaller one.
+pub fn to_shrink(state: State, table: Sparse) -> Int {
+  match table {
+    :held(client, holding) => {
+      subscriber = state.subscribers.at(client)
+      rows = subscriber.rows_in(holding)
+      match holding {
+        :notices => rows * work_per_vehicle + subscriber.outbox.bytes_kept() * copies_of_text
+      }
+    }
+  }
 }
 
 // What the state may yet ask of memory.

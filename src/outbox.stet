@@ -1,7 +1,8 @@
 // The notices that a subscriber has yet to be sent. A named subscription's are numbered, and are
 // also kept until they're acknowledged, so that they can be sent again.
-import shared_state { Table, Visitor }
+import shared_state { Visitor }
 import ./protocol { Notice, Refusal }
+import ./tables { Shrinking }
 
 // A connection takes a small piece at a time, since it holds that for as long as its client isn't
 // reading. A piece ends with the batch that brings it to this size.
@@ -13,9 +14,10 @@ const notices_per_batch = 64
 const most_freed = 1024
 
 pub type Outbox {
-  pub readonly is_numbered: Bool,       // If so, each notice is a batch of its own.
-  batches: Table<Int, Text> = Table(),  // numbered in order, from `first`
+  pub readonly is_numbered: Bool,               // If so, each notice is a batch of its own.
+  batches: Shrinking<Int, Text> = Shrinking(),  // numbered in order, from `first` up to `end`
   first: Size = 0,
+  end: Size = 0,
   pub readonly next: Size = 0,  // the first batch that's waiting
   pub readonly backlog: Size = 0,  // bytes that are waiting
   pub readonly due: Size = 0,  // the first of those, which the connection has set out to send
@@ -44,7 +46,7 @@ pub type Outbox {
   claim if @is_numbered {
     @first <= @acknowledged <= @made.size and @unacknowledged == joined(@made[@acknowledged..]).size
   }
-  claim @first + @batches.size() == @made.size
+  claim @end == @made.size
   claim every number: Int {
     @batches.get(number) == if number < @first { none } else { @made.get(number) }
   }
@@ -69,12 +71,10 @@ pub fn Outbox.visit_tables(edit self, edit visitor: Visitor) {
   @batches.visit(edit visitor)
 }
 
-pub fn Outbox.rows(self) -> Size { @batches.size() }
+pub fn Outbox.rows(self) -> Size { @end - @first }
 
 // The bytes that are waiting, or unacknowledged, or both.
 pub fn Outbox.bytes_kept(self) -> Size { max(@backlog, @unacknowledged) }
-
-fn Outbox.batches_made(self) -> Size { @first + @batches.size() }
 
 // The bytes that count toward being cut off as slow. Without acknowledgments to go by, those are
 // the ones that have come since the connection last set out to send all that was waiting.
@@ -108,13 +108,13 @@ fn Outbox.add_numbered(edit self, notice: Notice) {
   proved require @lost.is_empty() and @is_numbered
   claim @history == old @history + [notice] and @taken == old @taken
 
-  index = @batches_made()
-  line = notice.numbered_line(index + 1)
+  line = notice.numbered_line(@end + 1)
   @history = proof_only(@history + [notice])
   @made = proof_only(@made + [line])
   @backlog += line.size
   @unacknowledged += line.size
-  @batches.put(index, line)
+  @batches.put(@end, line)
+  @end += 1
 }
 
 fn Outbox.add_batch(edit self, notices: [Notice]) {
@@ -131,7 +131,8 @@ fn Outbox.add_batch(edit self, notices: [Notice]) {
   @history = proof_only(@history + notices)
   @made = proof_only(@made + [lines])
   @backlog += lines.size
-  @batches.put(@first + @batches.size(), lines)
+  @batches.put(@end, lines)
+  @end += 1
 }
 
 // Returns the next piece of what's due. If nothing is, all that's waiting falls due first.
@@ -172,9 +173,8 @@ pub fn Outbox.free_some(edit self) -> Bool {
   end < needed
 }
 
-fn remove_range(edit batches: Table<Int, Text>, start: Size, end: Size) {
+fn remove_range(edit batches: Shrinking<Int, Text>, start: Size, end: Size) {
   proved require start <= end and every number in start..end { batches.has(number) }
-  claim batches.size() == old batches.size() - (end - start)
   claim every number: Int {
     batches.get(number) == if start <= number < end { none } else { (old batches).get(number) }
   }
@@ -188,6 +188,14 @@ fn remove_range(edit batches: Table<Int, Text>, start: Size, end: Size) {
   }
 }
 
+pub fn Outbox.is_sparse(self) -> Bool { @batches.is_sparse() }
+
+pub fn Outbox.shrink(edit self) {
+  claim identical(self, Outbox { ..old self, batches: @batches })
+
+  @batches.shrink()
+}
+
 // Lets the notices up to this number be freed, once they've been taken.
 pub fn Outbox.acknowledge(edit self, number: Int) {
   proved require @is_numbered
@@ -197,7 +205,7 @@ pub fn Outbox.acknowledge(edit self, number: Int) {
   // **An ACK skips nothing.** What was waiting still is.
   claim @history == old @history and @made == old @made and @taken == old @taken
 
-  if number > @batches_made() { fail Refusal.range }
+  if number > @end { fail Refusal.range }
   if number < @acknowledged { fail Refusal.stale }
 
   var bytes = @unacknowledged
@@ -230,12 +238,12 @@ pub fn Outbox.drop_waiting(edit self) {
   claim @bytes_kept() == 0 and @rows() == 0
   claim @history == old @history and @taken == old @taken
 
-  end = @batches_made()
   self = Outbox {
     is_numbered: @is_numbered,
-    first: end,
-    next: end,
-    acknowledged: end,
+    first: @end,
+    end: @end,
+    next: @end,
+    acknowledged: @end,
     history: @history,
     made: @made,
     taken: @taken,

@@ -7,7 +7,7 @@ fn arrival(time: Size) -> Notice {
 }
 
 type Few = Int where 0 <= it <= 12
-type Step = add(Few) | send | acknowledge(Few) | resume(Few)
+type Step = add(Few) | send | acknowledge(Few) | resume(Few) | shrink
 
 test "a numbered outbox matches a list that forgets nothing" (steps: List<Step>) {
   var outbox = Outbox(is_numbered: true), lines = List<Text>(), sent = 0, acknowledged = 0
@@ -40,11 +40,12 @@ test "a numbered outbox matches a list that forgets nothing" (steps: List<Step>)
         acknowledged = number
         sent = number
       }
+      :shrink => outbox.shrink()
     }
 
     while outbox.free_some() {}
     kept = lines[min(sent, acknowledged)..]
-    expect outbox.rows() == kept.size
+    expect outbox.rows() == kept.size and outbox.batches.size() == kept.size
     expect outbox.bytes_kept() == kept.join("").size
     expect outbox.behind() == lines[acknowledged..].join("").size
   }

@@ -7,7 +7,7 @@ import ./grid { Bounds, Point, Segment }
 import ./place { place_of }
 import ./position { Event, Position, Trip }
 import ./protocol { Credentials, Name, Refusal }
-import ./subscriber { Effect, Output, Quota, Subscriber, is_redrawn, keeps_up }
+import ./subscriber { Effect, Holding, Output, Quota, Subscriber, is_redrawn, keeps_up }
 import ./tables { keys_where, remove_all }
 
 const notices_added = tasks.Notify.new()
@@ -563,6 +563,29 @@ pub fn State.earliest_departure(self, now: MonotonicTime) -> MonotonicTime {
 }
 
 // ## Memory
+
+// A table that keeps too much room for rows that have gone.
+pub type Sparse = held(ClientId, Holding)
+
+pub fn State.sparse_tables_of(self, client: ClientId) -> List<Sparse> {
+  subscriber = @subscribers.get(client) else return []
+  subscriber.sparse_tables().map(holding => :held(client, holding))
+}
+
+pub fn State.shrink(edit self, table: Sparse) {
+  // **Shrinking loses nothing.** With the claims on State, no area, visit or notice changes.
+  claim every vehicle: Name { @vehicles.get(vehicle) == (old @vehicles).get(vehicle) }
+  claim every client: ClientId {
+    match (old @subscribers).get(client) {
+      some(was) => @subscribers.get(client) is some(now) and now.is_cut_off() == was.is_cut_off()
+      none => not @is_subscriber(client)
+    }
+  }
+
+  match table {
+    :held(client, holding) => @subscribers.at_to_edit(client).shrink(holding)
+  }
+}
 
 // These two give the most visits that a new vehicle or a new area could begin.
 pub fn State.areas_around(self, point: Point) -> Int {

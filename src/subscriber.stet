@@ -393,6 +393,32 @@ pub fn Subscriber.evict(edit self) {
   @outbox.drop_waiting()
 }
 
+// One of a subscriber's tables.
+pub type Holding = notices
+
+// Lists the tables that keep too much room for rows that have gone.
+pub fn Subscriber.sparse_tables(self) -> List<Holding> {
+  var found = List<Holding>()
+  if @outbox.is_sparse() { found.push(:notices) }
+  found
+}
+
+pub fn Subscriber.rows_in(self, holding: Holding) -> Size {
+  match holding {
+    :notices => @outbox.rows()
+  }
+}
+
+pub fn Subscriber.shrink(edit self, holding: Holding) {
+  claim @knows_the_same(old self) and @keeps_areas(old self)
+  claim @is_cut_off() == (old self).is_cut_off()
+  claim @outbox.history == old @outbox.history
+
+  match holding {
+    :notices => @outbox.shrink()
+  }
+}
+
 pub fn Subscriber.is_cut_off(self) -> Bool { @cut_off_for is not none }
 
 pub fn Subscriber.has_output(self) -> Bool {

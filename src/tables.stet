@@ -1,5 +1,60 @@
-// Table's own ways to list keys have no claims, so this one says what the other proofs need.
-import shared_state { Table }
+// What the library's Table lacks: a way to give room back, and claims on listing its keys.
+import shared_state { Table, Visitor }
+
+// So little isn't worth a change to get back.
+const spare_rows_allowed = 64
+
+// A Table keeps the room for the most rows that it has had. This one knows how many that is, and
+// can shrink. That copies every row, so it's left to a change of its own.
+pub type Shrinking<K: Key + Copy + Owned, V: Copy + Owned> {
+  pub readonly rows: Table<K, V> = Table(),
+  pub readonly room: Size = 0,
+}
+
+pub fn Shrinking.new<K: Key + Copy + Owned, V: Copy + Owned>() -> Shrinking<K, V> { Shrinking {} }
+
+pub inline fn Shrinking.size(self) -> Size { @rows.size() }
+pub inline fn Shrinking.has(self, key: read K) -> Bool { @rows.has(key) }
+pub inline fn Shrinking.get(self, key: read K) -> read V? { @rows.get(key) }
+pub inline fn Shrinking.at(self, key: read K) -> read V { @rows.at(key) }
+
+pub fn Shrinking.visit(edit self, edit visitor: Visitor) { @rows.visit(edit visitor) }
+
+pub fn Shrinking.put(edit self, key: read K, take row: V) {
+  @rows.put(key, row)
+  @room = max(@room, @size())
+}
+
+pub fn Shrinking.remove(edit self, key: read K) {
+  @rows.remove(key)
+  if @rows.is_empty() { @shrink() }
+}
+
+pub fn Shrinking.is_sparse(self) -> Bool { is_sparse(@room, @size()) }
+
+// Over half of the rows have to go first, so shrinking costs less than removing them did.
+pub fn is_sparse(room: Size, rows: Size) -> Bool { room > 2 * rows + spare_rows_allowed }
+
+pub fn Shrinking.shrink(edit self) {
+  claim every key: K { identical(@get(key), (old self).get(key)) }
+  claim @room == @size()
+
+  var fitted = Table<K, V>()
+  keys = keys_where(@rows, (_, _) => true)
+  for index, key in keys {
+    invariant every each: K {
+      if keys[..index].has(each) {
+        identical(fitted.get(each), @get(each))
+      } else {
+        not fitted.has(each)
+      }
+    }
+
+    fitted.put(key, @at(key))
+  }
+
+  self = Shrinking { room: fitted.size(), rows: fitted }
+}
 
 pub spec fn is_distinct<T: Exact>(items: [T]) -> Bool {
   every j in 0..items.size {

@@ -11,7 +11,7 @@ import ./link { Ended, Link, leave_line, max_line_size, read_line }
 import ./memory { Needs }
 import ./polygon { Polygon, drawn_edges }
 import ./protocol { Command, Drawing, Name, Refusal }
-import ./state { ClientId, Shared, State }
+import ./state { ClientId, Shared, Sparse, State }
 import ./subscriber { Output }
 
 pub const options: listener.Options = listener.Options {
@@ -164,6 +164,8 @@ fn run(client: ClientId, command: Command) {
     :close => shared_state.change(Shared, (state, _) => state.close(client))
     :ping => {}
   }
+
+  give_room_back(client)
 }
 
 spec fn is_as_drawn(area: Area, drawing: Drawing) -> Bool {
@@ -181,6 +183,21 @@ fn area_of(drawing: Drawing) -> Area {
 // This takes many small changes, so that it works when memory is short.
 fn free_acknowledged(client: ClientId) {
   while shared_state.change(Shared, (state, _) => state.free_some(client)) {}
+}
+
+pub fn give_room_back(client: ClientId) {
+  shrink(shared_state.read(Shared, state => state.sparse_tables_of(client)))
+}
+
+// Each takes a change of its own, so that this needs little memory. One that there's no room to
+// copy waits until there is, or until more of its rows have gone.
+fn shrink(tables: [Sparse]) {
+  for table in tables {
+    work = shared_state.read(Shared, state => memory.to_shrink(state, table))
+    if config.has_memory_for_growth(work) {
+      shared_state.change(Shared, (state, _) => state.shrink(table))
+    }
+  }
 }
 
 fn memory_needs() -> Needs {
