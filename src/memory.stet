@@ -29,6 +29,7 @@ pub fn to_shrink(state: State, table: Sparse) -> Int {
       subscriber = state.subscribers.at(client)
       rows = subscriber.rows_in(holding)
       match holding {
+        :visits(_) => rows * work_per_vehicle
         :notices => rows * work_per_vehicle + subscriber.outbox.bytes_kept() * copies_of_text
       }
     }

@@ -567,6 +567,16 @@ pub fn State.earliest_departure(self, now: MonotonicTime) -> MonotonicTime {
 // A table that keeps too much room for rows that have gone.
 pub type Sparse = held(ClientId, Holding)
 
+pub fn State.sparse_tables(self) -> List<Sparse> {
+  var found = List<Sparse>()
+  @subscribers.each((client, subscriber) => {
+    for holding in subscriber.sparse_tables() { found.push(:held(client, holding)) }
+  })
+
+  found
+}
+
+// The same, but this doesn't look at other subscribers.
 pub fn State.sparse_tables_of(self, client: ClientId) -> List<Sparse> {
   subscriber = @subscribers.get(client) else return []
   subscriber.sparse_tables().map(holding => :held(client, holding))

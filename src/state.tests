@@ -152,6 +152,23 @@ test "a REDRAW tells of just the vans that it takes in, and those that are beyon
   }
 }
 
+test "shrinking a table makes no difference to what one hears" (steps: List<Step>) {
+  var state = State {}, view = View {}
+  for step in steps {
+    view.take_step(edit state, step)
+    for table in view.tables(state) { state.shrink(table) }
+  }
+
+  expect heard_by_first_client(steps)
+    == if state.has_output(0) { state.take_output(0).text } else { "" }
+}
+
+fn View.tables(self, state: State) -> List<Sparse> {
+  var all: List<Sparse> = @areas.map(((client, area), _) => :held(client, :visits("a{area}")))
+  for client in state.subscribers.keys() { all.push(:held(client, :notices)) }
+  all
+}
+
 // ## Limits
 
 fn State.report(edit self, vehicle: Name, time: Tick, x: Near) {
@@ -312,6 +329,25 @@ test "notices come out in small pieces, and those that are due don't count as be
   expect pieces.map(piece => piece.text).join("")
     == List.filled_by(3000, i => "ENTER a v{1000 + i} 1 6,5 added\n").join("")
   expect state.take_output(0) == Output { text: "ENTER a van 1 6,5 appeared\n" }
+}
+
+// ## Room
+
+fn State.shrink_sparse(edit self) -> List<Sparse> {
+  found = @sparse_tables()
+  for table in found { @shrink(table) }
+  expect @sparse_tables().is_empty()
+  found
+}
+
+test "an area is shrunk once most of its vans have left, and one that they passed through isn't" {
+  var state = State {}
+  for area in 0..=1 { state.add_area(0, "a{area}", square(0, area)) }
+  for i in 0..200 { state.report("v{i}", 1, 1) }
+  for i in 0..100 { state.report("v{i}", 2, 14) }
+  expect state.shrink_sparse().is_empty()
+  for i in 100..199 { state.report("v{i}", 2, 14) }
+  expect state.shrink_sparse() == [:held(0, :visits("a0"))]
 }
 
 // ## Eviction

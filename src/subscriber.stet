@@ -9,7 +9,7 @@ import ./outbox { Outbox }
 import ./place { place_of }
 import ./position { Event, Position, Trip }
 import ./protocol { Cause, Credentials, Name, Notice, Refusal }
-import ./tables { is_distinct, keys_where }
+import ./tables { Shrinking, is_distinct, keys_where }
 
 part subscriber_news, subscriber_terms, proofs/subscriber
 
@@ -20,7 +20,7 @@ const bytes_per_row = 96  // a visit, or a batch of notices besides its text
 // Bytes of notices. It's well under what a socket holds, so a prompt reader's turn sends them all.
 const notices_per_turn = 16 << 10
 
-type Watch { area: Frozen<Area>, inside: Table<Name, ()> = Table() }
+type Watch { area: Frozen<Area>, inside: Shrinking<Name, ()> = Shrinking() }
 
 // One subscriber's share of the broker. Tests make it smaller.
 pub data Quota {
@@ -34,6 +34,7 @@ pub type Subscriber {
   watches: Table<Name, Watch> = Table(),
   pub readonly corners: Size = 0,
   pub readonly visits: Size = 0,
+  room_for_visits: Size = 0,  // added up over its areas' tables
   pub readonly outbox: Outbox = Outbox(),
   unserved: Int = 0,  // bytes of notices since its connection last ended a turn
   cut_off_for: Ending? = none,
@@ -206,20 +207,9 @@ pub fn Subscriber.redraw_area(
   added = @corners_added(name, area) else fail Refusal.unknown
   if @corners + added > @quota.corners { fail Refusal.full }
   notices = @watches.at(name).news_of_redraw(name, area, vehicles)
-  visits_before = @visits
   @corners += added
   @watches.at_to_edit(name).area = Frozen.of(area)
   @announce(notices)
-  if not @is_cut_off() and @visits < visits_before { shrink(edit @watches.at_to_edit(name).inside) }
-}
-
-// A table keeps the room for the rows that it has lost, and `memory_held` doesn't count that.
-fn shrink(edit inside: Table<Name, ()>) {
-  claim every vehicle: Name { inside.has(vehicle) == (old inside).has(vehicle) }
-
-  var fitted = Table<Name, ()>()
-  for vehicle in keys_where(inside, (_, _) => true) { fitted.put(vehicle, ()) }
-  inside = fitted
 }
 
 fn Watch.news_of_redraw(
@@ -303,7 +293,7 @@ fn Watch.vehicles(self) -> List<Name> {
   claim is_distinct(result)
   claim every vehicle: Name { result.has(vehicle) == @inside.has(vehicle) }
 
-  keys_where(@inside, (_, _) => true)
+  keys_where(@inside.rows, (_, _) => true)
 }
 
 // Nothing else changes who is inside an area, so that always agrees with what the subscriber hears.
@@ -319,7 +309,7 @@ pub fn Subscriber.announce(edit self, notices: [Notice]) {
   if @outbox.behind() > @quota.backlog { return @cut_off(:slow) }
 
   proof history.history_goes_on(@outbox.history, notices)
-  record_visits(edit @watches, notices)
+  @room_for_visits += record_visits(edit @watches, notices)
   backlog = @outbox.backlog
   @outbox.add(notices)
   @unserved += @outbox.backlog - backlog
@@ -327,7 +317,8 @@ pub fn Subscriber.announce(edit self, notices: [Notice]) {
   if @visits > @quota.visits { @cut_off(:full) }
 }
 
-fn record_visits(edit watches: Table<Name, Watch>, notices: [Notice]) {
+// These two return how much the tables' room has grown.
+fn record_visits(edit watches: Table<Name, Watch>, notices: [Notice]) -> Int {
   proved require every index, notice in notices {
     (notice.direction is :leave)
       == (is_inside(watches, notice.area, notice.vehicle) != follows_odd(notices, index))
@@ -335,14 +326,17 @@ fn record_visits(edit watches: Table<Name, Watch>, notices: [Notice]) {
 
   claim has_recorded(watches, old watches, notices)
 
+  var growth = 0
   for index, notice in notices {
     invariant has_recorded(watches, old watches, notices[..index])
 
-    record_visit(edit watches, notice)
+    growth += record_visit(edit watches, notice)
   }
+
+  growth
 }
 
-fn record_visit(edit watches: Table<Name, Watch>, notice: Notice) {
+fn record_visit(edit watches: Table<Name, Watch>, notice: Notice) -> Int {
   claim every name: Name {
     identical(watches.get(name)?.area, (old watches).get(name)?.area)
   }
@@ -359,10 +353,13 @@ fn record_visit(edit watches: Table<Name, Watch>, notice: Notice) {
   }
 
   edit inside = watches.at_to_edit(notice.area).inside
+  room = inside.room
   match notice.direction {
     :enter => inside.put(notice.vehicle, ())
     :leave => inside.remove(notice.vehicle)
   }
+
+  inside.room - room
 }
 
 // Drops the areas and any name at once. The subscriber still gets what's waiting, and then the
@@ -373,6 +370,7 @@ fn Subscriber.cut_off(edit self, reason: Ending) {
   @watches = Table()
   @corners = 0
   @visits = 0
+  @room_for_visits = 0
   @cut_off_for = reason
   @credentials = none
 }
@@ -394,18 +392,28 @@ pub fn Subscriber.evict(edit self) {
 }
 
 // One of a subscriber's tables.
-pub type Holding = notices
+pub type Holding = notices | visits(area: Name)
 
 // Lists the tables that keep too much room for rows that have gone.
 pub fn Subscriber.sparse_tables(self) -> List<Holding> {
   var found = List<Holding>()
   if @outbox.is_sparse() { found.push(:notices) }
+
+  // Judging the areas together keeps this quick, and allows each no spare room of its own. Those
+  // that are left have little enough that it's a while before they're looked at again.
+  if tables.is_sparse(@room_for_visits, @visits) {
+    @watches.each((name, watch) => {
+      if 2 * watch.inside.room > 3 * watch.inside.size() { found.push(:visits(name)) }
+    })
+  }
+
   found
 }
 
 pub fn Subscriber.rows_in(self, holding: Holding) -> Size {
   match holding {
     :notices => @outbox.rows()
+    :visits(area) => @watches.at(area).inside.size()
   }
 }
 
@@ -416,6 +424,11 @@ pub fn Subscriber.shrink(edit self, holding: Holding) {
 
   match holding {
     :notices => @outbox.shrink()
+    :visits(area) => {
+      edit inside = @watches.at_to_edit(area).inside
+      @room_for_visits -= inside.room - inside.size()
+      inside.shrink()
+    }
   }
 }
 

@@ -134,10 +134,13 @@ fn run(client: ClientId, command: Command) {
         state.move_vehicle(edit tx, vehicle, position)
       })
 
+      give_all_room_back()
       if is_known { make_room() }
     }
-    :forget(vehicle) =>
+    :forget(vehicle) => {
       shared_state.change(Shared, (state, tx) => state.forget_vehicle(edit tx, vehicle))
+      give_all_room_back()
+    }
     :add_area(name, drawing) => {
       area = area_of(drawing)
       if not has_room_for_area(area) { fail Refusal.full }
@@ -183,6 +186,10 @@ fn area_of(drawing: Drawing) -> Area {
 // This takes many small changes, so that it works when memory is short.
 fn free_acknowledged(client: ClientId) {
   while shared_state.change(Shared, (state, _) => state.free_some(client)) {}
+}
+
+fn give_all_room_back() {
+  shrink(shared_state.read(Shared, state => state.sparse_tables()))
 }
 
 pub fn give_room_back(client: ClientId) {
