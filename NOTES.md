@@ -19,6 +19,7 @@
 13. A van that's in both the old shape and the new gets no notice from a REDRAW.
 14. After a refused REDRAW, my area is as it was.
 15. I'm never cut off as `slow` because the broker was busy with other connections and didn't serve mine. If I stop reading, nobody waits for me.
+16. The room that I take follows what I hold now. Vans that have left, notices that I've acknowledged and areas that I've removed don't pile up to keep anyone out or cut anyone off.
 
 ## Other rules
 - The boundary is inside, and so is a hole's. So a path that only touches a corner enters and leaves there.
@@ -42,6 +43,7 @@
 - Memory counts as short once there's no room for the next POS, and to end every visit and send every notice. The broker cuts subscribers off right after the known van's position that leaves it so.
 - If a known van's position has more than the safe number of notices, and there may be no room for them, the subscriptions that are away and would get the most of them end first. They end only if the position is accepted.
 - A subscriber that was cut off as `slow`, or has sent CLOSE, can still lose its waiting notices when memory is short, and then gets `BYE full`.
+- Room comes back once over half of a subscriber's visits, notices or areas have gone, or of the vehicles. So what's left may keep room for up to twice as many. If memory is too short to move it, that waits until more has gone.
 - A REDRAW needs room only for what it changes. But once memory is nearly full, even one that shrinks an area gets `ERR full`.
 - Nobody is cut off to let in a new vehicle, area, shape or subscription. So subscribers that nearly fill the memory can keep those out until they catch up or go.
 - A feed that adds areas is a subscriber like any other. If it holds the most when memory is short, its position is accepted, and it gets `BYE full` in place of the `OK`.

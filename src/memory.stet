@@ -11,6 +11,7 @@ const line_per_notice = 192        // to hold the longest notice until it's sent
 const work_per_area = 1536         // to work out and record a notice, when each has its own area
 const work_per_named_area = 2176   // the same, when each is numbered, and so has its own row too
 const work_per_vehicle = 640       // to work out and record a notice, when all have one area
+const work_per_subscriber = 4096   // to copy a subscriber's row
 const room_per_visit = 640         // a new visit, its ENTER, and what's then kept free for it
 const room_per_first_visit = 1024  // the same, in an area that was empty
 const copies_of_text = 3           // that shrinking makes, as it's computed and then committed
@@ -25,10 +26,13 @@ fn safe_notices(limit: Int?) -> Int {
 // Returns the room that it takes to copy a table into a smaller one.
 pub fn to_shrink(state: State, table: Sparse) -> Int {
   match table {
+    :vehicles => state.vehicles.size() * work_per_vehicle
+    :subscribers => state.subscribers.size() * work_per_subscriber
     :held(client, holding) => {
       subscriber = state.subscribers.at(client)
       rows = subscriber.rows_in(holding)
       match holding {
+        :areas => rows * work_per_area
         :visits(_) => rows * work_per_vehicle
         :notices => rows * work_per_vehicle + subscriber.outbox.bytes_kept() * copies_of_text
       }
@@ -53,7 +57,7 @@ pub fn Needs.new(state: State, limit: Int?) -> Needs {
   vehicles = state.vehicles.size()
   growth = vehicles * growth_per_vehicle
   var needs = Needs { safe_notices: safe_notices(limit), lasting: growth, growth, vehicles }
-  state.subscribers.each((_, subscriber) => needs.add_subscriber(subscriber))
+  state.subscribers.rows.each((_, subscriber) => needs.add_subscriber(subscriber))
   needs
 }
 

@@ -1,6 +1,6 @@
 // The state that all connections share, and its rules. A change runs on a draft, so if it fails or
 // panics, the state stays as it was and the other connections carry on.
-import shared_state { SharedState, Table, Tx, Visitor }
+import shared_state { SharedState, Tx, Visitor }
 import tasks
 import ./area { Area }
 import ./grid { Bounds, Point, Segment }
@@ -8,7 +8,7 @@ import ./place { place_of }
 import ./position { Event, Position, Trip }
 import ./protocol { Credentials, Name, Refusal }
 import ./subscriber { Effect, Holding, Output, Quota, Subscriber, is_redrawn, keeps_up }
-import ./tables { keys_where, remove_all }
+import ./tables { Shrinking, keys_where, remove_all }
 
 const notices_added = tasks.Notify.new()
 const turn_came = tasks.Notify.new()
@@ -29,14 +29,15 @@ pub shared port Shared = SharedState<State>
 
 pub type State {
   limits: Limits = Limits {},
-  pub readonly vehicles: Table<Name, Position> = Table(),           // each one's latest position
-  pub readonly subscribers: Table<ClientId, Subscriber> = Table(),  // those with an area or a name
+  pub readonly vehicles: Shrinking<Name, Position> = Shrinking(),  // each one's latest position
+  // those with an area or a name
+  pub readonly subscribers: Shrinking<ClientId, Subscriber> = Shrinking(),
   last_client: ClientId = 0,
 }
   // **What I've heard is true.** I have each vehicle inside the areas that it's in, and outside
   // those whose margin it's beyond.
   claim every client: ClientId {
-    if @subscribers.get(client) is some(it) { it.knows_all(@vehicles) }
+    if @subscribers.get(client) is some(it) { it.knows_all(@vehicles.rows) }
   }
   // **One holder.** No two clients have a subscription of the same name.
   claim every one: ClientId {
@@ -88,7 +89,7 @@ fn State.visit_tables(edit self, edit visitor: Visitor) {
   visit_subscribers(edit @subscribers, edit visitor)
 }
 
-fn visit_subscribers(edit subscribers: Table<ClientId, Subscriber>, edit visitor: Visitor) {
+fn visit_subscribers(edit subscribers: Shrinking<ClientId, Subscriber>, edit visitor: Visitor) {
   claim every client: ClientId {
     if subscribers.get(client) is some(now) {
       (old subscribers).get(client) is some(was)
@@ -170,7 +171,7 @@ fn State.publish(edit self, edit tx: Tx, vehicle: Name, event: Event) {
 
   claim @has_told_all(old self, vehicle, event)
 
-  clients = keys_where(@subscribers, (_, _) => true)
+  clients = keys_where(@subscribers.rows, (_, _) => true)
   for index, client in clients {
     invariant every each: ClientId {
       if clients[..index].has(each) {
@@ -195,7 +196,7 @@ fn State.publish(edit self, edit tx: Tx, vehicle: Name, event: Event) {
   }
 
   prove every client: ClientId {
-    if @subscribers.get(client) is some(it) { it.knows_all(@vehicles) }
+    if @subscribers.get(client) is some(it) { it.knows_all(@vehicles.rows) }
   } by {
     was = (old @subscribers).at(client)
     keeps_up(@subscribers.at(client), was, was.news_of(vehicle, event), vehicle, event.later())
@@ -203,7 +204,7 @@ fn State.publish(edit self, edit tx: Tx, vehicle: Name, event: Event) {
 }
 
 fn tell(
-  edit subscribers: Table<ClientId, Subscriber>,
+  edit subscribers: Shrinking<ClientId, Subscriber>,
   edit tx: Tx,
   client: ClientId,
   vehicle: Name,
@@ -224,7 +225,7 @@ fn tell(
 }
 
 // One that's cut off while it's away has no connection to tell, or to remove it.
-fn drop_if_ended(edit subscribers: Table<ClientId, Subscriber>, client: ClientId) {
+fn drop_if_ended(edit subscribers: Shrinking<ClientId, Subscriber>, client: ClientId) {
   subscriber = subscribers.at(client)
   if subscriber.is_cut_off() and subscriber.is_away() { subscribers.remove(client) }
 }
@@ -283,7 +284,7 @@ pub fn State.add_area(edit self, client: ClientId, name: Name, take area: Area) 
   if @corners() + area.corners() > @limits.corners { fail Refusal.full }
 
   var subscriber = @subscribers.get(client) else Subscriber(@limits.quota)
-  subscriber.add_area(name, area, @vehicles)
+  subscriber.add_area(name, area, @vehicles.rows)
   @subscribers.put(client, subscriber)
 }
 
@@ -306,7 +307,7 @@ pub fn State.redraw_area(
 
   // **No false arrival or departure.** Each notice is true of the new shape and its margin.
   claim if (old @subscribers).get(client) is some(was) and @subscribers.get(client) is some(now) {
-    every notice in now.told_since(was) { is_redrawn(notice, name, area, @vehicles) }
+    every notice in now.told_since(was) { is_redrawn(notice, name, area, @vehicles.rows) }
   }
 
   // **A van that's in both shapes gets no notice.**
@@ -331,13 +332,13 @@ pub fn State.redraw_area(
     }
   }
 
-  subscriber.redraw_area(name, area, @vehicles)
+  subscriber.redraw_area(name, area, @vehicles.rows)
   @subscribers.put(client, subscriber)
 }
 
 fn State.corners(self) -> Int {
   var corners = 0
-  @subscribers.each((_, subscriber) => corners += subscriber.corners)
+  @subscribers.rows.each((_, subscriber) => corners += subscriber.corners)
   corners
 }
 
@@ -348,7 +349,7 @@ pub fn State.remove_area(edit self, client: ClientId, name: Name) {
   claim @keeps_other_areas(old self, client, name)
 
   var subscriber = copy @subscribers.get(client) else fail Refusal.unknown
-  subscriber.remove_area(name, @vehicles)
+  subscriber.remove_area(name, @vehicles.rows)
   @subscribers.put(client, subscriber)
 }
 
@@ -396,7 +397,7 @@ pub fn State.is_owed_turn(self, client: ClientId) -> Bool {
 }
 
 pub fn State.is_anyone_owed_turn(self) -> Bool {
-  @subscribers.any((_, subscriber) => subscriber.is_owed_turn())
+  @subscribers.rows.any((_, subscriber) => subscriber.is_owed_turn())
 }
 
 pub fn State.end_turn(edit self, client: ClientId) {
@@ -422,7 +423,7 @@ pub fn State.open(edit self, client: ClientId, credentials: Credentials, has_mem
 
   if @is_subscriber(client) { fail Refusal.busy }
   if @holder_of(credentials.name) is not none { fail Refusal.exists }
-  named = @subscribers.count((_, subscriber) => subscriber.is_named())
+  named = @subscribers.rows.count((_, subscriber) => subscriber.is_named())
   if named >= @limits.named_subscriptions or not has_memory { fail Refusal.full }
   @subscribers.put(client, Subscriber.named(@limits.quota, credentials))
 }
@@ -496,7 +497,7 @@ spec fn State.has_handed_over(
 fn State.holder_of(self, name: Name) -> ClientId? {
   claim every client: ClientId { @holds(client, name) == (result == client) }
 
-  keys_where(@subscribers, (_, subscriber) => subscriber.has_name(name)).first()
+  keys_where(@subscribers.rows, (_, subscriber) => subscriber.has_name(name)).first()
 }
 
 spec fn State.holds(self, client: ClientId, name: Name) -> Bool {
@@ -551,32 +552,36 @@ pub fn State.expire(edit self, cutoff: MonotonicTime) {
 
   remove_all(
     edit @subscribers,
-    keys_where(@subscribers, (_, subscriber) => subscriber.went_away_by(cutoff)),
+    keys_where(@subscribers.rows, (_, subscriber) => subscriber.went_away_by(cutoff)),
   )
 }
 
 // Returns when the longest absence began, or `now` if no subscription is away.
 pub fn State.earliest_departure(self, now: MonotonicTime) -> MonotonicTime {
   var earliest = now
-  @subscribers.each((_, subscriber) => earliest = min(earliest, subscriber.away_since else now))
+  @subscribers.rows.each(
+    (_, subscriber) => earliest = min(earliest, subscriber.away_since else now)
+  )
   earliest
 }
 
 // ## Memory
 
 // A table that keeps too much room for rows that have gone.
-pub type Sparse = held(ClientId, Holding)
+pub type Sparse = vehicles | subscribers | held(ClientId, Holding)
 
 pub fn State.sparse_tables(self) -> List<Sparse> {
   var found = List<Sparse>()
-  @subscribers.each((client, subscriber) => {
+  if @vehicles.is_sparse() { found.push(:vehicles) }
+  if @subscribers.is_sparse() { found.push(:subscribers) }
+  @subscribers.rows.each((client, subscriber) => {
     for holding in subscriber.sparse_tables() { found.push(:held(client, holding)) }
   })
 
   found
 }
 
-// The same, but this doesn't look at other subscribers.
+// The same, for just one subscriber's.
 pub fn State.sparse_tables_of(self, client: ClientId) -> List<Sparse> {
   subscriber = @subscribers.get(client) else return []
   subscriber.sparse_tables().map(holding => :held(client, holding))
@@ -593,6 +598,8 @@ pub fn State.shrink(edit self, table: Sparse) {
   }
 
   match table {
+    :vehicles => @vehicles.shrink()
+    :subscribers => @subscribers.shrink()
     :held(client, holding) => @subscribers.at_to_edit(client).shrink(holding)
   }
 }
@@ -600,21 +607,21 @@ pub fn State.shrink(edit self, table: Sparse) {
 // These two give the most visits that a new vehicle or a new area could begin.
 pub fn State.areas_around(self, point: Point) -> Int {
   var count = 0
-  @subscribers.each((_, subscriber) => count += subscriber.areas_around(point))
+  @subscribers.rows.each((_, subscriber) => count += subscriber.areas_around(point))
   count
 }
 
 pub fn State.vehicles_within(self, bounds: Bounds) -> Int {
-  @vehicles.count((_, latest) => bounds.has(latest.point))
+  @vehicles.rows.count((_, latest) => bounds.has(latest.point))
 }
 
 // Returns none if the client has no such area.
 pub fn State.effect_of_redraw(self, client: ClientId, name: Name, area: Area) -> Effect? {
-  (try @subscribers.get(client)).effect_of_redraw(name, area, @vehicles)
+  (try @subscribers.get(client)).effect_of_redraw(name, area, @vehicles.rows)
 }
 
 pub fn State.is_anyone_away(self) -> Bool {
-  @subscribers.any((_, subscriber) => subscriber.is_away())
+  @subscribers.rows.any((_, subscriber) => subscriber.is_away())
 }
 
 // How many notices a position would give one subscriber.
@@ -624,7 +631,7 @@ pub data Share { client: ClientId, notices: Int }
 // moved to this point. The largest is last, and none is empty.
 pub fn State.shares(self, vehicle: Name, to: Point, is_away: Bool) -> List<Share> {
   path = Segment { from: @vehicles.at(vehicle).point, to }
-  keys_where(@subscribers, (_, subscriber) => subscriber.is_away() == is_away)
+  keys_where(@subscribers.rows, (_, subscriber) => subscriber.is_away() == is_away)
     .map(client => Share { client, notices: @subscribers.at(client).count_notices(vehicle, path) })
     .filter(share => share.notices > 0)
     .sorted_by(share => share.notices)
@@ -656,7 +663,7 @@ pub fn State.evict_largest(edit self, edit tx: Tx) -> Bool {
 
   claim if not result { identical(self, old self) and @each_holds_at_most(0) }
 
-  holders = keys_where(@subscribers, (_, subscriber) => subscriber.memory_held() > 0)
+  holders = keys_where(@subscribers.rows, (_, subscriber) => subscriber.memory_held() > 0)
   largest = holders.max_by(client => @subscribers.at(client).memory_held()) else return false
   @subscribers.at_to_edit(largest).evict()
   drop_if_ended(edit @subscribers, largest)

@@ -165,8 +165,11 @@ test "shrinking a table makes no difference to what one hears" (steps: List<Step
 
 fn View.tables(self, state: State) -> List<Sparse> {
   var all: List<Sparse> = @areas.map(((client, area), _) => :held(client, :visits("a{area}")))
-  for client in state.subscribers.keys() { all.push(:held(client, :notices)) }
-  all
+  for client in state.subscribers.rows.keys() {
+    all.append([:held(client, :areas), :held(client, :notices)])
+  }
+
+  all + [:vehicles, :subscribers]
 }
 
 // ## Limits
@@ -350,6 +353,24 @@ test "an area is shrunk once most of its vans have left, and one that they passe
   expect state.shrink_sparse() == [:held(0, :visits("a0"))]
 }
 
+test "the tables of areas, vehicles and subscribers are shrunk once most of those have gone" {
+  var state = State {}, tx = Tx.for_test()
+  for i in 0..200 {
+    state.report("v{i}", 1, 14)
+    state.add_area(0, "a{i}", square(0, 0))
+    state.add_area(1 + i, "a", square(0, 0))
+  }
+
+  for i in 1..200 {
+    state.forget_vehicle(edit tx, "v{i}")
+    state.remove_area(0, "a{i}")
+    state.disconnect(1 + i, Clock.monotonic())
+  }
+
+  expect state.sparse_tables_of(0) == [:held(0, :areas)]
+  expect state.shrink_sparse() == [:vehicles, :subscribers, :held(0, :areas)]
+}
+
 // ## Eviction
 
 test "whoever holds the most is evicted first, be it in areas, vehicles or notices" {
@@ -490,7 +511,7 @@ test "a subscription that's cut off can't be resumed, and leaves nothing if it w
   for vehicle in ["van", "bus"] { state.report(vehicle, 1, 6) }
   if is_evicted { expect state.evict_largest(edit tx) }
 
-  expect state.subscribers.is_empty() == is_away
+  expect state.subscribers.rows.is_empty() == is_away
   expect state.resume(edit tx, 1, desk, 0) fails :unknown
 
   // The old holder's departure doesn't touch a new subscription of the same name.

@@ -31,7 +31,7 @@ pub data Quota {
 
 pub type Subscriber {
   pub readonly quota: Quota,
-  watches: Table<Name, Watch> = Table(),
+  watches: Shrinking<Name, Watch> = Shrinking(),
   pub readonly corners: Size = 0,
   pub readonly visits: Size = 0,
   room_for_visits: Size = 0,  // added up over its areas' tables
@@ -93,7 +93,7 @@ pub fn Subscriber.area_count(self) -> Size { @watches.size() }
 
 // Counts the areas whose bounding box has the point.
 pub fn Subscriber.areas_around(self, point: Point) -> Int {
-  @watches.count((_, watch) => watch.area.polygon.bounds.has(point))
+  @watches.rows.count((_, watch) => watch.area.polygon.bounds.has(point))
 }
 
 // Adds an area, with a notice for each vehicle that's already in it.
@@ -318,7 +318,7 @@ pub fn Subscriber.announce(edit self, notices: [Notice]) {
 }
 
 // These two return how much the tables' room has grown.
-fn record_visits(edit watches: Table<Name, Watch>, notices: [Notice]) -> Int {
+fn record_visits(edit watches: Shrinking<Name, Watch>, notices: [Notice]) -> Int {
   proved require every index, notice in notices {
     (notice.direction is :leave)
       == (is_inside(watches, notice.area, notice.vehicle) != follows_odd(notices, index))
@@ -336,7 +336,7 @@ fn record_visits(edit watches: Table<Name, Watch>, notices: [Notice]) -> Int {
   growth
 }
 
-fn record_visit(edit watches: Table<Name, Watch>, notice: Notice) -> Int {
+fn record_visit(edit watches: Shrinking<Name, Watch>, notice: Notice) -> Int {
   claim every name: Name {
     identical(watches.get(name)?.area, (old watches).get(name)?.area)
   }
@@ -367,7 +367,7 @@ fn record_visit(edit watches: Table<Name, Watch>, notice: Notice) -> Int {
 fn Subscriber.cut_off(edit self, reason: Ending) {
   proved require reason is :full or not @is_cut_off()
 
-  @watches = Table()
+  @watches = Shrinking()
   @corners = 0
   @visits = 0
   @room_for_visits = 0
@@ -392,17 +392,18 @@ pub fn Subscriber.evict(edit self) {
 }
 
 // One of a subscriber's tables.
-pub type Holding = notices | visits(area: Name)
+pub type Holding = areas | notices | visits(area: Name)
 
 // Lists the tables that keep too much room for rows that have gone.
 pub fn Subscriber.sparse_tables(self) -> List<Holding> {
   var found = List<Holding>()
+  if @watches.is_sparse() { found.push(:areas) }
   if @outbox.is_sparse() { found.push(:notices) }
 
   // Judging the areas together keeps this quick, and allows each no spare room of its own. Those
   // that are left have little enough that it's a while before they're looked at again.
   if tables.is_sparse(@room_for_visits, @visits) {
-    @watches.each((name, watch) => {
+    @watches.rows.each((name, watch) => {
       if 2 * watch.inside.room > 3 * watch.inside.size() { found.push(:visits(name)) }
     })
   }
@@ -412,6 +413,7 @@ pub fn Subscriber.sparse_tables(self) -> List<Holding> {
 
 pub fn Subscriber.rows_in(self, holding: Holding) -> Size {
   match holding {
+    :areas => @area_count()
     :notices => @outbox.rows()
     :visits(area) => @watches.at(area).inside.size()
   }
@@ -423,6 +425,7 @@ pub fn Subscriber.shrink(edit self, holding: Holding) {
   claim @outbox.history == old @outbox.history
 
   match holding {
+    :areas => @watches.shrink()
     :notices => @outbox.shrink()
     :visits(area) => {
       edit inside = @watches.at_to_edit(area).inside

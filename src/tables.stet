@@ -17,8 +17,17 @@ pub inline fn Shrinking.size(self) -> Size { @rows.size() }
 pub inline fn Shrinking.has(self, key: read K) -> Bool { @rows.has(key) }
 pub inline fn Shrinking.get(self, key: read K) -> read V? { @rows.get(key) }
 pub inline fn Shrinking.at(self, key: read K) -> read V { @rows.at(key) }
+pub inline fn Shrinking.at_to_edit(edit self, key: read K) -> edit V { @rows.at_to_edit(key) }
 
 pub fn Shrinking.visit(edit self, edit visitor: Visitor) { @rows.visit(edit visitor) }
+
+pub fn Shrinking.visit_with_rows(
+  edit self,
+  edit visitor: Visitor,
+  visit_row: fn(edit V, edit Visitor),
+) {
+  @rows.visit_with_rows(edit visitor, visit_row)
+}
 
 pub fn Shrinking.put(edit self, key: read K, take row: V) {
   @rows.put(key, row)
@@ -84,7 +93,7 @@ pub fn keys_where<K: Key + Copy + Owned, V: Copy + Owned>(
   keys
 }
 
-pub fn remove_all<K: Key + Copy + Owned, V: Copy + Owned>(edit rows: Table<K, V>, keys: [K]) {
+pub fn remove_all<K: Key + Copy + Owned, V: Copy + Owned>(edit rows: Shrinking<K, V>, keys: [K]) {
   claim every key: K {
     if keys.has(key) {
       rows.get(key) is none
