@@ -1,0 +1,13 @@
+// Puts the largest fleet in the most areas, which takes about a quarter of an hour. The gate
+// doesn't run this:
+//
+//     stet build && PROGRAM=tmp/main PORT=9000 stet run slow/many_areas.stet
+import /test/harness { with_memory }
+import /test/many_areas { Arrival, Layout, fill_areas }
+
+fn main() {
+  layout = Layout { dispatchers: 10, areas: 12_500, vans: 100_000 }
+  for arrival in Arrival.all {
+    with_memory("512M", port => fill_areas(port, layout, arrival))
+  }
+}
