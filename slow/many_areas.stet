@@ -7,7 +7,7 @@ import /test/many_areas { Arrival, Layout, fill_areas }
 
 fn main() {
   layout = Layout { dispatchers: 10, areas: 12_500, vans: 100_000 }
-  for arrival in Arrival.all {
+  for arrival in [Arrival.appear, :drive_in] {
     with_memory("512M", port => fill_areas(port, layout, arrival))
   }
 }

@@ -1,32 +1,46 @@
 // A large number of areas takes its own room on the built server, and not the fleet's.
 import net
-import ./harness { Client, check, with_memory, zones }
+import ./harness { Client, box_at, check, with_memory, zones }
+import ./scene { stacked_areas }
 
 // Named dispatchers that each have the same row of areas. There's one visit for each van and
 // dispatcher.
 pub data Layout { dispatchers: Size, areas: Size, vans: Size }
 
 // How the vans come to be inside.
-pub type Arrival = appear | drive_in
+pub type Arrival = appear | drive_in | area_added | area_redrawn
 
 fn Layout.positions(self, time: Int, y: Int) -> List<Text> {
   List.filled_by(@vans, i => "POS v{i} {time} {i % @areas * 20 + 5},{y}")
 }
 
-fn Layout.open(self, port: net.Port) -> List<Client> {
+fn Layout.open(self, port: net.Port, areas: [Text]) -> List<Client> {
   List.filled_by(@dispatchers, i => {
     var office = Client(port)
     office.expect_ok(["OPEN d{i} k"])
-    office.expect_ok(zones(@areas))
+    office.expect_ok(areas)
     office
   })
 }
 
-// Every van is accepted, and every dispatcher hears of it.
+// Every van and area is accepted, and every dispatcher hears of each visit.
 pub fn fill_areas(port: net.Port, layout: Layout, arrival: Arrival) {
+  match arrival {
+    :appear | :drive_in => move_vans_in(port, layout, is_known: arrival is :drive_in)
+    :area_added => cover_vans(port, layout, [], zones(layout.areas))
+    :area_redrawn => cover_vans(
+      port,
+      layout,
+      List.filled_by(layout.areas, i => "AREA z{i} {box_at(-100)}"),
+      zones(layout.areas).map(area => area.replace("AREA", "REDRAW")),
+    )
+  }
+}
+
+fn move_vans_in(port: net.Port, layout: Layout, is_known: Bool) {
   var feed = Client(port)
-  if arrival is :drive_in { feed.expect_ok(layout.positions(time: 0, y: -5)) }
-  var offices = layout.open(port), heard = 0
+  if is_known { feed.expect_ok(layout.positions(time: 0, y: -5)) }
+  var offices = layout.open(port, zones(layout.areas)), heard = 0
   for batch in layout.positions(time: 1, y: 5).chunks(500) {
     feed.expect_ok(batch)
     heard += batch.size
@@ -38,11 +52,43 @@ pub fn fill_areas(port: net.Port, layout: Layout, arrival: Arrival) {
   }
 }
 
-fn main() {
-  for arrival in Arrival.all {
-    with_memory(
-      "192M",
-      port => fill_areas(port, Layout { dispatchers: 12, areas: 5000, vans: 5000 }, arrival),
-    )
+fn cover_vans(port: net.Port, layout: Layout, first_areas: [Text], covering: [Text]) {
+  var offices = layout.open(port, first_areas), feed = Client(port)
+  feed.expect_ok(layout.positions(time: 1, y: 5))
+  for edit office in offices {
+    lines = office.ask(covering + ["ACK {layout.vans}"])
+    check(lines, "ENTER", layout.vans)
+    check(lines, "OK", covering.size + 1)
   }
+}
+
+// Room is still kept for a van that really is in a great many areas. At 64M, these are half as many
+// again as a POS may safely give notices for.
+fn forget_from_every_area(port: net.Port) {
+  var feed = Client(port), offices = List.filled_by(6, _ => Client(port))
+  van = "v".repeat(64)
+  feed.expect_ok(["POS {van} {Int.max_value()} 5,5"])
+  for edit office in offices { office.expect_ok(stacked_areas(3000)) }
+
+  var count = 0
+  while feed.ask(["POS {count.zero_pad(64)} 0 -99,-99"]) == ["OK"] { count += 1 }
+  feed.expect_ok(["FORGET {van}"])
+  for edit office in offices { check(office.ask(["PING"]), "LEAVE", 3000) }
+
+  // That room is then free for others.
+  feed.expect_ok(List.filled_by(5000, i => "POS w{i} 0 -99,-99"))
+}
+
+fn main() {
+  few_dispatchers = Layout { dispatchers: 12, areas: 5000, vans: 5000 }
+  for arrival in [Arrival.appear, :drive_in] {
+    with_memory("192M", port => fill_areas(port, few_dispatchers, arrival))
+  }
+
+  many_dispatchers = Layout { dispatchers: 60, areas: 1000, vans: 1000 }
+  for arrival in Arrival.all {
+    with_memory("192M", port => fill_areas(port, many_dispatchers, arrival))
+  }
+
+  with_memory("64M", forget_from_every_area)
 }
