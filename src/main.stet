@@ -7,6 +7,7 @@ import net
 import tasks
 import server/listener
 import ./line { Line, Waiting }
+import ./memory { CensusRecord, LatestCensus }
 import ./outbox { Outbox }
 import ./state { ClientId, Shared, State }
 import ./subscriber { Subscriber }
@@ -46,7 +47,7 @@ claim never uses listener.Connection.send
 // The exit code is 2 for a bad option, and 1 for any other failure.
 fn main() {
   Options { listen: address, keep } = cli.read<Options>("broker")
-  with Shared = state.new(), Line = Waiting() {
+  with Shared = state.new(), Line = Waiting(), LatestCensus = CensusRecord() {
     has_listened = listener.serve(
       address.host,
       address.port,

@@ -2,7 +2,7 @@
 // known vehicle's POS, a REMOVE and a FORGET can't be refused, so there's always room for those.
 //
 // These sizes are in bytes, and were found by trial. The scripts try them on the built server.
-import ./state { Sparse, State }
+import ./state { Census, Sparse, State }
 import ./subscriber { Effect, Subscriber }
 
 const growth_per_row = 48          // to double a table or a queue, which all may do at one position
@@ -40,6 +40,18 @@ pub fn to_shrink(state: State, table: Sparse) -> Int {
   }
 }
 
+// This isn't part of the state, since a refused command may take a census but changes nothing
+// there.
+pub shared port LatestCensus = CensusRecord { get, set }
+
+pub type CensusRecord { census: Census = Census {} }
+
+pub fn CensusRecord.new() -> CensusRecord { CensusRecord {} }
+
+fn CensusRecord.get(self) -> Census { @census }
+
+fn CensusRecord.set(edit self, census: Census) { @census = census }
+
 // What the state may yet ask of memory.
 pub type Needs {
   pub readonly safe_notices: Int,
@@ -53,13 +65,17 @@ pub type Needs {
   most_removed: Int = 0,    // and that one REMOVE may
 }
 
-pub fn Needs.new(state: State, limit: Int?) -> Needs {
+pub fn Needs.new(state: State, limit: Int?, census: Census) -> Needs {
   vehicles = state.vehicles.size()
   growth = vehicles * growth_per_vehicle
   var needs = Needs { safe_notices: safe_notices(limit), lasting: growth, growth, vehicles }
   state.subscribers.rows.each((_, subscriber) => needs.add_subscriber(subscriber))
+  needs.most_forgotten = min(needs.most_forgotten, state.most_areas_since(census))
   needs
 }
+
+// The least that a new census could bring these down to.
+pub fn Needs.at_best(self) -> Needs { Needs { ..self, most_forgotten: 0 } }
 
 fn Needs.add_subscriber(edit self, subscriber: Subscriber) {
   visits = subscriber.visits
@@ -101,7 +117,7 @@ pub fn Needs.to_add_area(self, corners: Size, vehicles: Int) -> Int {
   after = Needs {
     ..self,
     corners: @corners + corners,
-    most_forgotten: min(@most_forgotten + vehicles, @areas + 1),
+    most_forgotten: @most_forgotten + min(vehicles, 1),
     most_removed: max(@most_removed, vehicles),
   }
 
@@ -114,7 +130,7 @@ pub fn Needs.to_redraw_area(self, effect: Effect) -> Int {
   after = Needs {
     ..self,
     corners: @corners + effect.corners_added,
-    most_forgotten: min(@most_forgotten + effect.arrivals, @areas),
+    most_forgotten: @most_forgotten + min(effect.arrivals, 1),
     most_removed: max(@most_removed, min(effect.visits, @vehicles)),
   }
 

@@ -33,6 +33,7 @@ pub type State {
   // those with an area or a name
   pub readonly subscribers: Shrinking<ClientId, Subscriber> = Shrinking(),
   last_client: ClientId = 0,
+  pub readonly arrivals: Int = 0,  // goes up by at least as much as any vehicle's count of areas
 }
   // **What I've heard is true.** I have each vehicle inside the areas that it's in, and outside
   // those whose margin it's beyond.
@@ -182,7 +183,7 @@ fn State.publish(edit self, edit tx: Tx, vehicle: Name, event: Event) {
     }
 
     prove not clients[..index].has(client)
-    tell(edit @subscribers, edit tx, client, vehicle, event)
+    @arrivals += tell(edit @subscribers, edit tx, client, vehicle, event)
   }
 
   match event {
@@ -203,13 +204,14 @@ fn State.publish(edit self, edit tx: Tx, vehicle: Name, event: Event) {
   }
 }
 
+// Returns how many more of the client's areas the vehicle is now in, or 0 if it's in fewer.
 fn tell(
   edit subscribers: Shrinking<ClientId, Subscriber>,
   edit tx: Tx,
   client: ClientId,
   vehicle: Name,
   event: Event,
-) {
+) -> Int {
   proved require subscribers.get(client) is some(it) and it.knows(vehicle, event.earlier())
   claim was_told(subscribers.get(client), (old subscribers).get(client), vehicle, event)
   claim every other: ClientId {
@@ -217,11 +219,14 @@ fn tell(
   }
 
   notices = subscribers.at(client).news_of(vehicle, event)
-  if notices.is_empty() { return }
+  if notices.is_empty() { return 0 }
+  visits = subscribers.at(client).visits
   subscribers.at_to_edit(client).announce(notices)
+  gain = max(subscribers.at(client).visits - visits, 0)
   if subscribers.at(client).is_owed_turn() { tx.wake_all(turn_signal(client)) }
   drop_if_ended(edit subscribers, client)
   tx.wake_all(output_signal(client))
+  gain
 }
 
 // One that's cut off while it's away has no connection to tell, or to remove it.
@@ -286,6 +291,7 @@ pub fn State.add_area(edit self, client: ClientId, name: Name, take area: Area) 
   var subscriber = @subscribers.get(client) else Subscriber(@limits.quota)
   subscriber.add_area(name, area, @vehicles.rows)
   @subscribers.put(client, subscriber)
+  @arrivals += 1
 }
 
 pub fn State.redraw_area(
@@ -334,6 +340,7 @@ pub fn State.redraw_area(
 
   subscriber.redraw_area(name, area, @vehicles.rows)
   @subscribers.put(client, subscriber)
+  @arrivals += 1
 }
 
 fn State.corners(self) -> Int {
@@ -602,6 +609,21 @@ pub fn State.shrink(edit self, table: Sparse) {
     :subscribers => @subscribers.shrink()
     :held(client, holding) => @subscribers.at_to_edit(client).shrink(holding)
   }
+}
+
+// The most areas that one vehicle was in, and the state's `arrivals` at that time.
+pub data Census { most_areas: Int = 0, arrivals: Int = 0 }
+
+// This goes through every visit, so it takes a while.
+pub fn State.take_census(self) -> Census {
+  var areas = Map<Name, Int>()
+  @subscribers.rows.each((_, subscriber) => subscriber.count_visits(edit areas))
+  Census { most_areas: areas.values().max() else 0, arrivals: @arrivals }
+}
+
+// No vehicle is in more areas than this, however long ago the census was taken.
+pub fn State.most_areas_since(self, census: Census) -> Int {
+  census.most_areas + (@arrivals - census.arrivals)
 }
 
 // These two give the most visits that a new vehicle or a new area could begin.

@@ -163,6 +163,30 @@ test "shrinking a table makes no difference to what one hears" (steps: List<Step
     == if state.has_output(0) { state.take_output(0).text } else { "" }
 }
 
+// The notices that the largest FORGET would give.
+fn View.most_areas(self) -> Int {
+  ["v0", "v1"].map(van => @inside.count(visit => visit.2 == van)).max() else 0
+}
+
+test "a census is exact, and however old it is, no van is in more areas than it allows for" (
+  steps: List<Step>,
+) {
+  var state = State {}, view = View {}, censuses: List<Census> = [Census {}]
+  for step in steps {
+    view.take_step(edit state, step)
+    for client in 0..=1 {
+      if state.has_output(client) {
+        for line in state.take_output(client).text.lines() { view.hear(client, line) }
+      }
+    }
+
+    for census in censuses { expect state.most_areas_since(census) >= view.most_areas() }
+    latest = state.take_census()
+    expect state.most_areas_since(latest) == view.most_areas()
+    censuses.push(latest)
+  }
+}
+
 fn View.tables(self, state: State) -> List<Sparse> {
   var all: List<Sparse> = @areas.map(((client, area), _) => :held(client, :visits("a{area}")))
   for client in state.subscribers.rows.keys() {

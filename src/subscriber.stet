@@ -96,6 +96,11 @@ pub fn Subscriber.areas_around(self, point: Point) -> Int {
   @watches.rows.count((_, watch) => watch.area.polygon.bounds.has(point))
 }
 
+// Adds to each vehicle's count of the areas that it's in.
+pub fn Subscriber.count_visits(self, edit areas: Map<Name, Int>) {
+  @watches.rows.each((_, watch) => watch.inside.rows.each((vehicle, _) => areas.increment(vehicle)))
+}
+
 // Adds an area, with a notice for each vehicle that's already in it.
 pub fn Subscriber.add_area(
   edit self,

@@ -8,7 +8,7 @@ import server/listener
 import ./area { Area }
 import ./grid { Point }
 import ./link { Ended, Link, leave_line, max_line_size, read_line }
-import ./memory { Needs }
+import ./memory { LatestCensus, Needs }
 import ./polygon { Polygon, drawn_edges }
 import ./protocol { Command, Drawing, Name, Refusal }
 import ./state { ClientId, Shared, Sparse, State }
@@ -153,7 +153,7 @@ fn run(client: ClientId, command: Command) {
     }
     :remove_area(name) => shared_state.change(Shared, (state, _) => state.remove_area(client, name))
     :open(credentials) => {
-      has_memory = config.has_memory_for_growth(memory_needs().to_open())
+      has_memory = has_room(needs => needs.to_open())
       shared_state.change(Shared, (state, _) => state.open(client, credentials, has_memory))
     }
     :acknowledge(number) => {
@@ -209,7 +209,20 @@ fn shrink(tables: [Sparse]) {
 
 fn memory_needs() -> Needs {
   limit = runtime.read(:memory_limit)
-  shared_state.read(Shared, state => Needs(state, limit))
+  census = LatestCensus.get()
+  shared_state.read(Shared, state => Needs(state, limit, census))
+}
+
+// An old census makes a FORGET seem larger than it can be. A new one takes a while, so that's only
+// done when it could change the answer.
+fn has_room(bytes: fn(Needs) -> Int) -> Bool {
+  claim result or last config.has_memory_for_growth returned false
+
+  needs = memory_needs()
+  if config.has_memory_for_growth(bytes(needs)) { return true }
+  if not config.has_memory_for_growth(bytes(needs.at_best())) { return false }
+  LatestCensus.set(shared_state.read(Shared, state => state.take_census()))
+  config.has_memory_for_growth(bytes(memory_needs()))
 }
 
 fn has_room_for_vehicle(point: Point) -> Bool {
@@ -218,12 +231,12 @@ fn has_room_for_vehicle(point: Point) -> Bool {
   // It takes a while to count a vehicle's areas, and there's usually room for it to be in them all.
   if config.has_memory_for_growth(needs.to_add_vehicle(needs.areas)) { return true }
   areas = shared_state.read(Shared, state => state.areas_around(point))
-  config.has_memory_for_growth(needs.to_add_vehicle(areas))
+  has_room(latest => latest.to_add_vehicle(areas))
 }
 
 fn has_room_for_area(area: Area) -> Bool {
   vehicles = shared_state.read(Shared, state => state.vehicles_within(area.polygon.bounds))
-  config.has_memory_for_growth(memory_needs().to_add_area(area.corners(), vehicles))
+  has_room(needs => needs.to_add_area(area.corners(), vehicles))
 }
 
 fn has_room_to_redraw(client: ClientId, name: Name, area: Area) -> Bool {
@@ -232,7 +245,7 @@ fn has_room_to_redraw(client: ClientId, name: Name, area: Area) -> Bool {
   // It takes a while to count those that change sides, and there's usually room for all to enter.
   if config.has_memory_for_growth(needs.to_add_area(area.corners(), needs.vehicles)) { return true }
   effect = shared_state.read(Shared, state => state.effect_of_redraw(client, name, area))
-  effect is some(it) and config.has_memory_for_growth(needs.to_redraw_area(it))
+  effect is some(it) and has_room(latest => latest.to_redraw_area(it))
 }
 
 // A POS with too many notices runs out of memory, and its sender is reset. No subscription that's
@@ -268,7 +281,7 @@ fn has_room_for_notices(needs: Needs, notices: Int) -> Bool {
 // A position takes its memory from the room that's kept free, and this then restores that. Since it
 // comes afterward, a position that's refused, or that runs out of memory, cuts nobody off.
 fn make_room() {
-  while not config.has_memory_for_growth(memory_needs().to_keep_free()) {
+  while not has_room(needs => needs.to_keep_free()) {
     if not shared_state.change(Shared, (state, tx) => state.evict_largest(edit tx)) { return }
   }
 }
