@@ -85,8 +85,21 @@ pub fn Subscriber.replaced(quota: Quota) -> Subscriber {
 pub fn Subscriber.visit_tables(edit self, edit visitor: Visitor) {
   claim @knows_the_same(old self)
 
-  @watches.visit_with_rows(edit visitor, (watch, inner) => watch.inside.visit(edit inner))
+  visit_watches(edit @watches, edit visitor)
   @outbox.visit_tables(edit visitor)
+}
+
+fn visit_watches(edit watches: Shrinking<Name, Watch>, edit visitor: Visitor) {
+  claim has_recorded(watches, old watches, [])
+
+  watches.visit_with_rows(edit visitor, Watch.visit_tables)
+}
+
+fn Watch.visit_tables(edit self, edit visitor: Visitor) {
+  claim identical(@area, old @area)
+  claim every vehicle: Name { @inside.has(vehicle) == (old @inside).has(vehicle) }
+
+  @inside.visit(edit visitor)
 }
 
 pub fn Subscriber.area_count(self) -> Size { @watches.size() }

@@ -19,7 +19,11 @@ pub inline fn Shrinking.get(self, key: read K) -> read V? { @rows.get(key) }
 pub inline fn Shrinking.at(self, key: read K) -> read V { @rows.at(key) }
 pub inline fn Shrinking.at_to_edit(edit self, key: read K) -> edit V { @rows.at_to_edit(key) }
 
-pub fn Shrinking.visit(edit self, edit visitor: Visitor) { @rows.visit(edit visitor) }
+pub fn Shrinking.visit(edit self, edit visitor: Visitor) {
+  claim every key: K { identical(@get(key), (old self).get(key)) }
+
+  @rows.visit(edit visitor)
+}
 
 pub fn Shrinking.visit_with_rows(
   edit self,
