@@ -214,7 +214,7 @@ pub fn Subscriber.redraw_area(
   claim @keeps_other_areas(old self, name)
   claim if (old self).knows_all(vehicles) { @knows_all(vehicles) }
   claim if succeeds and @is_cut_off() {
-    (old self).is_overwhelmed_by((old @watches).at(name).news_of_redraw(name, area, vehicles))
+    (old self).is_overwhelmed_by((old @watches).rows.at(name).news_of_redraw(name, area, vehicles))
   }
 
   claim every notice in @told_since(old self) {
