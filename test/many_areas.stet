@@ -79,6 +79,17 @@ fn forget_from_every_area(port: net.Port) {
   feed.expect_ok(List.filled_by(5000, i => "POS w{i} 0 -99,-99"))
 }
 
+// However much room the others leave, an accepted AREA doesn't leave memory short.
+fn add_areas_until_full(port: net.Port, others: Size) {
+  var feed = Client(port), offices = List.filled_by(others + 1, _ => Client(port))
+  feed.expect_ok(["POS van 0 -99,-99"])
+  for edit other in offices[1..] { other.expect_ok(zones(500)) }
+  if not offices[0].ask(zones(12_500)).has("ERR full") { panic("memory never filled up") }
+
+  feed.expect_ok(["POS van 1 -99,-99"])
+  for edit office in offices { office.expect_ok(["PING"]) }
+}
+
 fn main() {
   few_dispatchers = Layout { dispatchers: 12, areas: 5000, vans: 5000 }
   for arrival in [Arrival.appear, :drive_in] {
@@ -91,4 +102,9 @@ fn main() {
   }
 
   with_memory("64M", forget_from_every_area)
+
+  // This spans a doubling, so at some count the table of areas grows just as memory fills.
+  for others in 6..20 {
+    with_memory("16M", port => add_areas_until_full(port, others))
+  }
 }
