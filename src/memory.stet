@@ -7,6 +7,7 @@ import ./subscriber { Effect, Subscriber }
 
 const growth_per_row = 48          // to double a table or a queue, which all may do at one position
 const growth_per_vehicle = 96      // to double the table of vehicles
+const growth_per_area = 160        // to double one subscriber's table of areas
 const line_per_notice = 192        // to hold the longest notice until it's sent
 const work_per_area = 1536         // to work out and record a notice, when each has its own area
 const work_per_named_area = 2176   // the same, when each is numbered, and so has its own row too
@@ -60,6 +61,7 @@ pub type Needs {
   work_per_notice: Int = work_per_area,
   pub readonly vehicles: Size,
   pub readonly areas: Int = 0,
+  most_owned: Int = 0,  // the most areas that one subscriber has
   corners: Int = 0,
   most_forgotten: Int = 0,  // the most visits that one FORGET may end
   most_removed: Int = 0,    // and that one REMOVE may
@@ -88,6 +90,7 @@ fn Needs.add_subscriber(edit self, subscriber: Subscriber) {
   @lasting += queue + max(tables, farewells)
   @growth += queue + tables
   @areas += subscriber.area_count()
+  @most_owned = max(@most_owned, subscriber.area_count())
   @corners += subscriber.corners
   @most_forgotten += min(visits, subscriber.area_count())
   @most_removed = max(@most_removed, min(visits, @vehicles))
@@ -121,7 +124,7 @@ pub fn Needs.to_add_area(self, corners: Size, vehicles: Int) -> Int {
     most_removed: max(@most_removed, vehicles),
   }
 
-  vehicles * room_per_visit + after.to_keep_free() + @to_spare()
+  @most_owned * growth_per_area + vehicles * room_per_visit + after.to_keep_free() + @to_spare()
 }
 
 // Returns the room that it takes to accept a REDRAW. The work for the vehicles that were inside
