@@ -132,7 +132,8 @@ fn room_after(release: Release, most: Size, kept: Size) -> Int {
       :forget => end_vehicles(port, most, kept)
     }
 
-    areas = List.filled_by(1000, i => "AREA z{i} 0,100 10,100 10,110")
+    // These have four corners like the others, so they can use the gaps that those leave in pages.
+    areas = List.filled_by(1000, i => "AREA z{i} 0,100 10,100 10,110 0,110")
     loop {
       var newcomer = Client(port)
       count = newcomer.ask(areas).count(reply => reply == "OK")
