@@ -1,7 +1,7 @@
 # Notes
 
 ## Open questions about the spec
-- Should a REDRAW send a LEAVE for a van that the new shape leaves out, but that's within the new margin? The ticket says that one that's left out gets a LEAVE, and rule 4 says that it stays. As built, rule 4 wins: it stays until it's beyond the margin.
+None.
 
 ## Rules that must always hold
 1. For one van and one area, I hear enter, leave, enter, leave, and never the same one twice running.
@@ -20,6 +20,7 @@
 14. After a refused REDRAW, my area is as it was.
 15. I'm never cut off as `slow` because the broker was busy with other connections and didn't serve mine. If I stop reading, nobody waits for me.
 16. The room that I take follows what I hold now. Vans that have left, notices that I've acknowledged and areas that I've removed don't pile up to keep anyone out or cut anyone off.
+17. A known van's position is never refused for memory, and FORGET, REMOVE and ACK work when it's full.
 
 ## Other rules
 - The boundary is inside, and so is a hole's. So a path that only touches a corner enters and leaves there.
@@ -34,7 +35,6 @@
 - A LEAVE names the last place at which the van still counted as inside. A half is rounded up.
 - The notices from one AREA, REDRAW or REMOVE go by vehicle name, whichever kind they are, and those from one FORGET by area name.
 - A van that's only within the margin of a new area, or that first appears there, is outside.
-- At a REDRAW, a van that was outside enters if it's in the new shape, and one that was inside leaves if it's beyond the new margin. One that's only within the new margin stays on the side that it was on.
 - However long the silence between two positions, the path is straight. An area that was added or redrawn during it is compared, as it now is, with the whole path.
 - A ring may run either way, and may repeat a corner twice running or end with its first.
 - A subscriber without a name that reconnects adds its areas again, and hears which vans are inside now, but not what it missed.

@@ -43,7 +43,7 @@ Each command is a line of words, and its reply is `OK` or `ERR reason`. You may 
 
 A vehicle enters an area when it touches it, boundary included. It leaves when no part of the area is within the margin of it along both axes. The margin is 0 by default.
 
-At a `REDRAW`, a vehicle that was outside enters if it's in the new shape, and one that was inside leaves if it's beyond the new margin, which is 0 unless you give it again. No other gets a notice. Each vehicle's next path is compared, whole, with the new shape.
+At a `REDRAW`, a vehicle that was outside enters if it's in the new shape. One that was inside stays so until it's beyond the new margin, even if the new shape leaves it out. That margin is 0 unless you give it again. Only those that change sides get a notice. Each vehicle's next path is compared, whole, with the new shape.
 
 A notice is `ENTER` or `LEAVE`, followed by `area vehicle time x,y cause`. The time and place assume a steady speed, and are rounded to whole numbers. Notices come in the order that the positions were accepted, and then in order along the path. A reply comes after the notices from its own command and all earlier ones, from any client.
 
@@ -72,7 +72,8 @@ Send `OPEN` before your first `AREA`. Each notice then ends with its number, cou
 - **Use a new key for each `OPEN`,** and one that's hard to guess. An ended subscription's name is free at once, so with the same key, an old client could resume a new subscription and take it for its own.
 - A subscription ends after an hour with no holder. `--keep SECONDS`, from 1 to 604,800, changes that. `CLOSE`, a cut-off (`slow` or `full`) and a restart end it too.
 - `RESUME` never waits for another holder. That one gets `BYE replaced`, or a reset if it isn't reading.
-- Acknowledge a run of notices with one `ACK`. It counts even while later notices wait for you to read them, but not until your earlier commands have been run.
+- Acknowledge a run of notices with one `ACK`. It counts even while later notices wait for you to read them, but not until your earlier commands have been run. Under a very busy feed, an `ACK` for every single notice can fall behind, and get you cut off.
+- One command whose own notices come to over 8 MiB can end even a prompt named subscription as `slow`, if another notice comes before you've acknowledged enough of them.
 
 ## Limits
 - A name or a key has 1 to 64 letters, digits, `_`, `-` or `.`, and a line has at most 64 KiB.
@@ -81,16 +82,28 @@ Send `OPEN` before your first `AREA`. Each notice then ends with its number, cou
 - A subscriber is cut off as `slow` if new notices find it over 8 MiB behind, and as `full` if its areas hold over 1,000,000 vehicles between them. It's reset if it takes none of its waiting notices for a minute.
 - However many vehicles report at once, they wait while the broker sends your notices and takes in the `ACK`s that have arrived. They never wait for you to read or acknowledge.
 - A named subscription has those limits, held or away, and is behind by all that it hasn't acknowledged.
+- The limit on connections is 256 at `STET_MEMORY=64M`, and 2,048 at 512M, however many areas there are. A connection beyond it gets `BYE full` before any reply. That ends no subscription, so try a `RESUME` again later.
 - A client that has never added an area or held a subscription is dropped after ten silent minutes, and any client after a silent minute in the middle of a line.
-- Memory may run short before those limits are reached. `STET_MEMORY=512M` holds 100,000 vehicles in ten areas each, or somewhat fewer if over ten subscribers share those areas. 64M holds about 32,000 in one.
 
-The broker uses one core, and compares each path with every area's bounding box. It took about 150,000 positions a second with 1,000 areas, and 1,000 a second with 125,000. It took 50 a second when every path was within the bounding boxes of all 500,000 corners. If memory couldn't hold two notices for every corner, a position can take up to three times as long while a subscription is away. Adding a 2,000-corner area over 100,000 vehicles held everyone up for as long as 1.7 s. The slowest command is a `REDRAW` to such a shape, which can take twice that if it has a margin, and twice as long again if memory couldn't hold a new visit for every vehicle.
+Memory may run short before those limits are reached. This is about how many vehicles fit, with four-cornered areas and named subscriptions that keep up. Short names have up to 6 characters, and long ones 64, for both vehicles and areas. Somewhat fewer fit if more subscribers share the areas.
+
+| `STET_MEMORY` | Subscribers | Areas in all | Areas that each vehicle is in | With short names | With long names |
+|-|-:|-:|-:|-:|-:|
+| 512M | 10 | 10,000 | 10 | 100,000 | 100,000 |
+| 512M | 10 | 125,000 | 10 | 100,000 | 87,000 |
+| 64M | 1 | 1,000 | 1 | 32,000 | 32,000 |
+| 64M | 1 | 12,500 | 1 | 18,000 | 15,000 |
+
+The process uses well under its limit even then. The rest is kept free for the largest `POS`, and for every table to grow or every visit to end.
+
+The broker uses one core, and compares each path with every area's bounding box. It took about 150,000 positions a second with 1,000 areas, and 1,000 a second with 125,000. It took 50 a second when every path was within the bounding boxes of all 500,000 corners. If memory couldn't hold two notices for every corner, a position can take up to three times as long while a subscription is away. Adding a 2,000-corner area over 100,000 vehicles held everyone up for as long as 1.7 s. The slowest command is a `REDRAW` to such a shape, which can take twice that if it has a margin, and twice as long again if memory couldn't hold a new visit for every vehicle. With tens of thousands of areas and memory filling up, the broker now and then counts every visit, which took up to 0.2 s.
 
 ## When memory is short
 - **A known vehicle's later position still gets `OK`.** The broker cuts off the subscriber that holds the most, going roughly by its areas, the vehicles now in them and the notices kept for it, and then the next, until there's room. A named subscription is weighed in the same way, held or away.
 - That subscriber loses its areas and the notices that were still waiting. What it does get has no gap, and ends with `BYE full`. If it isn't reading, it may be reset instead.
-- An `AREA`, a `REDRAW`, an `OPEN` or a new vehicle gets `ERR full` a little sooner, so that a known van's next ordinary crossing cuts nobody off. A `REDRAW` needs room for the vehicles that change sides, and not for those that stay. `REMOVE`, `FORGET`, `RESUME`, `ACK` and `CLOSE` still work.
-- **One `POS` can safely cause 12,000 notices at 64M, and 25,000 at 512M,** counting all subscribers'. Below 64M, the number is in proportion. A `POS` with more crossings than memory can hold changes nothing, and resets its sender.
+- An `AREA`, a `REDRAW`, an `OPEN` or a new vehicle gets `ERR full` a little sooner, so that a known van's next ordinary crossing cuts nobody off. An `AREA` needs room for every vehicle in its bounding box, even those that aren't in it. A `REDRAW` needs room for the vehicles that change sides, and not for those that stay. `REMOVE`, `FORGET`, `RESUME`, `ACK` and `CLOSE` still work.
+- Vehicles that have left an area or been forgotten, acknowledged notices and removed areas give their room back, once over half of their kind have gone.
+- **One `POS` can safely cause 12,000 notices at 64M, and 25,000 at 512M,** counting all subscribers', and with any number of areas. Below 64M, the number is in proportion. A `POS` with more crossings than memory can hold changes nothing, and resets its sender.
 - **Subscriptions that are away don't count toward that number.** If a `POS` has more, and there may be no room for them, those that are away and would get the most are cut off first. That goes by the costliest kind of notice, about 2 KB each.
 
 ## How far to trust it
@@ -111,6 +124,7 @@ Your queue of notices:
 Commands:
 - An accepted position becomes the vehicle's latest, and one that's no later is refused. A known vehicle's later position never gets an `ERR`.
 - A command that gets `OK` was carried out, and an area has the edges and margin that you sent. A refused command changes nothing, whatever the reason.
+- Giving room back loses no vehicle, area or notice, and cuts nobody off. That it's given back is only tested.
 - Your `AREA`, `REDRAW` or `REMOVE` leaves your other areas alone, unless it gets you cut off.
 - You hear only of your own areas. Another client's `AREA`, `REDRAW`, `REMOVE` or departure doesn't change them, and a `POS` or a `FORGET` only does so by cutting you off.
 - No two clients hold a subscription of the same name, and a `RESUME` without its name and key leaves yours alone.
@@ -119,7 +133,7 @@ Being cut off:
 - An `AREA`, a `REDRAW`, a `REMOVE`, a `POS` or a `FORGET` only cuts you off for being over 8 MiB behind, or for having over 1,000,000 vehicles in your areas. The one exception is a known vehicle's accepted position, which may do so when the broker judges that memory is short.
 - If you're connected, that only happens when nobody holds more memory than you, by the broker's estimate. A subscription that's away has no such promise.
 
-That judgment and that estimate are only tested, and so is the choice among subscriptions that are away, and that ending them saves the position. **The estimate can be far out,** so you can be cut off for memory that another subscriber is using. REVIEWS.md has two cases.
+That judgment and that estimate are only tested, and so is the choice among subscriptions that are away, and that ending them saves the position. The estimate goes by what a subscriber holds now, and leaves out any room that it has yet to give back.
 
 "In an area" means on one of the drawn edges, or inside them by the even-odd rule, as src/place.stet defines it. A place on a path is any fraction of it that two 64-bit numbers can express. The proofs trust the standard library to commit a change whole or not at all.
 
@@ -133,4 +147,4 @@ That judgment and that estimate are only tested, and so is the choice among subs
 - That a valid `AREA` or `REDRAW` is accepted, and the counts that decide when the broker is full or a subscriber has too many vehicles inside.
 - That a subscriber that keeps up is served while many connections are busy, and that nobody waits for one that doesn't.
 - Delivery: waking a subscriber, fetching its notices and writing them to its socket, timeouts, shutdown and the limit on connections, and that a closing connection gives up its own id and not another.
-- The largest sizes and running short of memory, on the built server. The scripts fill memory in many ways, until they get `ERR full` or a subscriber is cut off. They try the safe numbers of notices when it's full, and one runs out in the middle of a `POS`. How much memory is kept free rests on sizes that were found by trial.
+- The largest sizes and running short of memory, on the built server. The scripts fill memory in many ways, until they get `ERR full` or a subscriber is cut off. They try the safe numbers of notices when it's full, and one runs out in the middle of a `POS`. How much memory is kept free rests on sizes that were found by trial, and on a count of the most areas that one vehicle is in.

@@ -101,6 +101,11 @@ fn main() {
     with_memory("192M", port => fill_areas(port, many_dispatchers, arrival))
   }
 
+  // README.md gives these figures.
+  for (areas, vans) in [(1000, 32_000), (12_500, 18_000)] {
+    with_memory("64M", port => fill_areas(port, Layout { dispatchers: 1, areas, vans }, :appear))
+  }
+
   with_memory("64M", forget_from_every_area)
 
   // This spans a doubling, so at some count the table of areas grows just as memory fills.

@@ -170,12 +170,27 @@ fn too_many_connections(port: net.Port) {
   panic("no client was turned away")
 }
 
+// README.md gives the limit. A RESUME that's turned away leaves the subscription with its holder.
+fn resume_when_every_place_is_taken(port: net.Port, places: Size) {
+  var clients = List.filled_by(places, _ => {
+    var client = Client(port)
+    client.expect_ok(["PING"])
+    client
+  })
+
+  clients[0].expect_ok(["OPEN desk k1"])
+  if Client(port).first_reply("RESUME desk k1 0") != "BYE full\n" { panic("it was let in") }
+  clients[0].expect_ok(["ACK 0"])
+}
+
 fn main() {
   with_memory("64M", nearly_full)
   with_memory("64M", port => fill_and_make_room(port, areas: 44))
   with_memory("16M", port => fill_and_make_room(port, areas: 2))
   with_memory("16M", out_of_memory)
   with_memory("16M", too_many_connections)
+  with_memory("64M", port => resume_when_every_place_is_taken(port, places: 256))
+  with_memory("512M", port => resume_when_every_place_is_taken(port, places: 2048))
   with_memory("512M", most_visits)
 
   // However memory fills, everyone stays connected and can make room. Each range spans a doubling,
