@@ -29,6 +29,7 @@ claim before State.add_area(_, client) inside talk.handle_connection { is_own_id
 claim before State.redraw_area(_, client) inside talk.handle_connection { is_own_id(client) }
 claim before State.remove_area(_, client) inside talk.handle_connection { is_own_id(client) }
 claim before State.take_output(_, client) inside talk.handle_connection { is_own_id(client) }
+claim before State.end_turn(_, client) inside talk.handle_connection { is_own_id(client) }
 claim before State.open(_, client) inside talk.handle_connection { is_own_id(client) }
 claim before State.acknowledge(_, client) inside talk.handle_connection { is_own_id(client) }
 claim before State.resume(_, _, client) inside talk.handle_connection { is_own_id(client) }
