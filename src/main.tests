@@ -407,15 +407,19 @@ test "a subscriber that takes none of its notices for a minute is dropped" with 
 
 test "subscribers that drive vans at once don't wait for each other, or for one that isn't reading"
     with scenarios {
+  // Each path gives a subscriber enough notices to be owed a turn, and four fill its socket.
+  teeth = List.filled_by(121, i => "{i * 10},{i % 2 * 10}")
+  area = "AREA {"n".repeat(64)} {teeth.join(" ")} 600,-10\n"
   with_server(() => {
-    for office in ["stalled", "c0", "c1"] { expect send(office, saw("saw")) == "OK\n" }
+    for office in ["stalled", "c0", "c1"] { expect send(office, area) == "OK\n" }
     heard = simulate(only: [], () => tasks.map_index(4, i => {
-      send("c{i}", "POS v{i} 0 0,5\nPOS v{i} 1 10000,5\nFORGET v{i}\n")
+      van = i.zero_pad(64)
+      send("c{i}", "POS {van} 0 0,5\nPOS {van} 1 1200,5\nFORGET {van}\n")
     }))
 
     expect heard[2..] == ["OK\nOK\nOK\n", "OK\nOK\nOK\n"]
     notices = receive("stalled")
-    expect notices.count("crossed\n") == 4000
+    expect notices.count("crossed\n") == 480 and notices.size > 64 << 10
     for i in 0..2 {
       text = heard[i] + receive("c{i}")
       expect text.count("OK\n") == 3 and text.replace("OK\n", "") == notices
