@@ -179,13 +179,7 @@ fn remove_range(edit batches: Shrinking<Int, Text>, start: Size, end: Size) {
     batches.get(number) == if start <= number < end { none } else { (old batches).get(number) }
   }
 
-  for next in start..end {
-    invariant every number: Int {
-      batches.get(number) == if start <= number < next { none } else { (old batches).get(number) }
-    }
-
-    batches.remove(next)
-  }
+  for next in start..end { batches.remove(next) }
 }
 
 pub fn Outbox.is_sparse(self) -> Bool { @batches.is_sparse() }
