@@ -2,8 +2,8 @@
 // takes no time in a simulation, so only a real server can be too busy.
 import net
 import tasks
-import ./harness { Client, with_memory, zones }
-import ./scene { stacked_areas }
+import ./areas { stacked_areas, zones }
+import ./harness { Client, subscribe, with_memory }
 
 const start_time = 1_700_000_000
 
@@ -50,19 +50,16 @@ data Habits {
   has_van: Bool = false,
 }
 
+fn Habits.name(self, name: Str) -> Text? {
+  if @is_named { name } else { none }
+}
+
 fn Habits.after_read(self, name: Str, reads: Int, latest: Int) -> Text {
   var commands = ""
   if @sends_ping { commands.add("PING\n") }
   if @has_van { commands.add("POS {name} {reads} -99,-99\n") }
   if @is_named { commands.add("ACK {latest}\n") }
   commands
-}
-
-fn subscribe(port: net.Port, name: Str, areas: [Text], is_named: Bool) -> Client {
-  var office = Client(port)
-  if is_named { office.expect_ok(["OPEN {name} k"]) }
-  office.expect_ok(areas)
-  office
 }
 
 // Reads without pause, and returns the notices. They're only checked afterward, as that takes time.
@@ -100,7 +97,7 @@ fn keep_up(office: Client, name: Str, notices: Int, habits: Habits) -> Text {
 
 fn catch_up_together(port: net.Port, rush: Rush, dispatchers: [Habits]) {
   offices = List.filled_by(dispatchers.size, i => {
-    subscribe(port, "desk{i}", zones(rush.areas), dispatchers[i].is_named)
+    subscribe(port, zones(rush.areas), dispatchers[i].name("desk{i}"))
   })
 
   _ = tasks.all(
@@ -114,7 +111,7 @@ fn catch_up_together(port: net.Port, rush: Rush, dispatchers: [Habits]) {
 // A FORGET gives others notices too.
 fn retire_together(port: net.Port, habits: Habits) {
   (fleet, areas) = (500, 600)
-  office = subscribe(port, "desk", stacked_areas(areas), habits.is_named)
+  office = subscribe(port, stacked_areas(areas), habits.name("desk"))
   _ = tasks.all(
     () => keep_up(office, "desk", 2 * fleet * areas, habits),
     () => {
@@ -126,8 +123,8 @@ fn retire_together(port: net.Port, habits: Habits) {
 
 // The vans get all their replies while one subscriber reads nothing, whatever it has sent.
 fn one_stops_reading(port: net.Port, rush: Rush, last_words: Str) {
-  office = subscribe(port, "desk", zones(rush.areas), is_named: false)
-  var stalled = subscribe(port, "stalled", zones(rush.areas), is_named: false)
+  office = subscribe(port, zones(rush.areas))
+  var stalled = subscribe(port, zones(rush.areas))
   stalled.socket.add(last_words.bytes)
   (notices, _) = tasks.all(
     () => keep_up(office, "desk", rush.notices(), Habits { is_named: false }),
@@ -138,7 +135,7 @@ fn one_stops_reading(port: net.Port, rush: Rush, last_words: Str) {
 
 // Nor do they wait for one that reads everything, and acknowledges none of it.
 fn one_stops_acknowledging(port: net.Port, rush: Rush) {
-  var office = subscribe(port, "desk", zones(rush.areas), is_named: true), heard = List<u8>()
+  var office = subscribe(port, zones(rush.areas), "desk"), heard = List<u8>()
   _ = tasks.all(
     () => {
       while Net.read(office.socket, edit heard, 64 << 10) is :ok(_) {}

@@ -1,9 +1,11 @@
 // When subscribers fill the built server's memory, they pay for it, and the vans don't.
 import tasks
-import ./scene { Scene, area_names, shuttle_notices, with_scene }
+import ./areas { area_names, stacked_areas }
+import ./harness { subscribe }
+import ./scene { Scene, shuttle_notices, with_scene }
 
 fn stop_reading(edit scene: Scene, subscribers: Size) {
-  var stalled = List.filled_by(subscribers, _ => scene.subscribe(areas: 100))
+  var stalled = List.filled_by(subscribers, _ => subscribe(scene.port, stacked_areas(100)))
   for time in 0..6000 { scene.move_shuttle(time) }
 
   names = area_names(100)
@@ -13,7 +15,7 @@ fn stop_reading(edit scene: Scene, subscribers: Size) {
 
 // Each of the sixty hears 119,800 notices.
 fn keep_reading(edit scene: Scene) {
-  var offices = List.filled_by(60, _ => scene.subscribe(areas: 100))
+  var offices = List.filled_by(60, _ => subscribe(scene.port, stacked_areas(100)))
   names = area_names(100)
   for time in 0..600 {
     scene.move_shuttle(time)
@@ -26,7 +28,7 @@ fn keep_reading(edit scene: Scene) {
 
 fn fill_with_visits(edit scene: Scene) {
   for i in 0..1000 { scene.feed.expect_lines("POS v{i} 0 -5,5", ["OK"]) }
-  var office = scene.subscribe(areas: 1000)
+  var office = subscribe(scene.port, stacked_areas(1000))
   names = area_names(1000)
   notices = List
     .filled_by(1000, i => names.map(name => "ENTER {name} v{i} 1 0,5 crossed\n").join(""))

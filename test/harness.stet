@@ -49,6 +49,15 @@ pub fn Client.ask(edit self, commands: [Text]) -> List<Text> {
 
 pub fn Client.expect_ok(edit self, commands: [Text]) { check(@ask(commands), "OK", commands.size) }
 
+// Returns a new subscriber that has sent these AREA commands. With a name, it holds a named
+// subscription whose key is k, and dropping it leaves that away.
+pub fn subscribe(port: net.Port, areas: [Text], name: Str? = none) -> Client {
+  var office = Client(port)
+  if name is some(it) { office.expect_lines("OPEN {it} k", ["OK"]) }
+  office.expect_ok(areas)
+  office
+}
+
 // Sends a command, and returns whatever arrives first, which may be a BYE.
 pub fn Client.first_reply(self, command: Text) -> Text {
   @socket.add("{command}\n".bytes)
@@ -99,14 +108,3 @@ pub fn check(heard: [Text], prefix: Str, expected: Int) {
     panic("{count} lines began with {prefix}, and not {expected}")
   }
 }
-
-// An area with 2,000 corners. The line y = 500 goes in or out of it 1,998 times.
-pub fn saw(name: Str) -> Text {
-  teeth = List.filled_by(1999, i => "{i * 100},{i % 2 * 1000}")
-  "AREA {name} MARGIN 1 {teeth.join(" ")} 100000,-1000"
-}
-
-pub fn box_at(x: Int) -> Text { "{x},0 {x + 10},0 {x + 10},10 {x},10" }
-
-// Areas in a row, which don't overlap. The middle of z0 is at 5,5, that of z1 at 25,5, and so on.
-pub fn zones(count: Size) -> List<Text> { List.filled_by(count, i => "AREA z{i} {box_at(20 * i)}") }

@@ -1,7 +1,7 @@
 // A large number of areas takes its own room on the built server, and not the fleet's.
 import net
-import ./harness { Client, box_at, check, with_memory, zones }
-import ./scene { stacked_areas }
+import ./areas { box_at, long_name, stacked_areas, zones }
+import ./harness { Client, check, subscribe, with_memory }
 
 // Named dispatchers that each have the same row of areas. There's one visit for each van and
 // dispatcher.
@@ -12,15 +12,6 @@ pub type Arrival = appear | drive_in | area_added | area_redrawn
 
 fn Layout.positions(self, time: Int, y: Int) -> List<Text> {
   List.filled_by(@vans, i => "POS v{i} {time} {i % @areas * 20 + 5},{y}")
-}
-
-fn Layout.open(self, port: net.Port, areas: [Text]) -> List<Client> {
-  List.filled_by(@dispatchers, i => {
-    var office = Client(port)
-    office.expect_ok(["OPEN d{i} k"])
-    office.expect_ok(areas)
-    office
-  })
 }
 
 // Every van and area is accepted, and every dispatcher hears of each visit.
@@ -40,7 +31,8 @@ pub fn fill_areas(port: net.Port, layout: Layout, arrival: Arrival) {
 fn move_vans_in(port: net.Port, layout: Layout, is_known: Bool) {
   var feed = Client(port)
   if is_known { feed.expect_ok(layout.positions(time: 0, y: -5)) }
-  var offices = layout.open(port, zones(layout.areas)), heard = 0
+  areas = zones(layout.areas)
+  var offices = List.filled_by(layout.dispatchers, i => subscribe(port, areas, "d{i}")), heard = 0
   for batch in layout.positions(time: 1, y: 5).chunks(500) {
     feed.expect_ok(batch)
     heard += batch.size
@@ -53,7 +45,8 @@ fn move_vans_in(port: net.Port, layout: Layout, is_known: Bool) {
 }
 
 fn cover_vans(port: net.Port, layout: Layout, first_areas: [Text], covering: [Text]) {
-  var offices = layout.open(port, first_areas), feed = Client(port)
+  var offices = List.filled_by(layout.dispatchers, i => subscribe(port, first_areas, "d{i}"))
+  var feed = Client(port)
   feed.expect_ok(layout.positions(time: 1, y: 5))
   for edit office in offices {
     lines = office.ask(covering + ["ACK {layout.vans}"])
@@ -71,7 +64,7 @@ fn forget_from_every_area(port: net.Port) {
   for edit office in offices { office.expect_ok(stacked_areas(3000)) }
 
   var count = 0
-  while feed.ask(["POS {count.zero_pad(64)} 0 -99,-99"]) == ["OK"] { count += 1 }
+  while feed.ask(["POS {long_name(count)} 0 -99,-99"]) == ["OK"] { count += 1 }
   feed.expect_ok(["FORGET {van}"])
   for edit office in offices { check(office.ask(["PING"]), "LEAVE", 3000) }
 

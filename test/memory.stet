@@ -1,17 +1,11 @@
 // Runs the built server short of memory, which a simulated one never is.
 import net
-import ./harness { Client, check, saw, with_memory }
-
-// These all cover one place, so a vehicle that's there takes some memory in each.
-fn stacked_areas(count: Size) -> List<Text> {
-  List.filled_by(count, i => "AREA a{i} 0,0 10,0 10,10 0,10")
-}
-
-fn long_name(number: Int) -> Text { number.zero_pad(64) }
+import ./areas { long_name, saw, stacked_areas }
+import ./harness { Client, check, subscribe, with_memory }
 
 // Parks vehicles in the office's areas until one is refused, and returns how many were accepted.
 fn fill_memory(edit office: Client, areas: Size) -> Int {
-  check(office.ask(stacked_areas(areas)), "OK", areas)
+  office.expect_ok(stacked_areas(areas))
 
   // This stays below the limits on vehicles and visits, so only memory can be what's full.
   for count in 0..500_000 / areas {
@@ -40,7 +34,7 @@ fn nearly_full(port: net.Port) {
   var newcomer = Client(port)
   newcomer.expect_lines("FORGET {long_name(0)}", ["OK"])
   check(office.ask(["PING"]), "LEAVE", 100)
-  heard = office.ask(List.filled_by(50, i => "REMOVE a{i}"))
+  heard = office.ask(List.filled_by(50, i => "REMOVE z{i}"))
   check(heard, "LEAVE", 50 * (parked - 1))
   check(heard, "OK", 50)
 
@@ -62,24 +56,23 @@ fn fill_and_make_room(port: net.Port, areas: Size) {
 
   var newcomer = Client(port)
   newcomer.expect_lines("FORGET {long_name(0)}", ["OK"])
-  check(office.ask(["REMOVE a0"]), "LEAVE", areas + parked - 1)
+  check(office.ask(["REMOVE z0"]), "LEAVE", areas + parked - 1)
 }
 
 // The queues of subscribers that watch one place and have stopped reading all grow at once.
 pub fn queues_grow_together(port: net.Port, subscribers: Size) {
   var bystander = Client(port), van = Client(port)
   bystander.expect_lines("AREA yard 100,0 110,0 110,10 100,10", ["OK"])
-  var stalled = List.filled_by(subscribers, _ => Client(port))
-  for edit office in stalled { check(office.ask(stacked_areas(1)), "OK", 1) }
+  var stalled = List.filled_by(subscribers, _ => subscribe(port, stacked_areas(1)))
 
   for round in 0..1000 {
     passes = List.filled_by(100, i => "POS v {round * 100 + i} {i % 2 * 10 - 5},5")
-    check(van.ask(passes), "OK", passes.size)
+    van.expect_ok(passes)
     if van.ask(["POS new{round} 0 99,99"]) == ["ERR full"] {
       var newcomer = Client(port)
       newcomer.expect_lines("FORGET v", ["OK"])
       bystander.expect_lines("REMOVE yard", ["OK"])
-      for edit office in stalled { check(office.ask(["PING"]), "OK", 1) }
+      for edit office in stalled { office.expect_ok(["PING"]) }
       return
     }
   }
@@ -92,7 +85,7 @@ fn cover_a_growing_fleet(port: net.Port) {
   var office = Client(port), vans = Client(port)
   for round in 1..=40 {
     parked = round * 1000
-    check(vans.ask(List.filled_by(1000, i => "POS {long_name(parked + i)} 1 5,5")), "OK", 1000)
+    vans.expect_ok(List.filled_by(1000, i => "POS {long_name(parked + i)} 1 5,5"))
     heard = office.ask(stacked_areas(1))
     if heard == ["ERR full"] {
       // An area that's clear of the fleet needs none of that room.
@@ -100,7 +93,7 @@ fn cover_a_growing_fleet(port: net.Port) {
     }
 
     check(heard, "ENTER", parked)
-    check(office.ask(["REMOVE a0"]), "LEAVE", parked)
+    check(office.ask(["REMOVE z0"]), "LEAVE", parked)
   }
 
   panic("memory never filled up")
@@ -108,13 +101,12 @@ fn cover_a_growing_fleet(port: net.Port) {
 
 // A LEAVE that's waiting to be read can take more memory than the visit that it ends.
 fn forget_with_nobody_reading(port: net.Port, subscribers: Size) {
-  var van = Client(port), stalled = List.filled_by(subscribers, _ => Client(port))
   areas = List.filled_by(10, i => "AREA {long_name(i)} 0,0 10,0 10,10 0,10")
-  for edit office in stalled { check(office.ask(areas), "OK", areas.size) }
+  var van = Client(port), stalled = List.filled_by(subscribers, _ => subscribe(port, areas))
 
   for count in 0..50_000 {
     if van.ask(["POS {long_name(count)} 1 5,5"]) == ["ERR full"] {
-      check(van.ask(List.filled_by(count, i => "FORGET {long_name(i)}")), "OK", count)
+      van.expect_ok(List.filled_by(count, i => "FORGET {long_name(i)}"))
       var newcomer = Client(port)
       newcomer.expect_lines("PING", ["OK"])
       for edit office in stalled { check(office.ask(["PING"]), "LEAVE", areas.size * count) }
@@ -130,7 +122,7 @@ fn out_of_memory(port: net.Port) {
   name = long_name(0)
   var bystander = Client(port), office = Client(port), van = Client(port)
   bystander.expect_lines("AREA yard 0,0 1000,0 0,1000", ["OK"])
-  check(office.ask(List.filled_by(25, i => saw(long_name(i)))), "OK", 25)
+  office.expect_ok(List.filled_by(25, i => saw(long_name(i))))
   van.expect_lines("POS {name} 0 -10,500", ["OK"])
   van.expect_lines("POS {name} 1 300000,500", ["OK"]) catch _ {
     // Only the van's connection was reset, and no part of its command took effect.
@@ -145,11 +137,11 @@ fn out_of_memory(port: net.Port) {
 // What's kept free mustn't crowd out the largest fleet, even with the longest names.
 fn most_visits(port: net.Port) {
   var office = Client(port)
-  check(office.ask(stacked_areas(10)), "OK", 10)
+  office.expect_ok(stacked_areas(10))
   heard = office.ask(List.filled_by(100_000, i => "POS {long_name(i)} 1 5,5"))
   check(heard, "OK", 100_000)
   check(heard, "ENTER", 1_000_000)
-  check(office.ask(["POS {long_name(0)} 2 15,5", "REMOVE a0"]), "LEAVE", 10 + 99_999)
+  check(office.ask(["POS {long_name(0)} 2 15,5", "REMOVE z0"]), "LEAVE", 10 + 99_999)
 }
 
 // Memory also limits how many clients may connect.

@@ -1,5 +1,6 @@
 // Redraws areas on the built server, at its largest sizes and when memory is short.
 import net
+import ./areas { long_name }
 import ./harness { Client, check, with_memory }
 
 // A rectangle over the line y = 5, where the vans are.
@@ -14,7 +15,7 @@ fn zigzag(corners: Size) -> Text {
 fn most_corners(port: net.Port) {
   var office = Client(port)
   areas = List.filled_by(25, i => "AREA z{i} {zigzag(if i == 0 { 1996 } else { 2000 })}")
-  check(office.ask(areas + ["AREA depot {strip(0, 10)}"]), "OK", 26)
+  office.expect_ok(areas + ["AREA depot {strip(0, 10)}"])
 
   office.expect_lines("REDRAW depot 0,0 20,0 20,10 0,10", ["OK"])
   office.expect_lines("REDRAW depot 0,0 20,0 20,10 10,15 0,10", ["ERR full"])
@@ -25,7 +26,7 @@ fn most_corners(port: net.Port) {
 
 fn most_vehicles(port: net.Port) {
   var feed = Client(port), office = Client(port)
-  check(feed.ask(List.filled_by(100_000, i => "POS v{i} 0 {i},5")), "OK", 100_000)
+  feed.expect_ok(List.filled_by(100_000, i => "POS v{i} 0 {i},5"))
   check(office.ask(["AREA zone {strip(0, 59_999)}"]), "ENTER", 60_000)
 
   expected = List
@@ -41,7 +42,7 @@ fn most_vehicles(port: net.Port) {
 // Parks vans with the longest names and times at x = 0, 1, 2 and so on.
 fn park(edit feed: Client, vans: Size) {
   time = Int.max_value() - 1
-  check(feed.ask(List.filled_by(vans, i => "POS {i.zero_pad(64)} {time} {i},5")), "OK", vans)
+  feed.expect_ok(List.filled_by(vans, i => "POS {long_name(i)} {time} {i},5"))
 }
 
 // A known van's position is when the broker cuts subscribers off, if memory is short.

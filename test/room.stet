@@ -1,7 +1,7 @@
 // The room that a subscriber takes on the built server follows what it holds now.
 import net
-import ./harness { Client, box_at, check, with_memory, zones }
-import ./scene { stacked_areas }
+import ./areas { box_at, stacked_areas, zones }
+import ./harness { Client, check, subscribe, with_memory }
 
 // The fleet moves from one area to the next, each of which has a van parked in it.
 fn tour_the_areas(port: net.Port) {
@@ -34,9 +34,7 @@ fn stay_one_notice_behind(port: net.Port) {
   var feed = Client(port), holders = List<Client>()
   feed.expect_ok(["POS s 0 -5,5"])
   for i in 0..40 {
-    var first = Client(port)
-    first.expect_ok(["OPEN d{i} k"])
-    first.expect_ok(stacked_areas(100))
+    first = subscribe(port, stacked_areas(100), "d{i}")
     Net.close(first.socket)
     feed.expect_ok(List.filled_by(500, j => "POS s {500 * i + j + 1} {15 - j % 2 * 20},5"))
 
@@ -58,8 +56,7 @@ fn stay_one_notice_behind(port: net.Port) {
 
 fn keep_one_area(port: net.Port) {
   var offices = List.filled_by(60, _ => {
-    var office = Client(port)
-    office.expect_ok(zones(5000))
+    var office = subscribe(port, zones(5000))
     office.expect_ok(List.filled_by(4999, i => "REMOVE z{i + 1}"))
     office
   })
@@ -94,8 +91,7 @@ fn end_visits(port: net.Port, release: Release, most: Size, kept: Size) -> List<
 
 fn end_notices(port: net.Port, release: Release, most: Size, kept: Size) -> List<Client> {
   List.filled_by(20, i => {
-    var holder = Client(port)
-    holder.expect_ok(["OPEN d{i} k", "AREA z {box_at(0)}"])
+    var holder = subscribe(port, ["AREA z {box_at(0)}"], "d{i}")
     holder.expect_ok(List.filled_by(most / 2 + 1, time => "POS v {time} {time % 2 * 20 - 5},5"))
     holder.expect_ok(["FORGET v", "REMOVE z"])
     if release is :resume { holder = Client(port) }
@@ -107,8 +103,7 @@ fn end_notices(port: net.Port, release: Release, most: Size, kept: Size) -> List
 
 fn end_areas(port: net.Port, most: Size, kept: Size) -> List<Client> {
   List.filled_by(10, _ => {
-    var office = Client(port)
-    office.expect_ok(zones(most))
+    var office = subscribe(port, zones(most))
     office.expect_ok(List.filled_by(most - kept, i => "REMOVE z{kept + i}"))
     office
   })

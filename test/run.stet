@@ -1,14 +1,15 @@
 // Tries the built server on real sockets, at its largest sizes.
 import net
 import tasks
-import ./harness { Client, check, saw, with_server }
+import ./areas { saw }
+import ./harness { Client, check, with_server }
 
 fn many_connections(port: net.Port) {
   var office = Client(port), vans = List.filled_by(200, _ => Client(port))
-  check(office.ask(["AREA depot 0,0 10,0 10,10 0,10"]), "OK", 1)
+  office.expect_ok(["AREA depot 0,0 10,0 10,10 0,10"])
   tasks.each(edit vans, (i, van) => {
     passes = List.filled_by(101, time => "POS v{i} {time} {time % 2 * 30 - 10},5")
-    check(van.ask(passes + ["FORGET v{i}"]), "OK", 102)
+    van.expect_ok(passes + ["FORGET v{i}"])
   })
 
   heard = office.ask(["PING"])
@@ -20,7 +21,7 @@ fn many_connections(port: net.Port) {
     }
   }
 
-  check(office.ask(["REMOVE depot"]), "OK", 1)
+  office.expect_ok(["REMOVE depot"])
 }
 
 fn most_corners(port: net.Port) {
@@ -32,7 +33,7 @@ fn most_corners(port: net.Port) {
   }
 
   check(van.ask([saw("another")]), "ERR full", 1)
-  check(van.ask(["POS v 1 -1000000000,500", "POS v 2 1000000000,500", "FORGET v"]), "OK", 3)
+  van.expect_ok(["POS v 1 -1000000000,500", "POS v 2 1000000000,500", "FORGET v"])
   for edit office in offices {
     heard = office.ask(["PING"])
     check(heard, "ENTER", 25 * 999)

@@ -1,6 +1,6 @@
-// What the scripts on eviction and on resuming share.
+// A server with a feed and a bystander, for any script in which subscribers may be cut off.
 import net
-import ./harness { Client, check, with_memory }
+import ./harness { Client, with_memory }
 
 // A feed that sends every position, and a subscriber that has done nothing to be cut off for.
 pub data Scene { port: net.Port, feed: Client, bystander: Client }
@@ -17,29 +17,7 @@ pub fn with_scene<E>(limit: Setting, scenario: fn(edit Scene) fails E) {
   })
 }
 
-// Returns a new subscriber, whose areas all cover one square.
-pub fn Scene.subscribe(self, areas: Size) -> Client {
-  var office = Client(@port)
-  check(office.ask(stacked_areas(areas)), "OK", areas)
-  office
-}
-
-pub fn stacked_areas(count: Size) -> List<Text> {
-  List.filled_by(count, i => "AREA z{i} 0,0 10,0 10,10 0,10")
-}
-
-// Returns the holder of a new named subscription, whose key is k1. Dropping it disconnects it.
-pub fn Scene.open(self, name: Str, areas: [Text]) -> Client {
-  var holder = Client(@port)
-  holder.expect_lines("OPEN {name} k1", ["OK"])
-  check(holder.ask(areas), "OK", areas.size)
-  holder
-}
-
-// The names of those areas, in the order of their notices.
-pub fn area_names(areas: Size) -> List<Text> { List.filled_by(areas, i => "z{i}").sorted() }
-
-// The shuttle goes through the square at each position but its first.
+// The shuttle goes through the stacked areas at each position but its first.
 pub fn shuttle_position(time: Int) -> Text { "POS shuttle {time} {time % 2 * 20 - 5},5" }
 
 pub fn Scene.move_shuttle(edit self, time: Int) {
