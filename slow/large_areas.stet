@@ -2,7 +2,7 @@
 // this:
 //
 //     stet build && PROGRAM=tmp/main PORT=9000 stet run slow/large_areas.stet
-import /test/eviction_sweep { cross_after_large_areas }
+import /test/memory_refusal { cross_after_large_areas }
 import /test/scene { with_scene }
 
 fn main() {

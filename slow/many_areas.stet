@@ -3,7 +3,7 @@
 //
 //     stet build && PROGRAM=tmp/main PORT=9000 stet run slow/many_areas.stet
 import /test/harness { with_memory }
-import /test/many_areas { Arrival, Layout, fill_areas }
+import /test/memory_capacity { Arrival, Layout, fill_areas }
 
 fn main() {
   layout = Layout { dispatchers: 10, areas: 12_500, vans: 100_000 }

@@ -2,7 +2,7 @@
 //
 //     stet build && PROGRAM=tmp/main PORT=9000 stet run slow/queues.stet
 import /test/harness { with_memory }
-import /test/memory { queues_grow_together }
+import /test/memory_reserve { queues_grow_together }
 
 fn main() {
   for count in 24..48 by 3 {

@@ -21,3 +21,12 @@ pub fn saw(name: Str) -> Text {
   teeth = List.filled_by(1999, i => "{i * 100},{i % 2 * 1000}")
   "AREA {name} MARGIN 1 {teeth.join(" ")} 100000,-1000"
 }
+
+// A rectangle over the line y = 5, where the vans are.
+pub fn strip(from: Int, to: Int) -> Text { "{from},0 {to},0 {to},10 {from},10" }
+
+// A shape with this many corners, well clear of the vans.
+pub fn zigzag(corners: Size) -> Text {
+  teeth = List.filled_by(corners - 2, i => "{i * 100},{1000 + i % 2 * 1000}")
+  "{teeth.join(" ")} {corners * 100},500 -100,500"
+}

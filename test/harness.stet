@@ -2,6 +2,7 @@
 import exec
 import net
 import settings
+import ./areas { long_name }
 
 // The server's path is in PROGRAM, and a free port is in PORT. It has to stop cleanly afterward.
 pub fn with_server<E>(variables: List<exec.EnvVar>, scenario: fn(net.Port) fails E) {
@@ -107,4 +108,10 @@ pub fn check(heard: [Text], prefix: Str, expected: Int) {
   if count != expected {
     panic("{count} lines began with {prefix}, and not {expected}")
   }
+}
+
+// Parks vans with the longest names and times at x = 0, 1, 2 and so on.
+pub fn Client.park(edit self, vans: Size) {
+  time = Int.max_value() - 1
+  @expect_ok(List.filled_by(vans, i => "POS {long_name(i)} {time} {i},5"))
 }

@@ -1,5 +1,6 @@
 // A server with a feed and a bystander, for any script in which subscribers may be cut off.
 import net
+import ./areas { area_names, long_name }
 import ./harness { Client, with_memory }
 
 // A feed that sends every position, and a subscriber that has done nothing to be cut off for.
@@ -29,4 +30,37 @@ pub fn shuttle_notices(names: [Text], time: Int) -> Text {
   exit = time % 2 * 10
   names.map(name => "ENTER {name} shuttle {time - 1} {10 - exit},5 crossed\n").join("")
     + names.map(name => "LEAVE {name} shuttle {time} {exit},5 crossed\n").join("")
+}
+
+// Returns the names of vehicles that are known to be just outside the stacked areas.
+pub fn Scene.add_fleet(edit self, size: Size) -> List<Text> {
+  fleet = List.filled_by(size, i => long_name(i))
+  @feed.expect_ok(fleet.map(van => "POS {van} 0 -5,5"))
+  fleet
+}
+
+pub fn Scene.drive_in(edit self, fleet: [Text]) {
+  @feed.expect_ok(fleet.map(van => "POS {van} 1 5,5"))
+}
+
+// What stacked areas hear when that fleet drives in.
+pub fn arrivals(fleet: [Text], areas: Size) -> Text {
+  names = area_names(areas)
+  fleet.flat_map(van => names.map(name => "ENTER {name} {van} 1 0,5 crossed\n")).join("")
+}
+
+pub fn numbered(notices: [Text]) -> List<Text> {
+  List.filled_by(notices.size, i => "{notices[i]} {i + 1}")
+}
+
+// What a subscription with 100 stacked areas hears of the shuttle's first positions.
+pub fn shuttle_history(positions: Size) -> List<Text> {
+  names = area_names(100)
+  text = List.filled_by(positions, time => shuttle_notices(names, time)).join("")
+  numbered(text.lines().map(line => "{line}"))
+}
+
+pub fn Scene.resume_once(self, name: Str, number: Int) -> List<Text> {
+  var holder = Client(@port)
+  holder.ask(["RESUME {name} k {number}"])
 }

@@ -1,6 +1,6 @@
-// A large number of areas takes its own room on the built server, and not the fleet's.
+// How much fits in the built server's memory. What's kept free mustn't crowd out the fleet.
 import net
-import ./areas { box_at, long_name, stacked_areas, zones }
+import ./areas { box_at, long_name, stacked_areas, strip, zones }
 import ./harness { Client, check, subscribe, with_memory }
 
 // Named dispatchers that each have the same row of areas. There's one visit for each van and
@@ -55,32 +55,29 @@ fn cover_vans(port: net.Port, layout: Layout, first_areas: [Text], covering: [Te
   }
 }
 
-// Room is still kept for a van that really is in a great many areas. At 64M, these are half as many
-// again as a POS may safely give notices for.
-fn forget_from_every_area(port: net.Port) {
-  var feed = Client(port), offices = List.filled_by(6, _ => Client(port))
-  van = "v".repeat(64)
-  feed.expect_ok(["POS {van} {Int.max_value()} 5,5"])
-  for edit office in offices { office.expect_ok(stacked_areas(3000)) }
-
-  var count = 0
-  while feed.ask(["POS {long_name(count)} 0 -99,-99"]) == ["OK"] { count += 1 }
-  feed.expect_ok(["FORGET {van}"])
-  for edit office in offices { check(office.ask(["PING"]), "LEAVE", 3000) }
-
-  // That room is then free for others.
-  feed.expect_ok(List.filled_by(5000, i => "POS w{i} 0 -99,-99"))
+// The largest fleet fits, even with the longest names.
+fn most_visits(port: net.Port) {
+  var office = Client(port)
+  office.expect_ok(stacked_areas(10))
+  heard = office.ask(List.filled_by(100_000, i => "POS {long_name(i)} 1 5,5"))
+  check(heard, "OK", 100_000)
+  check(heard, "ENTER", 1_000_000)
+  check(office.ask(["POS {long_name(0)} 2 15,5", "REMOVE z0"]), "LEAVE", 10 + 99_999)
 }
 
-// However much room the others leave, an accepted AREA doesn't leave memory short.
-fn add_areas_until_full(port: net.Port, others: Size) {
-  var feed = Client(port), offices = List.filled_by(others + 1, _ => Client(port))
-  feed.expect_ok(["POS van 0 -99,-99"])
-  for edit other in offices[1..] { other.expect_ok(zones(500)) }
-  if not offices[0].ask(zones(12_500)).has("ERR full") { panic("memory never filled up") }
+// A REDRAW needs room for the vans that change sides, and not for those that stay.
+fn adjust_when_crowded(port: net.Port) {
+  var feed = Client(port), office = Client(port)
+  feed.park(20_000)
+  for i in 0..100 {
+    if office.ask(["AREA z{i} {strip(0, 19_000)}"]) == ["ERR full"] {
+      heard = office.ask(["REDRAW z0 {strip(10, 19_010)}"])
+      check(heard, "LEAVE", 10)
+      return check(heard, "ENTER", 10)
+    }
+  }
 
-  feed.expect_ok(["POS van 1 -99,-99"])
-  for edit office in offices { office.expect_ok(["PING"]) }
+  panic("memory never filled up")
 }
 
 fn main() {
@@ -99,10 +96,6 @@ fn main() {
     with_memory("64M", port => fill_areas(port, Layout { dispatchers: 1, areas, vans }, :appear))
   }
 
-  with_memory("64M", forget_from_every_area)
-
-  // This spans a doubling, so at some count the table of areas grows just as memory fills.
-  for others in 6..20 {
-    with_memory("16M", port => add_areas_until_full(port, others))
-  }
+  with_memory("512M", most_visits)
+  with_memory("64M", adjust_when_crowded)
 }

@@ -1,6 +1,6 @@
-// The room that a subscriber takes on the built server follows what it holds now.
+// The room that a subscriber takes on the built server follows what it has now.
 import net
-import ./areas { box_at, stacked_areas, zones }
+import ./areas { box_at, stacked_areas, strip, zones }
 import ./harness { Client, check, subscribe, with_memory }
 
 // The fleet moves from one area to the next, each of which has a van parked in it.
@@ -65,6 +65,17 @@ fn keep_one_area(port: net.Port) {
   feed.expect_ok(["POS van 0 5,5"])
   for edit office in offices {
     office.expect_lines("PING", ["ENTER z0 van 0 5,5 appeared", "OK"])
+  }
+}
+
+// An area that held the whole fleet keeps no room for it. If it did, memory would fill with what
+// no subscriber is seen to use, and the wrong one could be cut off.
+fn shrink_many_areas(port: net.Port) {
+  var feed = Client(port), office = Client(port)
+  feed.park(3000)
+  for i in 0..100 {
+    check(office.ask(["AREA z{i} {strip(0, 2999)}"]), "ENTER", 3000)
+    check(office.ask(["REDRAW z{i} {strip(0, 1)}"]), "LEAVE", 2998)
   }
 }
 
@@ -153,6 +164,7 @@ fn main() {
   with_memory("64M", tour_the_areas)
   with_memory("64M", stay_one_notice_behind)
   with_memory("64M", keep_one_area)
+  with_memory("16M", shrink_many_areas)
   for release in Release.all {
     for kept in [2, 200] { expect_room_back(release, kept) }
   }

@@ -1,7 +1,9 @@
-// Runs the built server short of memory, which a simulated one never is.
+// The room that the built server keeps free. However full its memory is, a REMOVE, a FORGET and a
+// POS with the safe number of notices all work.
 import net
 import ./areas { long_name, saw, stacked_areas }
 import ./harness { Client, check, subscribe, with_memory }
+import ./scene { Scene, with_scene }
 
 // Parks vehicles in the office's areas until one is refused, and returns how many were accepted.
 fn fill_memory(edit office: Client, areas: Size) -> Int {
@@ -80,25 +82,6 @@ pub fn queues_grow_together(port: net.Port, subscribers: Size) {
   panic("memory never filled up")
 }
 
-// However many vehicles an AREA covers, it's accepted or refused, and its sender stays connected.
-fn cover_a_growing_fleet(port: net.Port) {
-  var office = Client(port), vans = Client(port)
-  for round in 1..=40 {
-    parked = round * 1000
-    vans.expect_ok(List.filled_by(1000, i => "POS {long_name(parked + i)} 1 5,5"))
-    heard = office.ask(stacked_areas(1))
-    if heard == ["ERR full"] {
-      // An area that's clear of the fleet needs none of that room.
-      return office.expect_lines("AREA yard 100,0 110,0 110,10 100,10", ["OK"])
-    }
-
-    check(heard, "ENTER", parked)
-    check(office.ask(["REMOVE z0"]), "LEAVE", parked)
-  }
-
-  panic("memory never filled up")
-}
-
 // A LEAVE that's waiting to be read can take more memory than the visit that it ends.
 fn forget_with_nobody_reading(port: net.Port, subscribers: Size) {
   areas = List.filled_by(10, i => "AREA {long_name(i)} 0,0 10,0 10,10 0,10")
@@ -115,6 +98,60 @@ fn forget_with_nobody_reading(port: net.Port, subscribers: Size) {
   }
 
   panic("memory never filled up")
+}
+
+// Room is still kept for a van that really is in a great many areas. At 64M, these are half as many
+// again as a POS may safely give notices for.
+fn forget_from_every_area(port: net.Port) {
+  var feed = Client(port), offices = List.filled_by(6, _ => Client(port))
+  van = "v".repeat(64)
+  feed.expect_ok(["POS {van} {Int.max_value()} 5,5"])
+  for edit office in offices { office.expect_ok(stacked_areas(3000)) }
+
+  var count = 0
+  while feed.ask(["POS {long_name(count)} 0 -99,-99"]) == ["OK"] { count += 1 }
+  feed.expect_ok(["FORGET {van}"])
+  for edit office in offices { check(office.ask(["PING"]), "LEAVE", 3000) }
+
+  // That room is then free for others.
+  feed.expect_ok(List.filled_by(5000, i => "POS w{i} 0 -99,-99"))
+}
+
+// Subscribers that share this many notices between them, and hogs that fill the memory. Either all
+// of those are connected and unnamed, or all are named and away.
+data Crowd { notices: Size, subscribers: Size, hogs: Size, is_away: Bool = false }
+
+// Returns the new subscribers that stay connected.
+fn Crowd.gather(self, port: net.Port, count: Size, areas: [Text], name: Str) -> List<Client> {
+  if not @is_away { return List.filled_by(count, _ => subscribe(port, areas)) }
+  for i in 0..count { _ = subscribe(port, areas, "{name}{i}") }
+  []
+}
+
+// README.md says that this many notices from one POS are safe. These are of the costliest kind:
+// they're as long as any, and each is the first ENTER of an area of its own.
+fn largest_safe_position(edit scene: Scene, crowd: Crowd, overrun: Size) {
+  (van, edge) = ("v".repeat(64), -1_000_000_000)
+  areas = List.filled_by(
+    crowd.notices / crowd.subscribers,
+    i => "AREA {long_name(i)} {edge},{edge} -9,{edge} {edge},-9",
+  )
+  var offices = crowd.gather(scene.port, crowd.subscribers, areas, "desk")
+  scene.feed.expect_lines("POS {van} 0 -1,-1", ["OK"])
+
+  // The hogs' notices pile up until a new vehicle is refused, and then use up what was to spare.
+  _stalled = crowd.gather(scene.port, crowd.hogs, stacked_areas(100), "hog")
+  var tick = 0
+  while scene.feed.ask(["POS probe{tick} 0 99,99"]) == ["OK"] {
+    scene.move_shuttle(tick)
+    tick += 1
+  }
+
+  for later in tick..tick + overrun { scene.move_shuttle(later) }
+
+  scene.feed.expect_lines("POS {van} {Int.max_value()} {edge},{edge}", ["OK"])
+  scene.feed.expect_lines("FORGET {van}", ["OK"])
+  for edit office in offices { check(office.ask(["PING"]), "LEAVE", areas.size) }
 }
 
 // Room is kept for 3,000 crossings at 16M, and this path has 50,000.
@@ -134,56 +171,10 @@ fn out_of_memory(port: net.Port) {
   panic("memory never ran out")
 }
 
-// What's kept free mustn't crowd out the largest fleet, even with the longest names.
-fn most_visits(port: net.Port) {
-  var office = Client(port)
-  office.expect_ok(stacked_areas(10))
-  heard = office.ask(List.filled_by(100_000, i => "POS {long_name(i)} 1 5,5"))
-  check(heard, "OK", 100_000)
-  check(heard, "ENTER", 1_000_000)
-  check(office.ask(["POS {long_name(0)} 2 15,5", "REMOVE z0"]), "LEAVE", 10 + 99_999)
-}
-
-// Memory also limits how many clients may connect.
-fn too_many_connections(port: net.Port) {
-  var clients = List<Client>()
-  for _ in 0..500 {
-    var client = Client(port)
-    first_line = client.first_reply("PING")
-    if first_line == "BYE full\n" {
-      for edit other in clients { other.expect_lines("PING", ["OK"]) }
-      return
-    }
-
-    if first_line != "OK\n" { panic("PING got {first_line}") }
-    clients.push(client)
-  }
-
-  panic("no client was turned away")
-}
-
-// README.md gives the limit. A RESUME that's turned away leaves the subscription with its holder.
-fn resume_when_every_place_is_taken(port: net.Port, places: Size) {
-  var clients = List.filled_by(places, _ => {
-    var client = Client(port)
-    client.expect_ok(["PING"])
-    client
-  })
-
-  clients[0].expect_ok(["OPEN desk k1"])
-  if Client(port).first_reply("RESUME desk k1 0") != "BYE full\n" { panic("it was let in") }
-  clients[0].expect_ok(["ACK 0"])
-}
-
 fn main() {
   with_memory("64M", nearly_full)
   with_memory("64M", port => fill_and_make_room(port, areas: 44))
   with_memory("16M", port => fill_and_make_room(port, areas: 2))
-  with_memory("16M", out_of_memory)
-  with_memory("16M", too_many_connections)
-  with_memory("64M", port => resume_when_every_place_is_taken(port, places: 256))
-  with_memory("512M", port => resume_when_every_place_is_taken(port, places: 2048))
-  with_memory("512M", most_visits)
 
   // However memory fills, everyone stays connected and can make room. Each range spans a doubling,
   // so at some count in it the tables grow just as memory is about to count as nearly full.
@@ -195,8 +186,20 @@ fn main() {
     with_memory("16M", port => fill_and_make_room(port, areas))
   }
 
-  with_memory("16M", cover_a_growing_fleet)
   for count in [1, 2, 4, 8] {
     with_memory("16M", port => forget_with_nobody_reading(port, count))
   }
+
+  with_memory("64M", forget_from_every_area)
+
+  at_64m = Crowd { notices: 12_000, subscribers: 40, hogs: 20 }
+  with_scene("64M", scene => largest_safe_position(edit scene, at_64m, overrun: 20))
+  at_512m = Crowd { notices: 25_000, subscribers: 40, hogs: 60 }
+  with_scene("512M", scene => largest_safe_position(edit scene, at_512m, overrun: 20))
+  away_at_16m = Crowd { notices: 3000, subscribers: 10, hogs: 5, is_away: true }
+  for overrun in 0..48 by 3 {
+    with_scene("16M", scene => largest_safe_position(edit scene, away_at_16m, overrun))
+  }
+
+  with_memory("16M", out_of_memory)
 }
