@@ -41,6 +41,13 @@ test "a mistake in a command is refused, and any other line ends the connection"
   })
 }
 
+test "a line may have 65,536 bytes before its newline, and no more" with scenarios {
+  (size, replies) = each((65_536, "OK\nOK\nOK\n"), (65_537, "OK\nBYE too_long\n"))
+  with_server(() => {
+    expect send("a", "PING\n{"PING".pad_end(size)}\nPING\n") == replies
+  })
+}
+
 test "a silent vehicle is disconnected after ten minutes" with scenarios {
   with_server(() => {
     expect send("van", "POS van 1 0,0\n") == "OK\n"
@@ -180,6 +187,17 @@ test "a name in Latin-1 is a mistake, and doesn't cost a subscriber its areas" w
     line = concat(["AREA caf", [0xe9], " 0,0 9,0 0,9\n"])
     expect write_bytes("office", line, 1s).bytes() == "ERR syntax\n"
     expect send("office", "POS van 1 5,5\n") == "ENTER depot van 1 5,5 appeared\nOK\n"
+  })
+}
+
+test "a word of the protocol can be a name, and a command's word is in capitals" with scenarios {
+  with_server(() => {
+    square = "0,0 10,0 10,10 0,10"
+    expect send("a", "AREA MARGIN MARGIN 2 {square}\nAREA HOLE {square}\n") == "OK\nOK\n"
+    expect send("a", "POS OK 0 5,5\n")
+      == lines(["ENTER HOLE OK 0 5,5 appeared", "ENTER MARGIN OK 0 5,5 appeared", "OK"])
+    expect send("a", "POS OK 7 12,5\n") == lines(["LEAVE HOLE OK 5 10,5 crossed", "OK"])
+    expect send("a", "\nping\n") == lines(["ERR syntax", "BYE bad"])
   })
 }
 

@@ -1,8 +1,18 @@
 // How the built server's connections end, and the limit on their number.
 import net
-import ./harness { Client, with_memory }
+import ./areas { box_at }
+import ./harness { Client, subscribe, with_memory }
 
-// Memory also limits how many clients may connect.
+// A line that's cut short by the end of the input isn't run.
+fn close_sending_side(port: net.Port) {
+  var office = subscribe(port, ["AREA depot {box_at(0)}"]), feed = Client(port)
+  feed.socket.add("POS van 0 -5,5\nPOS van 10 5,5\nPOS van 20 15,5".bytes)
+  Net.shutdown(feed.socket)
+  feed.expect_last("OK\nOK\n")
+  office.expect_lines("POS van 20 6,5", ["ENTER depot van 5 0,5 crossed", "OK"])
+}
+
+// Memory limits how many clients may connect.
 fn too_many_connections(port: net.Port) {
   var clients = List<Client>()
   for _ in 0..500 {
@@ -34,6 +44,7 @@ fn resume_when_every_place_is_taken(port: net.Port, places: Size) {
 }
 
 fn main() {
+  with_memory("512M", close_sending_side)
   with_memory("16M", too_many_connections)
   with_memory("64M", port => resume_when_every_place_is_taken(port, places: 256))
   with_memory("512M", port => resume_when_every_place_is_taken(port, places: 2048))

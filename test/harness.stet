@@ -70,6 +70,15 @@ pub fn Client.expect_lines(edit self, command: Text, expected: [Text]) {
   if heard != expected { panic("{command} got {heard}, and not {expected}") }
 }
 
+// Expects just this text, and then the end of the connection.
+pub fn Client.expect_last(edit self, expected: Str) {
+  var heard = replace(edit @unread, "")
+  while @socket.next() is some(bytes) { heard.add(bytes.utf8_lossy()) }
+  if heard != expected {
+    panic("the connection ended with {heard}, and not {expected}")
+  }
+}
+
 // How a run of notices ended.
 pub type Ending = ok | bye_full | bye_slow | reset
 

@@ -1,7 +1,7 @@
 // The built server at its fixed limits, such as those on corners, with memory to spare.
 import net
 import tasks
-import ./areas { saw, stacked_areas, strip, zigzag }
+import ./areas { box_at, long_name, saw, stacked_areas, strip, zigzag }
 import ./harness { Client, check, subscribe, with_memory, with_server }
 import ./scene { Scene, shuttle_history, with_scene }
 
@@ -42,6 +42,26 @@ fn most_corners(port: net.Port) {
   }
 }
 
+// The limit on everyone's corners is checked before an AREA's name, and a subscriber's own after.
+fn order_of_refusals(port: net.Port) {
+  areas = List.filled_by(25, i => saw("z{i}"))
+  commands: List<Text> = [
+    "AREA z0 0,0 9,0 0,9",
+    "AREA new 0,0 9,0 0,9",
+    "AREA z0 0,0 1,1 2,2",
+    "REDRAW new 0,0 9,0 0,9",
+  ]
+  var office = subscribe(port, areas)
+  for i, reason in ["exists", "full", "shape", "unknown"] {
+    office.expect_lines(commands[i], ["ERR {reason}"])
+  }
+
+  _others = List.filled_by(9, _ => subscribe(port, areas))
+  for i, reason in ["full", "full", "shape", "unknown"] {
+    office.expect_lines(commands[i], ["ERR {reason}"])
+  }
+}
+
 fn most_vehicles(port: net.Port) {
   var office = Client(port)
   heard = office.ask(List.filled_by(100_001, i => "POS v{i} 1 {i * 2},0"))
@@ -78,6 +98,26 @@ fn redraw_over_most_vehicles(port: net.Port) {
   }
 }
 
+// This REDRAW's own notices come to over 8 MiB, so the next one ends a holder that hasn't yet
+// acknowledged them.
+fn redraw_beyond_the_backlog(port: net.Port, acknowledges: Bool) {
+  var holder = subscribe(port, ["AREA zone {strip(-9, -1)}"], "desk"), feed = Client(port)
+  feed.expect_ok(List.filled_by(99_999, i => "POS {long_name(i)} 0 5,5") + ["POS van 0 15,5"])
+  heard = holder.ask(["REDRAW zone {box_at(0)}"])
+  check(heard, "ENTER", 99_999)
+  check(heard, "OK", 1)
+
+  if acknowledges { holder.expect_lines("ACK 99999", ["OK"]) }
+  feed.expect_lines("POS van 10 5,5", ["OK"])
+  if acknowledges {
+    holder.expect_lines("PING", ["ENTER zone van 5 10,5 crossed 100000", "OK"])
+  } else {
+    holder.expect_last("BYE slow\n")
+    var successor = Client(port)
+    successor.expect_lines("RESUME desk k 99999", ["ERR unknown"])
+  }
+}
+
 fn most_subscriptions(edit scene: Scene) {
   for i in 0..1000 { _ = subscribe(scene.port, stacked_areas(100), "desk{i}") }
   scene.feed.expect_lines("OPEN another k", ["ERR full"])
@@ -98,7 +138,12 @@ fn main() {
     most_vehicles(port)
   })
 
+  with_memory("512M", order_of_refusals)
   with_memory("512M", redraw_at_most_corners)
   with_memory("512M", redraw_over_most_vehicles)
+  for acknowledges in [false, true] {
+    with_memory("512M", port => redraw_beyond_the_backlog(port, acknowledges))
+  }
+
   with_scene("1G", scene => most_subscriptions(edit scene))
 }

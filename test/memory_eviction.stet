@@ -1,7 +1,8 @@
 // When subscribers fill the built server's memory, they pay for it, and the vans don't.
+import net
 import tasks
 import ./areas { area_names, long_name, saw, stacked_areas }
-import ./harness { Client, check, subscribe }
+import ./harness { Client, check, subscribe, with_memory }
 import ./scene { Scene, arrivals, shuttle_history, shuttle_notices, with_scene }
 
 fn stop_reading(edit scene: Scene, subscribers: Size) {
@@ -86,6 +87,26 @@ fn only_the_largest_pays(edit scene: Scene, largest: Size) {
   }
 }
 
+// The position that gets its own sender cut off is still accepted.
+fn feed_fills_memory(port: net.Port) {
+  var office = Client(port), other = Client(port)
+  office.expect_ok(List.filled_by(1000, i => "POS v{i} 0 -5,5"))
+  office.expect_ok(stacked_areas(1000))
+  names = area_names(1000)
+  for i in 0..999 {
+    office.socket.add("POS v{i} 1 5,5\n".bytes)
+    notices = names.map(name => "ENTER {name} v{i} 1 0,5 crossed\n").join("")
+    ending = office.expect_no_gap(notices)
+    if ending is :ok { continue }
+    if ending is not :bye_full { panic("the feed's notices ended with {ending}") }
+    if i == 0 { panic("no position got its OK") }
+    other.expect_lines("POS v{i} 1 5,5", ["ERR stale"])
+    return other.expect_lines("POS v{i + 1} 1 5,5", ["OK"])
+  }
+
+  panic("memory never filled up")
+}
+
 fn fill_memory_while_away(edit scene: Scene) {
   for i in 0..60 { _ = subscribe(scene.port, stacked_areas(100), "desk{i}") }
   for time in 0..300 { scene.move_shuttle(time) }
@@ -141,6 +162,7 @@ fn main() {
     with_scene("16M", scene => only_the_largest_pays(edit scene, largest))
   }
 
+  with_memory("16M", feed_fills_memory)
   with_scene("64M", scene => fill_memory_while_away(edit scene))
   saws = List.filled_by(24, i => saw(long_name(i)))
   strips = List.filled_by(100, i => "AREA z{i} 20,490 30,490 30,510 20,510")

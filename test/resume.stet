@@ -1,7 +1,8 @@
 // Resumes named subscriptions on the built server, at large sizes and over links that break.
+import net
 import tasks
-import ./areas { stacked_areas }
-import ./harness { Client, subscribe }
+import ./areas { stacked_areas, zones }
+import ./harness { Client, subscribe, with_memory }
 import ./scene { Scene, numbered, shuttle_history, shuttle_position, with_scene }
 
 fn stay_away(edit scene: Scene) {
@@ -59,9 +60,58 @@ fn break_fifty_links(edit scene: Scene) {
   if notices.size != 3998 or heard != numbered(notices) + ["OK"] { panic("the notices differ") }
 }
 
+// Returns the whole notices that a connection gets, until there are enough.
+fn read_notices(client: Client, at_least: Size) -> List<Text> {
+  var notices = List<Text>(), text = ""
+  while notices.size < at_least {
+    text.add((client.socket.next() else panic("the server hung up")).utf8_lossy())
+    (whole, rest) = text.cut_last('\n')
+    partial: Text = rest else continue
+    for line in whole.lines().filter(line => line != "OK") { notices.push(line) }
+    text = partial
+  }
+
+  notices
+}
+
+// A hundred vans each send fifty positions in one write, and each of those crosses ten zones.
+fn drive_through_zones(port: net.Port) {
+  var vans = List.filled_by(100, _ => Client(port))
+  for i, edit van in vans { van.expect_ok(["POS van{i} 0 -5,5"]) }
+  tasks.each(edit vans, (i, van) => {
+    van.expect_ok(List.filled_by(50, step => "POS van{i} {step + 1} {195 - step % 2 * 200},5"))
+  })
+}
+
+// The holder takes its subscription over from a connection that has stopped reading, again and
+// again, while those vans report and another subscriber drops out.
+fn resume_during_a_rush(port: net.Port) {
+  var holder = subscribe(port, zones(10), "desk"), heard = List<Text>(), left_open = List<Client>()
+  (unnamed, quitter) = (subscribe(port, zones(10)), subscribe(port, zones(10)))
+  (_, notices, _, _) = tasks.all(
+    () => {
+      for _ in 0..10 {
+        heard.append(read_notices(holder, at_least: 10_000)[..10_000])
+        left_open.push(replace(edit holder, Client(port)))
+        holder.socket.add("RESUME desk k {heard.size}\n".bytes)
+      }
+    },
+    () => read_notices(unnamed, at_least: 100_000),
+    () => {
+      _ = read_notices(quitter, at_least: 1)
+      Net.close(quitter.socket)
+    },
+    () => drive_through_zones(port),
+  )
+
+  if heard != numbered(notices) { panic("the notices differ") }
+  if holder.expect_no_gap("") is not :ok { panic("the last RESUME was refused") }
+}
+
 fn main() {
   with_scene("512M", scene => stay_away(edit scene))
   with_scene("512M", scene => keep_acknowledging(edit scene))
   with_scene("16M", scene => keep_acknowledging(edit scene))
   with_scene("64M", scene => break_fifty_links(edit scene))
+  with_memory("512M", resume_during_a_rush)
 }
