@@ -375,10 +375,10 @@ test "a van that drives through during a REDRAW is reported, and a parked one is
 
 // ## Slow subscribers
 
-// A saw with 500 teeth, so a van that drives along it causes 1,000 notices.
-fn saw(name: Str) -> Text {
-  teeth = List.filled_by(1001, i => "{i * 10},{i % 2 * 10}")
-  "AREA {name} {teeth.join(" ")} 5000,-10\n"
+// A van that drives along this causes two notices for each tooth.
+fn saw(name: Str, teeth: Size = 500) -> Text {
+  corners = List.filled_by(2 * teeth + 1, i => "{i * 10},{i % 2 * 10}")
+  "AREA {name} {corners.join(" ")} {teeth * 10},-10\n"
 }
 
 fn drive_along_saw(vehicle: Str, time: Int) {
@@ -426,8 +426,7 @@ test "a subscriber that takes none of its notices for a minute is dropped" with 
 test "subscribers that drive vans at once don't wait for each other, or for one that isn't reading"
     with scenarios {
   // Each path gives a subscriber enough notices to be owed a turn, and four fill its socket.
-  teeth = List.filled_by(121, i => "{i * 10},{i % 2 * 10}")
-  area = "AREA {"n".repeat(64)} {teeth.join(" ")} 600,-10\n"
+  area = saw("n".repeat(64), teeth: 60)
   with_server(() => {
     for office in ["stalled", "c0", "c1"] { expect send(office, area) == "OK\n" }
     heard = simulate(only: [], () => tasks.map_index(4, i => {

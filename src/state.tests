@@ -13,14 +13,14 @@ type Step =
   | redraw(client: Pick, area: Pick, place: Pick, margin: Pick)
   | remove(client: Pick, area: Pick)
 
-// Each area is a square of side 6. The two overlap, and the second client's have a margin.
-fn square(client: Pick, area: Pick) -> Area {
-  (low, high) = (4 * area, 4 * area + 6)
-  Area { polygon: shape("{low},{low} {high},{low} {high},{high} {low},{high}"), margin: 2 * client }
+// A square of side 6, in one of two places that overlap.
+fn square(place: Pick, margin: Margin = 0) -> Area {
+  (low, high) = (4 * place, 4 * place + 6)
+  Area { polygon: shape("{low},{low} {high},{low} {high},{high} {low},{high}"), margin }
 }
 
-fn distance(point: Point, area: Pick) -> Int {
-  max(max((point.x - 4 * area - 3).abs(), (point.y - 4 * area - 3).abs()) - 3, 0)
+fn distance(point: Point, place: Pick) -> Int {
+  max(max((point.x - 4 * place - 3).abs(), (point.y - 4 * place - 3).abs()) - 3, 0)
 }
 
 // Which square an area is now, and its margin.
@@ -38,6 +38,16 @@ fn View.hear(edit self, client: Pick, line: Str) {
   visit = (client, "{area}", "{van}")
   expect @inside.has(visit) == (verb == "LEAVE")
   if verb == "ENTER" { @inside.add(visit) } else { @inside.swap_remove(visit) }
+}
+
+fn State.take_notices(edit self, client: Pick) -> Text {
+  if @has_output(client) { @take_output(client).text } else { "" }
+}
+
+fn View.read_notices(edit self, edit state: State) {
+  for client in 0..=1 {
+    for line in state.take_notices(client).lines() { @hear(client, line) }
+  }
 }
 
 fn State.redraw(edit self, client: ClientId, name: Name, area: Area) {
@@ -61,17 +71,18 @@ fn View.take_step(edit self, edit state: State, step: Step) {
     } else {
       expect state.forget_vehicle(edit tx, "v{van}") fails :unknown
     }
+    // The second client's areas start with a margin.
     :add(client, area) => if not @areas.has((client, area)) {
       @areas[(client, area)] = Drawn { place: area, margin: 2 * client }
-      state.add_area(client, "a{area}", square(client, area))
+      state.add_area(client, "a{area}", square(area, margin: 2 * client))
     } else {
-      expect state.add_area(client, "a{area}", square(client, area)) fails :exists
+      expect state.add_area(client, "a{area}", square(area, margin: 2 * client)) fails :exists
     }
     :redraw(client, area, place, margin) => if @areas.has((client, area)) {
       @areas[(client, area)] = Drawn { place, margin: 2 * margin }
-      state.redraw(client, "a{area}", square(margin, place))
+      state.redraw(client, "a{area}", square(place, margin: 2 * margin))
     } else {
-      expect state.redraw(client, "a{area}", square(margin, place)) fails :unknown
+      expect state.redraw(client, "a{area}", square(place, margin: 2 * margin)) fails :unknown
     }
     :remove(client, area) => if @areas.swap_remove((client, area)) is not none {
       state.remove_area(client, "a{area}")
@@ -95,11 +106,8 @@ test "notices alternate, and leave each subscriber knowing where the vans are" (
   var state = State {}, view = View {}
   for step in steps {
     view.take_step(edit state, step)
+    view.read_notices(edit state)
     for client in 0..=1 {
-      if state.has_output(client) {
-        for line in state.take_output(client).text.lines() { view.hear(client, line) }
-      }
-
       for area in 0..=1 {
         for van in 0..=1 { view.check(client, area, van) }
       }
@@ -110,7 +118,7 @@ test "notices alternate, and leave each subscriber knowing where the vans are" (
 fn heard_by_first_client(steps: [Step]) -> Text {
   var state = State {}, view = View {}
   for step in steps { view.take_step(edit state, step) }
-  if state.has_output(0) { state.take_output(0).text } else { "" }
+  state.take_notices(0)
 }
 
 test "another subscriber's areas make no difference to what one hears" (steps: List<Step>) {
@@ -122,7 +130,7 @@ test "a REDRAW tells of just the vans that it takes in, and those that are beyon
   (was, now) =
     (Drawn { place: each(0..=1), margin: 2 }, Drawn { place: each(0..=1), margin: each(0, 2) })
   var state = State {}
-  state.add_area(0, "a", square(1, was.place))
+  state.add_area(0, "a", square(was.place, was.margin))
 
   // Each place has a van that appeared there, and one that came from inside.
   var expected = List<(Text, Text)>()
@@ -139,7 +147,7 @@ test "a REDRAW tells of just the vans that it takes in, and those that are beyon
   }
 
   _ = state.take_output(0)
-  area = Area { ..square(0, now.place), margin: now.margin }
+  area = square(now.place, now.margin)
   effect = state.effect_of_redraw(0, "a", area)
   state.redraw(0, "a", area)
   heard = state.take_output(0).text
@@ -150,50 +158,6 @@ test "a REDRAW tells of just the vans that it takes in, and those that are beyon
     departures: heard.count("LEAVE"),
     visits: state.subscribers.at(0).visits,
   }
-}
-
-test "shrinking a table makes no difference to what one hears" (steps: List<Step>) {
-  var state = State {}, view = View {}
-  for step in steps {
-    view.take_step(edit state, step)
-    for table in view.tables(state) { state.shrink(table) }
-  }
-
-  expect heard_by_first_client(steps)
-    == if state.has_output(0) { state.take_output(0).text } else { "" }
-}
-
-// The notices that the largest FORGET would give.
-fn View.most_areas(self) -> Int {
-  ["v0", "v1"].map(van => @inside.count(visit => visit.2 == van)).max() else 0
-}
-
-test "a census is exact, and however old it is, no van is in more areas than it allows for" (
-  steps: List<Step>,
-) {
-  var state = State {}, view = View {}, censuses: List<Census> = [Census {}]
-  for step in steps {
-    view.take_step(edit state, step)
-    for client in 0..=1 {
-      if state.has_output(client) {
-        for line in state.take_output(client).text.lines() { view.hear(client, line) }
-      }
-    }
-
-    for census in censuses { expect state.most_areas_since(census) >= view.most_areas() }
-    latest = state.take_census()
-    expect state.most_areas_since(latest) == view.most_areas()
-    censuses.push(latest)
-  }
-}
-
-fn View.tables(self, state: State) -> List<Sparse> {
-  var all: List<Sparse> = @areas.map(((client, area), _) => :held(client, :visits("a{area}")))
-  for client in state.subscribers.rows.keys() {
-    all.append([:held(client, :areas), :held(client, :notices)])
-  }
-
-  all + [:vehicles, :subscribers]
 }
 
 // ## Limits
@@ -214,32 +178,30 @@ test "a full broker takes no new vehicle until one is forgotten" {
 
 test "corners are limited for each subscriber and in all, and come free again" {
   var state = State { limits: Limits { corners: 12, quota: Quota { corners: 8 } } }
-  for name in ["a", "b"] { state.add_area(0, name, square(0, 0)) }
-  expect state.add_area(0, "c", square(0, 0)) fails :full
-  state.add_area(1, "a", square(0, 0))
-  expect state.add_area(1, "b", square(0, 0)) fails :full
+  for name in ["a", "b"] { state.add_area(0, name, square(0)) }
+  expect state.add_area(0, "c", square(0)) fails :full
+  state.add_area(1, "a", square(0))
+  expect state.add_area(1, "b", square(0)) fails :full
 
   state.remove_area(0, "a")
-  state.add_area(0, "c", square(0, 0))
+  state.add_area(0, "c", square(0))
   state.disconnect(0, Clock.monotonic())
-  state.add_area(1, "b", square(0, 0))
+  state.add_area(1, "b", square(0))
 }
 
 test "a REDRAW's corners count in place of the old ones, under both limits" {
   var state = State { limits: each(Limits { corners: 12 }, Limits { quota: Quota { corners: 8 } }) }
-  for (client, name) in [(0, "a"), (0, "b"), (1, "a")] {
-    state.add_area(client, name, square(0, 0))
-  }
+  for (client, name) in [(0, "a"), (0, "b"), (1, "a")] { state.add_area(client, name, square(0)) }
 
   triangle = Area { polygon: shape("0,0 9,0 0,9"), margin: 0 }
   pentagon = Area { polygon: shape("0,0 9,0 9,9 5,12 0,9"), margin: 0 }
 
-  state.redraw(0, "a", square(0, 1))
+  state.redraw(0, "a", square(1))
   expect state.redraw(0, "a", pentagon) fails :full
   expect state.redraw(0, "c", pentagon) fails :unknown
   state.redraw(0, "b", triangle)
   state.redraw(0, "a", pentagon)
-  expect state.redraw(0, "b", square(0, 0)) fails :full
+  expect state.redraw(0, "b", square(0)) fails :full
 
   state.remove_area(0, "a")
   state.add_area(0, "c", pentagon)
@@ -248,10 +210,10 @@ test "a REDRAW's corners count in place of the old ones, under both limits" {
 
 test "a REDRAW is refused as unknown before it is for memory, and the area stays as it was" {
   var state = State {}
-  state.add_area(0, "a", square(0, 0))
-  expect state.redraw_area(1, "a", square(0, 1), has_memory: false) fails :unknown
-  expect state.redraw_area(0, "b", square(0, 1), has_memory: false) fails :unknown
-  expect state.redraw_area(0, "a", square(0, 1), has_memory: false) fails :full
+  state.add_area(0, "a", square(0))
+  expect state.redraw_area(1, "a", square(1), has_memory: false) fails :unknown
+  expect state.redraw_area(0, "b", square(1), has_memory: false) fails :unknown
+  expect state.redraw_area(0, "a", square(1), has_memory: false) fails :full
   expect not state.is_subscriber(1)
   state.report("van", 1, 1)
   expect state.take_output(0) == Output { text: "ENTER a van 1 1,5 appeared\n" }
@@ -261,8 +223,8 @@ test "a REDRAW cuts a subscriber off if it ends up with too many vehicles inside
   var state = State { limits: Limits { quota: Quota { visits: 1 } } }
   state.report("bus", 1, 9)
   state.report("van", 1, 1)
-  state.add_area(0, "a", square(0, 0))
-  state.redraw(0, "a", square(0, 1))
+  state.add_area(0, "a", square(0))
+  state.redraw(0, "a", square(1))
   expect not state.take_output(0).is_last
   state.redraw(0, "a", Area { polygon: shape("0,0 9,0 9,9 0,9"), margin: 0 })
   expect state.take_output(0)
@@ -271,25 +233,25 @@ test "a REDRAW cuts a subscriber off if it ends up with too many vehicles inside
 
 test "a subscriber that's behind is cut off by a REDRAW only if it has notices" {
   var state = State { limits: Limits { quota: Quota { backlog: 1 } } }
-  state.add_area(0, "a", square(0, 0))
+  state.add_area(0, "a", square(0))
   state.report("van", 1, 1)
-  state.redraw(0, "a", square(1, 0))
+  state.redraw(0, "a", square(0, margin: 2))
   expect not state.subscribers.at(0).is_cut_off()
-  state.redraw(0, "a", square(0, 1))
-  expect state.redraw(0, "a", square(0, 0)) fails :unknown
+  state.redraw(0, "a", square(1))
+  expect state.redraw(0, "a", square(0)) fails :unknown
   expect state.take_output(0)
     == Output { text: "ENTER a van 1 1,5 appeared\nBYE slow\n", is_last: true }
 }
 
 test "a client whose first area is refused doesn't become a subscriber" {
   var state = State { limits: Limits { quota: Quota { corners: 3 } } }
-  expect state.add_area(0, "a", square(0, 0)) fails :full
+  expect state.add_area(0, "a", square(0)) fails :full
   expect not state.is_subscriber(0)
 }
 
 test "a subscriber with too many vehicles inside is cut off" {
   var state = State { limits: Limits { quota: Quota { visits: 1 } } }
-  state.add_area(0, "a", square(0, 0))
+  state.add_area(0, "a", square(0))
   state.report("van", 1, 6)
   state.report("van", 2, 7)
   state.report("bus", 1, 6)
@@ -302,12 +264,12 @@ test "a subscriber with too many vehicles inside is cut off" {
 
 test "a visit no longer counts toward the quota once it has ended, in any way" {
   var state = State { limits: Limits { quota: Quota { visits: 1 } } }, tx = Tx.for_test()
-  state.add_area(0, "a", square(0, 0))
+  state.add_area(0, "a", square(0))
   state.report("van", 1, 6)
   state.forget_vehicle(edit tx, "van")
   state.report("bus", 1, 6)
   state.remove_area(0, "a")
-  state.add_area(0, "b", square(0, 0))
+  state.add_area(0, "b", square(0))
   state.report("cab", 1, -4)
   state.report("cab", 2, 14)
   expect not state.take_output(0).is_last
@@ -315,21 +277,21 @@ test "a visit no longer counts toward the quota once it has ended, in any way" {
 
 test "a subscriber that's cut off gives up its corners, and the others still hear" {
   var state = State { limits: Limits { corners: 16, quota: Quota { visits: 1 } } }
-  for name in ["a", "b"] { state.add_area(0, name, square(0, 0)) }
-  state.add_area(1, "a", square(0, 0))
+  for name in ["a", "b"] { state.add_area(0, name, square(0)) }
+  state.add_area(1, "a", square(0))
   state.report("van", 1, 1)
-  state.add_area(0, "c", square(0, 0))
+  state.add_area(0, "c", square(0))
   expect state.take_output(0).is_last
-  for name in ["b", "c", "d"] { state.add_area(1, name, square(0, 1)) }
+  for name in ["b", "c", "d"] { state.add_area(1, name, square(1)) }
   expect state.take_output(1) == Output { text: "ENTER a van 1 1,5 appeared\n" }
 }
 
 test "a subscriber that's behind is cut off with no gap, and can't start again" {
   var state = State { limits: Limits { quota: Quota { backlog: 1 } } }
-  state.add_area(0, "a", square(0, 0))
+  state.add_area(0, "a", square(0))
   state.report("van", 1, 6)
   state.remove_area(0, "a")
-  state.add_area(0, "b", square(0, 0))
+  state.add_area(0, "b", square(0))
   state.report("van", 2, 7)
   expect state.take_output(0)
     == Output { text: "ENTER a van 1 6,5 appeared\nBYE slow\n", is_last: true }
@@ -337,9 +299,9 @@ test "a subscriber that's behind is cut off with no gap, and can't start again" 
 
 test "a subscriber that's behind isn't cut off by an AREA or a REMOVE with no notices" {
   var state = State { limits: Limits { quota: Quota { backlog: 1 } } }
-  state.add_area(0, "a", square(0, 0))
+  state.add_area(0, "a", square(0))
   state.report("van", 1, 1)
-  state.add_area(0, "b", square(0, 1))
+  state.add_area(0, "b", square(1))
   state.remove_area(0, "b")
   expect state.take_output(0) == Output { text: "ENTER a van 1 1,5 appeared\n" }
 }
@@ -347,7 +309,7 @@ test "a subscriber that's behind isn't cut off by an AREA or a REMOVE with no no
 test "notices come out in small pieces, and those that are due don't count as being behind" {
   var state = State { limits: Limits { quota: Quota { backlog: 1 } } }
   for i in 1000..4000 { state.report("v{i}", 1, 6) }
-  state.add_area(0, "a", square(0, 0))
+  state.add_area(0, "a", square(0))
   var pieces: List<Output> = [state.take_output(0)]
   state.report("van", 1, 6)
   while pieces[pieces.size - 1].has_more { pieces.push(state.take_output(0)) }
@@ -369,7 +331,7 @@ fn State.shrink_sparse(edit self) -> List<Sparse> {
 
 test "an area is shrunk once most of its vans have left, and one that they passed through isn't" {
   var state = State {}
-  for area in 0..=1 { state.add_area(0, "a{area}", square(0, area)) }
+  for area in 0..=1 { state.add_area(0, "a{area}", square(area)) }
   for i in 0..200 { state.report("v{i}", 1, 1) }
   for i in 0..100 { state.report("v{i}", 2, 14) }
   expect state.shrink_sparse().is_empty()
@@ -381,8 +343,8 @@ test "the tables of areas, vehicles and subscribers are shrunk once most of thos
   var state = State {}, tx = Tx.for_test()
   for i in 0..200 {
     state.report("v{i}", 1, 14)
-    state.add_area(0, "a{i}", square(0, 0))
-    state.add_area(1 + i, "a", square(0, 0))
+    state.add_area(0, "a{i}", square(0))
+    state.add_area(1 + i, "a", square(0))
   }
 
   for i in 1..200 {
@@ -395,19 +357,53 @@ test "the tables of areas, vehicles and subscribers are shrunk once most of thos
   expect state.shrink_sparse() == [:vehicles, :subscribers, :held(0, :areas)]
 }
 
+fn View.tables(self, state: State) -> List<Sparse> {
+  var all: List<Sparse> = @areas.map(((client, area), _) => :held(client, :visits("a{area}")))
+  for client in state.subscribers.rows.keys() {
+    all.append([:held(client, :areas), :held(client, :notices)])
+  }
+
+  all + [:vehicles, :subscribers]
+}
+
+test "shrinking a table makes no difference to what one hears" (steps: List<Step>) {
+  var state = State {}, view = View {}
+  for step in steps {
+    view.take_step(edit state, step)
+    for table in view.tables(state) { state.shrink(table) }
+  }
+
+  expect heard_by_first_client(steps) == state.take_notices(0)
+}
+
+// The notices that the largest FORGET would give.
+fn View.most_areas(self) -> Int {
+  ["v0", "v1"].map(van => @inside.count(visit => visit.2 == van)).max() else 0
+}
+
+test "a census is exact, and however old it is, no van is in more areas than it allows for" (
+  steps: List<Step>,
+) {
+  var state = State {}, view = View {}, censuses: List<Census> = [Census {}]
+  for step in steps {
+    view.take_step(edit state, step)
+    view.read_notices(edit state)
+    for census in censuses { expect state.most_areas_since(census) >= view.most_areas() }
+    latest = state.take_census()
+    expect state.most_areas_since(latest) == view.most_areas()
+    censuses.push(latest)
+  }
+}
+
 // ## Eviction
 
 test "whoever holds the most is evicted first, be it in areas, vehicles or notices" {
   var state = State {}, tx = Tx.for_test()
-  for name in ["a", "b"] { state.add_area(0, name, square(0, 1)) }
-  state.add_area(1, "a", square(0, 0))
+  for name in ["a", "b"] { state.add_area(0, name, square(1)) }
+  state.add_area(1, "a", square(0))
   held = each("areas", "vehicles", "notices")
   for i in 0..20 {
-    if held == "areas" {
-      state.add_area(1, "a{i}", square(0, 0))
-    } else {
-      state.report("v{i}", 1, 1)
-    }
+    if held == "areas" { state.add_area(1, "a{i}", square(0)) } else { state.report("v{i}", 1, 1) }
 
     if held == "vehicles" { _ = state.take_output(1) }
     if held == "notices" { state.forget_vehicle(edit tx, "v{i}") }
@@ -425,17 +421,17 @@ test "whoever holds the most is evicted first, be it in areas, vehicles or notic
 test "an evicted subscriber hears nothing after the notices that it lost" {
   var state = State {}, tx = Tx.for_test()
   for i in 0..1000 { state.report("v{i}", 1, 6) }
-  state.add_area(0, "a", square(0, 0))
+  state.add_area(0, "a", square(0))
   expect state.take_output(0).has_more
   expect state.evict_largest(edit tx)
   state.report("van", 1, 6)
-  state.add_area(0, "b", square(0, 0))
+  state.add_area(0, "b", square(0))
   expect state.take_output(0) == Output { text: "BYE full\n", is_last: true }
 }
 
 test "one that was cut off as slow can still be evicted, for the notices that it holds" {
   var state = State { limits: Limits { quota: Quota { backlog: 1 } } }, tx = Tx.for_test()
-  state.add_area(0, "a", square(0, 0))
+  state.add_area(0, "a", square(0))
   for vehicle in ["van", "bus"] { state.report(vehicle, 1, 6) }
   expect state.evict_largest(edit tx)
   expect state.take_output(0) == Output { text: "BYE full\n", is_last: true }
@@ -450,7 +446,7 @@ const yard = Credentials { name: "yard", key: "k2" }
 fn with_desk(limits: Limits = Limits {}) -> State {
   var state = State { limits }
   state.open(0, desk, has_memory: true)
-  state.add_area(0, "a", square(0, 0))
+  state.add_area(0, "a", square(0))
   state
 }
 
@@ -492,7 +488,7 @@ test "a holder is slow once it's over its quota of unacknowledged notices, thoug
 
 test "notices that were sent count toward eviction until they're acknowledged" {
   var state = with_desk(), tx = Tx.for_test()
-  for name in ["a", "b"] { state.add_area(1, name, square(0, 1)) }
+  for name in ["a", "b"] { state.add_area(1, name, square(1)) }
   for _ in 0..10 {
     state.report("van", 1, 1)
     state.forget_vehicle(edit tx, "van")
@@ -511,8 +507,8 @@ test "a replaced holder's commands and departure leave the subscription alone" {
   state.report("van", 1, 6)
   state.resume(edit tx, 1, desk, 0)
 
-  state.add_area(0, "b", square(0, 0))
-  expect state.redraw(0, "a", square(0, 1)) fails :unknown
+  state.add_area(0, "b", square(0))
+  expect state.redraw(0, "a", square(1)) fails :unknown
   expect state.remove_area(0, "a") fails :unknown
   expect state.acknowledge(0, 1) fails :unknown
   expect state.close(0) fails :unknown
@@ -551,7 +547,9 @@ test "a position's shares are the notices that it then gives, and the largest is
   var state = with_desk()
   state.open(1, yard, has_memory: true)
   for client in 1..=2 {
-    for area in 0..=1 { state.add_area(client, "a{area}", square(client - 1, area)) }
+    for area in 0..=1 {
+      state.add_area(client, "a{area}", square(area, margin: 2 * (client - 1)))
+    }
   }
 
   state.report("van", 1, x)
@@ -573,5 +571,5 @@ test "a subscription that's away counts toward the limits" {
   var state = with_desk(Limits { corners: 4, named_subscriptions: 1 })
   state.disconnect(0, Clock.monotonic())
   expect state.open(1, yard, has_memory: true) fails :full
-  expect state.add_area(1, "a", square(0, 0)) fails :full
+  expect state.add_area(1, "a", square(0)) fails :full
 }
