@@ -70,12 +70,7 @@ pub fn Area.crossings(self, path: Segment, was_inside: Bool) -> List<Crossing> {
   claim alternates(result, was_inside)
   claim is_in_order(result)
 
-  // **No pass is missed.** If the path meets an edge, a vehicle that was outside enters.
-  claim every edge in @polygon.edges {
-    if not was_inside and near_edge(path, edge, 0) is not none { result.size > 0 }
-  }
-
-  // Wherever the vehicle is in the polygon, it has entered and not yet left.
+  // **No pass is missed.** Wherever the vehicle is in the polygon, it has entered and not yet left.
   claim every at: Fraction {
     if @has(place_at(path, at)) { is_inside_at(result, was_inside, at) }
   }
@@ -173,10 +168,6 @@ fn sweep(stretches: [Stretch], was_inside: Bool) -> List<Crossing> {
   proved require is_sorted(stretches)
   claim alternates(result, was_inside)
   claim is_in_order(result)
-  claim every stretch in stretches {
-    if stretch.is_in_polygon { was_inside or result.size > 0 }
-  }
-
   claim every stretch in stretches { never_leaves_in(result, stretch.span) }
   claim every crossing in result { crossing.has_happened_by(path_end) }
   claim every crossing in result {

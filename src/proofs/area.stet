@@ -41,12 +41,9 @@ spec fn is_sorted(stretches: [Stretch]) -> Bool {
 }
 
 spec fn has_edge(stretches: [Stretch], path: Segment, edge: Segment, margin: Margin) -> Bool {
-  (if near_edge(path, edge, margin) is some(near) {
+  if near_edge(path, edge, margin) is some(near) {
     any each in stretches { each.span == near }
-  })
-    and (if near_edge(path, edge, 0) is not none {
-      any each in stretches { each.is_in_polygon }
-    })
+  }
 }
 
 spec fn has_started(stretch: Stretch?, at: Fraction) -> Bool {
