@@ -125,10 +125,12 @@ pub fn Subscriber.add_area(
   claim if succeeds { @is_cut_off() or identical(@area(name), area) }
   claim @keeps_other_areas(old self, name)
   claim if (old self).knows_all(vehicles) { @knows_all(vehicles) }
-  claim if @is_cut_off() { (old self).is_over_quota(vehicles_in(area, vehicles).size) }
+  claim if @is_cut_off() and not (old self).is_cut_off() {
+    succeeds and (old self).is_overwhelmed_by(news_of_new_area(name, area, vehicles))
+  }
 
   // **No false arrival.** It tells only of vehicles that are in the area, and not just near it.
-  claim every notice in @outbox.history[(old @outbox.history).size..] {
+  claim every notice in @told_since(old self) {
     notice.direction is :enter
       and notice.area == name
       and vehicles.get(notice.vehicle) is some(latest)
@@ -139,9 +141,15 @@ pub fn Subscriber.add_area(
   if @corners + area.corners() > @quota.corners { fail Refusal.full }
   if @is_cut_off() { return }
   @corners += area.corners()
-  inside = vehicles_in(area, vehicles)
+  notices = news_of_new_area(name, area, vehicles)
   @watches.put(name, Watch { area: Frozen.of(area) })
-  @announce(notice_for_each(inside, _ => :enter, name, :added, vehicles))
+  @announce(notices)
+}
+
+fn news_of_new_area(name: Name, area: Area, vehicles: Table<Name, Position>) -> List<Notice> {
+  claim result.size == vehicles_in(area, vehicles).size
+
+  notice_for_each(vehicles_in(area, vehicles), _ => :enter, name, :added, vehicles)
 }
 
 fn vehicles_in(area: Area, vehicles: Table<Name, Position>) -> List<Name> {
@@ -293,18 +301,26 @@ fn Watch.is_moved_by(self, area: Area, vehicle: Name, point: Point) -> Bool {
 pub fn Subscriber.remove_area(edit self, name: Name, vehicles: Table<Name, Position>) {
   claim succeeds == (old self).has_area(name)
   claim not @has_area(name)
-  claim if @is_cut_off() { (old self).is_over_quota(0) }
-  claim @keeps_other_areas(old self, name)
-  claim if (old self).knows_all(vehicles) { @knows_all(vehicles) }
-  claim every notice in @outbox.history[(old @outbox.history).size..] {
-    notice.direction is :leave and notice.area == name
+  claim if @is_cut_off() and not (old self).is_cut_off() {
+    succeeds
+      and (old self).is_overwhelmed_by((old @watches).at(name).news_of_removal(name, vehicles))
   }
 
+  claim @keeps_other_areas(old self, name)
+  claim if (old self).knows_all(vehicles) { @knows_all(vehicles) }
+  claim every notice in @told_since(old self) { notice.direction is :leave and notice.area == name }
+
   watch = @watches.get(name) else fail Refusal.unknown
-  farewells = notice_for_each(watch.vehicles(), _ => :leave, name, :removed, vehicles)
+  notices = watch.news_of_removal(name, vehicles)
   @corners -= watch.area.corners()
-  @announce(farewells)
+  @announce(notices)
   @watches.remove(name)
+}
+
+fn Watch.news_of_removal(self, name: Name, vehicles: Table<Name, Position>) -> List<Notice> {
+  claim every notice in result { notice.direction is :leave }
+
+  notice_for_each(@vehicles(), _ => :leave, name, :removed, vehicles)
 }
 
 fn Watch.vehicles(self) -> List<Name> {

@@ -96,11 +96,6 @@ pub spec fn is_redrawn(
     }
 }
 
-// Whether there are grounds to cut it off, if this many more vehicles enter its areas.
-spec fn Subscriber.is_over_quota(self, arrivals: Int) -> Bool {
-  @is_cut_off() or @outbox.behind() > @quota.backlog or @visits + arrivals > @quota.visits
-}
-
 // Whether it was told just these notices, or else was cut off for going over its quota.
 pub spec fn Subscriber.has_heard(self, earlier: Subscriber, notices: [Notice]) -> Bool {
   earlier.outbox.history.is_prefix_of(@outbox.history)
@@ -114,6 +109,7 @@ pub spec fn Subscriber.has_heard(self, earlier: Subscriber, notices: [Notice]) -
     }
 }
 
+// Whether there are grounds to cut it off, if it's given these notices.
 pub spec fn Subscriber.is_overwhelmed_by(self, notices: [Notice]) -> Bool {
   @is_cut_off()
     or (not notices.is_empty() and @outbox.behind() > @quota.backlog)
