@@ -8,11 +8,12 @@
 import shared_state
 import tasks
 import server/listener { Connection, EndReason }
+import ./commands
 import ./line { Line }
+import ./memory
 import ./protocol
 import ./state { ClientId, Shared, turn_signal }
 import ./subscriber { Output }
-import ./talk
 
 pub const max_line_size = 64 << 10
 const write_timeout = 60s
@@ -138,7 +139,7 @@ fn Link.end_turn(edit self, edit connection: Connection) {
     line = arrived_line(edit connection) else break
     if not may_run_early(client, line) { break }
     connection.skip(line.size)
-    @early_replies.add(talk.answer(client, line).text)
+    @early_replies.add(commands.answer(client, line).text)
   }
 
   shared_state.change(Shared, (state, _) => state.end_turn(client))
@@ -206,7 +207,7 @@ fn has_notices(client: ClientId) -> Bool {
 fn take_notices(client: ClientId) -> Output {
   if not has_notices(client) { return Output { text: "" } }
   output = shared_state.change(Shared, (state, _) => state.take_output(client))
-  if not output.has_more { talk.give_room_back(client) }
+  if not output.has_more { memory.give_room_back(client) }
   output
 }
 

@@ -6,6 +6,8 @@ import cli
 import net
 import tasks
 import server/listener
+import ./commands
+import ./expiry
 import ./line { Line, Waiting }
 import ./memory { CensusRecord, LatestCensus }
 import ./outbox { Outbox }
@@ -37,9 +39,9 @@ claim before State.close(_, client) inside talk.handle_connection { is_own_id(cl
 
 spec fn is_own_id(client: ClientId) -> Bool { talk.connect returned client }
 
-// **Nobody is evicted without need.** The claims on `run` say when it may happen.
-claim never uses State.evict_largest except [talk.run]
-claim never uses State.end_away except [talk.run]
+// **Nobody is evicted without need.** The claims on `commands.run` say when it may happen.
+claim never uses State.evict_largest except [commands.run]
+claim never uses State.end_away except [commands.run]
 claim never uses Subscriber.evict except [State.evict_largest]
 
 // The listener's `send` waits for a client to read, and the vans would wait with it (link.stet).
@@ -56,7 +58,7 @@ fn main() {
       port => Console.line("listening on {address.line_with_port(port)}"),
       connection => talk.handle_connection(edit connection),
       talk.send_goodbye,
-      background: () => talk.expire_subscriptions(Duration.from_seconds(keep)),
+      background: () => expiry.expire_subscriptions(Duration.from_seconds(keep)),
     )
     if not has_listened { tasks.quit(1) }
   }

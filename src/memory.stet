@@ -1,45 +1,13 @@
-// How much memory to keep free. A command that runs out costs its sender the connection, and a
-// known vehicle's POS, a REMOVE and a FORGET can't be refused, so there's always room for those.
-//
-// These sizes are in bytes, and were found by trial. The scripts try them on the built server.
-import ./state { Census, Sparse, State }
-import ./subscriber { Effect, Subscriber }
-
-const growth_per_row = 48          // to double a table or a queue, which all may do at one position
-const growth_per_vehicle = 96      // to double the table of vehicles
-const growth_per_area = 160        // to double one subscriber's table of areas
-const line_per_notice = 192        // to hold the longest notice until it's sent
-const work_per_area = 1536         // to work out and record a notice, when each has its own area
-const work_per_named_area = 2176   // the same, when each is numbered, and so has its own row too
-const work_per_vehicle = 640       // to work out and record a notice, when all have one area
-const work_per_subscriber = 4096   // to copy a subscriber's row
-const room_per_visit = 640         // a new visit, its ENTER, and what's then kept free for it
-const room_per_first_visit = 1024  // the same, in an area that was empty
-const copies_of_text = 3           // that shrinking makes, as it's computed and then committed
-const room_per_sender = 64 << 10   // what a connection holds while its subscriber isn't reading
-
-// Room is kept for a POS with this many notices, under a limit on memory. README.md promises it.
-fn safe_notices(limit: Int?) -> Int {
-  most = 25_000
-  if limit is some(bytes) { min(12_000 * (bytes >> 20) / 64, most) } else { most }
-}
-
-// Returns the room that it takes to copy a table into a smaller one.
-pub fn to_shrink(state: State, table: Sparse) -> Int {
-  match table {
-    :vehicles => state.vehicles.size() * work_per_vehicle
-    :subscribers => state.subscribers.size() * work_per_subscriber
-    :held(client, holding) => {
-      subscriber = state.subscribers.at(client)
-      rows = subscriber.rows_in(holding)
-      match holding {
-        :areas => rows * work_per_area
-        :visits(_) => rows * work_per_vehicle
-        :notices => rows * work_per_vehicle + subscriber.outbox.bytes_kept() * copies_of_text
-      }
-    }
-  }
-}
+// Every decision about memory: what's let in, when room is given back, and who is cut off. Each
+// compares what needs.stet asks for with what's free now.
+import runtime
+import shared_state
+import server/config
+import ./area { Area }
+import ./grid { Point }
+import ./needs { Needs, to_shrink }
+import ./protocol { Name }
+import ./state { Census, ClientId, Shared, Sparse }
 
 // This isn't part of the state, since a refused command may take a census but changes nothing
 // there.
@@ -53,102 +21,113 @@ fn CensusRecord.get(self) -> Census { @census }
 
 fn CensusRecord.set(edit self, census: Census) { @census = census }
 
-// What the state may yet ask of memory.
-pub type Needs {
-  pub readonly safe_notices: Int,
-  lasting: Int,  // bytes to grow every table, or to end every visit and send its notice
-  growth: Int,   // bytes just to grow every table
-  work_per_notice: Int = work_per_area,
-  pub readonly vehicles: Size,
-  pub readonly areas: Int = 0,
-  most_owned: Int = 0,  // the most areas that one subscriber has
-  corners: Int = 0,
-  most_forgotten: Int = 0,  // the most visits that one FORGET may end
-  most_removed: Int = 0,    // and that one REMOVE may
+fn memory_needs() -> Needs {
+  limit = runtime.read(:memory_limit)
+  census = LatestCensus.get()
+  shared_state.read(Shared, state => Needs(state, limit, census))
 }
 
-pub fn Needs.new(state: State, limit: Int?, census: Census) -> Needs {
-  vehicles = state.vehicles.size()
-  growth = vehicles * growth_per_vehicle
-  var needs = Needs { safe_notices: safe_notices(limit), lasting: growth, growth, vehicles }
-  state.subscribers.rows.each((_, subscriber) => needs.add_subscriber(subscriber))
-  needs.most_forgotten = min(needs.most_forgotten, state.most_areas_since(census))
-  needs
+// An old census makes a FORGET seem larger than it can be. A new one takes a while, so that's only
+// done when it could change the answer.
+fn has_room(bytes: fn(Needs) -> Int) -> Bool {
+  claim result or last config.has_memory_for_growth returned false
+
+  needs = memory_needs()
+  if config.has_memory_for_growth(bytes(needs)) { return true }
+  if not config.has_memory_for_growth(bytes(needs.at_best())) { return false }
+  LatestCensus.set(shared_state.read(Shared, state => state.take_census()))
+  config.has_memory_for_growth(bytes(memory_needs()))
 }
 
-// The least that a new census could bring these down to.
-pub fn Needs.at_best(self) -> Needs { Needs { ..self, most_forgotten: 0 } }
+// ## Letting in something new
 
-fn Needs.add_subscriber(edit self, subscriber: Subscriber) {
-  visits = subscriber.visits
-  queue = subscriber.outbox.rows() * growth_per_row
-  tables = visits * growth_per_row
-  farewells = min(visits * line_per_notice, subscriber.quota.backlog)
+pub fn has_room_for_vehicle(point: Point) -> Bool {
+  needs = memory_needs()
 
-  if not subscriber.is_away() { @lasting += room_per_sender }
-  if subscriber.is_named() { @work_per_notice = work_per_named_area }
-  @lasting += queue + max(tables, farewells)
-  @growth += queue + tables
-  @areas += subscriber.area_count()
-  @most_owned = max(@most_owned, subscriber.area_count())
-  @corners += subscriber.corners
-  @most_forgotten += min(visits, subscriber.area_count())
-  @most_removed = max(@most_removed, min(visits, @vehicles))
+  // It takes a while to count a vehicle's areas, and there's usually room for it to be in them all.
+  if config.has_memory_for_growth(needs.to_add_vehicle(needs.areas)) { return true }
+  areas = shared_state.read(Shared, state => state.areas_around(point))
+  has_room(latest => latest.to_add_vehicle(areas))
 }
 
-// The most notices that a POS could cause. A path enters and leaves at most once for each edge.
-pub fn Needs.most_notices(self) -> Int { 2 * @corners }
-
-// Returns the room for a POS with this many notices.
-pub fn Needs.to_announce(self, notices: Int) -> Int { @lasting + notices * @work_per_notice }
-
-// Returns the room for the next POS, and for any run of REMOVEs and FORGETs before it.
-pub fn Needs.to_keep_free(self) -> Int {
-  most_crossed = min(@most_notices(), @safe_notices)
-  @lasting
-    + max(max(most_crossed, @most_forgotten) * @work_per_notice, @most_removed * work_per_vehicle)
+pub fn has_room_for_area(area: Area) -> Bool {
+  vehicles = shared_state.read(Shared, state => state.vehicles_within(area.polygon.bounds))
+  has_room(needs => needs.to_add_area(area.corners(), vehicles))
 }
 
-// Returns the room that it takes to accept a new vehicle that's in this many areas.
-pub fn Needs.to_add_vehicle(self, areas: Int) -> Int {
-  after = Needs { ..self, most_forgotten: @most_forgotten + areas }
-  areas * room_per_first_visit + after.to_keep_free() + @to_spare()
+pub fn has_room_to_redraw(client: ClientId, name: Name, area: Area) -> Bool {
+  needs = memory_needs()
+
+  // It takes a while to count those that change sides, and there's usually room for all to enter.
+  if config.has_memory_for_growth(needs.to_add_area(area.corners(), needs.vehicles)) { return true }
+  effect = shared_state.read(Shared, state => state.effect_of_redraw(client, name, area))
+  effect is some(it) and has_room(latest => latest.to_redraw_area(it))
 }
 
-// Returns the room that it takes to accept an area with this many corners and vehicles.
-pub fn Needs.to_add_area(self, corners: Size, vehicles: Int) -> Int {
-  after = Needs {
-    ..self,
-    corners: @corners + corners,
-    most_forgotten: @most_forgotten + min(vehicles, 1),
-    most_removed: max(@most_removed, vehicles),
+pub fn has_room_to_open() -> Bool { has_room(needs => needs.to_open()) }
+
+// ## Giving room back
+
+// This takes many small changes, so that it works when memory is short.
+pub fn free_acknowledged(client: ClientId) {
+  while shared_state.change(Shared, (state, _) => state.free_some(client)) {}
+}
+
+pub fn give_all_room_back() {
+  shrink(shared_state.read(Shared, state => state.sparse_tables()))
+}
+
+pub fn give_room_back(client: ClientId) {
+  shrink(shared_state.read(Shared, state => state.sparse_tables_of(client)))
+}
+
+// Each takes a change of its own, so that this needs little memory. One that there's no room to
+// copy waits until there is, or until more of its rows have gone.
+fn shrink(tables: [Sparse]) {
+  for table in tables {
+    work = shared_state.read(Shared, state => to_shrink(state, table))
+    if config.has_memory_for_growth(work) {
+      shared_state.change(Shared, (state, _) => state.shrink(table))
+    }
+  }
+}
+
+// ## Cutting off
+
+// A POS with too many notices runs out of memory, and its sender is reset. No subscription that's
+// away may cause that, so this returns those that have to end first, the largest share first.
+pub fn away_without_room(vehicle: Name, to: Point) -> List<ClientId> {
+  claim result.is_empty() or config.has_memory_for_growth returned false
+
+  if not shared_state.read(Shared, state => state.is_anyone_away()) { return [] }
+
+  // It takes a while to count a path's notices, and there's usually room for the most there can be.
+  needs = memory_needs()
+  if has_room_for_notices(needs, needs.most_notices()) { return [] }
+  var away = shared_state.read(Shared, state => state.shares(vehicle, to, is_away: true))
+  if away.is_empty() { return [] }
+  held = shared_state.read(Shared, state => state.shares(vehicle, to, is_away: false))
+
+  var notices = (held + away).sum(share => share.notices), clients = List<ClientId>()
+  while not has_room_for_notices(needs, notices) {
+    largest = away.pop() else break
+    clients.push(largest.client)
+    notices -= largest.notices
   }
 
-  @most_owned * growth_per_area + vehicles * room_per_visit + after.to_keep_free() + @to_spare()
+  clients
 }
 
-// Returns the room that it takes to accept a REDRAW. The work for the vehicles that were inside
-// fits in what's kept free for a REMOVE.
-pub fn Needs.to_redraw_area(self, effect: Effect) -> Int {
-  after = Needs {
-    ..self,
-    corners: @corners + effect.corners_added,
-    most_forgotten: @most_forgotten + min(effect.arrivals, 1),
-    most_removed: max(@most_removed, min(effect.visits, @vehicles)),
+fn has_room_for_notices(needs: Needs, notices: Int) -> Bool {
+  claim result or config.has_memory_for_growth returned false
+
+  notices <= needs.safe_notices or config.has_memory_for_growth(needs.to_announce(notices))
+}
+
+// A position takes its memory from the room that's kept free, and this then restores that. Since it
+// comes afterward, a position that's refused, or that runs out of memory, cuts nobody off.
+pub fn make_room() {
+  while not has_room(needs => needs.to_keep_free()) {
+    if not shared_state.change(Shared, (state, tx) => state.evict_largest(edit tx)) { return }
   }
-
-  effect.arrivals * room_per_visit
-    + effect.departures * line_per_notice
-    + after.to_keep_free()
-    + @to_spare()
 }
-
-// Returns the room that it takes to accept a named subscription.
-pub fn Needs.to_open(self) -> Int {
-  after = Needs { ..self, work_per_notice: work_per_named_area }
-  room_per_sender + after.to_keep_free() + @to_spare()
-}
-
-// Anything new is refused this far short of cutting someone off. That leaves room for ordinary
-// crossings, even if they double every table.
-fn Needs.to_spare(self) -> Int { @growth + @safe_notices / 8 * work_per_area }
