@@ -69,9 +69,14 @@ fn run(client: ClientId, command: Command) {
     command is :redraw_area(_, drawing) and is_as_drawn(area, drawing)
   }
 
+  is_known = command is :position(vehicle, _)
+    and shared_state.read(Shared, state => state.has_vehicle(vehicle))
+
+  // A new vehicle or an AREA is refused for memory here, since `full` comes before any other reason
+  // that the state could give. A REDRAW or an OPEN is only `full` if nothing else is wrong with it,
+  // so those hand `has_memory` to the state.
   match command {
     :position(vehicle, position) => {
-      is_known = shared_state.read(Shared, state => state.has_vehicle(vehicle))
       if not is_known and not memory.has_room_for_vehicle(position.point) { fail Refusal.full }
 
       // These end in the same change, so they stay if the position is refused.
@@ -85,13 +90,9 @@ fn run(client: ClientId, command: Command) {
         state.end_away(too_costly)
         state.move_vehicle(edit tx, vehicle, position)
       })
-
-      memory.give_all_room_back()
-      if is_known { memory.make_room() }
     }
     :forget(vehicle) => {
       shared_state.change(Shared, (state, tx) => state.forget_vehicle(edit tx, vehicle))
-      memory.give_all_room_back()
     }
     :add_area(name, drawing) => {
       area = area_of(drawing)
@@ -120,7 +121,11 @@ fn run(client: ClientId, command: Command) {
     :ping => {}
   }
 
-  memory.give_room_back(client)
+  // Room comes back first, so that nobody is evicted for what has already gone.
+  memory.give_room_back(
+    if command is :position(_, _) | :forget(_) { :everyone } else { :only(client) }
+  )
+  if is_known { memory.make_room() }
 }
 
 spec fn is_as_drawn(area: Area, drawing: Drawing) -> Bool {

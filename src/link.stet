@@ -207,7 +207,7 @@ fn has_notices(client: ClientId) -> Bool {
 fn take_notices(client: ClientId) -> Output {
   if not has_notices(client) { return Output { text: "" } }
   output = shared_state.change(Shared, (state, _) => state.take_output(client))
-  if not output.has_more { memory.give_room_back(client) }
+  if not output.has_more { memory.give_room_back(:only(client)) }
   output
 }
 

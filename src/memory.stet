@@ -7,7 +7,7 @@ import ./area { Area }
 import ./grid { Point }
 import ./needs { Needs, to_shrink }
 import ./protocol { Name }
-import ./state { Census, ClientId, Shared, Sparse }
+import ./state { Census, ClientId, Shared }
 
 // This isn't part of the state, since a refused command may take a census but changes nothing
 // there.
@@ -73,17 +73,20 @@ pub fn free_acknowledged(client: ClientId) {
   while shared_state.change(Shared, (state, _) => state.free_some(client)) {}
 }
 
-pub fn give_all_room_back() {
-  shrink(shared_state.read(Shared, state => state.sparse_tables()))
-}
+// Whose tables may have lost rows. A POS or a FORGET can take them from anyone's.
+pub type Scope = everyone | only(ClientId)
 
-pub fn give_room_back(client: ClientId) {
-  shrink(shared_state.read(Shared, state => state.sparse_tables_of(client)))
-}
+// Shrinks the tables that have become sparse. Rows go when a command is accepted and when a
+// connection takes its notices, so this is called once after each of those.
+//
+// Each table takes a change of its own, so that this needs little memory. One that there's no room
+// to copy waits until there is, or until more of its rows have gone.
+pub fn give_room_back(scope: Scope) {
+  tables = shared_state.read(Shared, state => match scope {
+    :everyone => state.sparse_tables()
+    :only(client) => state.sparse_tables_of(client)
+  })
 
-// Each takes a change of its own, so that this needs little memory. One that there's no room to
-// copy waits until there is, or until more of its rows have gone.
-fn shrink(tables: [Sparse]) {
   for table in tables {
     work = shared_state.read(Shared, state => to_shrink(state, table))
     if config.has_memory_for_growth(work) {
