@@ -9,13 +9,10 @@ import ./outbox { Outbox }
 import ./place { place_of }
 import ./position { Event, Position, Trip }
 import ./protocol { Cause, Credentials, Name, Notice, Refusal }
+import ./sizes
 import ./tables { Shrinking, is_distinct, keys_where }
 
-part subscriber_news, subscriber_terms, proofs/subscriber
-
-const bytes_per_area = 320
-const bytes_per_corner = 40
-const bytes_per_row = 96  // a visit, or a batch of notices besides its text
+part subscriber_memory, subscriber_news, subscriber_terms, proofs/subscriber
 
 // Bytes of notices. It's well under what a socket holds, so a prompt reader's turn sends them all.
 const notices_per_turn = 16 << 10
@@ -100,18 +97,6 @@ fn Watch.visit_tables(edit self, edit visitor: Visitor) {
   claim every vehicle: Name { @inside.has(vehicle) == (old @inside).has(vehicle) }
 
   @inside.visit(edit visitor)
-}
-
-pub fn Subscriber.area_count(self) -> Size { @watches.size() }
-
-// Counts the areas whose bounding box has the point.
-pub fn Subscriber.areas_around(self, point: Point) -> Int {
-  @watches.rows.count((_, watch) => watch.area.polygon.bounds.has(point))
-}
-
-// Adds to each vehicle's count of the areas that it's in.
-pub fn Subscriber.count_visits(self, edit areas: Map<Name, Int>) {
-  @watches.rows.each((_, watch) => watch.inside.rows.each((vehicle, _) => areas.increment(vehicle)))
 }
 
 // Adds an area, with a notice for each vehicle that's already in it.
@@ -268,28 +253,6 @@ fn Watch.news_of_redraw(
   )
 }
 
-// What a REDRAW would do to a subscriber. `visits` is how many it would then have in all.
-pub data Effect { corners_added: Int, arrivals: Int, departures: Int, visits: Int }
-
-// Works that out without the memory that it takes to make the notices.
-pub fn Subscriber.effect_of_redraw(
-  self,
-  name: Name,
-  area: Area,
-  vehicles: Table<Name, Position>,
-) -> Effect? {
-  corners_added = try @corners_added(name, area)
-  watch = @watches.at(name)
-  var arrivals = 0, departures = 0
-  vehicles.each((vehicle, latest) => {
-    if watch.is_moved_by(area, vehicle, latest.point) {
-      if watch.inside.has(vehicle) { departures += 1 } else { arrivals += 1 }
-    }
-  })
-
-  Effect { corners_added, arrivals, departures, visits: @visits + arrivals - departures }
-}
-
 // Whether a new shape puts a vehicle at this point on the other side.
 fn Watch.is_moved_by(self, area: Area, vehicle: Name, point: Point) -> Bool {
   was_inside = @inside.has(vehicle)
@@ -409,66 +372,6 @@ fn Subscriber.cut_off(edit self, reason: Ending) {
   @credentials = none
 }
 
-// Roughly the bytes that its areas, the vehicles in them and the notices kept for it take.
-pub fn Subscriber.memory_held(self) -> i128 {
-  @area_count() * bytes_per_area
-    + @corners * bytes_per_corner
-    + (@visits + @outbox.rows()) * bytes_per_row
-    + @outbox.bytes_kept()
-}
-
-// Cuts it off to free all that it holds, so it loses the notices that were waiting too.
-pub fn Subscriber.evict(edit self) {
-  claim @is_cut_off() and @memory_held() == 0
-
-  @cut_off(:full)
-  @outbox.drop_waiting()
-}
-
-// One of a subscriber's tables.
-pub type Holding = areas | notices | visits(area: Name)
-
-// Lists the tables that keep too much room for rows that have gone.
-pub fn Subscriber.sparse_tables(self) -> List<Holding> {
-  var found = List<Holding>()
-  if @watches.is_sparse() { found.push(:areas) }
-  if @outbox.is_sparse() { found.push(:notices) }
-
-  // Judging the areas together keeps this quick, and allows each no spare room of its own. Those
-  // that are left have little enough that it's a while before they're looked at again.
-  if tables.is_sparse(@room_for_visits, @visits) {
-    @watches.rows.each((name, watch) => {
-      if 2 * watch.inside.room > 3 * watch.inside.size() { found.push(:visits(name)) }
-    })
-  }
-
-  found
-}
-
-pub fn Subscriber.rows_in(self, holding: Holding) -> Size {
-  match holding {
-    :areas => @area_count()
-    :notices => @outbox.rows()
-    :visits(area) => @watches.at(area).inside.size()
-  }
-}
-
-pub fn Subscriber.shrink(edit self, holding: Holding) {
-  claim @knows_the_same(old self) and @keeps_areas(old self)
-  claim @is_cut_off() == (old self).is_cut_off()
-  claim @outbox.history == old @outbox.history
-
-  match holding {
-    :areas => @watches.shrink()
-    :notices => @outbox.shrink()
-    :visits(area) => {
-      edit inside = @watches.at_to_edit(area).inside
-      @room_for_visits -= inside.room - inside.size()
-      inside.shrink()
-    }
-  }
-}
-
 pub fn Subscriber.is_cut_off(self) -> Bool { @cut_off_for is not none }
 
 pub fn Subscriber.has_output(self) -> Bool {
@@ -547,13 +450,6 @@ pub fn Subscriber.acknowledge(edit self, number: Int) {
 
   if not @is_named() { fail Refusal.unknown }
   @outbox.acknowledge(number)
-}
-
-pub fn Subscriber.free_some(edit self) -> Bool {
-  claim identical(self, Subscriber { ..old self, outbox: @outbox })
-  claim @knows_the_same(old self)
-
-  @outbox.free_some()
 }
 
 pub fn Subscriber.close(edit self) {

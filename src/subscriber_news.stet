@@ -22,14 +22,6 @@ pub fn Subscriber.news_of(self, vehicle: Name, event: Event) -> List<Notice> {
   }
 }
 
-// Counts the notices that a path calls for, without the memory that it takes to make them.
-pub fn Subscriber.count_notices(self, vehicle: Name, path: Segment) -> Int {
-  @areas_in_reach(path.bounds()).sum(name => {
-    watch = @watches.at(name)
-    watch.area.crossings(path, watch.inside.has(vehicle)).size
-  })
-}
-
 // Returns the notices that take a forgotten vehicle out of its areas.
 fn Subscriber.farewells_for(self, vehicle: Name, latest: Position) -> List<Notice> {
   claim @may_hear(result) and @would_know(result, vehicle, none)
