@@ -27,7 +27,7 @@ pub spec fn Area.allows(self, point: Point, is_inside: Bool) -> Bool {
 pub fn Area.is_in_reach(self, bounds: Bounds) -> Bool { @polygon.bounds.is_near(bounds, @margin) }
 
 // Whether a vehicle that stands at the point counts as inside, once its area has become this one.
-pub fn Area.holds(self, point: Point, was_inside: Bool) -> Bool {
+pub fn Area.counts_inside(self, point: Point, was_inside: Bool) -> Bool {
   claim result
     == if was_inside { @has_within_margin(place_of(point)) } else { @has(place_of(point)) }
 

@@ -71,7 +71,7 @@ test "a vehicle leaves in a hole only if it gets beyond the margin there" {
 test "a vehicle that's only within the margin of a new shape stays on the side that it was on" {
   area = Area { polygon: shape(frame), margin: 1 }
   was_inside = each(true, false)
-  for point in ring("0,0 1,5 3,5") { expect area.holds(point, was_inside) }
-  for point in ring("-1,-1 11,5 4,5") { expect area.holds(point, was_inside) == was_inside }
-  for point in ring("-2,0 11,12 5,5") { expect not area.holds(point, was_inside) }
+  for point in ring("0,0 1,5 3,5") { expect area.counts_inside(point, was_inside) }
+  for point in ring("-1,-1 11,5 4,5") { expect area.counts_inside(point, was_inside) == was_inside }
+  for point in ring("-2,0 11,12 5,5") { expect not area.counts_inside(point, was_inside) }
 }

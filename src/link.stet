@@ -9,7 +9,7 @@ import shared_state
 import tasks
 import server/listener { Connection, EndReason }
 import ./commands
-import ./line { Line }
+import ./waitlist { Waitlist }
 import ./memory
 import ./protocol
 import ./state { ClientId, Shared, turn_signal }
@@ -17,7 +17,7 @@ import ./subscriber { Output }
 
 pub const max_line_size = 64 << 10
 const write_timeout = 60s
-const max_held_back = 16 << 10
+const max_unsent = 16 << 10
 const max_lines_per_turn = 256  // so that a flood of them can't hold the vans up
 const max_early_replies = 16 << 10
 
@@ -26,7 +26,7 @@ pub type Ended {}
 
 pub type Link {
   pub readonly client: ClientId,
-  unsent: List<u8> = [],     // held back for one write, while the next command is at hand
+  unsent: List<u8> = [],     // saved for one write, while the next command is at hand
   early_replies: Text = "",  // to the commands that were run in a turn
   is_ending: Bool = false,   // If so, no more commands are run.
 }
@@ -85,7 +85,7 @@ pub fn Link.send(edit self, edit connection: Connection, reply: Output) {
 
 fn Link.add(edit self, edit connection: Connection, output: Output) {
   @unsent.extend(output.text)
-  if output.is_last or @unsent.size >= max_held_back { @flush(edit connection) }
+  if output.is_last or @unsent.size >= max_unsent { @flush(edit connection) }
   if output.is_last { fail Ended {} }
 }
 
@@ -94,11 +94,7 @@ fn Link.flush(edit self, edit connection: Connection) {
   var done = 0
   while done < bytes.size {
     count = write_some(connection, bytes[done..])
-    done += if count > 0 {
-      count
-    } else {
-      @write_when_there_is_room(edit connection, bytes[done..])
-    }
+    done += if count > 0 { count } else { @write_when_ready(edit connection, bytes[done..]) }
   }
 }
 
@@ -108,8 +104,8 @@ fn write_some(connection: Connection, bytes: [u8]) -> Int {
 }
 
 // Returns how many bytes it wrote. Every turn until then ends at once, since the socket is full.
-fn Link.write_when_there_is_room(edit self, edit connection: Connection, bytes: [u8]) -> Int {
-  leave_line(@client)  // Nobody waits behind a client that has yet to read.
+fn Link.write_when_ready(edit self, edit connection: Connection, bytes: [u8]) -> Int {
+  leave_waitlist(@client)  // Nobody waits behind a client that has yet to read.
   socket = connection.socket
   var in_transit = Net.unacked_bytes(socket), deadline = Clock.monotonic() + write_timeout
   loop {
@@ -122,7 +118,7 @@ fn Link.write_when_there_is_room(edit self, edit connection: Connection, bytes: 
     count = write_some(connection, bytes)
     if count > 0 { return count }
 
-    // A slow client takes some of what's in the socket well before there's room for more.
+    // A slow client takes some of what's in the socket well before it can be written to again.
     left = Net.unacked_bytes(socket)
     if left < in_transit { deadline = Clock.monotonic() + write_timeout }
     in_transit = left
@@ -130,7 +126,7 @@ fn Link.write_when_there_is_room(edit self, edit connection: Connection, bytes: 
   }
 }
 
-// Call this when there's nothing left to write, or no room for it.
+// Call this when there's nothing left to write, or the socket is full.
 fn Link.end_turn(edit self, edit connection: Connection) {
   client = @client
   if not is_owed_turn(client) { return }
@@ -143,7 +139,7 @@ fn Link.end_turn(edit self, edit connection: Connection) {
   }
 
   shared_state.change(Shared, (state, _) => state.end_turn(client))
-  wake_next_in_line()
+  wake_next_on_waitlist()
 }
 
 // Only an ACK of notices that were sent may, or a client that has stopped reading could go on
@@ -160,23 +156,23 @@ pub fn Link.give_way(edit self, edit connection: Connection) {
   client = @client
   if not is_anyone_owed_turn() { return }
   loop {
-    Line.join(client, is_subscriber(client))
+    Waitlist.join(client, is_subscriber(client))
     is_woken = turn_signal(client).wait_until(
-      () => is_owed_turn(client) or (Line.next() == client and not is_anyone_owed_turn())
+      () => is_owed_turn(client) or (Waitlist.next() == client and not is_anyone_owed_turn())
     )
     if not is_woken { fail EndReason.aborted }
-    if not is_owed_turn(client) { return leave_line(client) }
+    if not is_owed_turn(client) { return leave_waitlist(client) }
     @send_notices(edit connection)
   }
 }
 
-pub fn leave_line(client: ClientId) {
-  Line.leave(client)
-  wake_next_in_line()
+pub fn leave_waitlist(client: ClientId) {
+  Waitlist.leave(client)
+  wake_next_on_waitlist()
 }
 
-fn wake_next_in_line() {
-  if Line.next() is some(next) { turn_signal(next).wake_all() }
+fn wake_next_on_waitlist() {
+  if Waitlist.next() is some(next) { turn_signal(next).wake_all() }
 }
 
 // Returns the next line with its newline, if that has been read from the socket.

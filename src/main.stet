@@ -8,7 +8,7 @@ import tasks
 import server/listener
 import ./commands
 import ./expiry
-import ./line { Line, Waiting }
+import ./waitlist { Waitlist, Waiting }
 import ./memory { CensusRecord, LatestCensus }
 import ./outbox { Outbox }
 import ./state { ClientId, Shared, State }
@@ -50,7 +50,7 @@ claim never uses listener.Connection.send
 // The exit code is 2 for a bad option, and 1 for any other failure.
 fn main() {
   Options { listen: address, keep } = cli.read<Options>("broker")
-  with Shared = state.new(), Line = Waiting(), LatestCensus = CensusRecord() {
+  with Shared = state.new(), Waitlist = Waiting(), LatestCensus = CensusRecord() {
     has_listened = listener.serve(
       address.host,
       address.port,

@@ -109,9 +109,9 @@ pub fn away_without_room(vehicle: Name, to: Point) -> List<ClientId> {
   if has_room_for_notices(needs, needs.most_notices()) { return [] }
   var away = shared_state.read(Shared, state => state.shares(vehicle, to, is_away: true))
   if away.is_empty() { return [] }
-  held = shared_state.read(Shared, state => state.shares(vehicle, to, is_away: false))
+  connected = shared_state.read(Shared, state => state.shares(vehicle, to, is_away: false))
 
-  var notices = (held + away).sum(share => share.notices), clients = List<ClientId>()
+  var notices = (connected + away).sum(share => share.notices), clients = List<ClientId>()
   while not has_room_for_notices(needs, notices) {
     largest = away.pop() else break
     clients.push(largest.client)

@@ -130,8 +130,8 @@ fn compare(rings: [Ring], margin: SmallMargin, route: [Point]) {
     expect area.polygon.contains(to) == is_within(scaled_up(rings, 1), (to.x, to.y), 0)
     for was_inside in [true, false] {
       stays = is_within(scaled_up(rings, 1), (to.x, to.y), if was_inside { margin } else { 0 })
-      expect area.holds(to, was_inside) == stays
-      expect large.holds(zoomed(to), was_inside) == stays
+      expect area.counts_inside(to, was_inside) == stays
+      expect large.counts_inside(zoomed(to), was_inside) == stays
     }
 
     if expected.size % 2 == 1 { is_inside = not is_inside }

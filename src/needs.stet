@@ -2,7 +2,7 @@
 // known vehicle's POS, a REMOVE and a FORGET can't be refused, so there's always room for those.
 import ./sizes
 import ./state { Census, Sparse, State }
-import ./subscriber { Effect, Subscriber }
+import ./subscriber { RedrawEffect, Subscriber }
 
 // Room is kept for a POS with this many notices, under a limit on memory. README.md promises it.
 fn safe_notices(limit: Int?) -> Int {
@@ -11,14 +11,14 @@ fn safe_notices(limit: Int?) -> Int {
 }
 
 // Returns the room that it takes to copy a table into a smaller one.
-pub fn to_shrink(state: State, table: Sparse) -> Int {
-  match table {
+pub fn to_shrink(state: State, sparse: Sparse) -> Int {
+  match sparse {
     :vehicles => state.vehicles.size() * sizes.work_per_vehicle
     :subscribers => state.subscribers.size() * sizes.work_per_subscriber
-    :held(client, holding) => {
+    :of_subscriber(client, table) => {
       subscriber = state.subscribers.at(client)
-      rows = subscriber.rows_in(holding)
-      match holding {
+      rows = subscriber.rows_in(table)
+      match table {
         :areas => rows * sizes.work_per_area
         :visits(_) => rows * sizes.work_per_vehicle
         :notices =>
@@ -109,7 +109,7 @@ pub fn Needs.to_add_area(self, corners: Size, vehicles: Int) -> Int {
 
 // Returns the room that it takes to accept a REDRAW. The work for the vehicles that were inside
 // fits in what's kept free for a REMOVE.
-pub fn Needs.to_redraw_area(self, effect: Effect) -> Int {
+pub fn Needs.to_redraw_area(self, effect: RedrawEffect) -> Int {
   after = Needs {
     ..self,
     corners: @corners + effect.corners_added,

@@ -4,7 +4,7 @@ import shared_state { Visitor }
 import ./protocol { Notice, Refusal }
 import ./tables { Shrinking }
 
-// A connection takes a small piece at a time, since it holds that for as long as its client isn't
+// A connection takes a small piece at a time, since it keeps that for as long as its client isn't
 // reading. A piece ends with the batch that brings it to this size.
 const piece_size = 16 << 10
 const notices_per_batch = 64

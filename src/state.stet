@@ -7,7 +7,9 @@ import ./grid { Bounds, Point, Segment }
 import ./place { place_of }
 import ./position { Event, Position, Trip }
 import ./protocol { Credentials, Name, Refusal }
-import ./subscriber { Effect, Holding, Output, Quota, Subscriber, is_redrawn, keeps_up }
+import ./subscriber {
+  RedrawEffect, SubscriberTable, Output, Quota, Subscriber, is_redrawn, keeps_up,
+}
 import ./tables { Shrinking, keys_where, remove_all }
 
 part state_memory
@@ -32,10 +34,12 @@ pub shared port Shared = SharedState<State>
 pub type State {
   limits: Limits = Limits {},
   pub readonly vehicles: Shrinking<Name, Position> = Shrinking(),  // each one's latest position
-  // those with an area or a name
+  // Every client that has had an AREA, an OPEN or a RESUME accepted, until it disconnects, even if
+  // it has since removed every area or been cut off. Subscriptions that are away are here too.
   pub readonly subscribers: Shrinking<ClientId, Subscriber> = Shrinking(),
   last_client: ClientId = 0,
-  pub readonly arrivals: Int = 0,  // goes up by at least as much as any vehicle's count of areas
+  // Only grows, and by at least as much as any one vehicle's count of areas does. See `Census`.
+  pub readonly gain_bound: Int = 0,
 }
   // **What I've heard is true.** I have each vehicle inside the areas that it's in, and outside
   // those whose margin it's beyond.
@@ -123,7 +127,7 @@ pub fn State.move_vehicle(edit self, edit tx: Tx, vehicle: Name, position: Posit
   // A known vehicle's later position is never refused.
   claim if (old @vehicles).get(vehicle) is some(latest) and position.time > latest.time { succeeds }
 
-  // Nor is a new vehicle's first, if there's room.
+  // Nor is a new vehicle's first, under the limit on vehicles.
   claim if not (old @vehicles).has(vehicle) {
     succeeds == ((old @vehicles).size() < @limits.vehicles)
   }
@@ -152,7 +156,7 @@ pub fn State.move_vehicle(edit self, edit tx: Tx, vehicle: Name, position: Posit
   @publish(edit tx, vehicle, event)
 }
 
-// This makes room for another vehicle, and is the way out for one whose clock ran far ahead.
+// This frees a place for another vehicle, and is the way out for one whose clock ran far ahead.
 pub fn State.forget_vehicle(edit self, edit tx: Tx, vehicle: Name) {
   claim succeeds == (old @vehicles).has(vehicle)
   claim not @vehicles.has(vehicle)
@@ -185,7 +189,7 @@ fn State.publish(edit self, edit tx: Tx, vehicle: Name, event: Event) {
     }
 
     prove not clients[..index].has(client)
-    @arrivals += tell(edit @subscribers, edit tx, client, vehicle, event)
+    @gain_bound += tell(edit @subscribers, edit tx, client, vehicle, event)
   }
 
   match event {
@@ -293,7 +297,7 @@ pub fn State.add_area(edit self, client: ClientId, name: Name, take area: Area) 
   var subscriber = @subscribers.get(client) else Subscriber(@limits.quota)
   subscriber.add_area(name, area, @vehicles.rows)
   @subscribers.put(client, subscriber)
-  @arrivals += 1
+  @gain_bound += 1
 }
 
 pub fn State.redraw_area(
@@ -342,7 +346,7 @@ pub fn State.redraw_area(
 
   subscriber.redraw_area(name, area, @vehicles.rows)
   @subscribers.put(client, subscriber)
-  @arrivals += 1
+  @gain_bound += 1
 }
 
 fn State.corners(self) -> Int {
@@ -397,8 +401,8 @@ pub fn State.take_output(edit self, client: ClientId) -> Output {
 // ## Turns
 // link.stet says what these are for.
 
-// This is woken when another client's command leaves this one owed a turn, and when it's next in
-// line.
+// This is woken when another client's command leaves this one owed a turn, and when it's next on
+// the waitlist.
 pub fn turn_signal(client: ClientId) -> tasks.Notify { turn_came.derive(client) }
 
 pub fn State.is_owed_turn(self, client: ClientId) -> Bool {

@@ -152,7 +152,7 @@ test "a REDRAW tells of just the vans that it takes in, and those that are beyon
   state.redraw(0, "a", area)
   heard = state.take_output(0).text
   expect heard == expected.sorted().map(((_, line)) => line).join("")
-  expect effect == Effect {
+  expect effect == RedrawEffect {
     corners_added: 0,
     arrivals: heard.count("ENTER"),
     departures: heard.count("LEAVE"),
@@ -336,7 +336,7 @@ test "an area is shrunk once most of its vans have left, and one that they passe
   for i in 0..100 { state.report("v{i}", 2, 14) }
   expect state.shrink_sparse().is_empty()
   for i in 100..199 { state.report("v{i}", 2, 14) }
-  expect state.shrink_sparse() == [:held(0, :visits("a0"))]
+  expect state.shrink_sparse() == [:of_subscriber(0, :visits("a0"))]
 }
 
 test "the tables of areas, vehicles and subscribers are shrunk once most of those have gone" {
@@ -353,14 +353,15 @@ test "the tables of areas, vehicles and subscribers are shrunk once most of thos
     state.disconnect(1 + i, Clock.monotonic())
   }
 
-  expect state.sparse_tables_of(0) == [:held(0, :areas)]
-  expect state.shrink_sparse() == [:vehicles, :subscribers, :held(0, :areas)]
+  expect state.sparse_tables_of(0) == [:of_subscriber(0, :areas)]
+  expect state.shrink_sparse() == [:vehicles, :subscribers, :of_subscriber(0, :areas)]
 }
 
 fn View.tables(self, state: State) -> List<Sparse> {
-  var all: List<Sparse> = @areas.map(((client, area), _) => :held(client, :visits("a{area}")))
+  var all: List<Sparse> =
+    @areas.map(((client, area), _) => :of_subscriber(client, :visits("a{area}")))
   for client in state.subscribers.rows.keys() {
-    all.append([:held(client, :areas), :held(client, :notices)])
+    all.append([:of_subscriber(client, :areas), :of_subscriber(client, :notices)])
   }
 
   all + [:vehicles, :subscribers]
@@ -397,16 +398,20 @@ test "a census is exact, and however old it is, no van is in more areas than it 
 
 // ## Eviction
 
-test "whoever holds the most is evicted first, be it in areas, vehicles or notices" {
+test "whoever uses the most is evicted first, be it in areas, vehicles or notices" {
   var state = State {}, tx = Tx.for_test()
   for name in ["a", "b"] { state.add_area(0, name, square(1)) }
   state.add_area(1, "a", square(0))
-  held = each("areas", "vehicles", "notices")
+  used_for = each("areas", "vehicles", "notices")
   for i in 0..20 {
-    if held == "areas" { state.add_area(1, "a{i}", square(0)) } else { state.report("v{i}", 1, 1) }
+    if used_for == "areas" {
+      state.add_area(1, "a{i}", square(0))
+    } else {
+      state.report("v{i}", 1, 1)
+    }
 
-    if held == "vehicles" { _ = state.take_output(1) }
-    if held == "notices" { state.forget_vehicle(edit tx, "v{i}") }
+    if used_for == "vehicles" { _ = state.take_output(1) }
+    if used_for == "notices" { state.forget_vehicle(edit tx, "v{i}") }
   }
 
   expect state.evict_largest(edit tx)
@@ -429,7 +434,7 @@ test "an evicted subscriber hears nothing after the notices that it lost" {
   expect state.take_output(0) == Output { text: "BYE full\n", is_last: true }
 }
 
-test "one that was cut off as slow can still be evicted, for the notices that it holds" {
+test "one that was cut off as slow can still be evicted, for the notices that it keeps" {
   var state = State { limits: Limits { quota: Quota { backlog: 1 } } }, tx = Tx.for_test()
   state.add_area(0, "a", square(0))
   for vehicle in ["van", "bus"] { state.report(vehicle, 1, 6) }
@@ -556,14 +561,14 @@ test "a position's shares are the notices that it then gives, and the largest is
   for client in 0..=2 { _ = state.take_output(client) }
   for client in 0..=1 { state.disconnect(client, Clock.monotonic()) }
   away = state.shares("van", Point { x: later_x, y: 5 }, is_away: true)
-  held = state.shares("van", Point { x: later_x, y: 5 }, is_away: false)
+  connected = state.shares("van", Point { x: later_x, y: 5 }, is_away: false)
 
   state.report("van", 2, later_x)
   given = List
     .filled_by(3, client => Share { client, notices: state.take_output(client).text.count("\n") })
     .filter(share => share.notices > 0)
   expect away.sorted_by(share => share.client) == given.filter(share => share.client < 2)
-  expect held == given.filter(share => share.client == 2)
+  expect connected == given.filter(share => share.client == 2)
   expect away.map(share => share.notices).is_sorted()
 }
 

@@ -3,19 +3,19 @@ part of state
 
 // ## Counting
 
-// The most areas that one vehicle was in, and the state's `arrivals` at that time.
-pub data Census { most_areas: Int = 0, arrivals: Int = 0 }
+// The most areas that one vehicle was in, and the state's `gain_bound` at that time.
+pub data Census { most_areas: Int = 0, gain_bound: Int = 0 }
 
 // This goes through every visit, so it takes a while.
 pub fn State.take_census(self) -> Census {
   var areas = Map<Name, Int>()
   @subscribers.rows.each((_, subscriber) => subscriber.count_visits(edit areas))
-  Census { most_areas: areas.values().max() else 0, arrivals: @arrivals }
+  Census { most_areas: areas.values().max() else 0, gain_bound: @gain_bound }
 }
 
 // No vehicle is in more areas than this, however long ago the census was taken.
 pub fn State.most_areas_since(self, census: Census) -> Int {
-  census.most_areas + (@arrivals - census.arrivals)
+  census.most_areas + (@gain_bound - census.gain_bound)
 }
 
 // These two give the most visits that a new vehicle or a new area could begin.
@@ -30,7 +30,7 @@ pub fn State.vehicles_within(self, bounds: Bounds) -> Int {
 }
 
 // Returns none if the client has no such area.
-pub fn State.effect_of_redraw(self, client: ClientId, name: Name, area: Area) -> Effect? {
+pub fn State.effect_of_redraw(self, client: ClientId, name: Name, area: Area) -> RedrawEffect? {
   (try @subscribers.get(client)).effect_of_redraw(name, area, @vehicles.rows)
 }
 
@@ -60,15 +60,15 @@ pub fn State.free_some(edit self, client: ClientId) -> Bool {
   @subscribers.at_to_edit(client).free_some()
 }
 
-// A table that keeps too much room for rows that have gone.
-pub type Sparse = vehicles | subscribers | held(ClientId, Holding)
+// A table that has too much capacity for the rows that are left.
+pub type Sparse = vehicles | subscribers | of_subscriber(ClientId, SubscriberTable)
 
 pub fn State.sparse_tables(self) -> List<Sparse> {
   var found = List<Sparse>()
   if @vehicles.is_sparse() { found.push(:vehicles) }
   if @subscribers.is_sparse() { found.push(:subscribers) }
   @subscribers.rows.each((client, subscriber) => {
-    for holding in subscriber.sparse_tables() { found.push(:held(client, holding)) }
+    for table in subscriber.sparse_tables() { found.push(:of_subscriber(client, table)) }
   })
 
   found
@@ -77,10 +77,10 @@ pub fn State.sparse_tables(self) -> List<Sparse> {
 // The same, for just one subscriber's.
 pub fn State.sparse_tables_of(self, client: ClientId) -> List<Sparse> {
   subscriber = @subscribers.get(client) else return []
-  subscriber.sparse_tables().map(holding => :held(client, holding))
+  subscriber.sparse_tables().map(table => :of_subscriber(client, table))
 }
 
-pub fn State.shrink(edit self, table: Sparse) {
+pub fn State.shrink(edit self, sparse: Sparse) {
   // **Shrinking loses nothing.** With the claims on State, no area, visit or notice changes.
   claim every vehicle: Name { @vehicles.get(vehicle) == (old @vehicles).get(vehicle) }
   claim every client: ClientId {
@@ -90,10 +90,10 @@ pub fn State.shrink(edit self, table: Sparse) {
     }
   }
 
-  match table {
+  match sparse {
     :vehicles => @vehicles.shrink()
     :subscribers => @subscribers.shrink()
-    :held(client, holding) => @subscribers.at_to_edit(client).shrink(holding)
+    :of_subscriber(client, table) => @subscribers.at_to_edit(client).shrink(table)
   }
 }
 
@@ -116,17 +116,17 @@ pub fn State.end_away(edit self, clients: [ClientId]) {
   )
 }
 
-// Evicts the subscriber that holds the most memory. It returns false if none holds any.
+// Evicts the subscriber that uses the most memory. It returns false if none uses any.
 pub fn State.evict_largest(edit self, edit tx: Tx) -> Bool {
   // **Only the largest pays.** No vehicle or other subscriber is touched.
   claim if result {
     any client: ClientId { @has_evicted(old self, client) }
   }
 
-  claim if not result { identical(self, old self) and @each_holds_at_most(0) }
+  claim if not result { identical(self, old self) and @each_uses_at_most(0) }
 
-  holders = keys_where(@subscribers.rows, (_, subscriber) => subscriber.memory_held() > 0)
-  largest = holders.max_by(client => @subscribers.at(client).memory_held()) else return false
+  users = keys_where(@subscribers.rows, (_, subscriber) => subscriber.memory_used() > 0)
+  largest = users.max_by(client => @subscribers.at(client).memory_used()) else return false
   @subscribers.at_to_edit(largest).evict()
   drop_if_ended(edit @subscribers, largest)
   tx.wake_all(output_signal(largest))
@@ -137,16 +137,16 @@ pub fn State.evict_largest(edit self, edit tx: Tx) -> Bool {
 spec fn State.has_evicted(self, earlier: State, client: ClientId) -> Bool {
   @differs_only_in(earlier, client)
     and earlier.subscribers.get(client) is some(was)
-    and was.memory_held() > 0
-    and earlier.each_holds_at_most(was.memory_held())
+    and was.memory_used() > 0
+    and earlier.each_uses_at_most(was.memory_used())
     and match @subscribers.get(client) {
-      some(now) => now.is_cut_off() and now.memory_held() == 0
+      some(now) => now.is_cut_off() and now.memory_used() == 0
       none => was.is_away()
     }
 }
 
-spec fn State.each_holds_at_most(self, bytes: Int) -> Bool {
+spec fn State.each_uses_at_most(self, bytes: Int) -> Bool {
   every client: ClientId {
-    if @subscribers.get(client) is some(it) { it.memory_held() <= bytes }
+    if @subscribers.get(client) is some(it) { it.memory_used() <= bytes }
   }
 }

@@ -14,8 +14,9 @@ import ./tables { Shrinking, is_distinct, keys_where }
 
 part subscriber_memory, subscriber_news, subscriber_terms, proofs/subscriber
 
-// Bytes of notices. It's well under what a socket holds, so a prompt reader's turn sends them all.
-const notices_per_turn = 16 << 10
+// A subscriber is owed a turn after this much text. It's well under what a socket takes at once, so
+// a prompt reader's turn sends it all.
+const bytes_per_turn = 16 << 10
 
 type Watch { area: Frozen<Area>, inside: Shrinking<Name, ()> = Shrinking() }
 
@@ -31,7 +32,7 @@ pub type Subscriber {
   watches: Shrinking<Name, Watch> = Shrinking(),
   pub readonly corners: Size = 0,
   pub readonly visits: Size = 0,
-  room_for_visits: Size = 0,  // added up over its areas' tables
+  visit_capacity: Size = 0,  // added up over its areas' tables
   pub readonly outbox: Outbox = Outbox(),
   unserved: Int = 0,  // bytes of notices since its connection last ended a turn
   cut_off_for: Ending? = none,
@@ -256,7 +257,7 @@ fn Watch.news_of_redraw(
 // Whether a new shape puts a vehicle at this point on the other side.
 fn Watch.is_moved_by(self, area: Area, vehicle: Name, point: Point) -> Bool {
   was_inside = @inside.has(vehicle)
-  area.holds(point, was_inside) != was_inside
+  area.counts_inside(point, was_inside) != was_inside
 }
 
 // Removes an area, with a notice for each vehicle that's still in it. So notices alternate even if
@@ -306,7 +307,7 @@ pub fn Subscriber.announce(edit self, notices: [Notice]) {
   if @outbox.behind() > @quota.backlog { return @cut_off(:slow) }
 
   proof history.history_goes_on(@outbox.history, notices)
-  @room_for_visits += record_visits(edit @watches, notices)
+  @visit_capacity += record_visits(edit @watches, notices)
   backlog = @outbox.backlog
   @outbox.add(notices)
   @unserved += @outbox.backlog - backlog
@@ -314,7 +315,7 @@ pub fn Subscriber.announce(edit self, notices: [Notice]) {
   if @visits > @quota.visits { @cut_off(:full) }
 }
 
-// These two return how much the tables' room has grown.
+// These two return how much the tables' capacity has grown.
 fn record_visits(edit watches: Shrinking<Name, Watch>, notices: [Notice]) -> Int {
   proved require every index, notice in notices {
     (notice.direction is :leave)
@@ -350,13 +351,13 @@ fn record_visit(edit watches: Shrinking<Name, Watch>, notice: Notice) -> Int {
   }
 
   edit inside = watches.at_to_edit(notice.area).inside
-  room = inside.room
+  capacity = inside.capacity
   match notice.direction {
     :enter => inside.put(notice.vehicle, ())
     :leave => inside.remove(notice.vehicle)
   }
 
-  inside.room - room
+  inside.capacity - capacity
 }
 
 // Drops the areas and any name at once. The subscriber still gets what's waiting, and then the
@@ -367,7 +368,7 @@ fn Subscriber.cut_off(edit self, reason: Ending) {
   @watches = Shrinking()
   @corners = 0
   @visits = 0
-  @room_for_visits = 0
+  @visit_capacity = 0
   @cut_off_for = reason
   @credentials = none
 }
@@ -397,7 +398,7 @@ pub fn Subscriber.take_output(edit self) -> Output {
   Output { text, has_more: @outbox.due > 0 }
 }
 
-pub fn Subscriber.is_owed_turn(self) -> Bool { @unserved >= notices_per_turn and not @is_away() }
+pub fn Subscriber.is_owed_turn(self) -> Bool { @unserved >= bytes_per_turn and not @is_away() }
 
 pub fn Subscriber.end_turn(edit self) {
   claim identical(self, Subscriber { ..old self, unserved: 0 })

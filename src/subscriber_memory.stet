@@ -6,7 +6,7 @@ part of subscriber
 pub fn Subscriber.area_count(self) -> Size { @watches.size() }
 
 // Roughly the bytes that its areas, the vehicles in them and the notices kept for it take.
-pub fn Subscriber.memory_held(self) -> i128 {
+pub fn Subscriber.memory_used(self) -> i128 {
   @area_count() * sizes.bytes_per_area
     + @corners * sizes.bytes_per_corner
     + (@visits + @outbox.rows()) * sizes.bytes_per_row
@@ -32,7 +32,7 @@ pub fn Subscriber.count_notices(self, vehicle: Name, path: Segment) -> Int {
 }
 
 // What a REDRAW would do to a subscriber. `visits` is how many it would then have in all.
-pub data Effect { corners_added: Int, arrivals: Int, departures: Int, visits: Int }
+pub data RedrawEffect { corners_added: Int, arrivals: Int, departures: Int, visits: Int }
 
 // Works that out without the memory that it takes to make the notices.
 pub fn Subscriber.effect_of_redraw(
@@ -40,7 +40,7 @@ pub fn Subscriber.effect_of_redraw(
   name: Name,
   area: Area,
   vehicles: Table<Name, Position>,
-) -> Effect? {
+) -> RedrawEffect? {
   corners_added = try @corners_added(name, area)
   watch = @watches.at(name)
   var arrivals = 0, departures = 0
@@ -50,7 +50,7 @@ pub fn Subscriber.effect_of_redraw(
     }
   })
 
-  Effect { corners_added, arrivals, departures, visits: @visits + arrivals - departures }
+  RedrawEffect { corners_added, arrivals, departures, visits: @visits + arrivals - departures }
 }
 
 // ## Giving back
@@ -63,52 +63,52 @@ pub fn Subscriber.free_some(edit self) -> Bool {
 }
 
 // One of a subscriber's tables.
-pub type Holding = areas | notices | visits(area: Name)
+pub type SubscriberTable = areas | notices | visits(area: Name)
 
-// Lists the tables that keep too much room for rows that have gone.
-pub fn Subscriber.sparse_tables(self) -> List<Holding> {
-  var found = List<Holding>()
+// Lists the tables that have too much capacity for the rows that are left.
+pub fn Subscriber.sparse_tables(self) -> List<SubscriberTable> {
+  var found = List<SubscriberTable>()
   if @watches.is_sparse() { found.push(:areas) }
   if @outbox.is_sparse() { found.push(:notices) }
 
   // Judging the areas together keeps this quick, and allows each no spare room of its own. Those
   // that are left have little enough that it's a while before they're looked at again.
-  if tables.is_sparse(@room_for_visits, @visits) {
+  if tables.is_sparse(@visit_capacity, @visits) {
     @watches.rows.each((name, watch) => {
-      if 2 * watch.inside.room > 3 * watch.inside.size() { found.push(:visits(name)) }
+      if 2 * watch.inside.capacity > 3 * watch.inside.size() { found.push(:visits(name)) }
     })
   }
 
   found
 }
 
-pub fn Subscriber.rows_in(self, holding: Holding) -> Size {
-  match holding {
+pub fn Subscriber.rows_in(self, table: SubscriberTable) -> Size {
+  match table {
     :areas => @area_count()
     :notices => @outbox.rows()
     :visits(area) => @watches.at(area).inside.size()
   }
 }
 
-pub fn Subscriber.shrink(edit self, holding: Holding) {
+pub fn Subscriber.shrink(edit self, table: SubscriberTable) {
   claim @knows_the_same(old self) and @keeps_areas(old self)
   claim @is_cut_off() == (old self).is_cut_off()
   claim @outbox.history == old @outbox.history
 
-  match holding {
+  match table {
     :areas => @watches.shrink()
     :notices => @outbox.shrink()
     :visits(area) => {
       edit inside = @watches.at_to_edit(area).inside
-      @room_for_visits -= inside.room - inside.size()
+      @visit_capacity -= inside.capacity - inside.size()
       inside.shrink()
     }
   }
 }
 
-// Cuts it off to free all that it holds, so it loses the notices that were waiting too.
+// Cuts it off to free all that it uses, so it loses the notices that were waiting too.
 pub fn Subscriber.evict(edit self) {
-  claim @is_cut_off() and @memory_held() == 0
+  claim @is_cut_off() and @memory_used() == 0
 
   @cut_off(:full)
   @outbox.drop_waiting()

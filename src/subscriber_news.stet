@@ -27,14 +27,14 @@ fn Subscriber.farewells_for(self, vehicle: Name, latest: Position) -> List<Notic
   claim @may_hear(result) and @would_know(result, vehicle, none)
   claim every notice in result { notice.direction is :leave }
 
-  areas = @areas_holding(vehicle).sorted()
+  areas = @areas_with(vehicle).sorted()
   notices =
     areas.map(area => Notice { direction: :leave, area, vehicle, at: latest, cause: :forgotten })
   proof history.one_notice_each(notices)
   notices
 }
 
-fn Subscriber.areas_holding(self, vehicle: Name) -> List<Name> {
+fn Subscriber.areas_with(self, vehicle: Name) -> List<Name> {
   claim is_distinct(result)
   claim every name: Name { result.has(name) == @has_inside(name, vehicle) }
 

@@ -1,14 +1,14 @@
-// What the library's Table lacks: a way to give room back, and claims on listing its keys.
+// What the library's Table lacks: a way to shrink, and claims on listing its keys.
 import shared_state { Table, Visitor }
 
 // So little isn't worth a change to get back.
 const spare_rows_allowed = 64
 
-// A Table keeps the room for the most rows that it has had. This one knows how many that is, and
+// A Table keeps capacity for the most rows that it has had. This one knows how many that is, and
 // can shrink. That copies every row, so it's left to a change of its own.
 pub type Shrinking<K: Key + Copy + Owned, V: Copy + Owned> {
   pub readonly rows: Table<K, V> = Table(),
-  pub readonly room: Size = 0,
+  pub readonly capacity: Size = 0,
 }
 
 pub fn Shrinking.new<K: Key + Copy + Owned, V: Copy + Owned>() -> Shrinking<K, V> { Shrinking {} }
@@ -35,7 +35,7 @@ pub fn Shrinking.visit_with_rows(
 
 pub fn Shrinking.put(edit self, key: read K, take row: V) {
   @rows.put(key, row)
-  @room = max(@room, @size())
+  @capacity = max(@capacity, @size())
 }
 
 pub fn Shrinking.remove(edit self, key: read K) {
@@ -43,14 +43,14 @@ pub fn Shrinking.remove(edit self, key: read K) {
   if @rows.is_empty() { @shrink() }
 }
 
-pub fn Shrinking.is_sparse(self) -> Bool { is_sparse(@room, @size()) }
+pub fn Shrinking.is_sparse(self) -> Bool { is_sparse(@capacity, @size()) }
 
 // Over half of the rows have to go first, so shrinking costs less than removing them did.
-pub fn is_sparse(room: Size, rows: Size) -> Bool { room > 2 * rows + spare_rows_allowed }
+pub fn is_sparse(capacity: Size, rows: Size) -> Bool { capacity > 2 * rows + spare_rows_allowed }
 
 pub fn Shrinking.shrink(edit self) {
   claim every key: K { identical(@get(key), (old self).get(key)) }
-  claim @room == @size()
+  claim @capacity == @size()
 
   var fitted = Table<K, V>()
   keys = keys_where(@rows, (_, _) => true)
@@ -66,7 +66,7 @@ pub fn Shrinking.shrink(edit self) {
     fitted.put(key, @at(key))
   }
 
-  self = Shrinking { room: fitted.size(), rows: fitted }
+  self = Shrinking { capacity: fitted.size(), rows: fitted }
 }
 
 pub spec fn is_distinct<T: Exact>(items: [T]) -> Bool {

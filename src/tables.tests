@@ -19,7 +19,7 @@ test "a table that shrinks has the rows of a Map, and knows the most since it wa
     }
 
     most = if step is :shrink or model.size == 0 { model.size } else { max(most, model.size) }
-    expect (rows.size(), rows.room) == (model.size, most)
+    expect (rows.size(), rows.capacity) == (model.size, most)
     for key in 0..=7 { expect rows.get(key) == model.get(key) }
   }
 }

@@ -4,7 +4,7 @@ import net
 import shared_state
 import server/listener
 import ./commands
-import ./link { Ended, Link, leave_line, max_line_size, read_line }
+import ./link { Ended, Link, leave_waitlist, max_line_size, read_line }
 import ./protocol
 import ./state { ClientId, Shared, State }
 
@@ -28,7 +28,7 @@ fn connect() -> ClientId {
 
 fn disconnect(client: ClientId) {
   shared_state.change(Shared, (state, _) => state.disconnect(client, Clock.monotonic()))
-  leave_line(client)  // It may have been in that, or owed the turn that the others wait for.
+  leave_waitlist(client)  // It may have been on that, or owed the turn that the others wait for.
 }
 
 pub fn handle_connection(edit connection: listener.Connection) {

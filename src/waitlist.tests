@@ -1,6 +1,6 @@
 type Few = Int where 0 <= it <= 5
 
-test "vans and subscribers go by turns, and each in the order that they came" (
+test "vans and subscribers alternate, and each in the order that they came" (
   vans: Few,
   subscribers: Few,
 ) {
@@ -9,7 +9,7 @@ test "vans and subscribers go by turns, and each in the order that they came" (
   for i in 0..subscribers { waiting.join(10 + i, is_subscriber: true) }
   for i in reverse 0..subscribers { waiting.join(10 + i, is_subscriber: true) }
 
-  // Each goes to the back as soon as it has gone, so neither line ever empties.
+  // Each goes to the back as soon as it has gone, so neither list ever empties.
   var order = List<ClientId>()
   while order.size < 20 {
     client = waiting.next() else break

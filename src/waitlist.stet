@@ -1,10 +1,10 @@
 // The connections that wait to move a vehicle, while some subscriber is owed a turn.
 //
-// Subscribers have a line of their own, and the two lines go by turns. Behind a thousand vans, a
+// Subscribers have a list of their own, and the two lists alternate. Behind a thousand vans, a
 // subscriber's POS would hold up the ACKs that follow it for too long.
 import ./state { ClientId }
 
-pub shared port Line = Waiting { join, leave, next }
+pub shared port Waitlist = Waiting { join, leave, next }
 
 pub type Waiting {
   vans: Deque<ClientId> = Deque(),
@@ -14,10 +14,10 @@ pub type Waiting {
 
 pub fn Waiting.new() -> Waiting { Waiting {} }
 
-// One that's in line already keeps its place.
+// One that's waiting already keeps its place.
 fn Waiting.join(edit self, client: ClientId, is_subscriber: Bool) {
-  edit line = if is_subscriber { @subscribers } else { @vans }
-  if not line.any(each => each == client) { line.push_back(client) }
+  edit list = if is_subscriber { @subscribers } else { @vans }
+  if not list.any(each => each == client) { list.push_back(client) }
 }
 
 fn Waiting.leave(edit self, client: ClientId) {
