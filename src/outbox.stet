@@ -17,6 +17,8 @@ pub type Outbox {
   pub readonly is_numbered: Bool,               // If so, each notice is a batch of its own.
   batches: Shrinking<Int, Text> = Shrinking(),  // numbered in order, from `first` up to `end`
   first: Size = 0,
+  // Always `first` plus the table's size. It's kept apart because the claims need it, and the
+  // prover can't tell the size of a table that has been shrunk.
   end: Size = 0,
   pub readonly next: Size = 0,  // the first batch that's waiting
   pub readonly backlog: Size = 0,  // bytes that are waiting

@@ -71,11 +71,11 @@ pub fn Subscriber.sparse_tables(self) -> List<SubscriberTable> {
   if @watches.is_sparse() { found.push(:areas) }
   if @outbox.is_sparse() { found.push(:notices) }
 
-  // Judging the areas together keeps this quick, and allows each no spare room of its own. Those
-  // that are left have little enough that it's a while before they're looked at again.
+  // The areas' tables of visits are judged as one group. Then most commands needn't look at each,
+  // and thousands of small tables can't each keep spare rows.
   if tables.is_sparse(@visit_capacity, @visits) {
     @watches.rows.each((name, watch) => {
-      if 2 * watch.inside.capacity > 3 * watch.inside.size() { found.push(:visits(name)) }
+      if watch.inside.is_loose() { found.push(:visits(name)) }
     })
   }
 

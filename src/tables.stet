@@ -1,11 +1,20 @@
 // What the library's Table lacks: a way to shrink, and claims on listing its keys.
 import shared_state { Table, Visitor }
 
-// So little isn't worth a change to get back.
+// A table is sparse once its capacity is over this percentage of its rows, plus a few rows that
+// aren't worth a change to get back. So over half have gone, and shrinking costs less than removing
+// them did.
+const sparse_percent = 200
 const spare_rows_allowed = 64
 
+// When several tables are sparse as a group, each that's over this percentage is shrunk. It's
+// lower, so that the group ends up well short of sparse, and isn't searched again at the next
+// removal.
+const loose_percent = 150
+
 // A Table keeps capacity for the most rows that it has had. This one knows how many that is, and
-// can shrink. That copies every row, so it's left to a change of its own.
+// can shrink. That copies every row, so it's left to a change of its own, unless there's no row
+// left to copy: removing the last one frees the table at once.
 pub type Shrinking<K: Key + Copy + Owned, V: Copy + Owned> {
   pub readonly rows: Table<K, V> = Table(),
   pub readonly capacity: Size = 0,
@@ -45,8 +54,11 @@ pub fn Shrinking.remove(edit self, key: read K) {
 
 pub fn Shrinking.is_sparse(self) -> Bool { is_sparse(@capacity, @size()) }
 
-// Over half of the rows have to go first, so shrinking costs less than removing them did.
-pub fn is_sparse(capacity: Size, rows: Size) -> Bool { capacity > 2 * rows + spare_rows_allowed }
+pub fn is_sparse(capacity: Size, rows: Size) -> Bool {
+  100 * (capacity - spare_rows_allowed) > sparse_percent * rows
+}
+
+pub fn Shrinking.is_loose(self) -> Bool { 100 * @capacity > loose_percent * @size() }
 
 pub fn Shrinking.shrink(edit self) {
   claim every key: K { identical(@get(key), (old self).get(key)) }

@@ -23,3 +23,12 @@ test "a table that shrinks has the rows of a Map, and knows the most since it wa
     for key in 0..=7 { expect rows.get(key) == model.get(key) }
   }
 }
+
+test "as its rows go, a table becomes loose and then sparse" {
+  var rows = Shrinking<Int, ()>()
+  for key in 0..300 { rows.put(key, ()) }
+  for left in reverse 1..300 {
+    rows.remove(left)
+    expect (rows.is_sparse(), rows.is_loose()) == (left < 118, left < 200)
+  }
+}
