@@ -295,6 +295,7 @@ pub fn State.add_area(edit self, client: ClientId, name: Name, take area: Area) 
   if @corners() + area.corners() > @limits.corners { fail Refusal.full }
 
   var subscriber = @subscribers.get(client) else Subscriber(@limits.quota)
+  prove subscriber.knows_all(@vehicles.rows)
   subscriber.add_area(name, area, @vehicles.rows)
   @subscribers.put(client, subscriber)
   @gain_bound += 1

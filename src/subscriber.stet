@@ -1,5 +1,4 @@
-// One subscriber's areas, the vehicles that are in each, and the notices that it has yet to be
-// sent.
+// One subscriber, and the rules that keep its notices true of its areas and the vehicles in them.
 import sha256
 import shared_state { Table, Visitor }
 import ./area { Area, Crossing, Direction, alternates, is_in_order, out_of_reach }
@@ -12,13 +11,11 @@ import ./protocol { Cause, Credentials, Name, Notice, Refusal }
 import ./sizes
 import ./tables { Shrinking, is_distinct, keys_where }
 
-part subscriber_memory, subscriber_news, subscriber_terms, proofs/subscriber
+part subscriber_memory, subscriber_news, subscriber_terms, subscriber_watches, proofs/subscriber
 
 // A subscriber is owed a turn after this much text. It's well under what a socket takes at once, so
 // a prompt reader's turn sends it all.
 const bytes_per_turn = 16 << 10
-
-type Watch { area: Frozen<Area>, inside: Shrinking<Name, ()> = Shrinking() }
 
 // One subscriber's share of the broker. Tests make it smaller.
 pub data Quota {
@@ -29,10 +26,9 @@ pub data Quota {
 
 pub type Subscriber {
   pub readonly quota: Quota,
-  watches: Shrinking<Name, Watch> = Shrinking(),
+  watches: Watches = Watches {},
   pub readonly corners: Size = 0,
   pub readonly visits: Size = 0,
-  visit_capacity: Size = 0,  // added up over its areas' tables
   pub readonly outbox: Outbox = Outbox(),
   unserved: Int = 0,  // bytes of notices since its connection last ended a turn
   cut_off_for: Ending? = none,
@@ -83,21 +79,8 @@ pub fn Subscriber.replaced(quota: Quota) -> Subscriber {
 pub fn Subscriber.visit_tables(edit self, edit visitor: Visitor) {
   claim @knows_the_same(old self)
 
-  visit_watches(edit @watches, edit visitor)
+  @watches.visit_tables(edit visitor)
   @outbox.visit_tables(edit visitor)
-}
-
-fn visit_watches(edit watches: Shrinking<Name, Watch>, edit visitor: Visitor) {
-  claim has_recorded(watches, old watches, [])
-
-  watches.visit_with_rows(edit visitor, Watch.visit_tables)
-}
-
-fn Watch.visit_tables(edit self, edit visitor: Visitor) {
-  claim identical(@area, old @area)
-  claim every vehicle: Name { @inside.has(vehicle) == (old @inside).has(vehicle) }
-
-  @inside.visit(edit visitor)
 }
 
 // Adds an area, with a notice for each vehicle that's already in it.
@@ -128,7 +111,7 @@ pub fn Subscriber.add_area(
   if @is_cut_off() { return }
   @corners += area.corners()
   notices = news_of_new_area(name, area, vehicles)
-  @watches.put(name, Watch { area: Frozen.of(area) })
+  @watches.by_name.put(name, Watch { area: Frozen.of(area) })
   @announce(notices)
 }
 
@@ -208,7 +191,8 @@ pub fn Subscriber.redraw_area(
   claim @keeps_other_areas(old self, name)
   claim if (old self).knows_all(vehicles) { @knows_all(vehicles) }
   claim if succeeds and @is_cut_off() {
-    (old self).is_overwhelmed_by((old @watches).rows.at(name).news_of_redraw(name, area, vehicles))
+    (old @watches).get(name) is some(watch)
+      and (old self).is_overwhelmed_by(watch.news_of_redraw(name, area, vehicles))
   }
 
   claim every notice in @told_since(old self) {
@@ -220,7 +204,7 @@ pub fn Subscriber.redraw_area(
   if @corners + added > @quota.corners { fail Refusal.full }
   notices = @watches.at(name).news_of_redraw(name, area, vehicles)
   @corners += added
-  @watches.at_to_edit(name).area = Frozen.of(area)
+  @watches.by_name.at_to_edit(name).area = Frozen.of(area)
   @announce(notices)
 }
 
@@ -267,7 +251,9 @@ pub fn Subscriber.remove_area(edit self, name: Name, vehicles: Table<Name, Posit
   claim not @has_area(name)
   claim if @is_cut_off() and not (old self).is_cut_off() {
     succeeds
-      and (old self).is_overwhelmed_by((old @watches).at(name).news_of_removal(name, vehicles))
+      and (old @watches).get(name) is some(watch)
+      and watch.news_of_removal(name, vehicles) returns _
+      and (old self).is_overwhelmed_by(watch.news_of_removal(name, vehicles))
   }
 
   claim @keeps_other_areas(old self, name)
@@ -278,7 +264,13 @@ pub fn Subscriber.remove_area(edit self, name: Name, vehicles: Table<Name, Posit
   notices = watch.news_of_removal(name, vehicles)
   @corners -= watch.area.corners()
   @announce(notices)
-  @watches.remove(name)
+  @watches.by_name.remove(name)
+  prove every other: Name {
+    every vehicle: Name {
+      @has_inside(other, vehicle)
+        == (not @is_cut_off() and other != name and (old self).has_inside(other, vehicle))
+    }
+  }
 }
 
 fn Watch.news_of_removal(self, name: Name, vehicles: Table<Name, Position>) -> List<Notice> {
@@ -307,7 +299,7 @@ pub fn Subscriber.announce(edit self, notices: [Notice]) {
   if @outbox.behind() > @quota.backlog { return @cut_off(:slow) }
 
   proof history.history_goes_on(@outbox.history, notices)
-  @visit_capacity += record_visits(edit @watches, notices)
+  @watches.record_visits(notices)
   backlog = @outbox.backlog
   @outbox.add(notices)
   @unserved += @outbox.backlog - backlog
@@ -315,60 +307,14 @@ pub fn Subscriber.announce(edit self, notices: [Notice]) {
   if @visits > @quota.visits { @cut_off(:full) }
 }
 
-// These two return how much the tables' capacity has grown.
-fn record_visits(edit watches: Shrinking<Name, Watch>, notices: [Notice]) -> Int {
-  proved require every index, notice in notices {
-    (notice.direction is :leave)
-      == (is_inside(watches, notice.area, notice.vehicle) != follows_odd(notices, index))
-  }
-
-  claim has_recorded(watches, old watches, notices)
-
-  var growth = 0
-  for index, notice in notices {
-    invariant has_recorded(watches, old watches, notices[..index])
-
-    growth += record_visit(edit watches, notice)
-  }
-
-  growth
-}
-
-fn record_visit(edit watches: Shrinking<Name, Watch>, notice: Notice) -> Int {
-  claim every name: Name {
-    identical(watches.get(name)?.area, (old watches).get(name)?.area)
-  }
-
-  claim every name: Name {
-    every vehicle: Name {
-      is_inside(watches, name, vehicle)
-        == if name == notice.area and vehicle == notice.vehicle {
-          notice.direction is :enter
-        } else {
-          is_inside(old watches, name, vehicle)
-        }
-    }
-  }
-
-  edit inside = watches.at_to_edit(notice.area).inside
-  capacity = inside.capacity
-  match notice.direction {
-    :enter => inside.put(notice.vehicle, ())
-    :leave => inside.remove(notice.vehicle)
-  }
-
-  inside.capacity - capacity
-}
-
 // Drops the areas and any name at once. The subscriber still gets what's waiting, and then the
 // reason.
 fn Subscriber.cut_off(edit self, reason: Ending) {
   proved require reason is :full or not @is_cut_off()
 
-  @watches = Shrinking()
+  @watches = Watches {}
   @corners = 0
   @visits = 0
-  @visit_capacity = 0
   @cut_off_for = reason
   @credentials = none
 }

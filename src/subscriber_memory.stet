@@ -3,7 +3,7 @@ part of subscriber
 
 // ## Counting
 
-pub fn Subscriber.area_count(self) -> Size { @watches.size() }
+pub fn Subscriber.area_count(self) -> Size { @watches.by_name.size() }
 
 // Roughly the bytes that its areas, the vehicles in them and the notices kept for it take.
 pub fn Subscriber.memory_used(self) -> i128 {
@@ -15,12 +15,14 @@ pub fn Subscriber.memory_used(self) -> i128 {
 
 // Counts the areas whose bounding box has the point.
 pub fn Subscriber.areas_around(self, point: Point) -> Int {
-  @watches.rows.count((_, watch) => watch.area.polygon.bounds.has(point))
+  @watches.by_name.rows.count((_, watch) => watch.area.polygon.bounds.has(point))
 }
 
 // Adds to each vehicle's count of the areas that it's in.
 pub fn Subscriber.count_visits(self, edit areas: Map<Name, Int>) {
-  @watches.rows.each((_, watch) => watch.inside.rows.each((vehicle, _) => areas.increment(vehicle)))
+  @watches.by_name.rows.each(
+    (_, watch) => watch.inside.rows.each((vehicle, _) => areas.increment(vehicle))
+  )
 }
 
 // Counts the notices that a path calls for, without the memory that it takes to make them.
@@ -68,13 +70,13 @@ pub type SubscriberTable = areas | notices | visits(area: Name)
 // Lists the tables that have too much capacity for the rows that are left.
 pub fn Subscriber.sparse_tables(self) -> List<SubscriberTable> {
   var found = List<SubscriberTable>()
-  if @watches.is_sparse() { found.push(:areas) }
+  if @watches.by_name.is_sparse() { found.push(:areas) }
   if @outbox.is_sparse() { found.push(:notices) }
 
   // The areas' tables of visits are judged as one group. Then most commands needn't look at each,
   // and thousands of small tables can't each keep spare rows.
-  if tables.is_sparse(@visit_capacity, @visits) {
-    @watches.rows.each((name, watch) => {
+  if tables.is_sparse(@watches.visit_capacity, @visits) {
+    @watches.by_name.rows.each((name, watch) => {
       if watch.inside.is_loose() { found.push(:visits(name)) }
     })
   }
@@ -96,13 +98,9 @@ pub fn Subscriber.shrink(edit self, table: SubscriberTable) {
   claim @outbox.history == old @outbox.history
 
   match table {
-    :areas => @watches.shrink()
+    :areas => @watches.by_name.shrink()
     :notices => @outbox.shrink()
-    :visits(area) => {
-      edit inside = @watches.at_to_edit(area).inside
-      @visit_capacity -= inside.capacity - inside.size()
-      inside.shrink()
-    }
+    :visits(area) => @watches.shrink_visits(area)
   }
 }
 

@@ -38,7 +38,7 @@ fn Subscriber.areas_with(self, vehicle: Name) -> List<Name> {
   claim is_distinct(result)
   claim every name: Name { result.has(name) == @has_inside(name, vehicle) }
 
-  keys_where(@watches.rows, (_, watch) => watch.inside.has(vehicle))
+  keys_where(@watches.by_name.rows, (_, watch) => watch.inside.has(vehicle))
 }
 
 // Returns the notices that a trip calls for, in the order that the vehicle came to them.
@@ -198,7 +198,7 @@ fn Subscriber.areas_in_reach(self, bounds: Bounds) -> List<Name> {
 
   claim is_distinct(result)
 
-  keys_where(@watches.rows, (_, watch) => watch.area.is_in_reach(bounds))
+  keys_where(@watches.by_name.rows, (_, watch) => watch.area.is_in_reach(bounds))
 }
 
 fn add_crossings(edit found: List<AreaCrossing>, area: Name, crossings: [Crossing]) {

@@ -9,7 +9,7 @@ pub spec fn Subscriber.has_inside(self, name: Name, vehicle: Name) -> Bool {
   is_inside(@watches, name, vehicle)
 }
 
-spec fn is_inside(watches: Shrinking<Name, Watch>, name: Name, vehicle: Name) -> Bool {
+spec fn is_inside(watches: Watches, name: Name, vehicle: Name) -> Bool {
   watches.get(name) is some(watch) and watch.inside.has(vehicle)
 }
 

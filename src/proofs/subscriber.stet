@@ -41,11 +41,7 @@ proof fn notices_by_area(
   }
 }
 
-spec fn has_recorded(
-  now: Shrinking<Name, Watch>,
-  was: Shrinking<Name, Watch>,
-  notices: [Notice],
-) -> Bool {
+spec fn has_recorded(now: Watches, was: Watches, notices: [Notice]) -> Bool {
   (every name: Name { identical(now.get(name)?.area, was.get(name)?.area) }) and every name: Name {
     every vehicle: Name {
       is_inside(now, name, vehicle)
