@@ -35,7 +35,6 @@ Connections:
 - An `n` below 0 or above 2^63 − 1 is out of range as a word, so that refusal comes first.
 - Closing the sending side of a connection ends it.
 - A subscriber without a name that reconnects adds its areas again, and hears which vans are inside now, but not what it missed.
-- `BYE bad`, `too_long` and `idle`, and a reset for not reading, end only the connection. Its named subscription is then away.
 - A subscription that's away counts toward the limits on corners and on named subscriptions.
 
 Keeping up:
