@@ -79,7 +79,7 @@ A refused command changes nothing, and the connection stays open.
 A `REDRAW` is refused as `syntax`, `range` or `shape` first, then as `unknown`, and then as `full`.
 
 ## When the broker ends a connection
-Its last line is `BYE` and one of these eight reasons. Your areas end with the connection, unless they belong to a named subscription, which the next section describes.
+Its last line is `BYE` and one of eight reasons. Your areas end with the connection, unless they belong to a named subscription, which the next section describes.
 
 | `BYE` | Meaning | Can a named subscription be resumed? |
 |-|-|-|
